@@ -1,0 +1,133 @@
+// What a case may assume about integers, and what that means. Every claim in this folder comes
+// down to the `holds` functions here.
+import json { Json }
+
+pub const max_constant = 1_000_000_000
+pub const max_divisor = 1000
+
+pub type Constant = Int where -max_constant <= it <= max_constant
+pub type Divisor = Int where 2 <= it <= max_divisor
+
+pub table Comparison | symbol: Str {
+  less               | "<"
+  at_most            | "≤"
+  equal              | "="
+  unequal            | "≠"
+  at_least           | "≥"
+  greater            | ">"
+}
+
+// `leaves(6, [1, 5])` is n ≡ 1, 5 (mod 6), and `avoids` is its opposite.
+pub type Rule =
+  | compare(Comparison, Constant)
+  | leaves(Divisor, List<Int>)
+  | avoids(Divisor, List<Int>)
+
+// One thing that's said about one variable.
+pub data Fact { variable: Char, rule: Rule }
+
+// Facts that are joined by "and".
+pub type Clause = List<Fact>
+
+// Clauses that are joined by "or".
+pub data Condition { clauses: List<Clause> }
+pub Condition is Json
+
+// An integer for every variable. One that hasn't been given a value is 0.
+pub data Point { values: Map<Char, Int> = Map() }
+
+pub fn Point.at(self, variable: Char) -> Int { @values.get(variable) else 0 }
+
+pub fn Point.moved(self, variable: Char, value: Int) -> Point {
+  claim result.at(variable) == value
+  claim every other: Char { other == variable or result.at(other) == @at(other) }
+
+  var values = copy @values
+  values[variable] = value
+  Point { values }
+}
+
+// A remainder is never negative, so −1 leaves 2 when it's divided by 3.
+pub fn Rule.holds(self, value: Int) -> Bool {
+  match self {
+    :compare(:less, constant) => value < constant
+    :compare(:at_most, constant) => value <= constant
+    :compare(:equal, constant) => value == constant
+    :compare(:unequal, constant) => value != constant
+    :compare(:at_least, constant) => value >= constant
+    :compare(:greater, constant) => value > constant
+    :leaves(divisor, remainders) => remainders.has(value.floor_mod(divisor))
+    :avoids(divisor, remainders) => not remainders.has(value.floor_mod(divisor))
+  }
+}
+
+pub fn Fact.holds(self, point: Point) -> Bool { @rule.holds(point.at(@variable)) }
+
+pub fn all_hold(facts: [Fact], point: Point) -> Bool { facts.all(fact => fact.holds(point)) }
+
+pub fn Condition.holds(self, point: Point) -> Bool {
+  @clauses.any(clause => all_hold(clause, point))
+}
+
+// The condition that assumes nothing.
+pub fn always() -> Condition {
+  claim every point: Point { result.holds(point) }
+
+  Condition { clauses: [[]] }
+}
+
+pub fn Condition.is_always(self) -> Bool { @clauses.any(clause => clause.is_empty()) }
+
+table opposite_of(comparison: Comparison) -> Comparison {
+  :less     => :at_least
+  :at_most  => :greater
+  :equal    => :unequal
+  :unequal  => :equal
+  :at_least => :less
+  :greater  => :at_most
+}
+
+pub fn Rule.opposite(self) -> Rule {
+  claim every value: Int { result.holds(value) != @holds(value) }
+
+  match self {
+    :compare(comparison, constant) => :compare(opposite_of(comparison), constant)
+    :leaves(divisor, remainders) => :avoids(divisor, remainders)
+    :avoids(divisor, remainders) => :leaves(divisor, remainders)
+  }
+}
+
+pub fn Fact.opposite(self) -> Fact {
+  claim every point: Point { result.holds(point) != @holds(point) }
+
+  Fact { variable: @variable, rule: @rule.opposite() }
+}
+
+// A comparison has no divisor, so it counts as 1.
+pub fn Rule.divisor(self) -> Int {
+  match self {
+    :compare(_, _) => 1
+    :leaves(divisor, _) | :avoids(divisor, _) => divisor
+  }
+}
+
+pub fn Condition.facts(self) -> List<Fact> { @clauses.flat_map(clause => clause) }
+
+// The variables that these facts mention, once each and in alphabetical order.
+pub fn variables_of(facts: [Fact]) -> List<Char> {
+  var variables = List<Char>()
+  for fact in facts {
+    if not variables.has(fact.variable) { variables.push(fact.variable) }
+  }
+
+  variables.sorted()
+}
+
+pub fn rules_about(facts: [Fact], variable: Char) -> List<Rule> {
+  claim every value: Int {
+    result.all(rule => rule.holds(value))
+      == every fact in facts { fact.variable != variable or fact.rule.holds(value) }
+  }
+
+  facts.filter(fact => fact.variable == variable).map(fact => fact.rule)
+}
