@@ -1,0 +1,131 @@
+// Finds an integer that passes a list of rules, or shows that there is none.
+//
+// Remainders repeat with a period, and a comparison only changes its answer at its constant. So a
+// solution can be slid toward zero, a period at a time, until it's within one period of zero or of
+// a constant. Only those stretches of the number line have to be searched.
+import ./conditions { Rule }
+
+pub const max_period = 50_000
+
+// The question is too large to answer while someone waits. It's never taken for a yes or a no.
+pub data TooHard {}
+
+pub fn passes(rules: [Rule], value: Int) -> Bool { rules.all(rule => rule.holds(value)) }
+
+// The least common multiple of the rules' divisors.
+pub fn period_of(rules: [Rule]) -> Int {
+  claim if succeeds { 1 <= result <= max_period }
+  claim if succeeds {
+    every rule in rules { result % rule.divisor() == 0 }
+  }
+
+  var period = 1
+  for at, rule in rules {
+    invariant 1 <= period <= max_period
+    invariant every earlier in rules[..at] { period % earlier.divisor() == 0 }
+
+    divisor = rule.divisor()
+    period *= divisor / period.gcd(divisor)
+    if period > max_period { fail TooHard {} }
+  }
+
+  period
+}
+
+// How far from zero a rule's constant is.
+fn landmark(rule: Rule) -> Int {
+  if rule is :compare(_, constant) { constant.abs() } else { 0 }
+}
+
+// The least landmark that's further from zero than `start`.
+fn landmark_after(rules: [Rule], start: Int) -> Int? {
+  claim if result is some(next) { start < next <= conditions.max_constant }
+  claim every rule in rules {
+    landmark(rule) <= start or (result is some(next) and next <= landmark(rule))
+  }
+
+  var next: Int? = none
+  for rule in rules {
+    mark = landmark(rule)
+    if mark > start and mark <= (next else mark) { next = mark }
+  }
+
+  next
+}
+
+spec fn has_none_within(rules: [Rule], distance: Int) -> Bool {
+  every value: Int {
+    if -distance < value < distance { not passes(rules, value) }
+  }
+}
+
+// Returns the solution that's nearest to zero, and the positive one if two are as near.
+pub fn solve(rules: [Rule]) -> Int? {
+  claim if succeeds and result is some(value) {
+    passes(rules, value) and has_none_within(rules, max(value, -value))
+  }
+
+  claim if succeeds and result is none {
+    every value: Int { not passes(rules, value) }
+  }
+
+  period = period_of(rules)
+  var start = 0, distance = 0
+  loop {
+    invariant 0 <= start <= conditions.max_constant and start <= distance
+    invariant has_none_within(rules, distance)
+
+    while distance <= start + period {
+      invariant start <= distance and has_none_within(rules, distance)
+
+      if passes(rules, distance) { return distance }
+      if passes(rules, -distance) { return -distance }
+      distance += 1
+    }
+
+    next = landmark_after(rules, start) else {
+      prove every value: Int { not passes(rules, value) } by {
+        slides_to_searched(rules, period, start, value)
+      }
+
+      return none
+    }
+
+    prove every value: Int {
+      if -next < value < next { not passes(rules, value) }
+    } by {
+      slides_to_searched(rules, period, start, value)
+    }
+
+    start = next
+    distance = max(distance, start)
+  }
+}
+
+// If the search has gone a period past `start`, nothing passes until the next landmark.
+proof fn slides_to_searched(rules: [Rule], period: Int, start: Int, value: Int) {
+  require 1 <= period <= max_period, 0 <= start <= conditions.max_constant
+  require Int.min_value() <= value <= Int.max_value()
+  require every rule in rules { period % rule.divisor() == 0 }
+  require every rule in rules {
+    landmark(rule) <= start or max(value, -value) < landmark(rule)
+  }
+
+  require has_none_within(rules, start + period + 1)
+  claim not passes(rules, value)
+  decreases max(value, -value)
+
+  if max(value, -value) > start + period {
+    nearer = if value > 0 { value - period } else { value + period }
+    slides_to_searched(rules, period, start, nearer)
+    prove every rule in rules { rule.holds(nearer) == rule.holds(value) } by {
+      remainder_repeats(min(value, nearer), period, rule.divisor())
+    }
+  }
+}
+
+proof fn remainder_repeats(value: Int, period: Int, divisor: Int) {
+  require 1 <= divisor <= conditions.max_divisor, 0 <= period <= max_period, period % divisor == 0
+  require Int.min_value() <= value <= Int.max_value() - period
+  claim (value + period).floor_mod(divisor) == value.floor_mod(divisor)
+}
