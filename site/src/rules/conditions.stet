@@ -17,11 +17,15 @@ pub table Comparison | symbol: Str {
   greater            | ">"
 }
 
-// `leaves(6, [1, 5])` is n ≡ 1, 5 (mod 6), and `avoids` is its opposite.
-pub type Rule =
-  | compare(Comparison, Constant)
-  | leaves(Divisor, List<Int>)
-  | avoids(Divisor, List<Int>)
+// Some of the remainders that a divisor can leave, such as 1 and 5 after dividing by 6.
+pub data Remainders { divisor: Divisor, values: List<Int> }
+  where not values.is_empty() and values.all(value => 0 <= value < divisor)
+
+pub type Rule = compare(Comparison, Constant) | leaves(Remainders) | avoids(Remainders)
+
+pub fn leaves(divisor: Divisor, values: List<Int>) -> Rule {
+  :leaves(Remainders { divisor, values })
+}
 
 // One thing that's said about one variable.
 pub data Fact { variable: Char, rule: Rule }
@@ -56,8 +60,8 @@ pub fn Rule.holds(self, value: Int) -> Bool {
     :compare(:unequal, constant) => value != constant
     :compare(:at_least, constant) => value >= constant
     :compare(:greater, constant) => value > constant
-    :leaves(divisor, remainders) => remainders.has(value.floor_mod(divisor))
-    :avoids(divisor, remainders) => not remainders.has(value.floor_mod(divisor))
+    :leaves(listed) => listed.values.has(value.floor_mod(listed.divisor))
+    :avoids(listed) => not listed.values.has(value.floor_mod(listed.divisor))
   }
 }
 
@@ -92,8 +96,8 @@ pub fn Rule.opposite(self) -> Rule {
 
   match self {
     :compare(comparison, constant) => :compare(opposite_of(comparison), constant)
-    :leaves(divisor, remainders) => :avoids(divisor, remainders)
-    :avoids(divisor, remainders) => :leaves(divisor, remainders)
+    :leaves(listed) => :avoids(listed)
+    :avoids(listed) => :leaves(listed)
   }
 }
 
@@ -107,7 +111,7 @@ pub fn Fact.opposite(self) -> Fact {
 pub fn Rule.divisor(self) -> Int {
   match self {
     :compare(_, _) => 1
-    :leaves(divisor, _) | :avoids(divisor, _) => divisor
+    :leaves(listed) | :avoids(listed) => listed.divisor
   }
 }
 

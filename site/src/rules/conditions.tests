@@ -10,14 +10,14 @@ test "each comparison means what its symbol says" {
 }
 
 test "a negative number has the remainder that a mathematician would give it" {
-  expect accepted(:leaves(3, [2])) == [-1, 2]
-  expect accepted(:leaves(2, [1])) == [-3, -1, 1, 3]
-  expect accepted(:avoids(3, [0, 1])) == [-1, 2]
+  expect accepted(leaves(3, [2])) == [-1, 2]
+  expect accepted(leaves(2, [1])) == [-3, -1, 1, 3]
+  expect accepted(leaves(3, [0, 1]).opposite()) == [-1, 2]
 }
 
 test "a condition needs all the facts of any one clause" {
   positive = Fact { variable: 'a', rule: :compare(:greater, 0) }
-  odd = Fact { variable: 'b', rule: :leaves(2, [1]) }
+  odd = Fact { variable: 'b', rule: leaves(2, [1]) }
   point = Point {}.moved('a', 5)
   expect not Condition { clauses: [[positive, odd]] }.holds(point)
   expect Condition { clauses: [[positive, odd]] }.holds(point.moved('b', -1))

@@ -1,23 +1,23 @@
-import ./conditions { Comparison }
+import ./conditions { Comparison, leaves }
 
 test "it finds the solution that's nearest to zero" {
   expect solve([]) == 0
   expect solve([:compare(:unequal, 0)]) == 1
-  expect solve([:compare(:less, -7), :leaves(5, [1])]) == -9
-  expect solve([:leaves(3, [2]), :leaves(5, [3]), :leaves(7, [2])]) == 23
-  expect solve([:compare(:greater, 1_000_000_000), :leaves(1000, [0])]) == 1_000_001_000
+  expect solve([:compare(:less, -7), leaves(5, [1])]) == -9
+  expect solve([leaves(3, [2]), leaves(5, [3]), leaves(7, [2])]) == 23
+  expect solve([:compare(:greater, 1_000_000_000), leaves(1000, [0])]) == 1_000_001_000
   expect solve([:compare(:less, -1_000_000_000)]) == -1_000_000_001
 }
 
 test "it knows that there's nothing between neighboring integers" {
   expect solve([:compare(:greater, 0), :compare(:less, 1)]) is none
-  expect solve([:leaves(4, [2]), :leaves(6, [3])]) is none
-  expect solve([:compare(:at_least, 1), :compare(:at_most, 4), :leaves(5, [0])]) is none
+  expect solve([leaves(4, [2]), leaves(6, [3])]) is none
+  expect solve([:compare(:at_least, 1), :compare(:at_most, 4), leaves(5, [0])]) is none
 }
 
 test "it gives up, and doesn't guess, when the remainders take too long to repeat" {
-  expect solve([:leaves(250, [249]), :leaves(199, [198])]) == -1
-  expect solve([:leaves(997, [1]), :leaves(991, [2])]) fails TooHard {}
+  expect solve([leaves(250, [249]), leaves(199, [198])]) == -1
+  expect solve([leaves(997, [1]), leaves(991, [2])]) fails TooHard {}
 }
 
 type Small = Int where -20 <= it <= 20
@@ -35,7 +35,7 @@ test "it agrees with trying every small integer" (
   for (divisor, seed, is_wanted) in remainders[..min(remainders.size, 3)] {
     remainder = Int(seed) % divisor
     rules.push(
-      if is_wanted { :leaves(divisor, [remainder]) } else { :avoids(divisor, [remainder]) }
+      if is_wanted { leaves(divisor, [remainder]) } else { leaves(divisor, [remainder]).opposite() }
     )
   }
 
