@@ -1,0 +1,67 @@
+import ./samples { Sketch }
+
+fn read_back(text: Str) -> Text {
+  notation.condition(parse(text)) catch mistake { mistake.advice }
+}
+
+test "comparisons can be typed in the usual ways" {
+  expect read_back("n<0") == "n < 0"
+  expect read_back("n >= -3") == "n ≥ −3"
+  expect read_back("5 <= n") == "n ≥ 5"
+  expect read_back("-2 < x <= 7") == "−2 < x ≤ 7"
+  expect read_back("9 > x > 0") == "x < 9 and x > 0"
+  expect read_back("α != 0") == "α ≠ 0"
+  expect read_back("n = 1, 2 or -3") == "n = 1 or n = 2 or n = −3"
+  expect read_back("n = ±1") == "n = 1 or n = −1"
+  expect read_back("n positive AND m is non-negative") == "n > 0 and m ≥ 0"
+  expect read_back("n is not zero") == "n ≠ 0"
+}
+
+test "so can remainders" {
+  for text in ["n mod 3 = 2", "n % 3 == 2", "n = 2 mod 3", "n ≡ -1 (mod 3)", "n mod 3 > 1"] {
+    expect read_back(text) == "n ≡ 2 (mod 3)"
+  }
+
+  for text in ["3 | n", "3 divides n", "n is a multiple of 3", "n divisible by 3"] {
+    expect read_back(text) == "n ≡ 0 (mod 3)"
+  }
+
+  for text in ["3 ∤ n", "3 does not divide n", "n is not divisible by 3", "n % 3 != 0"] {
+    expect read_back(text) == "n ≢ 0 (mod 3)"
+  }
+
+  expect read_back("p ≡ ±1 (mod 6)") == "p ≡ 1, 5 (mod 6)"
+  expect read_back("a is a multiple of 2") == "a is even"
+}
+
+test "“and” binds more tightly than “or”" {
+  expect read_back("a odd or b odd and c > 0") == "a is odd or (b is odd and c > 0)"
+  expect read_back("(a odd or b odd) and c > 0") == "(a is odd and c > 0) or (b is odd and c > 0)"
+  expect read_back("n = 1 or 2 < m") == "n = 1 or m > 2"
+  expect read_back("n = 1 or 3 | m") == "n = 1 or m ≡ 0 (mod 3)"
+}
+
+test "a mistake gets advice" {
+  expect read_back("a < b") == "A variable can be compared with a number, but not with a variable."
+  expect read_back("n = 2k + 1").contains("write n mod 3 = 1")
+  expect read_back("a + b > 0").contains("can’t have arithmetic")
+  expect read_back("n > 1.5") == "Use whole numbers only."
+  expect read_back("n mod 3 = 3") == "A remainder after dividing by 3 is from 0 to 2."
+  expect read_back("n mod 0 = 0") == "Divide by a number from 2 to 1000."
+  expect read_back("n > 99999999999999999999") == "Use numbers of up to a billion."
+  expect read_back("n >") == "A number is missing."
+  expect read_back("n is prime")
+    == "After a variable, write something like > 0, is odd, or mod 3 = 1."
+  expect read_back("n != 1, 2").starts_with("Rule out one number at a time")
+  expect read_back("(n > 0") == "A parenthesis isn’t closed."
+  expect read_back("(".repeat(99)) == "That has too many parentheses."
+  expect read_back("(n = 1, 2, 3) and ".repeat(9) + "n > 0").contains("too many alternatives")
+}
+
+test "any text is either read or refused" (text: Text) { _ = read_back(text) }
+
+test "what's written reads back with the same meaning" (sketch: Sketch) {
+  written = sketch.condition()
+  again = parse(notation.condition(written))
+  expect samples.points().all(point => again.holds(point) == written.holds(point))
+}

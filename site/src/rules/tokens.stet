@@ -1,0 +1,59 @@
+// Cuts a typed condition into tokens, and gives each one a single spelling.
+import unicode
+
+pub type Token = number(Int) | letter(Char) | word(Text)
+
+// Something that's wrong with what was typed, in words that say how to mend it.
+pub data Mistake { advice: Text }
+
+// Longer spellings come before the ones that they begin with.
+const spellings: List<(Text, Text)> = [
+  ("<=", "≤"), ("⩽", "≤"), (">=", "≥"), ("⩾", "≥"), ("!=", "≠"), ("/=", "≠"), ("=/=", "≠"),
+  ("<>", "≠"), ("!≡", "≠"), ("≢", "≠"), ("==", "="), ("≡", "="), ("+-", "±"), ("−", "-"),
+  ("–", "-"), ("%", "mod"), ("&&", "and"), ("&", "and"), ("∧", "and"), ("||", "or"), ("∨", "or"),
+  ("∣", "|"), ("!|", "∤"),
+]
+
+pub fn read(text: Str) -> List<Token> {
+  var tokens = List<Token>(), at = 0
+  while text[at..].chars.first() is some(first) {
+    rest = text[at..]
+    if spellings.first_where(((typed, _)) => rest.starts_with(typed)) is some((typed, meant)) {
+      tokens.push(:word(meant))
+      at += typed.size
+    } else if first.is_digit() {
+      digits = run_of(rest, c => c.is_digit())
+      tokens.push(:number(digits.to_int() else Int.max_value()))
+      at += digits.size
+    } else if is_letter(first) {
+      word = run_of(rest, c => is_letter(c))
+      tokens.push(if word.char_count() == 1 { :letter(first) } else { :word(word.lower_ascii()) })
+      at += word.size
+    } else {
+      if not unicode.trim("{first}").is_empty() { tokens.push(:word("{first}")) }
+      at += first.utf8_size()
+    }
+  }
+
+  tokens
+}
+
+fn is_letter(c: Char) -> Bool { c is 'a'..='z' | 'A'..='Z' | 'α'..='ω' }
+
+fn run_of(text: Str, belongs: fn(Char) -> Bool) -> Str {
+  var size = 0
+  for c in text.chars {
+    if not belongs(c) { break }
+    size += c.utf8_size()
+  }
+
+  text[..size]
+}
+
+pub fn Token.spelling(self) -> Text {
+  match self {
+    :number(value) => "{value}"
+    :letter(letter) => "{letter}"
+    :word(word) => word
+  }
+}
