@@ -51,6 +51,21 @@ pub fn Point.moved(self, variable: Char, value: Int) -> Point {
   Point { values }
 }
 
+// Sorts points so that small numbers come first, and positive ones before negative.
+pub fn Point.bulk(self) -> (Int, Int) {
+  (@values.values().sum(value => value.abs()), @values.count((_, value) => value < 0))
+}
+
+// The facts that pin these variables to this point, or none if a value is too large to write.
+pub fn Point.as_clause(self, variables: [Char]) -> Clause? {
+  var facts = List<Fact>()
+  for variable in variables {
+    facts.push(Fact { variable, rule: :compare(:equal, try Constant.of(@at(variable))) })
+  }
+
+  facts
+}
+
 // A remainder is never negative, so −1 leaves 2 when it's divided by 3.
 pub fn Rule.holds(self, value: Int) -> Bool {
   match self {

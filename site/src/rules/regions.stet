@@ -1,0 +1,253 @@
+// Exact sets of points, which may be infinite.
+//
+// A region is a union of blocks, and a block is the set where some facts all hold. Each block
+// carries one of its own points, so a region that isn't empty can always show why.
+import ./conditions { Clause, Condition, Fact, Point, all_hold }
+import ./search { TooHard }
+
+const max_blocks = 1000
+
+pub type Block { pub readonly facts: List<Fact>, pub readonly example: Point }
+  claim all_hold(@facts, @example)
+
+pub fn Block.has(self, point: Point) -> Bool { all_hold(@facts, point) }
+
+// The part of this block where the fact holds, or none if there's no such part.
+fn Block.narrowed(self, fact: Fact) -> Block? {
+  claim if succeeds {
+    every point: Point { is_in(result, point) == (@has(point) and fact.holds(point)) }
+  }
+
+  if @facts.has(fact) { return copy self }
+  facts = @facts + [fact]
+  if fact.holds(@example) { return Block { facts, example: copy @example } }
+
+  // A fact is about one variable, so the example's other variables can stay as they are.
+  rules = conditions.rules_about(facts, fact.variable)
+  prove every point: Point {
+    if all_hold(facts, point) { search.passes(rules, point.at(fact.variable)) }
+  }
+
+  value = try search.solve(rules)
+  Block { facts, example: @example.moved(fact.variable, value) }
+}
+
+spec fn is_in(block: Block?, point: Point) -> Bool { block is some(found) and found.has(point) }
+
+fn Block.within(self, clause: Clause) -> Block? {
+  claim if succeeds {
+    every point: Point {
+      is_in(result, point) == (@has(point) and all_hold(clause, point))
+    }
+  }
+
+  var block = self
+  for at, fact in clause {
+    invariant every point: Point {
+      block.has(point) == (@has(point) and all_hold(clause[..at], point))
+    }
+
+    block = try block.narrowed(fact)
+  }
+
+  block
+}
+
+// A point is outside a clause if it fails the first fact, or passes that and fails the second, and
+// so on.
+fn Block.outside(self, clause: Clause) -> Region {
+  claim if succeeds {
+    every point: Point {
+      result.has(point) == (@has(point) and not all_hold(clause, point))
+    }
+  }
+
+  if @within(clause) is none { return Region { blocks: [self] } }
+  var pieces = nothing(), rest = self
+  for at, fact in clause {
+    invariant every point: Point {
+      rest.has(point) == (@has(point) and all_hold(clause[..at], point))
+        and pieces.has(point) == (@has(point) and not all_hold(clause[..at], point))
+    }
+
+    piece = rest.narrowed(fact.opposite()) else continue
+    pieces.add(piece)
+    rest = rest.narrowed(fact) else return pieces
+  }
+
+  pieces
+}
+
+pub data Region { blocks: List<Block> }
+
+pub fn Region.has(self, point: Point) -> Bool { @blocks.any(block => block.has(point)) }
+
+pub fn nothing() -> Region {
+  claim every point: Point { not result.has(point) }
+
+  Region { blocks: [] }
+}
+
+pub fn everything() -> Region {
+  claim every point: Point { result.has(point) }
+
+  Region { blocks: [Block { facts: [], example: Point {} }] }
+}
+
+fn Region.add(edit self, take block: Block) {
+  claim if succeeds {
+    every point: Point {
+      @has(point) == ((old self).has(point) or (old block).has(point))
+    }
+  }
+
+  if @blocks.size >= max_blocks { fail TooHard {} }
+  @blocks.push(block)
+}
+
+pub fn Region.add_all(edit self, other: Region) {
+  claim if succeeds {
+    every point: Point { @has(point) == ((old self).has(point) or other.has(point)) }
+  }
+
+  if @blocks.size + other.blocks.size > max_blocks { fail TooHard {} }
+  @blocks.extend(other.blocks)
+}
+
+// One of the region's points, chosen for its small numbers, or none if it has no points.
+pub fn Region.example(self) -> Point? {
+  claim if result is some(point) { @has(point) }
+  claim if result is none {
+    every point: Point { not @has(point) }
+  }
+
+  @blocks.min_by(block => block.example.bulk())?.example
+}
+
+pub fn Region.is_empty(self) -> Bool {
+  claim result == every point: Point { not @has(point) }
+
+  @example() is none
+}
+
+pub fn Region.within(self, condition: Condition) -> Region {
+  claim if succeeds {
+    every point: Point {
+      result.has(point) == (@has(point) and condition.holds(point))
+    }
+  }
+
+  var kept = nothing()
+  for at, clause in condition.clauses {
+    invariant every point: Point {
+      kept.has(point)
+        == (@has(point) and condition.clauses[..at].any(done => all_hold(done, point)))
+    }
+
+    kept.add_all(@within_clause(clause))
+  }
+
+  kept
+}
+
+pub fn Region.within_clause(self, clause: Clause) -> Region {
+  claim if succeeds {
+    every point: Point {
+      result.has(point) == (@has(point) and all_hold(clause, point))
+    }
+  }
+
+  var kept = nothing()
+  for at, block in @blocks {
+    invariant every point: Point {
+      kept.has(point) == (@blocks[..at].any(done => done.has(point)) and all_hold(clause, point))
+    }
+
+    if block.within(clause) is some(part) { kept.add(part) }
+  }
+
+  kept
+}
+
+pub fn Region.outside(self, condition: Condition) -> Region {
+  claim if succeeds {
+    every point: Point {
+      result.has(point) == (@has(point) and not condition.holds(point))
+    }
+  }
+
+  var rest = self
+  for at, clause in condition.clauses {
+    invariant every point: Point {
+      rest.has(point)
+        == (@has(point) and not condition.clauses[..at].any(done => all_hold(done, point)))
+    }
+
+    rest = rest.outside_clause(clause)
+  }
+
+  rest
+}
+
+fn Region.outside_clause(self, clause: Clause) -> Region {
+  claim if succeeds {
+    every point: Point {
+      result.has(point) == (@has(point) and not all_hold(clause, point))
+    }
+  }
+
+  var kept = nothing()
+  for at, block in @blocks {
+    invariant every point: Point {
+      kept.has(point)
+        == (@blocks[..at].any(done => done.has(point)) and not all_hold(clause, point))
+    }
+
+    kept.add_all(block.outside(clause))
+  }
+
+  kept
+}
+
+// A condition that describes the region exactly, though seldom neatly.
+pub fn Region.condition(self) -> Condition {
+  claim every point: Point { result.holds(point) == @has(point) }
+
+  Condition { clauses: @blocks.map(block => block.facts) }
+}
+
+pub fn Region.is_inside(self, other: Region) -> Bool {
+  claim if succeeds {
+    result == every point: Point { not @has(point) or other.has(point) }
+  }
+
+  @outside(other.condition()).is_empty()
+}
+
+pub fn Region.equals(self, other: Region) -> Bool {
+  claim if succeeds {
+    result == every point: Point { @has(point) == other.has(point) }
+  }
+
+  @is_inside(other) and other.is_inside(self)
+}
+
+// Up to `count` of the region's points, which differ in at least one of these variables.
+pub fn Region.examples(self, variables: [Char], count: Int) -> List<Point> {
+  require count >= 1
+  claim every point in result { @has(point) }
+  claim result.is_empty() == @is_empty()
+
+  first = @example() else return []
+  var found: List<Point> = [first], rest = self
+  while found.size < count {
+    invariant not found.is_empty() and every point in found { @has(point) }
+    invariant every point: Point { not rest.has(point) or @has(point) }
+
+    latest = found[found.size - 1].as_clause(variables) else break
+    rest = rest.outside_clause(latest) catch TooHard {} { break }
+    found.push(rest.example() else break)
+  }
+
+  found
+}

@@ -1,0 +1,37 @@
+import ./notation
+import ./parser { parse }
+import ./samples { Sketch }
+
+fn region(text: Str) -> Region { everything().within(parse(text)) }
+
+fn examples_of(text: Str, variables: [Char]) -> List<Text> {
+  region(text).examples(variables, 3).map(point => notation.point(point, variables))
+}
+
+test "examples are small, and all different" {
+  expect examples_of("n odd", ['n']) == ["n = 1", "n = −1", "n = 3"]
+  expect examples_of("n > 50 or n = -4", ['n']) == ["n = −4", "n = 51", "n = 52"]
+  expect examples_of("a = 2 and 0 < b < 3", ['a', 'b']) == ["a = 2, b = 1", "a = 2, b = 2"]
+  expect examples_of("n > 3 and n < 4", ['n']) == []
+}
+
+test "regions are compared by their points, and not by how they're written" {
+  expect region("2 | n and 3 | n").equals(region("6 | n"))
+  expect region("4 | n").is_inside(region("n even"))
+  expect not region("n even").equals(region("4 | n"))
+}
+
+test "a region with too many pieces is given up on" {
+  many = "a = 1, 2, 3, 4, 5, 6, 7, 8, 9, 10, 11"
+  plane = region(many).within(parse(many.replace("a", "b")))
+  expect plane.within(parse(many.replace("a", "c"))) fails TooHard {}
+}
+
+test "a region has the points that its conditions allow" (kept: Sketch, cut: Sketch, more: Sketch) {
+  (first, second, third) = (kept.condition(), cut.condition(), more.condition())
+  rest = everything().within(first).outside(second).outside(third)
+  wanted =
+    samples.points().filter(p => first.holds(p) and not second.holds(p) and not third.holds(p))
+  expect samples.points().filter(point => rest.has(point)) == wanted
+  expect rest.is_empty() == wanted.is_empty()
+}
