@@ -18,8 +18,8 @@ fn Block.narrowed(self, fact: Fact) -> Block? {
     every point: Point { is_in(result, point) == (@has(point) and fact.holds(point)) }
   }
 
-  if @facts.has(fact) { return copy self }
-  facts = @facts + [fact]
+  var facts = copy @facts
+  if not facts.has(fact) { facts.push(fact) }
   if fact.holds(@example) { return Block { facts, example: copy @example } }
 
   // A fact is about one variable, so the example's other variables can stay as they are.
@@ -176,7 +176,7 @@ pub fn Region.outside(self, condition: Condition) -> Region {
     }
   }
 
-  var rest = self
+  var rest = copy self
   for at, clause in condition.clauses {
     invariant every point: Point {
       rest.has(point)

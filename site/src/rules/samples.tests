@@ -1,5 +1,8 @@
-// Small conditions for generated tests. They have few variables and constants, so they often meet.
+// Conditions and outlines for tests. Generated ones have few variables and constants, so that
+// they often meet.
+import ./cases { Case }
 import ./conditions { Comparison, Condition, Fact, Point, Rule, leaves }
+import ./parser { parse }
 
 pub type Near = Int where -2 <= it <= 2
 pub type Few = Int where 2 <= it <= 4
@@ -39,4 +42,50 @@ pub fn points() -> List<Point> {
   }
 
   all
+}
+
+// Reads an outline that has a case on each line, indented by two spaces for each level. A line may
+// have reasoning after a colon, and ends with ✓ if it's marked. A case's id is its line's position.
+pub fn outline(text: Str) -> Case {
+  var root = Case { condition: conditions.always() }
+  for id, line in text.lines() {
+    depth = (line.size - line.trim().size) / 2
+    (condition, reasoning) = (line.strip_suffix("✓") else line).cut(':')
+    case = Case {
+      id,
+      condition: parse(condition) catch mistake { panic("{mistake.advice}") },
+      reasoning: (reasoning else "").trim(),
+      is_marked: line.ends_with("✓"),
+    }
+
+    if id == 0 { root = case } else { attach(edit root, case, depth) }
+  }
+
+  root
+}
+
+fn attach(edit parent: Case, take case: Case, depth: Int) {
+  if depth <= 1 or parent.cases.is_empty() { return parent.cases.push(case) }
+  attach(edit parent.cases[parent.cases.size - 1], case, depth - 1)
+}
+
+pub type Depth = Int where 1 <= it <= 3
+
+// An entry with `has_opposite` also gets a sibling that covers the rest, or few would be complete.
+pub data Entry { depth: Depth, sketch: Sketch, is_marked: Bool, has_opposite: Bool }
+
+pub fn generated(assumption: Sketch?, entries: [Entry]) -> Case {
+  var root = Case { condition: assumption?.condition() else conditions.always() }
+  for at, entry in entries[..min(entries.size, 6)] {
+    condition = entry.sketch.condition()
+    if entry.has_opposite {
+      opposite = Condition { clauses: condition.facts().map(fact => [fact.opposite()].list()) }
+      attach(edit root, Case { id: 2 * at + 1, condition: opposite, is_marked: true }, entry.depth)
+    }
+
+    case = Case { id: 2 * at + 2, condition, reasoning: "<{at}>", is_marked: entry.is_marked }
+    attach(edit root, case, entry.depth)
+  }
+
+  root
 }

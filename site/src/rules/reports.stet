@@ -1,0 +1,143 @@
+// What the page says about one case. The claims on Report are the page's promises, and hold at
+// every depth.
+import ./cases { Case }
+import ./conditions { Condition, Point }
+import ./regions { Region }
+import ./search { TooHard }
+import ./splits { Overlap }
+
+const examples_per_gap = 3
+
+pub type Status =
+  | impossible  // No integers satisfy this case and those above it.
+  | unproved    // It isn't split, and it isn't marked as proved.
+  | marked      // It isn't split, and its author has marked it as proved.
+  | has_gap     // Its cases miss some integers.
+  | waiting     // Its cases cover it, but one of them isn't settled.
+  | complete    // Its cases cover it, and they're all settled.
+  | undecided   // The question was too large to answer.
+
+pub fn Status.is_settled(self) -> Bool { self is :impossible | :marked | :complete }
+
+pub type Report {
+  pub readonly key id: Int,
+  pub readonly condition: Condition,
+  pub readonly is_marked: Bool,
+  // The conditions from the top of the outline down to this case's own.
+  pub readonly assumptions: List<Condition>,
+  pub readonly status: Status,
+  pub readonly missed: List<Point>,
+  pub readonly overlaps: List<Overlap>,
+  pub readonly cases: List<Report>,
+}
+  // Each case inherits the assumptions above it.
+  claim every child in @cases { child.assumptions == @assumptions + [child.condition] }
+
+  // A gap comes with integers that satisfy the parent and none of its children.
+  claim (@status == :has_gap) == not @missed.is_empty()
+  claim every point in @missed { is_missed(@assumptions, @cases, point) }
+
+  // A parent is complete only when its cases cover it, and each possible one is proved.
+  claim if @status is :waiting | :complete {
+    (every point: Point { not is_missed(@assumptions, @cases, point) })
+      and (@status == :complete) == @cases.all(child => child.status.is_settled())
+  }
+
+  claim if @status is :has_gap | :waiting | :complete { not @cases.is_empty() }
+  claim if @status is :unproved | :marked {
+    @cases.is_empty() and @is_marked == (@status == :marked)
+  }
+
+  // A case is called impossible exactly when no integers reach it.
+  claim if @status != :undecided {
+    (@status == :impossible) == every point: Point { not admits(@assumptions, point) }
+  }
+
+  // Every overlap is reported.
+  claim if @status is :has_gap | :waiting | :complete {
+    every later in 0..@cases.size {
+      every earlier in 0..later {
+        splits.lists(@overlaps, earlier, later) or every point: Point {
+          not (admits(@cases[later].assumptions, point) and @cases[earlier].condition.holds(point))
+        }
+      }
+    }
+  }
+
+  // An overlap comes with integers that satisfy the parent and both children.
+  claim every it in @overlaps {
+    admits(@assumptions, it.example)
+      and it.earlier < it.later < @cases.size
+      and @cases[it.earlier].condition.holds(it.example)
+      and @cases[it.later].condition.holds(it.example)
+  }
+
+pub spec fn admits(assumptions: [Condition], point: Point) -> Bool {
+  assumptions.all(condition => condition.holds(point))
+}
+
+spec fn is_missed(assumptions: [Condition], children: [Report], point: Point) -> Bool {
+  admits(assumptions, point) and not children.any(child => child.condition.holds(point))
+}
+
+// The region, if it could be worked out, has just the points that the assumptions admit.
+pub spec fn describes(region: Region?, assumptions: [Condition]) -> Bool {
+  if region is some(known) {
+    every point: Point { known.has(point) == admits(assumptions, point) }
+  }
+}
+
+data Verdict { status: Status, missed: List<Point> = [], overlaps: List<Overlap> = [] }
+
+// Judges a case whose own cases have been judged.
+pub fn judge(
+  case: Case,
+  take assumptions: List<Condition>,
+  allowed: Region?,
+  take children: List<Report>,
+) -> Report {
+  proved require describes(allowed, assumptions)
+  proved require every child in children { child.assumptions == assumptions + [child.condition] }
+  claim result.id == case.id and result.condition == case.condition
+  claim result.is_marked == case.is_marked
+  claim result.assumptions == old assumptions and result.cases == old children
+
+  variables = conditions.variables_of(
+    assumptions.flat_map(it => it.facts()) + children.flat_map(it => it.condition.facts())
+  )
+  verdict = match allowed {
+    none => Verdict { status: :undecided }
+    some(region) if region.is_empty() => Verdict { status: :impossible }
+    some(_) if children.is_empty() => Verdict {
+      status: if case.is_marked { :marked } else { :unproved },
+    }
+    some(region) => judge_split(region, children, variables) catch TooHard {} {
+      Verdict { status: :undecided }
+    }
+  }
+
+  Report {
+    id: case.id,
+    condition: case.condition,
+    is_marked: case.is_marked,
+    assumptions,
+    status: verdict.status,
+    missed: verdict.missed,
+    overlaps: verdict.overlaps,
+    cases: children,
+  }
+}
+
+fn judge_split(allowed: Region, children: [Report], variables: [Char]) -> Verdict {
+  branches = children.map(child => child.condition)
+  missed = splits.gap(allowed, branches).examples(variables, examples_per_gap)
+  status: Status = if not missed.is_empty() {
+    :has_gap
+  } else if children.all(child => child.status.is_settled()) {
+    :complete
+  } else {
+    :waiting
+  }
+
+  Verdict { status, missed, overlaps: splits.overlaps(allowed, branches) }
+}

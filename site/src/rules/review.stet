@@ -1,0 +1,73 @@
+// Judges a whole outline, from the top down.
+import ./cases { Case }
+import ./conditions { Condition, Point }
+import ./regions { Region }
+import ./reports { Report, admits, describes }
+import ./search { TooHard }
+
+// The report has the outline's own cases, conditions and marks, in the same order.
+spec fn mirrors(report: Report, case: Case) -> Bool {
+  report.id == case.id
+    and report.condition == case.condition
+    and report.is_marked == case.is_marked
+    and report.cases.size == case.cases.size
+    and every at in 0..case.cases.size { mirrors(report.cases[at], case.cases[at]) }
+}
+
+// These integers can be followed down to a case that its author has marked as proved.
+spec fn reaches_a_mark(case: Case, point: Point) -> Bool {
+  case.condition.holds(point)
+    and if case.cases.is_empty() {
+      case.is_marked
+    } else {
+      any child in case.cases { reaches_a_mark(child, point) }
+    }
+}
+
+pub fn review(root: Case) -> Report {
+  claim mirrors(result, root) and result.assumptions == [root.condition]
+
+  // The harm to rule out is that a student is told they're done while some integers have no proof.
+  claim if result.status.is_settled() {
+    every point: Point {
+      not root.condition.holds(point) or reaches_a_mark(root, point)
+    }
+  }
+
+  review_case(root, [], regions.everything())
+}
+
+// `inherited` is the region that `above` describes, or none if that was too hard to work out.
+fn review_case(case: Case, above: [Condition], inherited: Region?) -> Report {
+  proved require describes(inherited, above)
+  claim mirrors(result, case) and result.assumptions == above + [case.condition]
+  claim if result.status.is_settled() {
+    every point: Point {
+      not admits(result.assumptions, point) or reaches_a_mark(case, point)
+    }
+  }
+
+  assumptions = above + [case.condition]
+  allowed = narrow(inherited, case.condition)
+  var children = List<Report>()
+  for at, child in case.cases {
+    invariant children.size == at
+    invariant every done in 0..at {
+      mirrors(children[done], case.cases[done])
+        and children[done].assumptions == assumptions + [case.cases[done].condition]
+        and if children[done].status.is_settled() {
+          every point: Point {
+            not admits(children[done].assumptions, point) or reaches_a_mark(case.cases[done], point)
+          }
+        }
+    }
+
+    children.push(review_case(child, assumptions, allowed))
+  }
+
+  reports.judge(case, assumptions, allowed, children)
+}
+
+fn narrow(inherited: Region?, condition: Condition) -> Region? {
+  (try inherited).within(condition) catch TooHard {} { none }
+}

@@ -1,0 +1,64 @@
+import ./notation
+import ./reports { Status }
+import ./samples { Entry, Sketch, outline }
+
+fn statuses(report: Report) -> List<Status> {
+  [report.status] + report.cases.flat_map(child => statuses(child))
+}
+
+fn missed(report: Report, variables: [Char]) -> List<Text> {
+  report.missed.map(point => notation.point(point, variables))
+}
+
+test "positive and negative miss zero, however well they're proved" {
+  report = review(outline("always\n  n > 0 ✓\n  n < 0 ✓"))
+  expect statuses(report) == [:has_gap, :marked, :marked]
+  expect missed(report, ['n']) == ["n = 0"]
+}
+
+test "a case inherits what's assumed above it" {
+  report = review(outline("n > 1\n  n odd\n    n mod 4 = 1 ✓\n    n mod 4 = 2\n  n even ✓"))
+  expect statuses(report) == [:waiting, :has_gap, :marked, :impossible, :marked]
+  expect missed(report.cases[0], ['n']) == ["n = 3", "n = 7", "n = 11"]
+}
+
+test "an impossible case needs no mark, and a possible one does" {
+  expect review(outline("n > 0\n  n > 0 ✓\n  n < 0")).status == :complete
+  expect review(outline("n > 0\n  n > 0 ✓\n  n = 5")).status == :waiting
+}
+
+test "a mark on a case that has been split doesn't count" {
+  expect review(outline("always ✓\n  n odd ✓\n  n even")).status == :waiting
+  expect review(outline("always ✓\n  n odd ✓")).status == :has_gap
+}
+
+test "an overlap is reported only where the parent allows it, and doesn't spoil the proof" {
+  report = review(outline("n != 5\n  n <= 0 ✓\n  0 <= n <= 5 ✓\n  n >= 5 ✓"))
+  expect report.overlaps.map(it => (it.earlier, it.later, it.example.at('n'))) == [(0, 1, 0)]
+  expect report.status == :complete
+}
+
+test "what's too hard to decide is never complete" {
+  report = review(outline("always\n  n mod 997 = 1 ✓\n  n mod 991 = 2 ✓\n  n != 0 ✓\n  n = 0 ✓"))
+  expect report.status == :undecided
+}
+
+// This judges by trying every point, and shares nothing with regions.
+fn plain_statuses(case: Case, inherited: [Point]) -> List<Status> {
+  allowed = inherited.filter(point => case.condition.holds(point))
+  below = case.cases.map(child => plain_statuses(child, allowed))
+  var status = Status.complete
+  if below.any(it => it[0] is :unproved | :has_gap | :waiting) { status = :waiting }
+  if allowed.any(point => not case.cases.any(it => it.condition.holds(point))) { status = :has_gap }
+  if case.cases.is_empty() {
+    status = if case.is_marked { :marked } else { :unproved }
+  }
+
+  if allowed.is_empty() { status = :impossible }
+  [status] + below.flat_map(it => it)
+}
+
+test "it agrees with trying every point" (assumption: Sketch?, entries: List<Entry>) {
+  root = samples.generated(assumption, entries)
+  expect statuses(review(root)) == plain_statuses(root, samples.points())
+}
