@@ -1,0 +1,62 @@
+import ./notation
+import ./parser { parse }
+import ./samples { Sketch }
+
+fn draft(assumption: Str, branches: [Str]) -> Text {
+  found = remaining_case([parse(assumption)], branches.map(text => parse(text)))
+  notation.condition(found else return "none")
+}
+
+test "a draft is worded as a person would word it" {
+  expect draft("always", ["n > 0", "n < 0"]) == "n = 0"
+  expect draft("always", ["n even"]) == "n is odd"
+  expect draft("always", ["n = 0"]) == "n ≠ 0"
+  expect draft("always", ["n < 0", "n = 0", "n = 1"]) == "n > 1"
+  expect draft("always", ["n > 9", "n = 9"]) == "n < 9"
+  expect draft("always", ["n > 9", "n < 0"]) == "0 ≤ n ≤ 9"
+  expect draft("always", ["0 <= n <= 9"]) == "n < 0 or n > 9"
+  expect draft("always", ["3 | n"]) == "n ≢ 0 (mod 3)"
+  expect draft("always", ["3 | n", "n mod 3 = 1"]) == "n ≡ 2 (mod 3)"
+  expect draft("always", ["2 | n", "3 | n"]) == "n ≡ 1, 5 (mod 6)"
+  expect draft("always", ["2 | n", "3 | n", "n % 4 = 1", "n % 6 = 5"]) == "n ≡ 7 (mod 12)"
+  expect draft("always", ["a even and b even", "a odd"]) == "a is even and b is odd"
+  expect draft("always", ["a > 0 and b > 0"]) == "a ≤ 0 or b ≤ 0"
+  expect draft("always", ["n odd", "n even"]) == "none"
+}
+
+test "a draft uses what's inherited, but doesn't repeat it" {
+  expect draft("n odd", ["n mod 4 = 1"]) == "n ≡ 3 (mod 4)"
+  expect draft("3 ∤ n", ["n even"]) == "n is odd"
+  expect draft("n >= 0 and m > 5", ["n > 0"]) == "n = 0"
+  expect draft("a odd or b odd", ["a odd"]) == "a is even"
+  expect draft("1 <= n <= 9", ["2 | n", "3 | n", "n < 2"]) == "n = 5 or n = 7"
+}
+
+test "a draft near the largest constant can still be written" {
+  expect draft("n > 999999999", ["n even"]) == "n is odd"
+  expect draft("always", ["n <= 1000000000"]) == "n > 1000000000"
+}
+
+test "trimming takes one case's integers out of another" {
+  rest = trimmed([], parse("n >= 0"), parse("n <= 0"))
+  expect rest.map(it => notation.condition(it)) == "n > 0"
+  expect trimmed([], parse("4 | n"), parse("n even")) is none
+}
+
+test "a conflict names only the assumptions that clash" {
+  clash = conflict([parse("n > 0"), parse("n odd"), parse("m < 9"), parse("n mod 4 = 2")])
+  expect clash.map(it => notation.condition(it)) == ["n is odd", "n ≡ 2 (mod 4)"]
+}
+
+test "a draft fills the gap exactly, even after it's written out and read back" (
+  assumption: Sketch,
+  first: Sketch,
+  second: Sketch,
+) {
+  branches = [first.condition(), second.condition()]
+  found = remaining_case([assumption.condition()], branches) else return
+  again = parse(notation.condition(found))
+  for point in samples.points().filter(point => assumption.condition().holds(point)) {
+    expect again.holds(point) == not branches.any(branch => branch.holds(point))
+  }
+}

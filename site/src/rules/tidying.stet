@@ -1,0 +1,116 @@
+// Rewrites a clause the way that a person would put it. Nothing here is trusted, since wording.stet
+// checks whatever it proposes.
+import ./conditions { Clause, Constant, Divisor, Fact, Rule, leaves }
+import ./search
+
+const most_listed_values = 3
+
+// Returns clauses that together mean the same as this one.
+pub fn tidy(clause: Clause) -> List<Clause> {
+  var clauses: List<Clause> = [[]]
+  for variable in conditions.variables_of(clause) {
+    choices = tidy_rules(conditions.rules_about(clause, variable))
+    clauses = clauses.flat_map(start => {
+      choices.map(rules => start + rules.map(rule => Fact { variable, rule }))
+    })
+  }
+
+  clauses
+}
+
+fn tidy_rules(rules: [Rule]) -> List<List<Rule>> {
+  if few_values(rules) is some(values) {
+    return values.map(value => [Rule.compare(:equal, value)].list())
+  }
+
+  comparisons = rules.filter(rule => rule is :compare(_, _))
+  remainders = rules.filter(rule => rule is not :compare(_, _))
+  [tightened(comparisons) + merged(remainders)]
+}
+
+// All the values that pass, if there are few enough to list.
+fn few_values(rules: [Rule]) -> List<Constant>? {
+  var values = List<Constant>(), remaining = rules.list()
+  while search.solve(remaining) is some(found) {
+    if values.size == most_listed_values { return none }
+    value = try Constant.of(found)
+    values.push(value)
+    remaining.push(:compare(:unequal, value))
+  }
+
+  values.sorted()
+}
+
+// Moves each bound past the values that are ruled out beside it, so n ≥ 0 and n ≠ 0 gains n > 0.
+fn tightened(comparisons: [Rule]) -> List<Rule> {
+  var holes = List<Constant>()
+  for rule in comparisons {
+    if rule is :compare(:unequal, hole) { holes.push(hole) }
+  }
+
+  holes.sort()
+  var rules = comparisons.list()
+  for hole in holes {
+    if rules.any(rule => is_lower_bound(rule) and not rule.holds(hole - 1)) {
+      rules.push(:compare(:greater, hole))
+    }
+  }
+
+  for hole in reverse holes {
+    if rules.any(rule => is_upper_bound(rule) and not rule.holds(hole + 1)) {
+      rules.push(:compare(:less, hole))
+    }
+  }
+
+  rules
+}
+
+fn is_lower_bound(rule: Rule) -> Bool { rule is :compare(:greater | :at_least, _) }
+fn is_upper_bound(rule: Rule) -> Bool { rule is :compare(:less | :at_most, _) }
+
+// Joins rules about remainders into one, which has the smallest divisor that will do.
+fn merged(rules: [Rule]) -> List<Rule> {
+  period = search.period_of(rules)
+  passing = List.filled_by(period, value => search.passes(rules, value))
+  if passing.all(passes => passes) { return [] }
+  divisor = Divisor.of(shortest_repeat(passing)) else return rules.list()
+  remainders = List.filled_by(divisor, value => Int(value))
+  wanted = remainders.filter(value => passing[value])
+  unwanted = remainders.filter(value => not passing[value])
+  [
+    if wanted.size <= unwanted.size {
+      leaves(divisor, wanted)
+    } else {
+      leaves(divisor, unwanted).opposite()
+    },
+  ]
+}
+
+fn shortest_repeat(pattern: [Bool]) -> Int {
+  for size in 1..pattern.size {
+    if pattern.size % size == 0 and pattern[size..] == pattern[..pattern.size - size] {
+      return size
+    }
+  }
+
+  pattern.size
+}
+
+// Puts each variable's lower bound just before its upper one, so that they read as a range.
+pub fn in_reading_order(clause: Clause) -> Clause {
+  clause.sorted_by(
+    fact => (fact.variable, not is_lower_bound(fact.rule), not is_upper_bound(fact.rule))
+  )
+}
+
+// Roughly how much there is to read. The weights make "n ≢ 0 (mod 3)" lighter than
+// "n ≡ 1, 2 (mod 3)", but heavier than "n ≡ 3 (mod 4)".
+pub fn weight(clauses: [Clause]) -> Int {
+  clauses.sum(clause => {
+    clause.sum(fact => match fact.rule {
+      :compare(_, _) => 10
+      :leaves(listed) => 6 + 4 * listed.values.size
+      :avoids(listed) => 9 + 4 * listed.values.size
+    })
+  })
+}
