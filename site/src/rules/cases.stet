@@ -1,5 +1,5 @@
 // The outline of a proof, which is a tree of cases.
-import ./conditions { Condition, Fact }
+import ./conditions { Condition, Fact, Point }
 
 // The case at the top of an outline stands for the whole proof, and its condition is what the
 // theorem assumes. `is_marked` says that the author has marked the case as proved. That only counts
@@ -12,9 +12,24 @@ pub data Case {
   cases: List<Case> = [],
 }
 
+// These integers can be followed down to a case that isn't split, and whose mark is as given.
+pub spec fn lands(case: Case, point: Point, is_marked: Bool) -> Bool {
+  case.condition.holds(point)
+    and if case.cases.is_empty() {
+      case.is_marked == is_marked
+    } else {
+      any child in case.cases { lands(child, point, is_marked) }
+    }
+}
+
 // Every fact in this case's condition, and in those below it.
 pub fn Case.facts(self) -> List<Fact> { @condition.facts() + @facts_below() }
 
 pub fn Case.facts_below(self) -> List<Fact> { @cases.flat_map(child => child.facts()) }
 
 pub fn Case.variables(self) -> List<Char> { conditions.variables_of(@facts()) }
+
+// This case and all those below it, in the order that they're read.
+pub fn Case.flattened(self) -> List<Case> {
+  [Case { ..self, cases: [] }] + @cases.flat_map(child => child.flattened())
+}

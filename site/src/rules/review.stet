@@ -1,5 +1,5 @@
 // Judges a whole outline, from the top down.
-import ./cases { Case }
+import ./cases { Case, lands }
 import ./conditions { Condition, Point }
 import ./regions { Region }
 import ./reports { Report, admits, describes }
@@ -14,24 +14,12 @@ spec fn mirrors(report: Report, case: Case) -> Bool {
     and every at in 0..case.cases.size { mirrors(report.cases[at], case.cases[at]) }
 }
 
-// These integers can be followed down to a case that its author has marked as proved.
-spec fn reaches_a_mark(case: Case, point: Point) -> Bool {
-  case.condition.holds(point)
-    and if case.cases.is_empty() {
-      case.is_marked
-    } else {
-      any child in case.cases { reaches_a_mark(child, point) }
-    }
-}
-
 pub fn review(root: Case) -> Report {
   claim mirrors(result, root) and result.assumptions == [root.condition]
 
   // The harm to rule out is that a student is told they're done while some integers have no proof.
   claim if result.status.is_settled() {
-    every point: Point {
-      not root.condition.holds(point) or reaches_a_mark(root, point)
-    }
+    every point: Point { not root.condition.holds(point) or lands(root, point, true) }
   }
 
   review_case(root, [], regions.everything())
@@ -43,7 +31,7 @@ fn review_case(case: Case, above: [Condition], inherited: Region?) -> Report {
   claim mirrors(result, case) and result.assumptions == above + [case.condition]
   claim if result.status.is_settled() {
     every point: Point {
-      not admits(result.assumptions, point) or reaches_a_mark(case, point)
+      not admits(result.assumptions, point) or lands(case, point, true)
     }
   }
 
@@ -57,7 +45,7 @@ fn review_case(case: Case, above: [Condition], inherited: Region?) -> Report {
         and children[done].assumptions == assumptions + [case.cases[done].condition]
         and if children[done].status.is_settled() {
           every point: Point {
-            not admits(children[done].assumptions, point) or reaches_a_mark(case.cases[done], point)
+            not admits(children[done].assumptions, point) or lands(case.cases[done], point, true)
           }
         }
     }

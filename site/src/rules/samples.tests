@@ -2,6 +2,7 @@
 // they often meet.
 import ./cases { Case }
 import ./conditions { Comparison, Condition, Fact, Point, Rule, leaves }
+import ./notation
 import ./parser { parse }
 
 pub type Near = Int where -2 <= it <= 2
@@ -88,4 +89,16 @@ pub fn generated(assumption: Sketch?, entries: [Entry]) -> Case {
   }
 
   root
+}
+
+// The reverse of `outline`. A blank line in the reasoning is written as a slash.
+pub fn written(case: Case, indent: Str = "") -> Text {
+  reasoning = if case.reasoning.is_empty() {
+    ""
+  } else {
+    ": " + case.reasoning.replace("\n\n", " / ")
+  }
+
+  line = "{indent}{notation.condition(case.condition)}{reasoning}{if case.is_marked { " ✓" } else { "" }}"
+  ([line] + case.cases.map(child => written(child, indent: "{indent}  "))).join("\n")
 }

@@ -34,7 +34,15 @@ fn propose(target: Region, context: Region) -> Condition {
     if not is_covered(clause, clauses, context) { clauses.insert(at, clause) }
   }
 
-  Condition { clauses: clauses.map(clause => tidying.in_reading_order(clause)) }
+  var ordered = clauses.map(clause => tidying.in_reading_order(clause)).map(it => (place(it), it))
+  ordered.sort_by(it => it.0)
+  Condition { clauses: ordered.map(it => it.1) }
+}
+
+// Clauses are read in the order of their variables, and then along the number line.
+fn place(clause: Clause) -> (Char, Int) {
+  variable = clause.first()?.variable else ' '
+  (variable, regions.everything().within_clause(clause).example()?.at(variable) else 0)
 }
 
 fn is_covered(clause: Clause, others: List<Clause>, context: Region) -> Bool {

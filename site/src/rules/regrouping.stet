@@ -1,0 +1,93 @@
+// Rebuilds the cases below a parent so that one variable is split first. Nothing here is trusted,
+// since reorder.stet checks the result.
+//
+// The variable's values are sorted into classes that no condition tells apart. Each class becomes a
+// case, and gets a copy of the old outline with all that the class decides taken out.
+import ./cases { Case }
+import ./conditions { Condition, Fact }
+import ./notation
+import ./regions { Region }
+import ./wording
+
+// The values that share one copy of the outline.
+data Group { values: Region, outline: Case }
+
+// `allowed` is the region that the parent admits. The new cases' ids aren't unique.
+pub fn regroup(parent: Case, allowed: Region, variable: Char) -> Case {
+  line = values_in(allowed, variable)
+  stem = Case { condition: conditions.always(), cases: parent.cases }
+  var groups = List<Group>()
+  for values in classes(line, parent.facts_below().filter(fact => fact.variable == variable)) {
+    value = values.example()?.at(variable) else continue
+    outline = restricted(stem, allowed.within(values.condition()), variable, value) else continue
+    if edit groups.first_where(group => group.outline == outline) is some(group) {
+      group.values.add_all(values)
+    } else {
+      groups.push(Group { values, outline })
+    }
+  }
+
+  cases = groups.map(it => Case { ..it.outline, condition: wording.describe(it.values, line) })
+  Case { ..parent, reasoning: with_leftovers(parent, cases), cases }
+}
+
+// The values that the variable takes anywhere in the region.
+fn values_in(region: Region, variable: Char) -> Region {
+  clauses = region.blocks.map(block => block.facts.filter(fact => fact.variable == variable))
+  regions.everything().within(Condition { clauses })
+}
+
+fn classes(line: Region, facts: [Fact]) -> List<Region> {
+  var found: List<Region> = [line]
+  for fact in facts {
+    found = found.flat_map(class => {
+      halves = [class.within_clause([copy fact]), class.within_clause([fact.opposite()])]
+      if halves.any(half => half.is_empty()) { [class].list() } else { halves.list() }
+    })
+  }
+
+  found
+}
+
+// What's left of a case when the variable has this value. It's none if no integers get from here to
+// the bottom of the outline, so what was a gap stays one.
+fn restricted(case: Case, inherited: Region, variable: Char, value: Int) -> Case? {
+  allowed = inherited.within(case.condition)
+  if allowed.is_empty() { return none }
+  rest = substituted(case.condition, variable, value)
+  condition = if rest.is_always() { case.condition } else { rest }
+  if case.cases.is_empty() { return Case { ..case, condition } }
+
+  cases = case.cases.filter_map(child => restricted(child, allowed, variable, value))
+  if cases.is_empty() { return none }
+
+  // A split into one case that covers everything is no split, so that case is folded in.
+  if cases is [only] and allowed.outside(only.condition).is_empty() {
+    return Case { ..only, condition, reasoning: joined([case.reasoning, only.reasoning]) }
+  }
+
+  Case { ..case, condition, is_marked: false, cases }
+}
+
+fn substituted(condition: Condition, variable: Char, value: Int) -> Condition {
+  clauses = condition.clauses
+    .filter(clause => clause.all(fact => fact.variable != variable or fact.rule.holds(value)))
+    .map(clause => clause.filter(fact => fact.variable != variable))
+  Condition { clauses }
+}
+
+// An impossible case has no place in the new outline, so what was written in it moves up to the
+// parent.
+fn with_leftovers(parent: Case, new_cases: [Case]) -> Text {
+  kept = new_cases.flat_map(case => case.flattened())
+  leftovers = parent.cases
+    .flat_map(case => case.flattened())
+    .filter(case => not case.reasoning.is_blank())
+    .filter(case => not kept.any(it => it.reasoning.contains(case.reasoning)))
+    .map(case => "From the case “{notation.condition(case.condition)}”: {case.reasoning}")
+  joined([parent.reasoning] + leftovers)
+}
+
+fn joined(paragraphs: [Text]) -> Text {
+  paragraphs.filter(text => not text.is_blank()).join("\n\n")
+}
