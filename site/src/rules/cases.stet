@@ -33,3 +33,24 @@ pub fn Case.variables(self) -> List<Char> { conditions.variables_of(@facts()) }
 pub fn Case.flattened(self) -> List<Case> {
   [Case { ..self, cases: [] }] + @cases.flat_map(child => child.flattened())
 }
+
+pub fn Case.ids(self) -> List<Int> { [@id] + @cases.flat_map(child => child.ids()) }
+
+// The position at each level on the way down to the case that has this id.
+pub fn Case.path_to(self, id: Int) -> List<Size>? {
+  if @id == id { return [] }
+  for at, child in @cases {
+    if child.path_to(id) is some(rest) { return [at] + rest }
+  }
+
+  none
+}
+
+// Gives new ids to all the cases below this one, counting up from `next_id`.
+pub fn Case.renumber_below(edit self, edit next_id: Int) {
+  for edit child in @cases {
+    child.id = next_id
+    next_id += 1
+    child.renumber_below(edit next_id)
+  }
+}

@@ -1,0 +1,65 @@
+import ./parser { parse }
+import ./samples { outline }
+
+fn after(text: Str, changes: [Change]) -> Text {
+  var it = Proof("", outline(text))
+  for change in changes { it = it.after(change) }
+  samples.written(it.root)
+}
+
+test "cases are added, written in, marked, moved and removed" {
+  changes: List<Change> = [
+    :add(0, [parse("n < 0"), parse("n = 0"), parse("n > 0")]),
+    :add(3, [parse("n odd")]),
+    :write(4, "Why."),
+    :mark(4, true),
+    :move(3, 0),
+    :remove(1),
+  ]
+
+  expect after("always", changes) == "always\n  n > 0\n    n is odd: Why. ✓\n  n = 0"
+}
+
+test "a case that gains integers loses its mark, and one that doesn't keeps it" {
+  before = "always\n  n > 0\n    n odd ✓\n    n even ✓"
+  expect after(before, [:recondition(1, parse("n >= 0"))])
+    == "always\n  n ≥ 0\n    n is odd ✓\n    n is even"
+  expect after(before, [:recondition(1, parse("n > 5"))])
+    == "always\n  n > 5\n    n is odd ✓\n    n is even ✓"
+}
+
+test "integers that the parent rules out aren't a gain, until the parent lets them in" {
+  before = "n > 0\n  0 < n < 9 ✓"
+  expect after(before, [:recondition(1, parse("n < 9"))]) == "n > 0\n  n < 9 ✓"
+  expect after(before, [:recondition(1, parse("n < 9")), :recondition(0, parse("always"))])
+    == "always\n  n < 9"
+}
+
+test "splitting a case takes its mark away for good" {
+  expect after("always ✓", [:add(0, [parse("n odd")]), :remove(1)]) == "always"
+}
+
+test "a change to a case that has gone is refused" {
+  expect after("always\n  n odd", [:remove(1), :remove(1)]) fails Refusal.no_such_case
+  expect after("always", [:remove(0)]) fails Refusal.no_such_case
+}
+
+test "an outline can't grow past its limits" {
+  odd = parse("n odd")
+  expect after("always", [:add(0, List.filled(300, odd))]).lines().size == 301
+  expect after("always", [:add(0, List.filled(301, odd))]) fails Refusal.too_large
+  nested = List.filled_by(9, id => Change.add(id, [copy odd]))
+  expect after("always", nested[..8]).lines().size == 9
+  expect after("always", nested) fails Refusal.too_large
+}
+
+test "a reordering that would leave no cases is refused" {
+  expect after("a > 0\n  a < 0 and b odd", [:split_first_on(0, 'b')]) fails Refusal.cannot_reorder
+}
+
+test "a proof reads back from JSON, unless two cases share an id" {
+  saved = Proof("Claim", outline("n > 0\n  n mod 3 = 1, 2: Why. ✓\n  3 | n"))
+  text = json.encode_deep(saved)
+  expect json.try_decode<Proof>(text) == saved
+  expect json.try_decode<Proof>(text.replace(`"id":2`, `"id":1`)) is none
+}
