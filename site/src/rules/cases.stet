@@ -54,3 +54,17 @@ pub fn Case.renumber_below(edit self, edit next_id: Int) {
     child.renumber_below(edit next_id)
   }
 }
+
+pub fn Case.find(self, id: Int) -> Case? {
+  if @id == id { return self }
+  for child in @cases {
+    if child.find(id) is some(found) { return found }
+  }
+
+  none
+}
+
+pub fn Case.without_reasoning(self) -> Case {
+  cases = @cases.map(child => child.without_reasoning())
+  Case { id: @id, condition: @condition, is_marked: @is_marked, cases }
+}

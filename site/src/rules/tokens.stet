@@ -38,7 +38,7 @@ pub fn read(text: Str) -> List<Token> {
   tokens
 }
 
-fn is_letter(c: Char) -> Bool { c is 'a'..='z' | 'A'..='Z' | 'α'..='ω' }
+pub fn is_letter(c: Char) -> Bool { c is 'a'..='z' | 'A'..='Z' | 'α'..='ω' }
 
 fn run_of(text: Str, belongs: fn(Char) -> Bool) -> Str {
   var size = 0

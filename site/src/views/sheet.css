@@ -1,0 +1,10 @@
+.paper { min-width: 0; padding: 1.75rem 2rem 2rem; box-shadow: 0 2px 12px #0000000a }
+
+h2 { margin: 0; font: italic 600 1.1rem/1.75rem var(--font-serif); letter-spacing: 0 }
+h2::after { content: "." }
+
+.theorem { margin-bottom: 1rem; padding-bottom: 1rem; border-bottom: 1px solid var(--rule) }
+.theorem .statement { font: 1.5rem/1.3 var(--font-serif) }
+
+.hypothesis { margin: 0; font: 1.05rem/1.75rem var(--font-serif) }
+.hypothesis :global(.math) { font-size: 1em }
