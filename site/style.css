@@ -13,7 +13,7 @@
   --overlap-ink: light-dark(#835800, #e8bd66);
 }
 
-body { background: var(--desk) }
+html, body { background: var(--desk) }
 
 .math { font-family: var(--font-serif); font-size: 1.08em }
 .math var { font-style: italic }
@@ -50,3 +50,20 @@ body { background: var(--desk) }
 .app > main { padding-bottom: 4rem }
 
 .panel { background: var(--paper); border: 1px solid var(--rule); border-radius: 10px }
+
+/* A field that looks like writing on the page until it's pointed at. */
+textarea.prose {
+  display: block;
+  width: calc(100% + 0.4rem);
+  min-height: 0;
+  max-height: none;
+  margin-left: -0.4rem;
+  padding: 0.2rem 0.4rem;
+  border: 0;
+  background: none;
+  box-shadow: none;
+  resize: none;
+}
+
+textarea.prose:hover, textarea.prose:focus { background: color-mix(in srgb, var(--desk) 60%, transparent) }
+textarea.prose::placeholder { font-style: italic }

@@ -1,14 +1,59 @@
 // An outline for proofs by cases, which finds the integers that an argument has missed.
+import icons { Icon }
+import widgets/shortcuts
+import widgets/toasts
+import widgets/tooltips
+import ./state/desk
 import ./views/sheet { Sheet }
 
+type Shortcut = undo | redo
+
+const commands: List<shortcuts.Command<Shortcut>> = [
+  shortcuts.Command { id: :undo, label: "Undo", keys: "mod+z" },
+  shortcuts.Command { id: :redo, label: "Redo", keys: "mod+shift+z" },
+]
+
 view Page() {
-  <div class="app">
+  var listener = shortcuts.Listener()
+
+  <div
+    class="app"
+    on.keydown={match @listener.press(event, commands) {
+      some(:undo) => desk.step_back()
+      some(:redo) => desk.step_forward()
+      none => {}
+    }}
+  >
     <header class="bar">
       <h1>
         <span class="logo" aria-hidden="true"><i></i><i></i><i></i><i></i></span>
         "Have all cases been covered?"
       </h1>
+      <History/>
     </header>
     <main><Sheet/></main>
+    <toasts.ToastList/>
+    <tooltips.Tooltips/>
   </div>
+}
+
+view History() {
+  <button
+    class="ghost icon"
+    aria-label="Undo the last change"
+    data-tip="Undo"
+    disabled={not desk.can_undo}
+    on.click={desk.step_back()}
+  >
+    <Icon name={icons.undo_2}/>
+  </button>
+  <button
+    class="ghost icon"
+    aria-label="Redo the change"
+    data-tip="Redo"
+    disabled={not desk.can_redo}
+    on.click={desk.step_forward()}
+  >
+    <Icon name={icons.redo_2}/>
+  </button>
 }

@@ -1,9 +1,21 @@
 // The proof that's open, and what follows from it.
+import extra/undo
+import widgets/toasts
 import ../examples { Example }
 import ../rules/contents { Entry }
+import ../rules/proofs { Change, Proof }
 import ../rules/review
 
 pub var proof = Example.signs.proof()
+
+var history = undo.History<Proof>.new(max_steps: 200)
+
+// The field that the latest change was typed into. A run of typing is undone as one step.
+var typing_in: Field? = none
+type Field = statement | reasoning(id: Int)
+
+pub live can_undo = @history.can_undo()
+pub live can_redo = @history.can_redo()
 
 // The review reads only this, so typing some reasoning doesn't set it off.
 pub live skeleton = @proof.root.without_reasoning()
@@ -16,3 +28,59 @@ live reasonings = Map.of(@proof.root.flattened(), case => (case.id, case.reasoni
 
 pub fn entry(id: Int) -> Entry? { @entries_by_id.get(id) }
 pub fn reasoning(id: Int) -> Text { @reasonings.get(id) else "" }
+
+// Makes a change as a step that can be undone. If it's refused, this says why and returns false.
+pub fn change(wanted: Change) -> ignorable Bool {
+  changed = @proof.after(wanted) catch refusal {
+    toasts.show(refusal.message, kind: :error)
+    return false
+  }
+
+  if changed == @proof { return true }
+  field = field_of(wanted)
+  if field is none or field != @typing_in { @history.record(@proof) }
+  marks_lost = mark_count(@proof) - mark_count(changed)
+  become(changed)
+  @typing_in = field
+  if wanted is :remove(_) { offer_undo("The case was removed.") }
+  if wanted is :recondition(_, _) and marks_lost > 0 {
+    offer_undo(
+      "{marks_lost.with_noun("case", "cases")} gained integers, and will need marking again."
+    )
+  }
+
+  true
+}
+
+fn field_of(wanted: Change) -> Field? {
+  match wanted {
+    :restate(_) => Field.statement
+    :write(id, _) => Field.reasoning(id)
+    else => none
+  }
+}
+
+fn mark_count(it: Proof) -> Int { it.root.flattened().count(case => case.is_marked) }
+
+pub fn step_back() {
+  var earlier = @proof
+  if @history.undo(edit earlier) { become(earlier) }
+}
+
+pub fn step_forward() {
+  var later = @proof
+  if @history.redo(edit later) { become(later) }
+}
+
+// Any change takes away the offer of an Undo, which would otherwise undo the wrong thing.
+fn become(take changed: Proof) {
+  offer_undo.stop()
+  @typing_in = none
+  @proof = changed
+}
+
+action offer_undo(notice: Text) {
+  restart if running
+
+  if await toasts.show_with_button(notice, "Undo") { step_back() }
+}

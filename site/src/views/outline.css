@@ -12,6 +12,14 @@
 
 .reasoning { font: 1.05rem/1.45 var(--font-serif) }
 
-.standing { margin-left: auto; color: var(--muted-foreground); font-size: 0.85rem; font-weight: 500 }
+.condition { padding: 0 0.25rem; border-radius: 4px; font: inherit; text-align: left }
+.condition:hover { background: var(--desk) }
+
+.tools { display: flex; align-items: center; gap: 0.1rem; margin-left: auto }
+.tools button, .add { color: var(--muted-foreground) }
+
+.mark { display: flex; align-items: center; gap: 0.4rem; cursor: pointer }
+
+.mark, .standing { margin-right: 0.5rem; white-space: nowrap; color: var(--muted-foreground); font-size: 0.85rem; font-weight: 500 }
 .standing[data-status=has_gap] { color: var(--gap-ink) }
 .standing[data-status=complete] { color: var(--good-ink) }

@@ -1,14 +1,25 @@
 // The nested cases.
+import icons { Icon }
 import ../rules/contents { Entry }
 import ../rules/reports { Report }
 import ../state/desk
 import ./badge { Badge }
+import ./composer { Composer }
+import ./condition_form { ConditionEditor }
 import ./findings { Coverage, Impossible }
 import ./math { Formula, Formulas }
 
 // All that comes under a case's heading. The whole proof has one of these too.
-pub view Body(report: Report) {
-  <p class="reasoning">{desk.reasoning(report.id)}</p>
+pub view Body(report: Report, entry: Entry, edit is_adding: Bool) {
+  <textarea
+    class="prose reasoning"
+    id="reasoning-{report.id}"
+    rows="1"
+    aria-label="Reasoning for {entry.name()}"
+    placeholder={prompt(report)}
+    value={desk.reasoning(report.id)}
+    on.input={desk.change(:write(report.id, value))}
+  ></textarea>
   if report.status == :impossible { <Impossible report={report}/> }
   if not report.cases.is_empty() {
     <ul class="cases">
@@ -16,37 +27,107 @@ pub view Body(report: Report) {
         <li><CaseView report={child}/></li>
       }
     </ul>
-    <Coverage report={report}/>
+  }
+  <Coverage report={report} entry={entry}/>
+  if @is_adding {
+    <Composer
+      parent={report}
+      on.close={
+        @is_adding = false
+        Window.focus("add-{report.id}")
+      }
+    />
   }
 }
 
+fn prompt(report: Report) -> Str {
+  if report.status == :impossible { return "Add a remark, if you like…" }
+  if report.cases.is_empty() { "Write your reasoning…" } else { "Write what its cases share…" }
+}
+
 view CaseView(report: Report) {
+  var is_editing = false
+  var is_adding = false
+
   entry = desk.entry(report.id) else return
   inherited = report.assumptions[..report.assumptions.size - 1].filter(it => not it.is_always())
 
   <section class="case" id="case-{report.id}" data-status={report.status}>
     <header>
       <Badge entry={entry}/>
-      <h3><Formula condition={report.condition}/></h3>
+      <h3>
+        <button
+          class="plain condition"
+          id="condition-{report.id}"
+          data-tip="Change this condition"
+          on.click={@is_editing = not @is_editing}
+        >
+          <Formula condition={report.condition}/>
+        </button>
+      </h3>
       if not inherited.is_empty() {
         <span class="given">"given " <Formulas conditions={inherited}/></span>
       }
-      <Standing entry={entry}/>
+      <div class="tools">
+        <Standing report={report} entry={entry}/>
+        <AddButton report={report} entry={entry} on.click={@is_adding = not @is_adding}/>
+        <button
+          class="ghost icon small"
+          aria-label="Remove {entry.name()}"
+          data-tip="Remove this case"
+          on.click={desk.change(:remove(report.id))}
+        >
+          <Icon name={icons.trash}/>
+        </button>
+      </div>
     </header>
-    <div class="body"><Body report={report}/></div>
+    <div class="body">
+      if @is_editing {
+        <ConditionEditor
+          report={report}
+          label="Condition of {entry.name()}"
+          on.close={@is_editing = false}
+        />
+      }
+      <Body report={report} entry={entry} is_adding={edit @is_adding}/>
+    </div>
   </section>
 }
 
-view Standing(entry: Entry) {
-  <span class="standing" data-status={entry.status}>
-    match entry.status {
-      :impossible => "Impossible"
-      :unproved => "Not marked"
-      :marked => "Marked proved"
-      :has_gap => "Has a gap"
-      :waiting => "In progress"
-      :complete => "Complete"
-      :undecided => "Undecided"
-    }
-  </span>
+pub view AddButton(report: Report, entry: Entry, on.click) {
+  is_split = not report.cases.is_empty()
+
+  <button
+    class="ghost small add"
+    id="add-{report.id}"
+    aria-label={if is_split { "Add a case to {entry.name()}" } else { "Split {entry.name()}" }}
+    on.click={on.click()}
+  >
+    if is_split { <Icon name={icons.plus}/>"Case" } else { <Icon name={icons.split}/>"Split" }
+  </button>
+}
+
+// Only the author can mark a case as proved, and only the page can call one complete.
+pub view Standing(report: Report, entry: Entry) {
+  if report.status is :unproved | :marked {
+    <label class="mark">
+      <input
+        type="checkbox"
+        aria-label="Mark {entry.name()} proved"
+        checked={report.is_marked}
+        on.change={desk.change(:mark(report.id, checked))}
+      />
+      if report.is_marked { "Marked proved" } else { "Mark proved" }
+    </label>
+  } else {
+    <span class="standing" data-status={report.status}>
+      match report.status {
+        :impossible => "Impossible"
+        :has_gap => "Has a gap"
+        :complete => "Complete"
+        :undecided => "Undecided"
+        else => "In progress"
+      }
+    </span>
+  }
 }

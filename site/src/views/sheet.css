@@ -6,5 +6,11 @@ h2::after { content: "." }
 .theorem { margin-bottom: 1rem; padding-bottom: 1rem; border-bottom: 1px solid var(--rule) }
 .theorem .statement { font: 1.5rem/1.3 var(--font-serif) }
 
-.hypothesis { margin: 0; font: 1.05rem/1.75rem var(--font-serif) }
+.paper:focus { outline: none }
+.paper > header { display: flex; align-items: center; gap: 0.1rem }
+.paper > header h2 { margin-right: auto }
+
+.hypothesis { display: flex; flex-wrap: wrap; align-items: center; gap: 0 0.5rem }
+.hypothesis button { color: var(--muted-foreground) }
+.hypothesis p { margin: 0; font: 1.05rem/1.75rem var(--font-serif) }
 .hypothesis :global(.math) { font-size: 1em }

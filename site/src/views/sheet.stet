@@ -1,34 +1,73 @@
 // The proof, laid out like a page of a paper.
+import icons { Icon }
 import ../rules/notation
 import ../state/desk
+import ./condition_form { ConditionEditor }
 import ./math { Formula, Math }
-import ./outline { Body }
+import ./outline { AddButton, Body, Standing }
 
 pub view Sheet() {
-  <article class="paper panel" id="case-0">
+  var is_adding = false
+
+  entry = desk.entries.first() else return
+
+  <article class="paper panel" id="case-{entry.id}" tabindex="-1">
     <div class="theorem">
       <h2>"Theorem"</h2>
-      <p class="statement">{desk.proof.statement}</p>
+      <textarea
+        class="prose statement"
+        id="statement"
+        rows="1"
+        aria-label="Theorem"
+        placeholder="What are you proving?"
+        value={desk.proof.statement}
+        on.input={desk.change(:restate(value))}
+      ></textarea>
       <Hypothesis/>
     </div>
-    <h2>"Proof"</h2>
-    <Body report={desk.report}/>
+    <header>
+      <h2>"Proof"</h2>
+      <Standing report={desk.report} entry={entry}/>
+      <AddButton report={desk.report} entry={entry} on.click={@is_adding = not @is_adding}/>
+    </header>
+    <Body report={desk.report} entry={entry} is_adding={edit @is_adding}/>
   </article>
 }
 
+// A variable needs no declaration. It's listed here once any condition mentions it.
 view Hypothesis() {
+  var is_editing = false
   live names = desk.variables.map(variable => "{variable}")
+  live assumes_nothing = desk.report.condition.is_always()
 
-  <p class="hypothesis">
+  <div class="hypothesis">
     if not @names.is_empty() {
-      "Let "
-      <Math text={notation.listed(@names)}/>
-      if @names.size == 1 { " be an integer" } else { " be integers" }
-      if not desk.report.condition.is_always() {
-        " such that "
-        <Formula condition={desk.report.condition}/>
-      }
-      "."
+      <p>
+        "Let "
+        <Math text={notation.listed(@names)}/>
+        if @names.size == 1 { " be an integer" } else { " be integers" }
+        if not @assumes_nothing { " such that " <Formula condition={desk.report.condition}/> }
+        "."
+      </p>
     }
-  </p>
+    <button
+      class="ghost small"
+      id="condition-{desk.report.id}"
+      on.click={@is_editing = not @is_editing}
+    >
+      if @assumes_nothing {
+        <Icon name={icons.plus}/>"Add an assumption"
+      } else {
+        <Icon name={icons.pencil}/>"Change the assumption"
+      }
+    </button>
+  </div>
+  if @is_editing {
+    <ConditionEditor
+      report={desk.report}
+      label="Assumption"
+      may_be_blank
+      on.close={@is_editing = false}
+    />
+  }
 }

@@ -1,0 +1,105 @@
+import test_tabs { css, open_tab }
+import ./reading { conditions, enter, missed }
+
+with test_tabs
+
+test "a typed case closes the gap, and its parent is complete once every case is marked" {
+  tab = open_tab("/")
+  tab.click("Add a case to case 2")
+  tab.type("New case", "b=0")
+  expect tab.texts(css(".reading")) == ["Reads as b = 0"]
+  tab.press("enter")
+  expect missed(tab) == ["a = 0, b = 0"]
+  expect tab.is_focused("Add a case to case 2")
+
+  tab.click("Mark case 2.2 proved")
+  expect tab.texts(css(".standing")) == ["Has a gap", "Complete", "In progress"]
+  tab.click("Mark case 2.3 proved")
+  expect tab.texts(css(".standing")) == ["Has a gap", "Complete", "Complete"]
+}
+
+test "the form stays open, empty and focused while something is missing" {
+  tab = open_tab("/")
+  tab.click("Split case 2.2")
+  enter(tab, "New case", "b < -1")
+  expect tab.value("New case") == "" and tab.is_focused("New case")
+  expect missed(tab)[0] == "a = −1, b = −1"
+  tab.press("escape")
+  expect not tab.is_visible("New case")
+}
+
+test "a condition that can't be read adds nothing, and stays to be mended" {
+  tab = open_tab("/")
+  tab.click("Add a case to the proof")
+  tab.press("enter")
+  enter(tab, "New case", "a < b")
+  expect tab.texts(css(".refused"))
+    == ["A variable can be compared with a number, but not with a variable."]
+  expect tab.value("New case") == "a < b" and conditions(tab).size == 6
+  tab.type("New case", "s = 0")
+  expect tab.texts(css(".reading")) == ["Reads as s = 0, which brings in s"]
+}
+
+test "a ready-made split shows which of its cases can't happen" {
+  tab = open_tab("/")
+  tab.click("Split case 1.1")
+  tab.click("Split b by sign")
+  expect conditions(tab)[1..5] == ["b ≥ 0", "b < 0", "b = 0", "b > 0"]
+  expect tab.texts(css(".impossible"))
+    == ["No integers satisfy all of these: b ≥ 0; b < 0. There’s nothing to prove here."]
+  expect not tab.is_visible("Mark case 1.1.1 proved") and tab.is_visible("Mark case 1.1.2 proved")
+}
+
+test "widening a case takes its mark away, and says so" {
+  tab = open_tab("/")
+  tab.click("b > 0")
+  expect tab.value("Condition of case 2.1") == "b > 0"
+  enter(tab, "Condition of case 2.1", "b >= 0")
+  expect not tab.is_checked("Mark case 2.1 proved")
+  expect tab.is_visible("1 case gained integers, and will need marking again.")
+  tab.click("Undo")
+  expect tab.is_checked("Mark case 2.1 proved") and conditions(tab)[4] == "b > 0"
+}
+
+test "the theorem's assumption can be given and taken away" {
+  tab = open_tab("/")
+  tab.click("Add an assumption")
+  enter(tab, "Assumption", "a != 0 and b nonzero")
+  expect tab.texts(css(".hypothesis p")) == ["Let a and b be integers such that a ≠ 0 and b ≠ 0."]
+  expect missed(tab) == []
+  tab.click("Change the assumption")
+  enter(tab, "Assumption", "")
+  expect missed(tab).size == 4
+}
+
+test "a run of typing is one step of Undo" {
+  tab = open_tab("/")
+  tab.type("Reasoning for case 2.2", "Both")
+  tab.type("Reasoning for case 2.2", "Both are negative.")
+  tab.type("Theorem", "Another claim.")
+  tab.click("Undo the last change")
+  expect tab.value("Reasoning for case 2.2") == "Both are negative."
+  tab.press("ctrl+z")
+  expect tab.value("Reasoning for case 2.2") == "" and tab.is_disabled("Undo the last change")
+  tab.click("Redo the change")
+  expect tab.value("Reasoning for case 2.2") == "Both are negative."
+}
+
+test "a removal can be undone, but the offer goes once something else has changed" {
+  tab = open_tab("/")
+  tab.click("Remove case 1")
+  expect conditions(tab) == ["a < 0", "b > 0", "b < 0"]
+  tab.click("Undo")
+  expect tab.value("Reasoning for case 1") == "Here |a| = a."
+  tab.click("Remove case 1")
+  tab.click("Mark case 1.2 proved")
+  expect not tab.is_visible("Undo")
+}
+
+test "a case that's too intricate to check says so, and isn't complete" {
+  tab = open_tab("/")
+  tab.click("Split case 1.1")
+  enter(tab, "New case", "a mod 997 = 5 and a mod 991 = 7")
+  expect tab.texts(css(".standing"))
+    == ["Has a gap", "In progress", "Undecided", "Undecided", "Has a gap"]
+}

@@ -1,0 +1,20 @@
+// The splits that most proofs begin with.
+import ./conditions { Condition, Divisor, Fact, Rule }
+
+pub table UsualSplit | label: Str | divisor: Divisor? {
+  sign               | "sign"     | none
+  parity             | "parity"   | 2
+  mod_3              | "mod 3"    | 3
+  mod_4              | "mod 4"    | 4
+  mod_5              | "mod 5"    | 5
+  mod_6              | "mod 6"    | 6
+}
+
+pub fn UsualSplit.conditions(self, variable: Char) -> List<Condition> {
+  rules: List<Rule> = match @divisor {
+    some(divisor) => List.filled_by(divisor, value => conditions.leaves(divisor, [value]))
+    none => [:compare(:less, 0), :compare(:equal, 0), :compare(:greater, 0)]
+  }
+
+  rules.map(rule => Condition { clauses: [[Fact { variable, rule }]] })
+}

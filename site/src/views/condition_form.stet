@@ -1,0 +1,96 @@
+// The field in which a condition is typed. It shows how the text will be read before it's used.
+import ../rules/conditions { Condition }
+import ../rules/notation
+import ../rules/parser
+import ../rules/reports { Report }
+import ../state/desk
+import ./math { Formula, Math }
+
+type Reading = blank | understood(Condition) | mistaken(advice: Text)
+
+fn read(text: Str) -> Reading {
+  if text.is_blank() { return :blank }
+  condition = parser.parse(text) catch mistake { return :mistaken(mistake.advice) }
+  :understood(condition)
+}
+
+// With `may_be_blank`, an empty field stands for assuming nothing.
+pub view ConditionForm(
+  label: Str,
+  start: Str,
+  verb: Str,
+  may_be_blank: Bool,
+  on.enter: Condition,
+  on.close,
+  children: view(),
+) {
+  var text: Text = start
+
+  // Half a condition isn't a mistake yet, so advice only turns red once it has been submitted.
+  var was_refused = false
+  live reading = read(@text)
+
+  fn submit() {
+    match @reading {
+      :understood(condition) => on.enter(condition)
+      :blank if may_be_blank => on.enter(conditions.always())
+      else => @was_refused = true
+    }
+  }
+
+  <form class="condition-form" on.submit={submit()} on.keydown.escape={on.close()}>
+    <div class="entry">
+      <input
+        aria-label={label}
+        aria-invalid={@was_refused}
+        autofocus
+        autocomplete="off"
+        autocapitalize="off"
+        spellcheck="false"
+        value={edit @text}
+        on.input={@was_refused = false}
+      />
+      <button class="primary">{verb}</button>
+      <button type="button" class="ghost" on.click={on.close()}>"Close"</button>
+    </div>
+    <p class="reading" class.refused={@was_refused} aria-live="polite">
+      match @reading {
+        :blank if may_be_blank => "Try n >= 1 or n is odd. Leave it blank to assume nothing."
+        :blank => "Type a condition, such as n < 0, n is odd, n mod 3 = 1, or a > 0 and 3 | b."
+        :understood(condition) => <Understood condition={condition}/>
+        :mistaken(advice) => "{advice}"
+      }
+    </p>
+    children()
+  </form>
+}
+
+// A new variable is pointed out, since it may be a slip of the finger.
+view Understood(condition: Condition) {
+  new = conditions.variables_of(condition.facts()).filter(it => not desk.variables.has(it))
+
+  "Reads as "
+  <Formula condition={condition}/>
+  if not new.is_empty() and not desk.variables.is_empty() {
+    ", which brings in "
+    <Math text={notation.listed(new.map(variable => "{variable}"))}/>
+  }
+}
+
+// Changes the condition of a case that's already there.
+pub view ConditionEditor(report: Report, label: Str, may_be_blank: Bool = false, on.close) {
+  fn close() {
+    Window.focus("condition-{report.id}")
+    on.close()
+  }
+
+  <ConditionForm
+    key={report.condition}
+    label={label}
+    start={if report.condition.is_always() { "" } else { notation.condition(report.condition) }}
+    verb="Save"
+    may_be_blank={may_be_blank}
+    on.enter={if desk.change(:recondition(report.id, value)) { close() }}
+    on.close={close()}
+  />
+}
