@@ -103,3 +103,14 @@ test "a case that's too intricate to check says so, and isn't complete" {
   expect tab.texts(css(".standing"))
     == ["Has a gap", "In progress", "Undecided", "Undecided", "Has a gap"]
 }
+
+test "a case can be moved among its siblings, by the keys or by dragging" {
+  tab = open_tab("/")
+  tab.press_in("Move b ≥ 0", "space")
+  tab.press("down")
+  tab.press("space")
+  expect conditions(tab) == ["a > 0", "b < 0", "b ≥ 0", "a < 0", "b > 0", "b < 0"]
+  tab.drag("Move a < 0", "Move a > 0")
+  expect conditions(tab) == ["a < 0", "b > 0", "b < 0", "a > 0", "b < 0", "b ≥ 0"]
+  expect tab.value("Reasoning for case 1") == "Here |a| = −a."
+}

@@ -43,6 +43,12 @@ pub fn change(wanted: Change) -> ignorable Bool {
   become(changed)
   @typing_in = field
   if wanted is :remove(_) { offer_undo("The case was removed.") }
+  if wanted is :split_first_on(_, variable) {
+    offer_undo(
+      "The cases now split on {variable} first. Check that your reasoning still reads well."
+    )
+  }
+
   if wanted is :recondition(_, _) and marks_lost > 0 {
     offer_undo(
       "{marks_lost.with_noun("case", "cases")} gained integers, and will need marking again."

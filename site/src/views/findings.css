@@ -16,3 +16,7 @@
 .covered { color: var(--good-ink) }
 .note { color: var(--muted-foreground) }
 .note > :global(svg) { flex: none }
+
+.draft button { margin-left: auto; background: var(--paper) }
+.overlap { color: var(--overlap-ink) }
+.note button { flex: none; font-size: inherit }

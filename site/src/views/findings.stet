@@ -1,14 +1,20 @@
 // What the page has found out about a case.
 import icons { Icon }
+import ../rules/conditions { Condition }
 import ../rules/contents { Entry }
 import ../rules/drafts
 import ../rules/notation
 import ../rules/reports { Report }
+import ../rules/search { TooHard }
+import ../rules/splits { Overlap }
 import ../state/desk
-import ./math { Formulas, Math }
+import ./math { Formula, Formulas, Math }
+
+const overlaps_at_first = 3
 
 // Says whether a parent's cases cover it.
 pub view Coverage(report: Report, entry: Entry) {
+  <Overlaps report={report} entry={entry}/>
   match report.status {
     :has_gap => <Gap report={report} entry={entry}/>
     :waiting | :complete => <p class="covered">
@@ -23,16 +29,95 @@ pub view Coverage(report: Report, entry: Entry) {
 }
 
 view Gap(report: Report, entry: Entry) {
-  <div class="gap">
+  live branches = report.cases.map(child => child.condition)
+  live draft: Condition? = drafts.remaining_case(report.assumptions, @branches) catch TooHard {} {
+    none
+  }
+
+  <div class="gap" id="gap-{report.id}">
     <p class="missed">
       <strong>
         if entry.number.is_empty() { "Missed:" } else { "Missed in {entry.name()}:" }
       </strong>
-      for at, point in report.missed key at {
-        <Math text={notation.point(point, desk.variables)}/>
-      }
+      for at, point in report.missed key at { <Math text={notation.point(point, desk.variables)}/> }
     </p>
+    if @draft is some(remaining) {
+      <p class="draft">
+        <span>"The remaining case is " <b><Formula condition={remaining}/></b></span>
+        <button
+          class="small"
+          aria-label="Add the remaining case to {entry.name()}"
+          on.click={add_draft(report.id, remaining)}
+        >
+          <Icon name={icons.plus}/>"Add it"
+        </button>
+      </p>
+    }
   </div>
+}
+
+fn add_draft(parent: Int, condition: Condition) {
+  if not desk.change(:add(parent, [condition])) { return }
+  if desk.skeleton.find(parent)?.cases.last() is some(added) {
+    Window.focus("reasoning-{added.id}")
+  }
+}
+
+view Overlaps(report: Report, entry: Entry) {
+  var shows_all = false
+
+  shown = if @shows_all {
+    report.overlaps.size
+  } else {
+    min(report.overlaps.size, overlaps_at_first)
+  }
+
+  for overlap in report.overlaps[..shown] key (overlap.earlier, overlap.later) {
+    <OverlapNote parent={report} number={entry.number} overlap={overlap}/>
+  }
+  if shown < report.overlaps.size {
+    <p class="note">
+      <button class="link" on.click={@shows_all = true}>
+        "Show all {report.overlaps.size} overlaps"
+      </button>
+    </p>
+  }
+}
+
+view OverlapNote(parent: Report, number: Str, overlap: Overlap) {
+  live earlier = contents.child_number(number, overlap.earlier)
+  live later = contents.child_number(number, overlap.later)
+  live rest = trimmed(parent, overlap)
+
+  <p class="note overlap">
+    <Icon name={icons.blend}/>
+    <span>
+      "Cases {@earlier} and {@later} both cover "
+      <Math text={notation.point(overlap.example, desk.variables)}/>
+      "."
+    </span>
+    if @rest is some((id, condition)) {
+      <button
+        class="link"
+        aria-label="Trim case {@later} away from case {@earlier}"
+        data-tip="Change it to {notation.condition(condition)}"
+        on.click={desk.change(:recondition(id, condition))}
+      >
+        "Trim {@later}"
+      </button>
+    }
+  </p>
+}
+
+// The later case's id, and the condition that would end the overlap.
+fn trimmed(parent: Report, overlap: Overlap) -> (Int, Condition)? {
+  later = try parent.cases.get(overlap.later)
+  earlier = try parent.cases.get(overlap.earlier)
+  rest = drafts.trimmed(parent.assumptions, later.condition, earlier.condition) catch TooHard {} {
+    none
+  }
+
+  (later.id, try rest)
 }
 
 pub view Impossible(report: Report) {

@@ -1,6 +1,22 @@
-.cases { margin: 0; padding: 0; list-style: none }
+.cases { display: grid; gap: 0.6rem; margin: 0.4rem 0 0; padding: 0 }
+.cases > :global(li) { position: relative; display: block; min-width: 0; padding: 0; border: 0; background: var(--paper) }
 
-.case { margin-top: 0.6rem }
+/* A case's handle sits in the margin, and darkens when its heading is pointed at. */
+.cases > :global(li) > :global(.sortable-handle) {
+  position: absolute;
+  top: 0.1rem;
+  left: -1.35rem;
+  width: 1.3rem;
+  min-width: 0;
+  height: 1.75rem;
+  min-height: 0;
+  padding: 0;
+  opacity: 0.25;
+}
+
+.cases > :global(li:has(> .case > header:hover)) > :global(.sortable-handle),
+.cases > :global(li) > :global(.sortable-handle:is(:hover, :focus-visible)) { opacity: 1 }
+
 .case > header { display: flex; flex-wrap: wrap; align-items: center; gap: 0.15rem 0.5rem }
 .case h3 { margin: 0; font-size: 1.1rem; font-weight: 600; letter-spacing: 0 }
 .case[data-status=impossible] > header h3 :global(.math) { text-decoration: line-through; opacity: 0.65 }
@@ -16,7 +32,7 @@
 .condition:hover { background: var(--desk) }
 
 .tools { display: flex; align-items: center; gap: 0.1rem; margin-left: auto }
-.tools button, .add { color: var(--muted-foreground) }
+.tools button, .add, .reorder { color: var(--muted-foreground) }
 
 .mark { display: flex; align-items: center; gap: 0.4rem; cursor: pointer }
 

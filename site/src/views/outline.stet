@@ -1,13 +1,16 @@
 // The nested cases.
 import icons { Icon }
+import extra/sortable { Sortable }
 import ../rules/contents { Entry }
+import ../rules/notation
+import ../rules/reorder
 import ../rules/reports { Report }
 import ../state/desk
 import ./badge { Badge }
 import ./composer { Composer }
 import ./condition_form { ConditionEditor }
 import ./findings { Coverage, Impossible }
-import ./math { Formula, Formulas }
+import ./math { Formula, Formulas, Math }
 
 // All that comes under a case's heading. The whole proof has one of these too.
 pub view Body(report: Report, entry: Entry, edit is_adding: Bool) {
@@ -22,11 +25,17 @@ pub view Body(report: Report, entry: Entry, edit is_adding: Bool) {
   ></textarea>
   if report.status == :impossible { <Impossible report={report}/> }
   if not report.cases.is_empty() {
-    <ul class="cases">
-      for child in report.cases {
-        <li><CaseView report={child}/></li>
-      }
-    </ul>
+    <Sortable
+      class="cases"
+      items={report.cases}
+      id={child => child.id}
+      name={child => notation.condition(child.condition)}
+      label="Cases of {entry.name()}"
+      by_handle_only
+      on.move={desk.change(:move(value.id, value.to.index))}
+    >
+      view row(child) { <CaseView report={child}/> }
+    </Sortable>
   }
   <Coverage report={report} entry={entry}/>
   if @is_adding {
@@ -37,6 +46,26 @@ pub view Body(report: Report, entry: Entry, edit is_adding: Bool) {
         Window.focus("add-{report.id}")
       }
     />
+  }
+}
+
+pub view Reorder(entry: Entry) {
+  live choices = desk.skeleton.find(entry.id).map(case => reorder.choices(case)) else []
+
+  fn put_first(variable: Char) {
+    if desk.change(:split_first_on(entry.id, variable)) { Window.focus("add-{entry.id}") }
+  }
+
+  if entry.status == :impossible { return }
+  for variable in @choices {
+    <button
+      class="ghost small reorder"
+      aria-label="Consider {variable} first in {entry.name()}"
+      on.click={put_first(variable)}
+    >
+      <Icon name={icons.arrow_down_up}/>
+      <span>"Consider " <Math text="{variable}"/> " first"</span>
+    </button>
   }
 }
 
@@ -70,6 +99,7 @@ view CaseView(report: Report) {
       }
       <div class="tools">
         <Standing report={report} entry={entry}/>
+        <Reorder entry={entry}/>
         <AddButton report={report} entry={entry} on.click={@is_adding = not @is_adding}/>
         <button
           class="ghost icon small"

@@ -4,7 +4,7 @@ import ../rules/notation
 import ../state/desk
 import ./condition_form { ConditionEditor }
 import ./math { Formula, Math }
-import ./outline { AddButton, Body, Standing }
+import ./outline { AddButton, Body, Reorder, Standing }
 
 pub view Sheet() {
   var is_adding = false
@@ -28,6 +28,7 @@ pub view Sheet() {
     <header>
       <h2>"Proof"</h2>
       <Standing report={desk.report} entry={entry}/>
+      <Reorder entry={entry}/>
       <AddButton report={desk.report} entry={entry} on.click={@is_adding = not @is_adding}/>
     </header>
     <Body report={desk.report} entry={entry} is_adding={edit @is_adding}/>

@@ -1,0 +1,45 @@
+import test_tabs { css, open_tab }
+import ./reading { conditions, enter, missed }
+
+with test_tabs
+
+test "each gap drafts its remaining case, which is added unmarked and ready to write in" {
+  tab = open_tab("/")
+  expect tab.texts(css(".draft b")) == ["b = 0", "a = 0"]
+  tab.click("Add the remaining case to case 2")
+  expect tab.is_focused("Reasoning for case 2.3") and not tab.is_checked("Mark case 2.3 proved")
+  tab.click("Add the remaining case to the proof")
+  expect conditions(tab)[6..] == ["b = 0", "a = 0"]
+  expect missed(tab) == [] and tab.count(css(".covered")) == 3
+}
+
+test "an overlap comes with an example, and can be trimmed away" {
+  tab = open_tab("/")
+  tab.click("Add a case to the proof")
+  enter(tab, "New case", "a <= 0")
+  expect tab.texts(css(".overlap > span")) == ["Cases 2 and 3 both cover a = −1, b = 0."]
+  tab.click("Mark case 3 proved")
+  tab.click("Trim case 3 away from case 2")
+  expect conditions(tab).last() == "a = 0" and tab.count(css(".overlap")) == 0
+  expect tab.is_checked("Mark case 3 proved")
+}
+
+test "a case that's wholly inside another can't be trimmed" {
+  tab = open_tab("/")
+  tab.click("Add a case to the proof")
+  enter(tab, "New case", "a = 7")
+  expect tab.texts(css(".overlap")) == ["Cases 1 and 3 both cover a = 7, b = 0."]
+}
+
+test "another variable can be considered first, and the same integers are still missed" {
+  tab = open_tab("/")
+  tab.click("Consider b first in the proof")
+  expect conditions(tab) == ["b > 0", "a > 0", "a < 0", "b = 0", "a > 0", "b < 0", "a > 0", "a < 0"]
+  expect tab.texts(css(".draft b")) == ["a = 0", "a ≤ 0", "a = 0"]
+  expect tab.value("Reasoning for case 1.2")
+    == "Here |a| = −a.\n\nThen ab < 0, so |ab| = (−a)b = |a| · |b|."
+  expect tab.is_checked("Mark case 1.2 proved") and not tab.is_checked("Mark case 3.2 proved")
+  expect tab.is_visible("Consider a first in the proof")
+  tab.click("Undo")
+  expect conditions(tab) == ["a > 0", "b ≥ 0", "b < 0", "a < 0", "b > 0", "b < 0"]
+}
