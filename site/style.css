@@ -7,6 +7,7 @@
   --desk: light-dark(#f3f0e8, #151413);
   --paper: light-dark(#fffefb, #1f1e1c);
   --rule: light-dark(#e2ddd0, #38352f);
+  --highlight: light-dark(#fdf3c4, #3a3520);
   --gap-ink: light-dark(#b8242b, #ff9189);
   --gap-wash: light-dark(#fdf1ee, #33201e);
   --good-ink: light-dark(#1d6f45, #74d3a0);
@@ -47,7 +48,15 @@ html, body { background: var(--desk) }
 .logo i { border-radius: 2px; background: var(--primary-text) }
 .logo i:last-child { background: none; border: 1.5px dashed var(--gap-ink) }
 
-.app > main { padding-bottom: 4rem }
+.app > main {
+  display: grid;
+  grid-template-columns: minmax(0, 1fr) 25rem;
+  align-items: start;
+  gap: 1.25rem;
+  padding-bottom: 4rem;
+}
+
+.app aside { position: sticky; top: 1rem; display: grid; gap: 1rem; max-height: calc(100dvh - 2rem); overflow-y: auto }
 
 .panel { background: var(--paper); border: 1px solid var(--rule); border-radius: 10px }
 

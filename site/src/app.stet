@@ -4,6 +4,7 @@ import widgets/shortcuts
 import widgets/toasts
 import widgets/tooltips
 import ./state/desk
+import ./views/explorer { Explorer }
 import ./views/sheet { Sheet }
 
 type Shortcut = undo | redo
@@ -31,7 +32,10 @@ view Page() {
       </h1>
       <History/>
     </header>
-    <main><Sheet/></main>
+    <main>
+      <Sheet/>
+      <aside><Explorer/></aside>
+    </main>
     <toasts.ToastList/>
     <tooltips.Tooltips/>
   </div>

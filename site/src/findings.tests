@@ -17,7 +17,7 @@ test "an overlap comes with an example, and can be trimmed away" {
   tab = open_tab("/")
   tab.click("Add a case to the proof")
   enter(tab, "New case", "a <= 0")
-  expect tab.texts(css(".overlap > span")) == ["Cases 2 and 3 both cover a = −1, b = 0."]
+  expect tab.texts(css(".overlap > span")) == ["Cases 2 and 3 both cover a = −1, b = 0"]
   tab.click("Mark case 3 proved")
   tab.click("Trim case 3 away from case 2")
   expect conditions(tab).last() == "a = 0" and tab.count(css(".overlap")) == 0
@@ -28,7 +28,7 @@ test "a case that's wholly inside another can't be trimmed" {
   tab = open_tab("/")
   tab.click("Add a case to the proof")
   enter(tab, "New case", "a = 7")
-  expect tab.texts(css(".overlap")) == ["Cases 1 and 3 both cover a = 7, b = 0."]
+  expect tab.texts(css(".overlap")) == ["Cases 1 and 3 both cover a = 7, b = 0"]
 }
 
 test "another variable can be considered first, and the same integers are still missed" {

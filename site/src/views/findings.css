@@ -20,3 +20,4 @@
 .draft button { margin-left: auto; background: var(--paper) }
 .overlap { color: var(--overlap-ink) }
 .note button { flex: none; font-size: inherit }
+.gap.traced { box-shadow: 0 0 0 4px var(--highlight) }

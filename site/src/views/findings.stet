@@ -8,7 +8,9 @@ import ../rules/reports { Report }
 import ../rules/search { TooHard }
 import ../rules/splits { Overlap }
 import ../state/desk
-import ./math { Formula, Formulas, Math }
+import ../state/probe
+import ./explorer { Example }
+import ./math { Formula, Formulas }
 
 const overlaps_at_first = 3
 
@@ -34,12 +36,12 @@ view Gap(report: Report, entry: Entry) {
     none
   }
 
-  <div class="gap" id="gap-{report.id}">
+  <div class="gap" class.traced={probe.trace.gaps.has(report.id)} id="gap-{report.id}">
     <p class="missed">
       <strong>
         if entry.number.is_empty() { "Missed:" } else { "Missed in {entry.name()}:" }
       </strong>
-      for at, point in report.missed key at { <Math text={notation.point(point, desk.variables)}/> }
+      for at, point in report.missed key at { <Example point={point}/> }
     </p>
     if @draft is some(remaining) {
       <p class="draft">
@@ -93,8 +95,7 @@ view OverlapNote(parent: Report, number: Str, overlap: Overlap) {
     <Icon name={icons.blend}/>
     <span>
       "Cases {@earlier} and {@later} both cover "
-      <Math text={notation.point(overlap.example, desk.variables)}/>
-      "."
+      <Example point={overlap.example}/>
     </span>
     if @rest is some((id, condition)) {
       <button

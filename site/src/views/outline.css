@@ -4,14 +4,11 @@
 /* A case's handle sits in the margin, and darkens when its heading is pointed at. */
 .cases > :global(li) > :global(.sortable-handle) {
   position: absolute;
-  top: 0.1rem;
-  left: -1.35rem;
-  width: 1.3rem;
-  min-width: 0;
-  height: 1.75rem;
-  min-height: 0;
-  padding: 0;
-  opacity: 0.25;
+  top: 0;
+  left: -1.55rem;
+  margin: 0;
+  scale: 0.8;
+  opacity: 0.3;
 }
 
 .cases > :global(li:has(> .case > header:hover)) > :global(.sortable-handle),
@@ -36,6 +33,11 @@
 
 .mark { display: flex; align-items: center; gap: 0.4rem; cursor: pointer }
 
+.mark input { margin: 0 }
+
 .mark, .standing { margin-right: 0.5rem; white-space: nowrap; color: var(--muted-foreground); font-size: 0.85rem; font-weight: 500 }
 .standing[data-status=has_gap] { color: var(--gap-ink) }
 .standing[data-status=complete] { color: var(--good-ink) }
+
+/* The integers that are being tried leave a trail down the outline. */
+.case > header.traced { border-radius: 6px; background: var(--highlight); box-shadow: 0 0 0 2px var(--highlight) }

@@ -6,6 +6,7 @@ import ../rules/notation
 import ../rules/reorder
 import ../rules/reports { Report }
 import ../state/desk
+import ../state/probe
 import ./badge { Badge }
 import ./composer { Composer }
 import ./condition_form { ConditionEditor }
@@ -82,7 +83,11 @@ view CaseView(report: Report) {
   inherited = report.assumptions[..report.assumptions.size - 1].filter(it => not it.is_always())
 
   <section class="case" id="case-{report.id}" data-status={report.status}>
-    <header>
+    <header
+      class.traced={probe.trace.visited.has(report.id)}
+      on.pointerenter={probe.point_at(report.id)}
+      on.pointerleave={probe.point_at(none)}
+    >
       <Badge entry={entry}/>
       <h3>
         <button
