@@ -1,11 +1,14 @@
 // An outline for proofs by cases, which finds the integers that an argument has missed.
 import icons { Icon }
+import widgets/dialog
 import widgets/shortcuts
 import widgets/toasts
 import widgets/tooltips
 import ./state/desk
 import ./views/explorer { Explorer }
+import ./views/library { LibraryMenu, NewButton }
 import ./views/sheet { Sheet }
+import ./views/verdict { Verdict }
 
 type Shortcut = undo | redo
 
@@ -31,11 +34,14 @@ view Page() {
         "Have all cases been covered?"
       </h1>
       <History/>
+      <LibraryMenu/>
+      <NewButton/>
     </header>
     <main>
-      <Sheet/>
-      <aside><Explorer/></aside>
+      <Sheet key={desk.open_id}/>
+      <aside><Verdict/><Explorer/></aside>
     </main>
+    <dialog.ConfirmDialog/>
     <toasts.ToastList/>
     <tooltips.Tooltips/>
   </div>

@@ -1,4 +1,5 @@
-import test_tabs { css, open_tab }
+import test_tabs { css, open_tab, role }
+import ./reading { enter, verdict }
 
 with test_tabs
 
@@ -10,4 +11,33 @@ test "the first visit shows a proof that has lost some cases" {
   expect tab.texts(css(".given")) == ["given a > 0", "given a > 0", "given a < 0", "given a < 0"]
   expect tab.texts(css(".missed .math"))
     == ["a = −1, b = 0", "a = −2, b = 0", "a = −3, b = 0", "a = 0, b = 0"]
+}
+
+test "the verdict follows a proof from its gaps to its end, and never vouches for the reasoning" {
+  tab = open_tab("/")
+  expect verdict(tab) == ["Not yet.", "2 gaps", "1 case to prove", "3 marked proved"]
+  tab.click("Add the remaining case to the proof")
+
+  // The top level is covered now, but case 2 still isn't.
+  expect verdict(tab) == ["Not yet.", "1 gap", "2 cases to prove", "3 marked proved"]
+  tab.click("Add the remaining case to case 2")
+  expect verdict(tab) == ["Covered, but not finished.", "3 cases to prove", "3 marked proved"]
+  tab.click("3 cases to prove")
+  expect tab.is_focused("Reasoning for case 2.2")
+  for number in ["2.2", "2.3", "3"] {
+    expect not tab.is_visible(role(:img, "End of proof"))
+    tab.click("Mark case {number} proved")
+  }
+
+  expect verdict(tab) == ["Yes, all covered."] and tab.is_visible(role(:img, "End of proof"))
+  expect tab.is_visible("The page checks your conditions. It doesn’t check your reasoning.")
+  tab.click("Remove case 1.2")
+  expect verdict(tab) == ["Not yet.", "1 gap", "5 marked proved"]
+}
+
+test "a theorem that assumes the impossible isn't celebrated" {
+  tab = open_tab("/")
+  tab.click("Add an assumption")
+  enter(tab, "Assumption", "0 < a < 1")
+  expect verdict(tab) == ["Nothing to prove."] and not tab.is_visible(role(:img, "End of proof"))
 }

@@ -9,3 +9,10 @@ pub fn enter(tab: BrowserTab, field: Str, text: Str) {
   tab.type(field, text)
   tab.press("enter")
 }
+
+pub fn verdict(tab: BrowserTab) -> List<Text> { tab.texts(css(".verdict h2, .to-do > *")) }
+
+pub fn open_from_menu(tab: BrowserTab, title: Str) {
+  tab.click("Proofs")
+  tab.click(title)
+}

@@ -1,12 +1,25 @@
 // The proof that's open, and what follows from it.
+import page
+import storage
 import extra/undo
 import widgets/toasts
 import ../examples { Example }
 import ../rules/contents { Entry }
 import ../rules/proofs { Change, Proof }
 import ../rules/review
+import ../rules/shelves { Shelf, Shelved }
 
-pub var proof = Example.signs.proof()
+live shelf =
+  storage.slot("proofs", Shelf {}, to_text: shelves.encode, on.outside_change: hear_other_tab())
+
+// An example or a new proof isn't saved until it's changed, so looking round leaves no clutter.
+var opened = @shelf.value.items.first()
+  else Shelved { id: page.uuid(), proof: Example.signs.proof() }
+
+pub live open_id = @opened.id
+pub live proof = @opened.proof
+pub live saved = @shelf.value.items
+pub live is_saved = @saved.any(item => item.id == @open_id)
 
 var history = undo.History<Proof>.new(max_steps: 200)
 
@@ -82,7 +95,37 @@ pub fn step_forward() {
 fn become(take changed: Proof) {
   offer_undo.stop()
   @typing_in = none
-  @proof = changed
+  @opened.proof = changed
+  save()
+}
+
+fn save() {
+  item = @opened
+  @shelf.change(it => it.put(item.id, item.proof))
+}
+
+pub fn open_new(take fresh: Proof) { open(Shelved { id: page.uuid(), proof: fresh }) }
+
+pub fn open_saved(id: Str) {
+  if id != @open_id and @shelf.value.find(id) is some(found) { open(Shelved { id, proof: found }) }
+}
+
+pub fn delete(id: Str) {
+  @shelf.change(it => it.remove(id))
+  if @saved.first() is some(next) { open(next) } else { open_new(examples.blank()) }
+}
+
+// Another tab's version replaces this one, and the history goes, or Undo would erase that work.
+fn hear_other_tab() {
+  newer = @shelf.value.find(@open_id) else return
+  if newer != @proof { open(Shelved { id: @open_id, proof: newer }) }
+}
+
+fn open(take item: Shelved) {
+  offer_undo.stop()
+  @history.clear()
+  @typing_in = none
+  @opened = item
 }
 
 action offer_undo(notice: Text) {

@@ -31,6 +31,13 @@ pub live across = choose(@wanted_across, desk.variables)
 pub live up = choose(@wanted_up, desk.variables.filter(variable => variable != @across))
 pub live in_view: Viewport? = @across.map(it => viewport.around(desk.skeleton, @center, it, @up))
 
+task start_afresh {
+  restart on desk.open_id
+
+  clear()
+  @pointed_at = none
+}
+
 fn choose(wanted: Char?, variables: [Char]) -> Char? {
   variables.first_where(variable => variable == wanted) else variables.first()
 }

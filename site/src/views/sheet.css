@@ -14,3 +14,11 @@ h2::after { content: "." }
 .hypothesis button { color: var(--muted-foreground) }
 .hypothesis p { margin: 0; font: 1.05rem/1.75rem var(--font-serif) }
 .hypothesis :global(.math) { font-size: 1em }
+
+.tombstone { width: 0.85rem; height: 1rem; margin: 0.5rem 0 0 auto; background: var(--foreground) }
+
+@media (prefers-reduced-motion: no-preference) {
+  .tombstone { animation: stamp 0.45s ease-out }
+}
+
+@keyframes stamp { from { scale: 4; opacity: 0 } }

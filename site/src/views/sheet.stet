@@ -7,7 +7,8 @@ import ./math { Formula, Math }
 import ./outline { AddButton, Body, Reorder, Standing }
 
 pub view Sheet() {
-  var is_adding = false
+  // A proof with no cases opens ready for its first.
+  var is_adding = desk.report.cases.is_empty()
 
   entry = desk.entries.first() else return
 
@@ -32,6 +33,9 @@ pub view Sheet() {
       <AddButton report={desk.report} entry={entry} on.click={@is_adding = not @is_adding}/>
     </header>
     <Body report={desk.report} entry={entry} is_adding={edit @is_adding}/>
+    if entry.status == :complete {
+      <p class="tombstone" role="img" aria-label="End of proof"></p>
+    }
   </article>
 }
 

@@ -1,0 +1,93 @@
+import test_tabs { css, open_tab, wait }
+import ./reading { conditions, enter, missed, open_from_menu, verdict }
+
+with test_tabs
+
+fn saved_titles(tab: test_tabs.BrowserTab) -> List<Text> {
+  tab.click("Proofs")
+  titles = tab.texts(css(".saved-title"))
+  tab.press("escape")
+  titles
+}
+
+test "a proof can be written from nothing, and is still there after a reload" {
+  tab = open_tab("/")
+  tab.click("New proof")
+  expect verdict(tab) == ["No cases yet."] and tab.is_focused("Theorem")
+  tab.type("Theorem", "n² + n is even.")
+  enter(tab, "New case", "n even")
+  expect missed(tab) == ["n = 1", "n = −1", "n = 3"]
+  enter(tab, "New case", "n odd")
+  tab.type("Reasoning for case 2", "Then n + 1 is even.")
+  tab.click("Mark case 2 proved")
+
+  tab.reload()
+  expect tab.value("Theorem") == "n² + n is even." and conditions(tab) == ["n is even", "n is odd"]
+  expect tab.value("Reasoning for case 2") == "Then n + 1 is even."
+  expect verdict(tab) == ["Covered, but not finished.", "1 case to prove", "1 marked proved"]
+}
+
+test "each example shows what it's there to show" {
+  tab = open_tab("/")
+  open_from_menu(tab, "Squares and threes")
+  expect missed(tab) == ["n = −1", "n = 2", "n = −4"]
+  expect tab.texts(css(".squares .hole"))[..3] == ["−46", "−43", "−40"]
+  open_from_menu(tab, "Why 24 divides n² − 1")
+  expect tab.texts(css(".draft b")) == ["n ≡ 11 (mod 12)"] and tab.count(css(".impossible")) == 1
+  open_from_menu(tab, "Sierpiński’s number, 78557")
+  expect missed(tab) == ["n = 3", "n = 39", "n = 75"]
+  expect tab.texts(css(".draft b")) == ["n ≡ 3 (mod 36)"]
+  open_from_menu(tab, "Sums of two squares")
+  tab.click("Consider b first in the proof")
+  expect verdict(tab) == ["Yes, all covered."]
+}
+
+test "an example is saved only once it's changed, and Undo stays with its own proof" {
+  tab = open_tab("/")
+  open_from_menu(tab, "Squares and threes")
+  expect saved_titles(tab) == []
+  tab.type("Theorem", "Mine")
+  tab.click("Remove case 1")
+  tab.click("Split case 1")
+  open_from_menu(tab, "Squares and threes")
+  expect conditions(tab).size == 2 and not tab.is_visible("New case")
+  expect tab.is_disabled("Undo the last change") and not tab.is_visible("Undo")
+  open_from_menu(tab, "Mine")
+  expect conditions(tab) == ["n ≡ 1 (mod 3)"]
+}
+
+test "deleting a proof asks first, and leaves the others" {
+  tab = open_tab("/")
+  tab.type("Theorem", "First")
+  tab.click("New proof")
+  tab.type("Theorem", "Second")
+  open_from_menu(tab, "Delete this proof…")
+  tab.click("Cancel")
+  expect saved_titles(tab) == ["Second", "First"]
+  open_from_menu(tab, "Delete this proof…")
+  tab.click("Delete")
+  expect saved_titles(tab) == ["First"] and tab.value("Theorem") == "First"
+}
+
+test "two tabs can take turns on one proof, or work on different ones" {
+  tab = open_tab("/")
+  tab.type("Theorem", "Shared")
+  other = open_tab("/")
+  other.click("Remove case 1")
+  wait(1s)
+  expect conditions(tab).size == 3 and tab.is_disabled("Undo the last change")
+
+  other.click("New proof")
+  other.type("Theorem", "Theirs")
+  tab.click("Mark case 1.2 proved")
+  wait(1s)
+  expect saved_titles(other) == ["Shared", "Theirs"] and not tab.is_disabled("Undo the last change")
+}
+
+test "work goes on when it can't be saved" {
+  tab = open_tab("/")
+  tab.set_storage_full(true)
+  tab.click("Remove case 1")
+  tab.click("Mark case 1.2 proved")
+  expect verdict(tab) == ["Not yet.", "2 gaps", "2 marked proved"]
+}

@@ -1,0 +1,67 @@
+// The menu of saved proofs and examples.
+import icons { Icon }
+import widgets/dialog
+import widgets/menus
+import ../examples { Example }
+import ../rules/proofs { Proof }
+import ../state/desk
+
+pub view LibraryMenu() {
+  <menus.Menu class="ghost" aria-label="Proofs">
+    view label() {
+      <Icon name={icons.book_open}/><span class="wide-only">"Proofs"</span>
+    }
+    if not desk.saved.is_empty() {
+      <p class="menu-heading">"Saved in this browser"</p>
+      for item in desk.saved {
+        <menus.RadioItem checked={item.id == desk.open_id} on.click={desk.open_saved(item.id)}>
+          <span class="saved-title">{title_of(item.proof)}</span>
+        </menus.RadioItem>
+      }
+      <hr/>
+    }
+    <p class="menu-heading">"Examples"</p>
+    for example in Example.all {
+      <menus.MenuItem aria-label={example.title} on.click={desk.open_new(example.proof())}>
+        <span class="two-lines">{example.title} <small>{example.lesson}</small></span>
+      </menus.MenuItem>
+    }
+    if desk.is_saved {
+      <hr/>
+      <menus.MenuItem class="danger" on.click={delete_open_proof()}>
+        "Delete this proof…"
+      </menus.MenuItem>
+    }
+  </menus.Menu>
+}
+
+pub view NewButton() {
+  <button
+    class="primary"
+    aria-label="New proof"
+    on.click={
+      desk.open_new(examples.blank())
+      Window.focus("statement")
+    }
+  >
+    <Icon name={icons.plus}/><span class="wide-only">"New proof"</span>
+  </button>
+}
+
+fn title_of(proof: Proof) -> Text {
+  if proof.statement.is_blank() { "Untitled proof" } else { proof.statement }
+}
+
+action delete_open_proof() {
+  skip if running
+
+  id = desk.open_id
+  is_sure = await dialog.confirm(
+    "Delete this proof?",
+    detail: "“{title_of(desk.proof)}” will be gone for good.",
+    accept: "Delete",
+    is_destructive: true,
+  )
+
+  if is_sure { desk.delete(id) }
+}
