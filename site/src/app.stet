@@ -1,14 +1,19 @@
 // An outline for proofs by cases, which finds the integers that an argument has missed.
 import icons { Icon }
+import site
 import widgets/dialog
 import widgets/shortcuts
 import widgets/toasts
 import widgets/tooltips
 import ./state/desk
 import ./views/explorer { Explorer }
+import ./views/help { Help }
 import ./views/library { LibraryMenu, NewButton }
+import ./views/share { ShareMenu }
 import ./views/sheet { Sheet }
 import ./views/verdict { Verdict }
+
+const config = site.Config { base: "./" }
 
 type Shortcut = undo | redo
 
@@ -34,6 +39,8 @@ view Page() {
         "Have all cases been covered?"
       </h1>
       <History/>
+      <Help/>
+      <ShareMenu/>
       <LibraryMenu/>
       <NewButton/>
     </header>

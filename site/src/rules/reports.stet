@@ -8,14 +8,15 @@ import ./splits { Overlap }
 
 const examples_per_gap = 3
 
-pub type Status =
-  | impossible  // No integers satisfy this case and those above it.
-  | unproved    // It isn't split, and it isn't marked as proved.
-  | marked      // It isn't split, and its author has marked it as proved.
-  | has_gap     // Its cases miss some integers.
-  | waiting     // Its cases cover it, but one of them isn't settled.
-  | complete    // Its cases cover it, and they're all settled.
-  | undecided   // The question was too large to answer.
+pub table Status | label: Str {
+  impossible     | "Impossible"     // No integers satisfy this case and those above it.
+  unproved       | "Not marked"     // It isn't split, and it isn't marked as proved.
+  marked         | "Marked proved"  // It isn't split, and its author has marked it as proved.
+  has_gap        | "Has a gap"      // Its cases miss some integers.
+  waiting        | "In progress"    // Its cases cover it, but one of them isn't settled.
+  complete       | "Complete"       // Its cases cover it, and they're all settled.
+  undecided      | "Undecided"      // The question was too large to answer.
+}
 
 pub fn Status.is_settled(self) -> Bool { self is :impossible | :marked | :complete }
 

@@ -106,6 +106,13 @@ fn save() {
 
 pub fn open_new(take fresh: Proof) { open(Shelved { id: page.uuid(), proof: fresh }) }
 
+// Opens and saves a proof that came in a link. The same link twice makes only one copy.
+pub fn receive(take received: Proof) {
+  known = @saved.first_where(item => item.proof == received)?.id
+  open(Shelved { id: known else page.uuid(), proof: received })
+  save()
+}
+
 pub fn open_saved(id: Str) {
   if id != @open_id and @shelf.value.find(id) is some(found) { open(Shelved { id, proof: found }) }
 }

@@ -155,14 +155,6 @@ pub view Standing(report: Report, entry: Entry) {
       if report.is_marked { "Marked proved" } else { "Mark proved" }
     </label>
   } else {
-    <span class="standing" data-status={report.status}>
-      match report.status {
-        :impossible => "Impossible"
-        :has_gap => "Has a gap"
-        :complete => "Complete"
-        :undecided => "Undecided"
-        else => "In progress"
-      }
-    </span>
+    <span class="standing" data-status={report.status}>{report.status.label}</span>
   }
 }
