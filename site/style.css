@@ -32,7 +32,7 @@ html, body { background: var(--desk) }
 
 .bar, .app > main { max-width: 78rem; margin-inline: auto; padding-inline: 1.5rem }
 
-.bar { display: flex; align-items: center; gap: 0.25rem; min-height: 4rem }
+.bar { display: flex; align-items: center; gap: 0.25rem; min-height: 4.5rem }
 
 .bar h1 {
   display: flex;
@@ -42,6 +42,8 @@ html, body { background: var(--desk) }
   font: 600 1.3rem/1.1 var(--font-serif);
   letter-spacing: 0;
 }
+
+.bar h1 small { display: block; margin-top: 0.15rem; color: var(--muted-foreground); font: 400 0.8rem/1.3 var(--font-sans) }
 
 /* The logo is four squares, one of which is missing. */
 .logo { display: grid; grid-template: repeat(2, 11px) / repeat(2, 11px); gap: 2px; flex: none }
@@ -76,3 +78,24 @@ textarea.prose {
 
 textarea.prose:hover, textarea.prose:focus { background: color-mix(in srgb, var(--desk) 60%, transparent) }
 textarea.prose::placeholder { font-style: italic }
+
+/* With no room beside the proof, the verdict goes above it and the map below. */
+@media (max-width: 62rem), print {
+  .app > main { grid-template-columns: minmax(0, 1fr); gap: 0.75rem }
+  .app aside { display: contents }
+  .verdict { order: -1 }
+  .explorer { width: 100%; max-width: 32rem; margin-inline: auto }
+}
+
+@media (max-width: 40rem) {
+  .bar, .app > main { padding-inline: 0.6rem }
+  .bar { flex-wrap: wrap; justify-content: end; gap: 0 0.25rem; padding-block: 0.6rem }
+  .bar h1 { flex-basis: 100%; margin-bottom: 0.25rem; font-size: 1.2rem }
+}
+
+@media print {
+  html, body { background: none }
+  .bar, .explorer, .to-do, .condition-form, .sortable-handle, .app button:not(.plain) { display: none !important }
+  .panel { border: 0; box-shadow: none !important }
+  textarea.prose:placeholder-shown { display: none }
+}

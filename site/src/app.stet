@@ -36,7 +36,10 @@ view Page() {
     <header class="bar">
       <h1>
         <span class="logo" aria-hidden="true"><i></i><i></i><i></i><i></i></span>
-        "Have all cases been covered?"
+        <span>
+          "Have all cases been covered?"
+          <small>"Outline a proof by cases, and see which integers it misses."</small>
+        </span>
       </h1>
       <History/>
       <Help/>

@@ -1,5 +1,5 @@
 import test_tabs { css, open_tab, role }
-import ./reading { enter, verdict }
+import ./reading { enter, open_from_menu, verdict }
 
 with test_tabs
 
@@ -30,7 +30,7 @@ test "the verdict follows a proof from its gaps to its end, and never vouches fo
   }
 
   expect verdict(tab) == ["Yes, all covered."] and tab.is_visible(role(:img, "End of proof"))
-  expect tab.is_visible("The page checks your conditions. It doesn’t check your reasoning.")
+  expect tab.is_visible("The page checks your conditions, never your reasoning.")
   tab.click("Remove case 1.2")
   expect verdict(tab) == ["Not yet.", "1 gap", "5 marked proved"]
 }
@@ -40,4 +40,19 @@ test "a theorem that assumes the impossible isn't celebrated" {
   tab.click("Add an assumption")
   enter(tab, "Assumption", "0 < a < 1")
   expect verdict(tab) == ["Nothing to prove."] and not tab.is_visible(role(:img, "End of proof"))
+}
+
+test "the page fits a phone, even with nested cases and a form open" {
+  tab = open_tab("/")
+  tab.resize(360, 740)
+  tab.click("Split case 2.2")
+  enter(tab, "New case", "a mod 12 = 1, 5, 7 and -1000000 < b < -17")
+  expect not tab.overflows_horizontally(css("html"))
+  open_from_menu(tab, "Sierpiński’s number, 78557")
+  expect not tab.overflows_horizontally(css("html"))
+}
+
+test "clicking and typing at random never breaks the page" {
+  set_time_limit(120s)
+  open_tab("/").run_random_steps(150)
 }

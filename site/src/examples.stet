@@ -76,16 +76,19 @@ fn sierpinski() -> Proof {
 }
 
 fn two_squares() -> Proof {
-  theorem("a² + b² never leaves a remainder of 3 when it’s divided by 4.", split("always", "", [
-    split("a even", "Write a = 2j, so that a² = 4j² leaves 0.", [
-      proved("b even", "Likewise b² leaves 0, so the sum leaves 0."),
-      proved("b odd", "b² = 4(k² + k) + 1 leaves 1, so the sum leaves 1."),
+  theorem(
+    "a² + b² never leaves a remainder of 3 when it’s divided by 4.",
+    split("always", "Only the parities of a and b matter.", [
+      split("a even", "Write a = 2j, so that a² = 4j² leaves 0.", [
+        proved("b even", "Likewise b² leaves 0, so the sum leaves 0."),
+        proved("b odd", "b² = 4(k² + k) + 1 leaves 1, so the sum leaves 1."),
+      ]),
+      split("a odd", "Write a = 2j + 1, so that a² = 4(j² + j) + 1 leaves 1.", [
+        proved("b even", "b² = 4k² leaves 0, so the sum leaves 1."),
+        proved("b odd", "Likewise b² leaves 1, so the sum leaves 2."),
+      ]),
     ]),
-    split("a odd", "Write a = 2j + 1, so that a² = 4(j² + j) + 1 leaves 1.", [
-      proved("b even", "b² = 4k² leaves 0, so the sum leaves 1."),
-      proved("b odd", "Likewise b² leaves 1, so the sum leaves 2."),
-    ]),
-  ]))
+  )
 }
 
 fn theorem(statement: Str, take root: Case) -> Proof {

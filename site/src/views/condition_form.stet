@@ -42,6 +42,7 @@ pub view ConditionForm(
     <div class="entry">
       <input
         aria-label={label}
+        placeholder={label}
         aria-invalid={@was_refused}
         autofocus
         autocomplete="off"

@@ -104,7 +104,7 @@ view OverlapNote(parent: Report, number: Str, overlap: Overlap) {
         data-tip="Change it to {notation.condition(condition)}"
         on.click={desk.change(:recondition(id, condition))}
       >
-        "Trim {@later}"
+        "Trim case {@later}"
       </button>
     }
   </p>

@@ -6,4 +6,4 @@ h3 { font-size: 1.15rem }
 li { margin-bottom: 0.4rem }
 
 dl { display: grid; grid-template-columns: auto 1fr; gap: 0.6rem 1rem }
-dd { display: flex; flex-wrap: wrap; gap: 0.3rem; margin: 0 }
+dd { display: flex; flex-wrap: wrap; gap: 0.35rem 0.7rem; margin: 0 }

@@ -41,3 +41,9 @@
 
 /* The integers that are being tried leave a trail down the outline. */
 .case > header.traced { border-radius: 6px; background: var(--highlight); box-shadow: 0 0 0 2px var(--highlight) }
+
+@media (max-width: 40rem) {
+  .body { margin-left: 0.2rem; padding-left: 0.9rem }
+  .tools { flex-wrap: wrap; justify-content: end }
+  .given { display: none }
+}

@@ -1,4 +1,4 @@
-.paper { min-width: 0; padding: 1.75rem 2rem 2rem; box-shadow: 0 2px 12px #0000000a }
+.paper { min-width: 0; padding: 1.4rem 2rem 1.75rem; box-shadow: 0 2px 12px #0000000a }
 
 h2 { margin: 0; font: italic 600 1.1rem/1.75rem var(--font-serif); letter-spacing: 0 }
 h2::after { content: "." }
@@ -12,6 +12,7 @@ h2::after { content: "." }
 
 .hypothesis { display: flex; flex-wrap: wrap; align-items: center; gap: 0 0.5rem }
 .hypothesis button { color: var(--muted-foreground) }
+.hypothesis button:first-child { margin-left: -0.6rem }
 .hypothesis p { margin: 0; font: 1.05rem/1.75rem var(--font-serif) }
 .hypothesis :global(.math) { font-size: 1em }
 
@@ -22,3 +23,9 @@ h2::after { content: "." }
 }
 
 @keyframes stamp { from { scale: 4; opacity: 0 } }
+
+@media (max-width: 40rem) {
+  .paper { padding: 1rem 0.6rem 1.25rem 1.1rem }
+  .paper > header { flex-wrap: wrap }
+  .theorem .statement { font-size: 1.25rem }
+}

@@ -48,6 +48,6 @@ pub view Verdict() {
         <span>"{@marked} marked proved"</span>
       </div>
     }
-    <small>"The page checks your conditions. It doesn’t check your reasoning."</small>
+    <small>"The page checks your conditions, never your reasoning."</small>
   </section>
 }
