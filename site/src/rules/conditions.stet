@@ -80,6 +80,8 @@ pub fn Rule.holds(self, value: Int) -> Bool {
   }
 }
 
+pub fn passes(rules: [Rule], value: Int) -> Bool { rules.all(rule => rule.holds(value)) }
+
 pub fn Fact.holds(self, point: Point) -> Bool { @rule.holds(point.at(@variable)) }
 
 pub fn all_hold(facts: [Fact], point: Point) -> Bool { facts.all(fact => fact.holds(point)) }

@@ -25,7 +25,7 @@ fn Block.narrowed(self, fact: Fact) -> Block? {
   // A fact is about one variable, so the example's other variables can stay as they are.
   rules = conditions.rules_about(facts, fact.variable)
   prove every point: Point {
-    if all_hold(facts, point) { search.passes(rules, point.at(fact.variable)) }
+    if all_hold(facts, point) { conditions.passes(rules, point.at(fact.variable)) }
   }
 
   value = try search.solve(rules)

@@ -1,3 +1,4 @@
+import ./drafts
 import ./notation
 import ./reports { Status }
 import ./samples { Entry, Sketch, outline }
@@ -61,4 +62,12 @@ fn plain_statuses(case: Case, inherited: [Point]) -> List<Status> {
 test "it agrees with trying every point" (assumption: Sketch?, entries: List<Entry>) {
   root = samples.generated(assumption, entries)
   expect statuses(review(root)) == plain_statuses(root, samples.points())
+}
+
+test "a split into a hundred remainders is judged, and drafted" {
+  cases = List.filled_by(99, remainder => "\n  n mod 100 = {remainder} ✓").join("")
+  report = review(outline("n > 0{cases}"))
+  expect missed(report, ['n']) == ["n = 99", "n = 199", "n = 299"] and report.overlaps.is_empty()
+  draft = drafts.remaining_case(report.assumptions, report.cases.map(it => it.condition))
+  expect draft.map(it => notation.condition(it)) == "n ≡ 99 (mod 100)"
 }

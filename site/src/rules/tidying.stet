@@ -71,7 +71,7 @@ fn is_upper_bound(rule: Rule) -> Bool { rule is :compare(:less | :at_most, _) }
 // Joins rules about remainders into one, which has the smallest divisor that will do.
 fn merged(rules: [Rule]) -> List<Rule> {
   period = search.period_of(rules)
-  passing = List.filled_by(period, value => search.passes(rules, value))
+  passing = List.filled_by(period, value => conditions.passes(rules, value))
   if passing.all(passes => passes) { return [] }
   divisor = Divisor.of(shortest_repeat(passing)) else return rules.list()
   remainders = List.filled_by(divisor, value => Int(value))

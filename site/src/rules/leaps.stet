@@ -1,0 +1,68 @@
+// Lets the search pass over a run of integers without trying each one.
+import ./conditions { Divisor, Remainders, Rule, passes }
+
+pub type Way = up | down
+
+pub spec fn is_within_steps(other: Int, value: Int, way: Way, steps: Int) -> Bool {
+  if way == :up { value <= other < value + steps } else { value - steps < other <= value }
+}
+
+// How many integers in a row, starting with `value`, are sure to have a wrong remainder.
+pub fn leap(rules: [Rule], value: Int, way: Way) -> Int {
+  claim 0 <= result <= conditions.max_divisor
+  claim every other: Int { if is_within_steps(other, value, way, result) { not passes(rules, other) } }
+
+  var longest = 0
+  for rule in rules {
+    invariant 0 <= longest <= conditions.max_divisor
+    invariant every other: Int {
+      if is_within_steps(other, value, way, longest) { not passes(rules, other) }
+    }
+
+    if rule is :leaves(listed) { longest = max(longest, steps_to(listed, value, way)) }
+  }
+
+  longest
+}
+
+// How far it is from `value` to an integer that has one of these remainders.
+fn steps_to(listed: Remainders, value: Int, way: Way) -> Int {
+  claim 0 <= result <= listed.divisor
+  claim every other: Int {
+    if is_within_steps(other, value, way, result) {
+      not listed.values.has(other.floor_mod(listed.divisor))
+    }
+  }
+
+  current = value.floor_mod(listed.divisor)
+  var fewest: Int = listed.divisor
+  for at, wanted in listed.values {
+    invariant 0 <= fewest <= listed.divisor
+    invariant every done in listed.values[..at] { fewest <= turn(current, done, listed.divisor, way) }
+
+    fewest = min(fewest, turn(current, wanted, listed.divisor, way))
+  }
+
+  prove every other: Int {
+    if is_within_steps(other, value, way, fewest) {
+      not listed.values.has(other.floor_mod(listed.divisor))
+    }
+  } by { turns_as_it_steps(value, other, listed.divisor, way) }
+
+  fewest
+}
+
+// How far a clock that has `divisor` hours turns to get from one hour to another.
+fn turn(from: Int, to: Int, divisor: Divisor, way: Way) -> Int {
+  require 0 <= from < divisor, 0 <= to < divisor
+
+  steps = if way == :up { to - from } else { from - to }
+  if steps < 0 { steps + divisor } else { steps }
+}
+
+proof fn turns_as_it_steps(value: Int, other: Int, divisor: Divisor, way: Way) {
+  require Int.min_value() <= value <= Int.max_value(), Int.min_value() <= other <= Int.max_value()
+  require is_within_steps(other, value, way, divisor)
+  claim turn(value.floor_mod(divisor), other.floor_mod(divisor), divisor, way)
+    == max(other - value, value - other)
+}
