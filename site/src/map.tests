@@ -79,3 +79,12 @@ test "pointing at a case fades the rest of the map" {
   tab.hover("b > 0")
   expect tab.count(css(".square.faded")) == 169 - 36
 }
+
+test "a field that's left blank changes nothing, and follows the next pick" {
+  tab = open_tab("/")
+  tab.type("Value of a", "4")
+  tab.type("Value of a", "")
+  expect tab.texts(css(".fate")) == ["a = 4, b = 0 falls in case 1.1."]
+  tab.click(square("a = 2, b = −1"))
+  expect tab.value("Value of a") == "2" and tab.value("Value of b") == "-1"
+}

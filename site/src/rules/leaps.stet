@@ -10,7 +10,9 @@ pub spec fn is_within_steps(other: Int, value: Int, way: Way, steps: Int) -> Boo
 // How many integers in a row, starting with `value`, are sure to have a wrong remainder.
 pub fn leap(rules: [Rule], value: Int, way: Way) -> Int {
   claim 0 <= result <= conditions.max_divisor
-  claim every other: Int { if is_within_steps(other, value, way, result) { not passes(rules, other) } }
+  claim every other: Int {
+    if is_within_steps(other, value, way, result) { not passes(rules, other) }
+  }
 
   var longest = 0
   for rule in rules {
@@ -38,7 +40,9 @@ fn steps_to(listed: Remainders, value: Int, way: Way) -> Int {
   var fewest: Int = listed.divisor
   for at, wanted in listed.values {
     invariant 0 <= fewest <= listed.divisor
-    invariant every done in listed.values[..at] { fewest <= turn(current, done, listed.divisor, way) }
+    invariant every done in listed.values[..at] {
+      fewest <= turn(current, done, listed.divisor, way)
+    }
 
     fewest = min(fewest, turn(current, wanted, listed.divisor, way))
   }
@@ -47,7 +51,9 @@ fn steps_to(listed: Remainders, value: Int, way: Way) -> Int {
     if is_within_steps(other, value, way, fewest) {
       not listed.values.has(other.floor_mod(listed.divisor))
     }
-  } by { turns_as_it_steps(value, other, listed.divisor, way) }
+  } by {
+    turns_as_it_steps(value, other, listed.divisor, way)
+  }
 
   fewest
 }

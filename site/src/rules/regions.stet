@@ -236,7 +236,7 @@ pub fn Region.equals(self, other: Region) -> Bool {
 pub fn Region.examples(self, variables: [Char], count: Int) -> List<Point> {
   require count >= 1
   claim every point in result { @has(point) }
-  claim result.is_empty() == @is_empty()
+  claim result.is_empty() == every point: Point { not @has(point) }
 
   first = @example() else return []
   var found: List<Point> = [first], rest = self

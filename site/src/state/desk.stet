@@ -99,18 +99,17 @@ fn become(take changed: Proof) {
   save()
 }
 
-fn save() {
+pub fn save() {
   item = @opened
   @shelf.change(it => it.put(item.id, item.proof))
 }
 
 pub fn open_new(take fresh: Proof) { open(Shelved { id: page.uuid(), proof: fresh }) }
 
-// Opens and saves a proof that came in a link. The same link twice makes only one copy.
+// Opens a proof that came in a link. The same link twice makes only one copy.
 pub fn receive(take received: Proof) {
   known = @saved.first_where(item => item.proof == received)?.id
   open(Shelved { id: known else page.uuid(), proof: received })
-  save()
 }
 
 pub fn open_saved(id: Str) {

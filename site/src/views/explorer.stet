@@ -53,7 +53,18 @@ fn fate() -> Text {
 fn names(ids: [Int]) -> List<Text> { ids.filter_map(id => desk.entry(id)).map(it => it.name()) }
 
 view ValueField(variable: Char) {
-  fn try_value(value: Int) {
+  // The field keeps its own text, so that a lone minus sign survives until its digits come.
+  var text = ""
+  live current = probe.current.at(variable)
+
+  task follow_the_map {
+    restart on @current
+
+    if @text.to_int() != @current { @text = "{@current}" }
+  }
+
+  fn try_typed() {
+    value = @text.to_int() else return
     if Trial.of(value) is some(trial) { probe.pick(probe.current.moved(variable, trial)) }
   }
 
@@ -62,8 +73,8 @@ view ValueField(variable: Char) {
     <input
       type="number"
       aria-label="Value of {variable}"
-      value={probe.current.at(variable)}
-      on.input={try_value(value)}
+      value={edit @text}
+      on.input={try_typed()}
     />
   </label>
 }

@@ -55,6 +55,7 @@ view Square(point: Point, shown: Viewport) {
 
   <div
     class="square"
+    role="presentation"
     class.excluded={@trace.visited.is_empty()}
     class.hole={not @trace.gaps.is_empty()}
     class.tinted={@owner is not none}
