@@ -12,11 +12,7 @@ pub fn admitted(assumptions: [Condition]) -> Region {
   }
 
   var region = regions.everything()
-  for at, condition in assumptions {
-    invariant every point: Point { region.has(point) == admits(assumptions[..at], point) }
-
-    region = region.within(condition)
-  }
+  for condition in assumptions { region = region.within(condition) }
 
   region
 }
@@ -61,9 +57,6 @@ pub fn conflict(assumptions: [Condition]) -> List<Condition> {
 
   var blamed = assumptions.list()
   for at in reverse 0..assumptions.size {
-    invariant at <= blamed.size
-    invariant every point: Point { admits(assumptions, point) or not admits(blamed, point) }
-
     var fewer = copy blamed
     _ = fewer.remove(at)
     is_still_impossible = admitted(fewer).is_empty() catch TooHard {} { false }

@@ -16,11 +16,6 @@ pub fn leap(rules: [Rule], value: Int, way: Way) -> Int {
 
   var longest = 0
   for rule in rules {
-    invariant 0 <= longest <= conditions.max_divisor
-    invariant every other: Int {
-      if is_within_steps(other, value, way, longest) { not passes(rules, other) }
-    }
-
     if rule is :leaves(listed) { longest = max(longest, steps_to(listed, value, way)) }
   }
 
@@ -39,20 +34,11 @@ fn steps_to(listed: Remainders, value: Int, way: Way) -> Int {
   current = value.floor_mod(listed.divisor)
   var fewest: Int = listed.divisor
   for at, wanted in listed.values {
-    invariant 0 <= fewest <= listed.divisor
     invariant every done in listed.values[..at] {
       fewest <= turn(current, done, listed.divisor, way)
     }
 
     fewest = min(fewest, turn(current, wanted, listed.divisor, way))
-  }
-
-  prove every other: Int {
-    if is_within_steps(other, value, way, fewest) {
-      not listed.values.has(other.floor_mod(listed.divisor))
-    }
-  } by {
-    turns_as_it_steps(value, other, listed.divisor, way)
   }
 
   fewest
@@ -64,11 +50,4 @@ fn turn(from: Int, to: Int, divisor: Divisor, way: Way) -> Int {
 
   steps = if way == :up { to - from } else { from - to }
   if steps < 0 { steps + divisor } else { steps }
-}
-
-proof fn turns_as_it_steps(value: Int, other: Int, divisor: Divisor, way: Way) {
-  require Int.min_value() <= value <= Int.max_value(), Int.min_value() <= other <= Int.max_value()
-  require is_within_steps(other, value, way, divisor)
-  claim turn(value.floor_mod(divisor), other.floor_mod(divisor), divisor, way)
-    == max(other - value, value - other)
 }

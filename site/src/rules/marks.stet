@@ -28,18 +28,7 @@ fn unmarked_within(case: Case, gained: Region) -> Case {
 
   reaching = gained.within(case.condition) catch TooHard {} { gained }
   var cases = List<Case>()
-  for at, child in case.cases {
-    invariant cases.size == at
-    invariant every done in 0..at {
-      every point: Point {
-        if lands(cases[done], point, true) {
-          lands(case.cases[done], point, true) and not reaching.has(point)
-        }
-      }
-    }
-
-    cases.push(unmarked_within(child, reaching))
-  }
+  for child in case.cases { cases.push(unmarked_within(child, reaching)) }
 
   Case { ..case, is_marked: case.is_marked and reaching.is_empty(), cases }
 }

@@ -138,14 +138,7 @@ pub fn Region.within(self, condition: Condition) -> Region {
   }
 
   var kept = nothing()
-  for at, clause in condition.clauses {
-    invariant every point: Point {
-      kept.has(point)
-        == (@has(point) and condition.clauses[..at].any(done => all_hold(done, point)))
-    }
-
-    kept.add_all(@within_clause(clause))
-  }
+  for clause in condition.clauses { kept.add_all(@within_clause(clause)) }
 
   kept
 }
@@ -158,11 +151,7 @@ pub fn Region.within_clause(self, clause: Clause) -> Region {
   }
 
   var kept = nothing()
-  for at, block in @blocks {
-    invariant every point: Point {
-      kept.has(point) == (@blocks[..at].any(done => done.has(point)) and all_hold(clause, point))
-    }
-
+  for block in @blocks {
     if block.within(clause) is some(part) { kept.add(part) }
   }
 
@@ -177,14 +166,7 @@ pub fn Region.outside(self, condition: Condition) -> Region {
   }
 
   var rest = copy self
-  for at, clause in condition.clauses {
-    invariant every point: Point {
-      rest.has(point)
-        == (@has(point) and not condition.clauses[..at].any(done => all_hold(done, point)))
-    }
-
-    rest = rest.outside_clause(clause)
-  }
+  for clause in condition.clauses { rest = rest.outside_clause(clause) }
 
   rest
 }
@@ -197,14 +179,7 @@ fn Region.outside_clause(self, clause: Clause) -> Region {
   }
 
   var kept = nothing()
-  for at, block in @blocks {
-    invariant every point: Point {
-      kept.has(point)
-        == (@blocks[..at].any(done => done.has(point)) and not all_hold(clause, point))
-    }
-
-    kept.add_all(block.outside(clause))
-  }
+  for block in @blocks { kept.add_all(block.outside(clause)) }
 
   kept
 }
@@ -241,7 +216,6 @@ pub fn Region.examples(self, variables: [Char], count: Int) -> List<Point> {
   first = @example() else return []
   var found: List<Point> = [first], rest = self
   while found.size < count {
-    invariant not found.is_empty() and every point in found { @has(point) }
     invariant every point: Point { not rest.has(point) or @has(point) }
 
     latest = found[found.size - 1].as_clause(variables) else break

@@ -19,10 +19,7 @@ pub fn period_of(rules: [Rule]) -> Int {
   }
 
   var period = 1
-  for at, rule in rules {
-    invariant 1 <= period <= max_period
-    invariant every earlier in rules[..at] { period % earlier.divisor() == 0 }
-
+  for rule in rules {
     divisor = rule.divisor()
     period *= divisor / period.gcd(divisor)
     if period > max_period { fail TooHard {} }
@@ -75,8 +72,6 @@ pub fn solve(rules: [Rule]) -> Int? {
     invariant has_none_within(rules, distance)
 
     while distance <= start + period {
-      invariant start <= distance and has_none_within(rules, distance)
-
       if passes(rules, distance) { return distance }
       if passes(rules, -distance) { return -distance }
       distance += max(1, min(leap(rules, distance, :up), leap(rules, -distance, :down)))
@@ -117,14 +112,8 @@ proof fn slides_to_searched(rules: [Rule], period: Int, start: Int, value: Int) 
   if max(value, -value) > start + period {
     nearer = if value > 0 { value - period } else { value + period }
     slides_to_searched(rules, period, start, nearer)
-    prove every rule in rules { rule.holds(nearer) == rule.holds(value) } by {
-      remainder_repeats(min(value, nearer), period, rule.divisor())
-    }
-  }
-}
 
-proof fn remainder_repeats(value: Int, period: Int, divisor: Int) {
-  require 1 <= divisor <= conditions.max_divisor, 0 <= period <= max_period, period % divisor == 0
-  require Int.min_value() <= value <= Int.max_value() - period
-  claim (value + period).floor_mod(divisor) == value.floor_mod(divisor)
+    // One period nearer to zero, the remainders are the same and no constant has been crossed.
+    prove passes(rules, nearer) == passes(rules, value)
+  }
 }

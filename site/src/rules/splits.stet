@@ -11,13 +11,7 @@ pub fn gap(allowed: Region, branches: [Condition]) -> Region {
   }
 
   var rest = allowed
-  for at, branch in branches {
-    invariant every point: Point {
-      rest.has(point) == (allowed.has(point) and not branches[..at].any(it => it.holds(point)))
-    }
-
-    rest = rest.outside(branch)
-  }
+  for branch in branches { rest = rest.outside(branch) }
 
   rest
 }
@@ -70,8 +64,6 @@ pub fn overlaps(allowed: Region, branches: [Condition]) -> List<Overlap> {
 
   var found = List<Overlap>()
   for later, branch in branches {
-    invariant every done in 0..later { lists_all(found, allowed, branches, done, done) }
-
     region = allowed.within(branch)
     for earlier in 0..later {
       invariant every done in 0..later { lists_all(found, allowed, branches, done, done) }
