@@ -52,23 +52,23 @@ pub fn change(wanted: Change) -> ignorable Bool {
   if changed == @proof { return true }
   field = field_of(wanted)
   if field is none or field != @typing_in { @history.record(@proof) }
-  marks_lost = mark_count(@proof) - mark_count(changed)
+  notice = notice_for(wanted, mark_count(@proof) - mark_count(changed))
   become(changed)
   @typing_in = field
-  if wanted is :remove(_) { offer_undo("The case was removed.") }
-  if wanted is :split_first_on(_, variable) {
-    offer_undo(
-      "The cases now split on {variable} first. Check that your reasoning still reads well."
-    )
-  }
-
-  if wanted is :recondition(_, _) and marks_lost > 0 {
-    offer_undo(
-      "{marks_lost.with_noun("case", "cases")} gained integers, and will need marking again."
-    )
-  }
-
+  if notice is some(text) { offer_undo(text) }
   true
+}
+
+// A change that takes something away is announced.
+fn notice_for(made: Change, marks_lost: Int) -> Text? {
+  match made {
+    :remove(_) => "The case was removed."
+    :split_first_on(_, variable) =>
+      "Now {variable} comes first. Check that your reasoning still reads well."
+    :recondition(_, _) if marks_lost > 0 =>
+      "{marks_lost.with_noun("case", "cases")} gained integers, and will need marking again."
+    else => none
+  }
 }
 
 fn field_of(wanted: Change) -> Field? {
