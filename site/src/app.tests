@@ -56,3 +56,10 @@ test "clicking and typing at random never breaks the page" {
   set_time_limit(120s)
   open_tab("/").run_random_steps(150)
 }
+
+test "the verdict doesn't call a proof covered when it can't tell" {
+  tab = open_tab("/")
+  tab.click("New proof")
+  enter(tab, "New case", "n mod 997 = 5 and n mod 991 = 7")
+  expect verdict(tab).first() == "Can’t tell."
+}

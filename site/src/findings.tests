@@ -1,5 +1,5 @@
 import test_tabs { css, open_tab }
-import ./reading { conditions, enter, missed }
+import ./reading { conditions, enter, missed, open_from_menu }
 
 with test_tabs
 
@@ -42,4 +42,19 @@ test "another variable can be considered first, and the same integers are still 
   expect tab.is_visible("Consider a first in the proof")
   tab.click("Undo")
   expect conditions(tab) == ["a > 0", "b ≥ 0", "b < 0", "a < 0", "b > 0", "b < 0"]
+}
+
+test "three overlaps are listed, and the rest on request" {
+  tab = open_tab("/")
+  open_from_menu(tab, "Sierpiński’s number, 78557")
+  tab.click("Add a case to the proof")
+  enter(tab, "New case", "n mod 9 = 3")
+  expect tab.texts(css(".overlap > span")) == [
+    "Cases 1 and 3 both cover n = 4",
+    "Cases 2 and 3 both cover n = 1",
+    "Cases 2 and 5 both cover n = 33",
+  ]
+  tab.click("Show all 5 overlaps")
+  expect tab.texts(css(".overlap > span"))[3..]
+    == ["Cases 1 and 7 both cover n = 12", "Cases 2 and 7 both cover n = 21"]
 }

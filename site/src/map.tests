@@ -1,5 +1,5 @@
 import test_tabs { css, open_tab }
-import ./reading { enter }
+import ./reading { enter, open_from_menu }
 
 with test_tabs
 
@@ -87,4 +87,38 @@ test "a field that's left blank changes nothing, and follows the next pick" {
   expect tab.texts(css(".fate")) == ["a = 4, b = 0 falls in case 1.1."]
   tab.click(square("a = 2, b = −1"))
   expect tab.value("Value of a") == "2" and tab.value("Value of b") == "-1"
+}
+
+test "each axis is labeled with its own variable's values" {
+  tab = open_tab("/")
+  tab.click("Add an assumption")
+  enter(tab, "Assumption", "b >= 20")
+  expect tab.texts(css(".axis.up span")).join(" ") == "18 19 20 21 22 23 24 25 26 27 28 29 30"
+  expect tab.texts(css(".axis.across span")).first() == "−6"
+  expect tab.attribute(css(".squares .square:first-child"), "title") == "a = −6, b = 30"
+}
+
+test "each case has a color of its own, which its squares share" {
+  tab = open_tab("/")
+  badges =
+    ["1.1", "1.2", "2.1", "2.2"].map(it => tab.attribute(css(".case-number", text: it), "style"))
+  points = ["a = 1, b = 1", "a = 1, b = −1", "a = −1, b = 1", "a = −1, b = −1"]
+  expect points.map(point => tab.attribute(square(point), "style")) == badges
+  expect badges.all(badge => badges.count(other => other == badge) == 1)
+}
+
+test "integers in two cases count as proved if either is marked" {
+  tab = open_tab("/")
+  tab.click("Add a case to the proof")
+  enter(tab, "New case", "a = -1 and b = -1")
+  expect tab.texts(css(".squares .shared")) == ["2.2"]
+  tab.click("Mark case 3 proved")
+  expect tab.texts(css(".squares .shared.solid")) == ["3"]
+}
+
+test "another proof starts with nothing picked" {
+  tab = open_tab("/")
+  tab.type("Value of a", "500")
+  open_from_menu(tab, "Sums of two squares")
+  expect tab.count(css(".picked")) == 0 and tab.value("Value of a") == "0"
 }

@@ -50,3 +50,13 @@ test "the copied text admits to its gaps" {
     The conditions were checked by machine. The written reasoning was not.
     """
 }
+
+test "a proof that came in a link is kept, even if it's never changed" {
+  tab = open_tab("/")
+  open_from_menu(tab, "Squares and threes")
+  tab.click("Share")
+  tab.click("Copy a link")
+  friend = open_tab(tab.copied() else panic("nothing was copied"), browser: "phone")
+  friend.reload()
+  expect conditions(friend) == ["n ≡ 0 (mod 3)", "n ≡ 1 (mod 3)"]
+}
