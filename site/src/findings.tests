@@ -58,3 +58,13 @@ test "three overlaps are listed, and the rest on request" {
   expect tab.texts(css(".overlap > span"))[3..]
     == ["Cases 1 and 7 both cover n = 12", "Cases 2 and 7 both cover n = 21"]
 }
+
+test "when several variables could come first, they're offered in a menu" {
+  tab = open_tab("/")
+  tab.click("Split case 2.2")
+  enter(tab, "New case", "c odd")
+  expect tab.texts(css(".hypothesis var")) == ["a", "b", "c"]
+  tab.click("Reorder the proof")
+  tab.click("Consider c first")
+  expect tab.texts(css(".paper > .cases > li > .case > header h3")) == ["c is odd", "c is even"]
+}

@@ -7,18 +7,23 @@ import ../rules/tokens
 pub view Math(text: Str) {
   <span class="math">
     for at, word in text.split(' ').list() key at {
-      bare = word.strip_prefix("(") else word
       if at > 0 { " " }
-      if bare.chars.first() is some(letter)
-          and bare.char_count() == 1
-          and tokens.is_letter(letter) {
-        if bare != word { "(" }
-        <var>{bare}</var>
-      } else {
-        {word}
-      }
+      <Word word={word}/>
     }
   </span>
+}
+
+view Word(word: Str) {
+  letters = word.chars.list().filter(c => tokens.is_letter(c))
+
+  if letters is [letter] {
+    (before, after) = word.cut_text("{letter}")
+    {before}
+    <var>"{letter}"</var>
+    {after else ""}
+  } else {
+    {word}
+  }
 }
 
 pub view Formula(condition: Condition) { <Math text={notation.condition(condition)}/> }

@@ -16,7 +16,7 @@
 
 .case > header { display: flex; flex-wrap: wrap; align-items: center; gap: 0.15rem 0.5rem }
 .case h3 { margin: 0; font-size: 1.1rem; font-weight: 600; letter-spacing: 0 }
-.case[data-status=impossible] > header h3 :global(.math) { text-decoration: line-through; opacity: 0.65 }
+.case[data-status=impossible] > header h3 :global(.math) { color: var(--muted-foreground); font-weight: 400 }
 
 .given { color: var(--muted-foreground); font-size: 0.85rem }
 

@@ -1,6 +1,7 @@
 // The nested cases.
 import icons { Icon }
 import extra/sortable { Sortable }
+import widgets/menus
 import ../rules/contents { Entry }
 import ../rules/notation
 import ../rules/reorder
@@ -58,17 +59,28 @@ pub view Reorder(entry: Entry) {
   }
 
   if entry.status == :impossible { return }
-  for variable in @choices {
+  if @choices is [only] {
     <button
       class="ghost small reorder"
-      aria-label="Consider {variable} first in {entry.name()}"
-      on.click={put_first(variable)}
+      aria-label="Consider {only} first in {entry.name()}"
+      on.click={put_first(only)}
     >
       <Icon name={icons.arrow_down_up}/>
-      <span>"Consider " <Math text="{variable}"/> " first"</span>
+      <ConsiderFirst variable={only}/>
     </button>
+  } else if not @choices.is_empty() {
+    <menus.Menu class="ghost small reorder" aria-label="Reorder {entry.name()}">
+      view label() { <Icon name={icons.arrow_down_up}/>"Reorder" }
+      for variable in @choices {
+        <menus.MenuItem on.click={put_first(variable)}>
+          <ConsiderFirst variable={variable}/>
+        </menus.MenuItem>
+      }
+    </menus.Menu>
   }
 }
+
+view ConsiderFirst(variable: Char) { <span>"Consider " <Math text="{variable}"/> " first"</span> }
 
 fn prompt(report: Report) -> Str {
   if report.status == :impossible { return "Add a remark, if you like…" }
