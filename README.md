@@ -10,7 +10,7 @@ An outline for proofs by cases. It finds gaps, overlaps and impossible branches,
 - **Split** the proof into cases, and split those again. Type conditions such as `n < 0`, `0 < n <= 9`, `n is odd`, `n mod 3 = 1` or `3 | n`, joined by `and` and `or`. Any single letter is an integer variable. Click a condition to change it.
 - **Write** your reasoning under each case, and mark it proved.
 - Where integers are missed, the page shows some and drafts the remaining case. **Add it** takes the draft, and **Trim** ends an overlap.
-- **Consider b first** rebuilds the splits with another variable on top.
+- **Consider b first** rebuilds the splits with another variable on top. If there's a choice, it's under **Reorder**.
 - The **map** colors each integer by its case. Pick a square to follow it through the outline.
 
 Proofs are saved in the browser. You can share one as a link, copy it as text or print it.
@@ -23,7 +23,7 @@ These are proved, for the code in site/src/rules/:
 - A parent is complete only when its cases cover it and each possible one is marked proved, or is split and complete itself. So in a complete proof, all the integers that the theorem allows reach a marked case.
 - Unless a case is shown as undecided, it's called impossible exactly when no integers reach it, and any gap or overlap among its cases is reported. An overlap comes with integers that both cases cover.
 - A drafted case covers exactly what its siblings miss. A trim takes out exactly what the other case covers.
-- Changing a condition never makes integers count as proved that didn't before. A case that gains integers loses its mark.
+- Changing a condition never makes integers count as proved that didn't before.
 
 The proofs are about integers that fit in 64 bits, which reach far past any constant that the page accepts. They don't say that a call returns, or that the page reaches a verdict and doesn't say "undecided".
 
@@ -35,6 +35,8 @@ These are only tested:
 
 - The page never claims to have checked the written reasoning. The verdict and the copied text both say that it hasn't.
 - Ordinary outlines do get a verdict, and it agrees with trying every point in a small square.
+- Comparisons and remainders have their usual meaning, which all the proofs take as their definition.
+- When a condition changes, the cases that gain integers lose their marks, and the others keep theirs.
 - Typed conditions are read as they're meant, and conditions are written out with the same meaning. Drafts are neatly worded.
 - Reordering puts the chosen variable first, and loses no reasoning.
 - Each edit goes to the right case. All that's drawn, including the map, is right. So are Undo, saving and links.
