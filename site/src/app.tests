@@ -35,6 +35,34 @@ test "the verdict follows a proof from its gaps to its end, and never vouches fo
   expect verdict(tab) == ["Not yet.", "1 gap", "5 marked proved"]
 }
 
+test "each verdict explains itself, and none vouches for the reasoning" {
+  tab = open_tab("/")
+  sentences = css(".verdict h2, .verdict p, .verdict small")
+  var seen: List<List<Text>> = [tab.texts(sentences)]
+  tab.click("New proof")
+  seen.push(tab.texts(sentences))
+  enter(tab, "New case", "always")
+  seen.push(tab.texts(sentences))
+  tab.click("Mark case 1 proved")
+  seen.push(tab.texts(sentences))
+  tab.click("Add an assumption")
+  enter(tab, "Assumption", "n mod 997 = 5 and n mod 991 = 7")
+  seen.push(tab.texts(sentences))
+  tab.click("Change the assumption")
+  enter(tab, "Assumption", "0 < n < 1")
+  seen.push(tab.texts(sentences))
+
+  expect seen.map(lines => lines[..2].join(" ")) == [
+    "Not yet. Some integers slip between your cases.",
+    "No cases yet. Split the proof, and the page will look for integers that you’ve missed.",
+    "Covered, but not finished. No integers are missed. Mark each case once you’ve proved it.",
+    "Yes, all covered. No integers are missed, and you’ve marked every possible case as proved.",
+    "Can’t tell. Some conditions are too intricate for the page to check.",
+    "Nothing to prove. No integers satisfy the theorem’s assumption.",
+  ]
+  expect seen.all(lines => lines[2..] == ["The page checks your conditions, never your reasoning."])
+}
+
 test "a theorem that assumes the impossible isn't celebrated" {
   tab = open_tab("/")
   tab.click("Add an assumption")

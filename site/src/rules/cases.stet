@@ -22,6 +22,40 @@ pub spec fn lands(case: Case, point: Point, is_marked: Bool) -> Bool {
     }
 }
 
+// These integers can be followed down to a gap: a case that's split, and none of whose cases takes
+// them. Where cases overlap, the same integers may slip in one and land in another.
+pub spec fn slips(case: Case, point: Point) -> Bool {
+  case.condition.holds(point)
+    and not case.cases.is_empty()
+    and ((every child in case.cases { not child.condition.holds(point) })
+      or any child in case.cases { slips(child, point) })
+}
+
+// The two outlines have the same conditions and marks in the same places.
+pub spec fn are_alike(one: Case, other: Case) -> Bool {
+  one.condition == other.condition
+    and one.is_marked == other.is_marked
+    and one.cases.size == other.cases.size
+    and every at in 0..one.cases.size { are_alike(one.cases[at], other.cases[at]) }
+}
+
+// Ids and reasoning make no difference to where integers end up.
+pub proof fn alike_treat_alike(one: Case, other: Case, point: Point) {
+  require are_alike(one, other)
+  claim lands(one, point, true) == lands(other, point, true)
+  claim lands(one, point, false) == lands(other, point, false)
+  claim slips(one, point) == slips(other, point)
+
+  prove every at in 0..one.cases.size {
+    lands(one.cases[at], point, true) == lands(other.cases[at], point, true)
+      and lands(one.cases[at], point, false) == lands(other.cases[at], point, false)
+      and slips(one.cases[at], point) == slips(other.cases[at], point)
+      and one.cases[at].condition == other.cases[at].condition
+  } by {
+    alike_treat_alike(one.cases[at], other.cases[at], point)
+  }
+}
+
 // Every fact in this case's condition, and in those below it.
 pub fn Case.facts(self) -> List<Fact> { @condition.facts() + @facts_below() }
 
@@ -64,7 +98,16 @@ pub fn Case.find(self, id: Int) -> Case? {
   none
 }
 
+// The two outlines have the same ids in the same places.
+pub spec fn share_ids(one: Case, other: Case) -> Bool {
+  one.id == other.id
+    and one.cases.size == other.cases.size
+    and every at in 0..one.cases.size { share_ids(one.cases[at], other.cases[at]) }
+}
+
 pub fn Case.without_reasoning(self) -> Case {
+  claim are_alike(result, self) and share_ids(result, self)
+
   cases = @cases.map(child => child.without_reasoning())
   Case { id: @id, condition: @condition, is_marked: @is_marked, cases }
 }

@@ -6,12 +6,24 @@ import ./reports { Report, admits, describes }
 import ./search { TooHard }
 
 // The report has the outline's own cases, conditions and marks, in the same order.
-spec fn mirrors(report: Report, case: Case) -> Bool {
+pub spec fn mirrors(report: Report, case: Case) -> Bool {
   report.id == case.id
     and report.condition == case.condition
     and report.is_marked == case.is_marked
     and report.cases.size == case.cases.size
     and every at in 0..case.cases.size { mirrors(report.cases[at], case.cases[at]) }
+}
+
+// A report on an outline without its reasoning is a report on the outline itself.
+pub proof fn mirrors_alike(report: Report, skeleton: Case, case: Case) {
+  require mirrors(report, skeleton),
+    cases.are_alike(skeleton, case),
+    cases.share_ids(skeleton, case)
+  claim mirrors(report, case)
+
+  prove every at in 0..case.cases.size { mirrors(report.cases[at], case.cases[at]) } by {
+    mirrors_alike(report.cases[at], skeleton.cases[at], case.cases[at])
+  }
 }
 
 pub fn review(root: Case) -> Report {

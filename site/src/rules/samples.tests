@@ -91,6 +91,23 @@ pub fn generated(assumption: Sketch?, entries: [Entry]) -> Case {
   root
 }
 
+// Where some integers end up, worked out by following them down every branch.
+pub data Fate { is_marked: Bool = false, is_unmarked: Bool = false, is_missed: Bool = false }
+
+pub fn fate(case: Case, point: Point) -> Fate {
+  if not case.condition.holds(point) { return Fate {} }
+  if case.cases.is_empty() {
+    return Fate { is_marked: case.is_marked, is_unmarked: not case.is_marked }
+  }
+
+  below = case.cases.map(child => fate(child, point))
+  Fate {
+    is_marked: below.any(it => it.is_marked),
+    is_unmarked: below.any(it => it.is_unmarked),
+    is_missed: below.any(it => it.is_missed) or below.all(it => it == Fate {}),
+  }
+}
+
 // The reverse of `outline`. A blank line in the reasoning is written as a slash.
 pub fn written(case: Case, indent: Str = "") -> Text {
   reasoning = if case.reasoning.is_empty() {

@@ -4,6 +4,7 @@ import storage
 import extra/undo
 import widgets/toasts
 import ../examples { Example }
+import ../rules/answers
 import ../rules/contents { Entry }
 import ../rules/proofs { Change, Proof }
 import ../rules/review
@@ -33,8 +34,13 @@ pub live can_redo = @history.can_redo()
 // The review reads only this, so typing some reasoning doesn't set it off.
 pub live skeleton = @proof.root.without_reasoning()
 pub live report = review.review(@skeleton)
+pub live answer = answers.answer_for(@report)
 pub live variables = @skeleton.variables()
 pub live entries = contents.of(@report)
+
+// The proofs stop at the rules, so the tests check after every event that the page has put them
+// together as answers.answer_is_true does.
+tested claim @report == review.review(@proof.root) and @answer == answers.answer_for(@report)
 
 live entries_by_id = Map.of(@entries, entry => (entry.id, entry))
 live reasonings = Map.of(@proof.root.flattened(), case => (case.id, case.reasoning))
