@@ -47,6 +47,7 @@ These are only tested:
 - An overlap is pointed out, but doesn't keep a parent from being complete. An impossible case needs no mark.
 - A remainder is never negative, so −1 mod 3 is 2.
 - Reordering may copy a case, with its reasoning and its mark, and folds a parent's reasoning into its cases when that parent goes. Impossible cases are dropped, and what was written in them moves up.
+- Reordering never opens a gap, but it may close one whose integers another case has too. Say that `a = 0` has a gap, and its sibling `a ≥ 0` has none. Once `b` comes first, those integers may be left in just the case that covers them. So "Not yet" can become "Covered, but not finished" or "Yes, all covered", which is true of the new outline. Apart from "Can't tell", the verdict changes in no other way.
 - Constants go up to a billion, and divisors up to 1,000. An outline has up to 300 cases, nested 8 deep.
 - A case is undecided, and never complete, if it needs one variable's divisors to have a common multiple over 50,000, or a set of integers in over 1,000 pieces. Near those limits, a check can take seconds.
 

@@ -1,5 +1,5 @@
 import test_tabs { css, open_tab }
-import ./reading { conditions, enter, missed, open_from_menu }
+import ./reading { conditions, enter, missed, open_from_menu, verdict }
 
 with test_tabs
 
@@ -42,6 +42,23 @@ test "another variable can be considered first, and the same integers are still 
   expect tab.is_visible("Consider a first in the proof")
   tab.click("Undo")
   expect conditions(tab) == ["a > 0", "b ≥ 0", "b < 0", "a < 0", "b > 0", "b < 0"]
+}
+
+test "reordering closes a gap whose integers another case has, and Undo opens it again" {
+  tab = open_tab("/")
+  tab.click("New proof")
+  for condition in ["a >= 0", "a = 0", "a < 0"] { enter(tab, "New case", condition) }
+  tab.click("Split case 1")
+  for condition in ["b >= 0", "b < 0"] { enter(tab, "New case", condition) }
+  tab.click("Split case 2")
+  enter(tab, "New case", "b > 0")
+  for number in ["1.1", "1.2", "2.1", "3"] { tab.click("Mark case {number} proved") }
+  expect verdict(tab) == ["Not yet.", "1 gap", "4 marked proved"]
+
+  tab.click("Consider b first in the proof")
+  expect verdict(tab) == ["Yes, all covered."] and missed(tab) == []
+  tab.click("Undo")
+  expect verdict(tab) == ["Not yet.", "1 gap", "4 marked proved"]
 }
 
 test "three overlaps are listed, and the rest on request" {

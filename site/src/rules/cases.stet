@@ -31,6 +31,19 @@ pub spec fn slips(case: Case, point: Point) -> Bool {
       or any child in case.cases { slips(child, point) })
 }
 
+// Integers that enter a case end up somewhere.
+pub proof fn lands_or_slips(case: Case, point: Point) {
+  claim case.condition.holds(point)
+    == (lands(case, point, true) or lands(case, point, false) or slips(case, point))
+
+  prove every child in case.cases {
+    child.condition.holds(point)
+      == (lands(child, point, true) or lands(child, point, false) or slips(child, point))
+  } by {
+    lands_or_slips(child, point)
+  }
+}
+
 // The two outlines have the same conditions and marks in the same places.
 pub spec fn are_alike(one: Case, other: Case) -> Bool {
   one.condition == other.condition

@@ -196,7 +196,13 @@ pub fn Region.is_inside(self, other: Region) -> Bool {
     result == every point: Point { not @has(point) or other.has(point) }
   }
 
-  @outside(other.condition()).is_empty()
+  // Taking one block at a time keeps the pieces few.
+  condition = other.condition()
+  for block in @blocks {
+    if not Region { blocks: [block] }.outside(condition).is_empty() { return false }
+  }
+
+  true
 }
 
 pub fn Region.equals(self, other: Region) -> Bool {

@@ -1,10 +1,12 @@
 // Reorders a parent's splits so that another variable is considered first.
-import ./cases { Case, lands }
+import ./answers { Answer, is_true_of }
+import ./cases { Case, lands, slips }
 import ./conditions { Condition, Point }
 import ./drafts
 import ./regions { Region }
 import ./regrouping
 import ./reports { admits }
+import ./splits
 
 // The variables that could be brought to the front.
 pub fn choices(parent: Case) -> List<Char> {
@@ -14,29 +16,72 @@ pub fn choices(parent: Case) -> List<Char> {
   below.filter(variable => first != [variable])
 }
 
+// All that a reordering may do to some integers. They reach a marked case, or an unmarked one, just
+// if they did before, and they're in a gap only if they were before. So a gap can close, but only
+// for integers that another case has too.
+pub spec fn keeps(before: Case, after: Case, point: Point) -> Bool {
+  after.condition == before.condition
+    and after.cases.is_empty() == before.cases.is_empty()
+    and lands(after, point, true) == lands(before, point, true)
+    and lands(after, point, false) == lands(before, point, false)
+    and if slips(after, point) { slips(before, point) }
+}
+
+// So the verdict changes in only one way, unless it's "Can't tell" before or after: "Not yet" can
+// give way to "Covered" or "Yes", where all the integers already reached a case that isn't split.
+pub proof fn keeps_answer(before: Case, after: Case, was: Answer, now: Answer) {
+  require every point: Point { keeps(before, after, point) }
+  require is_true_of(was, before), is_true_of(now, after), was != :undecided, now != :undecided
+  claim now == was or (was == :missed and now is :covered | :complete)
+  claim if now is :covered | :complete {
+    every point: Point {
+      not before.condition.holds(point) or lands(before, point, true) or lands(before, point, false)
+    }
+  }
+
+  // The harm to rule out is that reordering finishes a proof in which something was left to prove.
+  claim if now == :complete {
+    every point: Point {
+      if before.condition.holds(point) {
+        lands(before, point, true) and not lands(before, point, false)
+      }
+    }
+  }
+
+  prove every point: Point {
+    after.condition.holds(point)
+      == (lands(after, point, true) or lands(after, point, false) or slips(after, point))
+  } by {
+    cases.lands_or_slips(after, point)
+  }
+}
+
 // `above` has the conditions that the parent inherits. The result is none if the new outline would
-// change which integers are proved, unproved or missed.
+// do more than `keeps` allows.
 pub fn split_first_on(parent: Case, above: [Condition], variable: Char) -> Case? {
   claim if succeeds and result is some(reordered) {
     every point: Point {
-      if admits(above, point) {
-        lands(reordered, point, true) == lands(parent, point, true)
-          and lands(reordered, point, false) == lands(parent, point, false)
-      }
+      if admits(above, point) { keeps(parent, reordered, point) }
     }
   }
 
   inherited = drafts.admitted(above)
   reordered = regrouping.regroup(parent, inherited.within(parent.condition), variable)
-  if not landing(reordered, inherited, true).equals(landing(parent, inherited, true)) {
-    return none
+  if is_faithful(parent, reordered, inherited) { reordered } else { none }
+}
+
+fn is_faithful(before: Case, after: Case, inherited: Region) -> Bool {
+  claim if succeeds and result {
+    every point: Point {
+      if inherited.has(point) { keeps(before, after, point) }
+    }
   }
 
-  if not landing(reordered, inherited, false).equals(landing(parent, inherited, false)) {
-    return none
-  }
-
-  reordered
+  after.condition == before.condition
+    and after.cases.is_empty() == before.cases.is_empty()
+    and landing(after, inherited, true).equals(landing(before, inherited, true))
+    and landing(after, inherited, false).equals(landing(before, inherited, false))
+    and slipping(after, inherited).is_inside(slipping(before, inherited))
 }
 
 // The inherited points that end up in a case with this mark.
@@ -57,6 +102,31 @@ fn landing(case: Case, inherited: Region, is_marked: Bool) -> Region {
     }
 
     found.add_all(landing(child, allowed, is_marked))
+  }
+
+  found
+}
+
+// The inherited points that end up in a gap.
+fn slipping(case: Case, inherited: Region) -> Region {
+  claim if succeeds {
+    every point: Point {
+      result.has(point) == (inherited.has(point) and slips(case, point))
+    }
+  }
+
+  if case.cases.is_empty() { return regions.nothing() }
+  allowed = inherited.within(case.condition)
+  var found = splits.gap(allowed, case.cases.map(child => child.condition))
+  spec own = found
+  for at, child in case.cases {
+    invariant every point: Point {
+      found.has(point)
+        == (own.has(point)
+          or (allowed.has(point) and any done in 0..at { slips(case.cases[done], point) }))
+    }
+
+    found.add_all(slipping(child, allowed))
   }
 
   found

@@ -1,4 +1,5 @@
-import ./samples { Entry, Sketch, outline }
+import ./review
+import ./samples { Entry, Fate, Sketch, fate, outline }
 
 fn reordered(text: Str, variable: Char) -> Text {
   samples.written(split_first_on(outline(text), [], variable) else return "refused")
@@ -62,11 +63,36 @@ test "what was written in an impossible case isn't lost" {
     """
 }
 
-fn marks_reached(case: Case, point: Point) -> (Bool, Bool) {
-  if not case.condition.holds(point) { return (false, false) }
-  if case.cases.is_empty() { return (case.is_marked, not case.is_marked) }
-  below = case.cases.map(child => marks_reached(child, point))
-  (below.any(it => it.0), below.any(it => it.1))
+fn answer(root: Case) -> Answer { answers.answer_for(review.review(root)) }
+
+fn answers_around(text: Str) -> (Answer, Answer) {
+  before = outline(text)
+  (answer(before), answer(split_first_on(before, [], 'b') else panic("it was refused")))
+}
+
+test "a gap closes only if another case has its integers" {
+  first = "always\n  a >= 0\n    b >= 0 ✓\n    b < 0"
+  rest = "\n  a < 0 ✓\n  a = 0\n    b > 0 ✓"
+  expect answers_around("{first} ✓{rest}") == (Answer.missed, Answer.complete)
+  expect answers_around("{first}{rest}") == (Answer.missed, Answer.covered)
+  expect answers_around("{first.replace("a >= 0", "a > 0")} ✓{rest}")
+    == (Answer.missed, Answer.missed)
+}
+
+test "the check refuses an outline that does more than a reordering may" {
+  before = outline("n >= 0\n  n odd ✓\n  n = 0")
+  for (text, is_allowed) in [
+    ("n >= 0\n  n < 1\n  n > 0\n    n odd ✓", true),
+    ("n >= 0\n  n > 1 and n odd ✓\n  n = 0", false),  // A mark is lost.
+    ("n >= 0\n  n > 0 ✓\n  n = 0", false),  // A mark is gained.
+    ("n >= 0\n  n odd ✓\n  n even", false),  // A real gap is filled.
+    ("n >= 0\n  n odd ✓\n  n = 0\n  n odd\n    n = 1 ✓", false),  // A gap is opened.
+    ("n > -1\n  n odd ✓\n  n = 0", false),  // The parent's own condition changes.
+  ] {
+    expect is_faithful(before, outline(text), regions.everything()) == is_allowed
+  }
+
+  expect not is_faithful(outline("always\n  always ✓"), outline("always ✓"), regions.everything())
 }
 
 test "any outline that covers something can be reordered, and loses nothing" (
@@ -77,10 +103,20 @@ test "any outline that covers something can be reordered, and loses nothing" (
   before = samples.generated(assumption, entries)
   points = samples.points()
   if choices(before).is_empty() { return }
-  if points.all(point => marks_reached(before, point) == (false, false)) { return }
+  if points.all(
+    point => not fate(before, point).is_marked and not fate(before, point).is_unmarked
+  ) {
+    return
+  }
 
   after = split_first_on(before, [], 'b') else panic("it was refused")
   expect after.cases.all(case => case.condition.facts().all(fact => fact.variable == 'b'))
-  expect points.all(point => marks_reached(after, point) == marks_reached(before, point))
+  for point in points {
+    (was, now) = (fate(before, point), fate(after, point))
+    expect now == was or now == Fate { ..was, is_missed: false }
+  }
+
+  expect answer(after) == answer(before)
+    or (answer(before) == :missed and answer(after) is :covered | :complete)
   expect before.flattened().all(case => samples.written(after).contains(case.reasoning))
 }
