@@ -83,18 +83,10 @@ pub fn Case.flattened(self) -> List<Case> {
 
 pub fn Case.ids(self) -> List<Int> { [@id] + @cases.flat_map(child => child.ids()) }
 
-// The position at each level on the way down to the case that has this id.
-pub fn Case.path_to(self, id: Int) -> List<Size>? {
-  if @id == id { return [] }
-  for at, child in @cases {
-    if child.path_to(id) is some(rest) { return [at] + rest }
-  }
-
-  none
-}
-
 // Gives new ids to all the cases below this one, counting up from `next_id`.
 pub fn Case.renumber_below(edit self, edit next_id: Int) {
+  claim are_alike(self, old self) and @id == old @id
+
   for edit child in @cases {
     child.id = next_id
     next_id += 1

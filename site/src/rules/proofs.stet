@@ -1,10 +1,10 @@
 // A proof as it's saved, and the changes that its author can make to it.
 import json { Json }
-import ./cases { Case }
-import ./conditions { Condition }
-import ./marks
+import ./cases { Case, lands }
+import ./changes { Change, Refusal }
+import ./conditions { Point }
+import ./paths { case_at }
 import ./reorder
-import ./search { TooHard }
 
 pub const max_cases = 300
 pub const max_depth_of_cases = 8
@@ -30,23 +30,6 @@ fn is_well_formed(root: Case) -> Bool {
   level.is_empty()
 }
 
-pub type Change =
-  | restate(Text)
-  | write(id: Int, reasoning: Text)
-  | mark(id: Int, is_marked: Bool)
-  | recondition(id: Int, condition: Condition)
-  | add(parent: Int, conditions: List<Condition>)
-  | remove(id: Int)
-  | move(id: Int, to: Size)
-  | split_first_on(parent: Int, variable: Char)
-
-pub table Refusal | message: Str {
-  no_such_case    | "That case is no longer there."
-  too_large       | "An outline can have up to 300 cases, nested up to 8 deep."
-  cannot_reorder  | "These cases can’t be reordered without changing what they cover."
-  too_hard        | "These cases are too intricate to reorder."
-}
-
 // The cases are given ids here, whatever they had.
 pub fn Proof.new(statement: Str, take root: Case) -> Proof {
   var next_id = 1
@@ -60,62 +43,65 @@ fn checked(statement: Str, take root: Case) -> Proof {
   Proof { statement, root }
 }
 
+// Every change to a proof is made here.
 pub fn Proof.after(self, change: Change) -> Proof fails Refusal {
-  var root = copy @root
-  var next_id = (root.ids().max() else 0) + 1
-  match change {
-    :restate(statement) => return checked(statement, root)
-    :write(id, reasoning) => change_case(edit root, id, (case, _) => case.reasoning = reasoning)
-    :mark(id, is_marked) => change_case(edit root, id, (case, _) => case.is_marked = is_marked)
-    :recondition(id, condition) => change_case(edit root, id, (case, above) => {
-      case = marks.with_condition(case, above, condition)
-    })
-    :add(parent, conditions) =>
-      change_case(edit root, parent, (case, _) => { add_cases(edit case, conditions, next_id) })
-    :remove(id) => change_siblings(edit root, id, (siblings, at) => _ = siblings.remove(at))
-    :move(id, to) => change_siblings(edit root, id, (siblings, at) => {
-      case = siblings.remove(at)
-      siblings.insert(min(to, siblings.size), case)
-    })
-    :split_first_on(parent, variable) => change_case(edit root, parent, (case, above) => {
-      found = reorder.split_first_on(case, above, variable) catch TooHard {} {
-        fail Refusal.too_hard
-      }
-
-      case = found else fail Refusal.cannot_reorder
-      case.renumber_below(edit next_id)
-    })
+  // It's made in the case that it names, given all that the case inherits, and nowhere else.
+  claim if succeeds {
+    any path: List<Size> { is_made_at(path, change, @root, result.root) }
   }
 
-  checked(@statement, root)
+  claim if succeeds {
+    result.statement == if change is :restate(text) { text } else { @statement }
+  }
+
+  // The harm to rule out is that integers come to count as proved when nobody has marked them.
+  claim if succeeds and change is not :mark(_, true) {
+    every point: Point {
+      if lands(result.root, point, true) { lands(@root, point, true) }
+    }
+  }
+
+  claim if succeeds and change is :split_first_on(_, _) {
+    every point: Point { reorder.keeps(@root, result.root, point) }
+  }
+
+  path = path_for(change, @root) else fail Refusal.no_such_case
+  (case, above) = paths.follow(@root, path)
+  first_id = (@root.ids().max() else 0) + 1
+  var root = copy @root
+  paths.put(edit root, path, changes.made(change, case, above, first_id))
+  prove is_made_at(path, change, @root, root)
+  prove every point: Point {
+    (if change is not :mark(_, true) and lands(root, point, true) { lands(@root, point, true) })
+      and if change is :split_first_on(_, _) { reorder.keeps(@root, root, point) }
+  } by {
+    paths.carries_up(@root, root, path, point)
+  }
+
+  checked(if change is :restate(text) { text } else { @statement }, root)
 }
 
-// The parent's own mark goes, so that it doesn't come back unnoticed if these cases are removed.
-fn add_cases(edit parent: Case, conditions: [Condition], first_id: Int) {
-  parent.is_marked = false
-  for at, condition in conditions { parent.cases.push(Case { id: first_id + at, condition }) }
+spec fn is_made_at(path: List<Size>, change: Change, before: Case, after: Case) -> Bool {
+  paths.leads(before, path)
+    and paths.differ_only_at(before, after, path)
+    and changes.is_made(
+      change,
+      case_at(before, path),
+      paths.inherited(before, path),
+      case_at(after, path),
+    )
 }
 
-// The closure is given the case, and the conditions that it inherits.
-fn change_case(edit root: Case, id: Int, change: fn(edit Case, [Condition]) fails Refusal)
-    fails Refusal {
-  path = root.path_to(id) else fail Refusal.no_such_case
-  change_at(edit root, path, [], change)
-}
+// The way to the case that the change is made in.
+fn path_for(change: Change, root: Case) -> List<Size>? {
+  claim if result is some(path) {
+    paths.leads(root, path) and changes.is_meant_for(change, case_at(root, path))
+  }
 
-fn change_siblings(edit root: Case, id: Int, change: fn(edit List<Case>, Size)) fails Refusal {
-  path = root.path_to(id) else fail Refusal.no_such_case
-  at = path.last() else fail Refusal.no_such_case
-  change_at(edit root, path[..path.size - 1], [], (parent, _) => change(edit parent.cases, at))
-}
-
-fn change_at(
-  edit case: Case,
-  path: [Size],
-  above: [Condition],
-  change: fn(edit Case, [Condition]) fails Refusal,
-) fails Refusal {
-  [at, ..] = path else return change(edit case, above)
-  inherited = above + [case.condition]
-  change_at(edit case.cases[at], path[1..], inherited, change)
+  match change {
+    :restate(_) => []
+    :write(id, _) | :mark(id, _) | :recondition(id, _) | :add(id, _) | :split_first_on(id, _) =>
+      paths.find(root, id)
+    :remove(id) | :move(id, _) => paths.find_parent(root, id)
+  }
 }

@@ -1,5 +1,5 @@
 import ./parser { parse }
-import ./samples { outline }
+import ./samples { Entry, Sketch, outline }
 
 fn after(text: Str, changes: [Change]) -> Text {
   var it = Proof("", outline(text))
@@ -33,6 +33,70 @@ test "integers that the parent rules out aren't a gain, until the parent lets th
   expect after(before, [:recondition(1, parse("n < 9"))]) == "n > 0\n  n < 9 ✓"
   expect after(before, [:recondition(1, parse("n < 9")), :recondition(0, parse("always"))])
     == "always\n  n < 9"
+}
+
+test "a case inherits from every case above it, and not just from the nearest" {
+  before = "n > 0\n  n odd\n    n < 99\n      0 < n < 9 and n odd ✓"
+  expect after(before, [:recondition(3, parse("n < 9"))]).ends_with("      n < 9 ✓")
+  expect after(before, [:recondition(3, parse("n < 10"))]).ends_with("      n < 10")
+}
+
+test "a reordering deep in the outline uses all that's inherited, and leaves the rest alone" {
+  before = """
+    b > 0: Top.
+      a = 0: Zero. ✓
+      a > 0
+        a < 9
+          a odd
+            b < 0: Never.
+            b odd ✓
+    """
+
+  expect after(before, [:split_first_on(3, 'b')]) == """
+    b > 0: Top.
+      a = 0: Zero. ✓
+      a > 0
+        a < 9: From the case “b < 0”: Never.
+          b is odd
+            a is odd ✓
+    """
+}
+
+// For each case that isn't split, its mark and the points that reach it.
+fn ends(case: Case, inherited: [Point]) -> List<(Bool, List<Point>)> {
+  reaching = inherited.filter(point => case.condition.holds(point))
+  if case.cases.is_empty() { return [(case.is_marked, reaching)] }
+  case.cases.flat_map(child => ends(child, reaching))
+}
+
+test "a new condition takes the marks from just the cases that gain integers" (
+  assumption: Sketch?,
+  entries: List<Entry>,
+  sketch: Sketch,
+) {
+  set_time_limit(120s)
+  before = Proof("", samples.generated(assumption, entries))
+  points = samples.points()
+  was = ends(before.root, points)
+  for id in before.root.ids() {
+    for at, (is_marked, reaching) in ends(
+      before.after(:recondition(id, sketch.condition())).root,
+      points,
+    ) {
+      expect is_marked == (was[at].0 and reaching.all(point => was[at].1.has(point)))
+    }
+  }
+}
+
+test "a condition that's too intricate to compare takes the marks away" {
+  hard = "n mod 997 = 5 and n mod 991 = 7"
+  expect not after("always\n  {hard} ✓", [:recondition(1, parse("n > 0"))]).contains("✓")
+  expect not after("always\n  n > 0\n    {hard} ✓", [:recondition(1, parse("always"))])
+    .contains("✓")
+}
+
+test "a mark that a link gave to a split case doesn't count once its cases are removed" {
+  expect after("always ✓\n  n odd", [:remove(1)]) == "always"
 }
 
 test "splitting a case takes its mark away for good" {

@@ -5,8 +5,9 @@ import extra/undo
 import widgets/toasts
 import ../examples { Example }
 import ../rules/answers
+import ../rules/changes { Change }
 import ../rules/contents { Entry }
-import ../rules/proofs { Change, Proof }
+import ../rules/proofs { Proof }
 import ../rules/review
 import ../rules/shelves { Shelf, Shelved }
 
