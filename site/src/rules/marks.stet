@@ -7,9 +7,21 @@ import ./regions { Region }
 import ./reports { admits }
 import ./search { TooHard }
 
+// Apart from the top condition, the outlines are the same, except that some marks may have gone.
+pub spec fn only_unmarks(before: Case, after: Case) -> Bool {
+  after.id == before.id
+    and after.reasoning == before.reasoning
+    and (before.is_marked or not after.is_marked)
+    and after.cases.size == before.cases.size
+    and every at in 0..before.cases.size {
+      after.cases[at].condition == before.cases[at].condition
+        and only_unmarks(before.cases[at], after.cases[at])
+    }
+}
+
 // Gives a case another condition. `above` has the conditions that it inherits.
 pub fn with_condition(case: Case, above: [Condition], condition: Condition) -> Case {
-  claim result.condition == condition
+  claim result.condition == condition and only_unmarks(case, result)
 
   // No integers come to count as proved that weren't before.
   claim every point: Point {
@@ -21,7 +33,7 @@ pub fn with_condition(case: Case, above: [Condition], condition: Condition) -> C
 }
 
 fn unmarked_within(case: Case, gained: Region) -> Case {
-  claim result.condition == case.condition
+  claim result.condition == case.condition and only_unmarks(case, result)
   claim every point: Point {
     if lands(result, point, true) { lands(case, point, true) and not gained.has(point) }
   }

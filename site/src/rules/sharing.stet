@@ -23,6 +23,8 @@ pub fn from_fragment(fragment: Str) -> Proof? {
 
 // The text says what's missing as plainly as the page does, so a draft can't pass for a proof.
 pub fn to_text(proof: Proof, report: Report) -> Text {
+  claim result.ends_with("The written reasoning was not.")
+
   var lines: List<Text> = ["Theorem. {proof.statement}".trim()]
   if not report.condition.is_always() {
     lines.push("Assume {notation.condition(report.condition)}.")

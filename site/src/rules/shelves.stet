@@ -19,7 +19,12 @@ pub fn Shelf.put(edit self, id: Str, proof: Proof) {
   @items.insert(0, Shelved { id, proof })
 }
 
-pub fn Shelf.remove(edit self, id: Str) { @items.retain(item => item.id != id) }
+pub fn Shelf.remove(edit self, id: Str) {
+  // Deleting one proof never loses another.
+  claim @items == (old @items).filter(item => item.id != id)
+
+  @items.retain(item => item.id != id)
+}
 
 pub fn encode(shelf: Shelf) -> Text {
   json.encode_deep(shelf) catch _ { panic("a proof is never nested that deeply") }
