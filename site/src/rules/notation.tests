@@ -18,5 +18,8 @@ test "two bounds on one variable make a range, and mixed clauses get parentheses
   expect condition(Condition { clauses: [[low, other], [high]] }) == "(n > −2 and m < 0) or n ≤ 5"
 }
 
+// Only a link can bring a condition that has no clauses.
+expect condition(Condition { clauses: [] }) == "never"
+
 expect point(Point {}.moved('b', -4), ['a', 'b']) == "a = 0, b = −4"
 expect listed(["a", "b", "c"]) == "a, b and c"

@@ -34,6 +34,24 @@ test "so can remainders" {
   expect read_back("a is a multiple of 2") == "a is even"
 }
 
+test "every word and symbol has its usual meaning" {
+  for (meant, spellings) in [
+    ("n ≤ 0", "n <= 0; n ⩽ 0; n ≤ 0; 0 >= n; n nonpositive; n is non-positive; n not positive"),
+    ("n ≥ 0", "n >= 0; n ⩾ 0; n ≥ 0; 0 <= n; n nonnegative; n is not negative"),
+    ("n < 0", "0 > n; n negative; n not nonnegative"),
+    ("n > 0", "0 < n; n positive"),
+    ("n = 0", "n == 0; n ≡ 0; 0 = n; n is zero"),
+    ("n ≠ 0", "n != 0; n /= 0; n =/= 0; n <> 0; n ≠ 0; 0 != n; n nonzero"),
+    ("n = −1", "n = -1; n = −1; n = –1"),
+    ("n = 1 or n = −1", "n = +-1; n = 1 || n = -1; n = 1 ∨ n = -1; n = 1, or n = -1"),
+    ("a > 0 and b > 0", "a > 0 && b > 0; a > 0 & b > 0; a > 0 ∧ b > 0; a > 0, and b > 0"),
+    ("n ≡ 0 (mod 3)", "3 ∣ n; n mod 3 < 1; n mod 3 <= 0"),
+    ("n ≢ 0 (mod 3)", "3 !| n; n !≡ 0 (mod 3); n ≢ 3 mod 3"),
+  ] {
+    for text in spellings.split(';') { expect (text, read_back(text)) == (text, meant) }
+  }
+}
+
 test "“and” binds more tightly than “or”" {
   expect read_back("a odd or b odd and c > 0") == "a is odd or (b is odd and c > 0)"
   expect read_back("(a odd or b odd) and c > 0") == "(a is odd and c > 0) or (b is odd and c > 0)"
@@ -47,6 +65,7 @@ test "a mistake gets advice" {
   expect read_back("a + b > 0").contains("can’t have arithmetic")
   expect read_back("n > 1.5") == "Use whole numbers only."
   expect read_back("n mod 3 = 3") == "A remainder after dividing by 3 is from 0 to 2."
+  expect read_back("n mod 3 > 2") == "A remainder after dividing by 3 is from 0 to 2."
   expect read_back("n mod 0 = 0") == "Divide by a number from 2 to 1000."
   expect read_back("n > 99999999999999999999") == "Use numbers of up to a billion."
   expect read_back("n >") == "A number is missing."
