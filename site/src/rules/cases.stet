@@ -85,7 +85,7 @@ pub fn Case.ids(self) -> List<Int> { [@id] + @cases.flat_map(child => child.ids(
 
 // Gives new ids to all the cases below this one, counting up from `next_id`.
 pub fn Case.renumber_below(edit self, edit next_id: Int) {
-  claim are_alike(self, old self) and @id == old @id
+  claim are_alike(self, old self) and share_reasoning(self, old self) and @id == old @id
 
   for edit child in @cases {
     child.id = next_id
@@ -101,6 +101,13 @@ pub fn Case.find(self, id: Int) -> Case? {
   }
 
   none
+}
+
+// The two outlines have the same reasoning in the same places.
+pub spec fn share_reasoning(one: Case, other: Case) -> Bool {
+  one.reasoning == other.reasoning
+    and one.cases.size == other.cases.size
+    and every at in 0..one.cases.size { share_reasoning(one.cases[at], other.cases[at]) }
 }
 
 // The two outlines have the same ids in the same places.

@@ -1,5 +1,5 @@
 // The changes that an author can make, and what each does to the one case that it's made in.
-import ./cases { Case, are_alike, lands }
+import ./cases { Case, are_alike, lands, share_reasoning }
 import ./conditions { Condition, Point }
 import ./marks
 import ./reorder
@@ -53,6 +53,7 @@ pub spec fn is_made(change: Change, was: Case, above: [Condition], now: Case) ->
       and now.id == id
       and reorder.split_first_on(was, above, variable) returns some(reordered)
       and are_alike(now, reordered)
+      and share_reasoning(now, reordered)
   }
 }
 

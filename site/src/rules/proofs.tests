@@ -121,6 +121,16 @@ test "a reordering that would leave no cases is refused" {
   expect after("a > 0\n  a < 0 and b odd", [:split_first_on(0, 'b')]) fails Refusal.cannot_reorder
 }
 
+test "a reordering that's too intricate to check is refused as such" {
+  hard = "always\n  a odd and b mod 997 = 5\n  a even and b mod 991 = 7"
+  expect after(hard, [:split_first_on(0, 'b')]) fails Refusal.too_hard
+}
+
+test "cases can still be added after others were removed" {
+  changes: List<Change> = [:remove(1), :remove(2), :add(0, [parse("n < 0"), parse("n = 0")])]
+  expect after("always\n  n odd\n  n even\n  n > 0", changes) == "always\n  n > 0\n  n < 0\n  n = 0"
+}
+
 test "a proof reads back from JSON, unless two cases share an id" {
   saved = Proof("Claim", outline("n > 0\n  n mod 3 = 1, 2: Why. ✓\n  3 | n"))
   text = json.encode_deep(saved)

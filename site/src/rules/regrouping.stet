@@ -83,10 +83,13 @@ fn with_leftovers(parent: Case, new_cases: [Case]) -> Text {
   leftovers = parent.cases
     .flat_map(case => case.flattened())
     .filter(case => not case.reasoning.is_blank())
-    .filter(case => not kept.any(it => it.reasoning.contains(case.reasoning)))
+    .filter(case => not kept.any(it => has_paragraphs(it.reasoning, case.reasoning)))
     .map(case => "From the case “{notation.condition(case.condition)}”: {case.reasoning}")
   joined([parent.reasoning] + leftovers)
 }
+
+// Only whole paragraphs count, since "Lemma 12" is no copy of "Lemma 1".
+fn has_paragraphs(text: Str, part: Str) -> Bool { "\n\n{text}\n\n".contains("\n\n{part}\n\n") }
 
 fn joined(paragraphs: [Text]) -> Text {
   paragraphs.filter(text => not text.is_blank()).join("\n\n")

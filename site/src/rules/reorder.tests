@@ -63,6 +63,15 @@ test "what was written in an impossible case isn't lost" {
     """
 }
 
+test "nor is it lost when it happens to be part of another case's reasoning" {
+  expect reordered("b > 0: Top.\n  a odd\n    b odd: See Lemma 12\n    b < 0: See Lemma 1", 'b')
+    == """
+      b > 0: Top. / From the case “b < 0”: See Lemma 1
+        b is odd
+          a is odd: See Lemma 12
+      """
+}
+
 fn answer(root: Case) -> Answer { answers.answer_for(review.review(root)) }
 
 fn answers_around(text: Str) -> (Answer, Answer) {
@@ -100,7 +109,7 @@ test "any outline that covers something can be reordered, and loses nothing" (
   entries: List<Entry>,
 ) {
   set_time_limit(120s)
-  before = samples.generated(assumption, entries)
+  before = Case { ..samples.generated(assumption, entries), reasoning: "<top>" }
   points = samples.points()
   if choices(before).is_empty() { return }
   if points.all(
