@@ -1,5 +1,10 @@
 // Ways for page tests to read the page and to drive it.
-import test_tabs { BrowserTab, css }
+import test_tabs { BrowserTab, css, open_tab }
+import ./rules/cases { Case }
+import ./rules/proofs { Proof }
+import ./rules/sharing
+
+pub fn open_outline(root: Case) -> BrowserTab { open_tab("/#{sharing.to_fragment(Proof("", root))}") }
 
 pub fn conditions(tab: BrowserTab) -> List<Text> { tab.texts(css(".case h3")) }
 
