@@ -73,6 +73,7 @@ test "a theorem that assumes the impossible isn't celebrated" {
 test "the page fits a phone, even with nested cases and a form open" {
   tab = open_tab("/")
   tab.resize(360, 740)
+  expect tab.is_visible("The page checks your conditions, never your reasoning.")
   tab.click("Split case 2.2")
   enter(tab, "New case", "a mod 12 = 1, 5, 7 and -1000000 < b < -17")
   expect not tab.overflows_horizontally(css("html"))
@@ -89,5 +90,16 @@ test "the verdict doesn't call a proof covered when it can't tell" {
   tab = open_tab("/")
   tab.click("New proof")
   enter(tab, "New case", "n mod 997 = 5 and n mod 991 = 7")
-  expect verdict(tab).first() == "Can’t tell."
+  expect verdict(tab).first() == "Can’t tell." and not tab.is_visible(role(:img, "End of proof"))
+  expect tab.texts(css(".note")).last()
+    == "These conditions are too intricate to check, so this can’t count as complete. Try fewer divisors or alternatives."
+}
+
+test "the help says that a mark is only the author's word" {
+  tab = open_tab("/")
+  tab.click("How it works")
+  expect tab.has_text(
+    role(:dialog),
+    "That’s your word, since the page never checks your reasoning.",
+  )
 }

@@ -18,6 +18,13 @@ test "a typed case closes the gap, and its parent is complete once every case is
   expect tab.texts(css(".standing")) == ["Has a gap", "Complete", "Complete"]
 }
 
+test "a mark can be taken back" {
+  tab = open_tab("/")
+  tab.click("Mark case 1.2 proved")
+  expect not tab.is_checked("Mark case 1.2 proved")
+  expect tab.texts(css(".standing")) == ["Has a gap", "In progress", "Has a gap"]
+}
+
 test "the form stays open, empty and focused while something is missing" {
   tab = open_tab("/")
   tab.click("Split case 2.2")
@@ -83,6 +90,20 @@ test "a run of typing is one step of Undo" {
   expect tab.value("Reasoning for case 2.2") == "" and tab.is_disabled("Undo the last change")
   tab.click("Redo the change")
   expect tab.value("Reasoning for case 2.2") == "Both are negative."
+}
+
+test "what Undo and Redo bring back is saved" {
+  tab = open_tab("/")
+  tab.click("Mark case 2.2 proved")
+  tab.click("Mark case 1.1 proved")
+  for keys in ["ctrl+z", "ctrl+z", "ctrl+shift+z"] { tab.press(keys) }
+  tab.reload()
+  expect tab.is_checked("Mark case 2.2 proved") and tab.is_checked("Mark case 1.1 proved")
+
+  tab.click("Remove case 1")
+  tab.click("Undo the last change")
+  tab.reload()
+  expect conditions(tab).size == 6
 }
 
 test "a removal can be undone, but the offer goes once something else has changed" {

@@ -62,6 +62,15 @@ test "overlaps and integers that are assumed away are drawn as such" {
   expect tab.texts(css(".fate")) == ["a = 1, b = 4 is ruled out by the theorem’s assumption."]
 }
 
+test "integers that one case has and another misses are drawn as missed" {
+  tab = open_tab("/")
+  tab.click("Add a case to the proof")
+  enter(tab, "New case", "a = -1")
+  expect tab.count(css(".squares .hole")) == 19
+  tab.click(square("a = −1, b = 0"))
+  expect tab.texts(css(".fate")) == ["a = −1, b = 0 falls in case 3, but is missed in case 2."]
+}
+
 test "with three variables the map is a slice" {
   tab = open_tab("/")
   tab.click("Split case 1.1")

@@ -4,7 +4,9 @@ import ./rules/cases { Case }
 import ./rules/proofs { Proof }
 import ./rules/sharing
 
-pub fn open_outline(root: Case) -> BrowserTab { open_tab("/#{sharing.to_fragment(Proof("", root))}") }
+pub fn open_outline(root: Case) -> BrowserTab {
+  open_tab("/#{sharing.to_fragment(Proof("", root))}")
+}
 
 pub fn conditions(tab: BrowserTab) -> List<Text> { tab.texts(css(".case h3")) }
 
