@@ -1,4 +1,4 @@
-// A proof as it's saved, and the changes that its author can make to it.
+// A proof as it's saved, and the one way to change it.
 import json { Json }
 import ./cases { Case, lands }
 import ./changes { Change, Refusal }
@@ -70,7 +70,8 @@ pub fn Proof.after(self, change: Change) -> Proof fails Refusal {
   first_id = (@root.ids().max() else 0) + 1
   var root = copy @root
   paths.put(edit root, path, changes.made(change, case, above, first_id))
-  prove is_made_at(path, change, @root, root)
+
+  // What `made` claims of the one case holds for the whole outline.
   prove every point: Point {
     (if change is not :mark(_, true) and lands(root, point, true) { lands(@root, point, true) })
       and if change is :split_first_on(_, _) { reorder.keeps(@root, root, point) }

@@ -68,7 +68,10 @@ pub fn solve(rules: [Rule]) -> Int? {
   period = period_of(rules)
   var start = 0, distance = 0
   loop {
+    // The search has got at least as far as the latest landmark.
     invariant 0 <= start <= conditions.max_constant and start <= distance
+
+    // Nothing that's nearer to zero passes.
     invariant has_none_within(rules, distance)
 
     while distance <= start + period {
