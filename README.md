@@ -20,40 +20,54 @@ Proofs are saved in the browser. You can share one as a link, copy it as text or
 These are proved, for the code in site/src/rules/:
 
 - Every reported gap comes with integers that satisfy the parent, with all that it inherits, and none of its children.
-- A parent is complete only when its cases cover it and each possible one is marked proved, or is split and complete itself. So in a complete proof, all the integers that the theorem allows reach a marked case.
+- A parent is complete only when its cases cover it and each possible one is marked proved, or is split and complete itself.
 - Unless a case is shown as undecided, it's called impossible exactly when no integers reach it, and any gap or overlap among its cases is reported. An overlap comes with integers that both cases cover.
+- The verdict is true of the proof as it's saved. "Yes, all covered" means that there's no gap at any depth, and that all the integers that the theorem allows reach a marked case, and none an unmarked one. "Covered, but not finished" means that there's no gap, but some reach an unmarked case. "Not yet" means that there's a gap. "No cases yet" and "Nothing to prove" mean what they say. "Can't tell" promises nothing.
+- Integers that are followed down the outline, as the map's are, end in a gap exactly when they're in one.
 - A drafted case covers exactly what its siblings miss. A trim takes out exactly what the other case covers.
-- Changing a condition never makes integers count as proved that didn't before.
+- Each edit is made in the case that it names, or for a move or a removal in that case's parent, and nothing outside that case changes. A new condition or a reordering is worked out from all that the case inherits.
+- No edit but marking a case makes integers count as proved that didn't before. When a condition changes, no case that gains integers still counts as marked, and nothing else changes but marks.
+- The copied text ends by saying that the reasoning wasn't checked.
+- Saving or deleting one proof leaves the others in the list that's stored.
 
-The proofs are about integers that fit in 64 bits, which reach far past any constant that the page accepts. They don't say that a call returns, or that the page reaches a verdict and doesn't say "undecided".
+These are checked on every call, by a check that's proved. A reordering that failed it would be refused. It's also proved that they then hold for the whole proof, however deep the reordered case is:
 
-This is checked on every call, by a check that's proved:
+- Reordering doesn't change which integers reach a marked case, which reach an unmarked one, and so which reach neither.
+- Reordering never puts integers in a gap that weren't in one. It closes a gap only for integers that another case has too.
+- So unless the verdict is "Can't tell" before or after, it stays the same, or goes from "Not yet" to "Covered, but not finished" or "Yes, all covered". It ends as "Yes" only if all the integers already reached a marked case, and none an unmarked one.
 
-- Reordering doesn't change which integers are marked proved, which are still to prove, and which reach no case. A reordering that failed the check would be refused.
+An outline's limits on size and depth, and that no two cases share an id, are checked at each edit, and when a link or a saved proof is read.
+
+The proofs stop here:
+
+- They're about integers that fit in 64 bits, which reach far past any constant that the page accepts.
+- They don't say that a call returns, that an edit is accepted, or that the page reaches a verdict and doesn't say "undecided".
+- They end at the values that the rules return, so they don't cover site/src/state/, the views or the style sheets. Undo brings back an earlier proof, marks and all, and isn't an edit.
 
 These are only tested:
 
-- The page never claims to have checked the written reasoning. The verdict and the copied text both say that it hasn't.
-- Ordinary outlines do get a verdict, and it agrees with trying every point in a small square.
+- The page never claims to have checked the written reasoning. The verdict says that it hasn't, on a wide screen, on a phone and with the print styles, and so does the help. Printing is tested in Chromium, without page breaks.
+- The page's findings and verdict are those of the open proof. The tests check that after every event, and compare the gaps, drafts and verdict that are drawn with trying every point in a small square.
+- Ordinary outlines do get a verdict, and can be edited and reordered.
 - Comparisons and remainders have their usual meaning, which all the proofs take as their definition.
-- When a condition changes, the cases that gain integers lose their marks, and the others keep theirs.
+- When a condition changes, the cases that gain no integers keep their marks. If that's too intricate to work out, they may lose them.
 - Typed conditions are read as they're meant, and conditions are written out with the same meaning. Drafts are neatly worded.
 - Reordering puts the chosen variable first, and loses no reasoning.
-- Each edit goes to the right case. All that's drawn, including the map, is right. So are Undo, saving and links.
+- Each control asks for the right edit, and each draft or trim is given all that its case inherits. All that's drawn, including the map, is right. So are Undo, saving, links and the rest of the copied text.
 
 ## Where the brief was silent
 
 - A case that's split has no mark of its own, and counts as proved once it's complete. Splitting a marked case takes its mark away. Changing the theorem's words or the reasoning doesn't.
 - An overlap is pointed out, but doesn't keep a parent from being complete. An impossible case needs no mark.
 - A remainder is never negative, so −1 mod 3 is 2.
-- Reordering may copy a case, with its reasoning and its mark, and folds a parent's reasoning into its cases when that parent goes. Impossible cases are dropped, and what was written in them moves up.
-- Reordering never opens a gap, but it may close one whose integers another case has too. Say that `a = 0` has a gap, and its sibling `a ≥ 0` has none. Once `b` comes first, those integers may be left in just the case that covers them. So "Not yet" can become "Covered, but not finished" or "Yes, all covered", which is true of the new outline. Apart from "Can't tell", the verdict changes in no other way.
+- Reordering may copy a case, with its reasoning and its mark, and folds a parent's reasoning into its cases when that parent goes. Impossible cases are dropped, and so is a parent whose cases all are. What was written in them moves up, unless another case has the same words.
+- Reordering may close a gap without a word. Say that `a = 0` has a gap, and its sibling `a ≥ 0` has none. Once `b` comes first, those integers may be left in just the case that covers them. So "Not yet" can become "Yes, all covered", which is true of the new outline. A reordering is refused if it's too intricate to check, or if it would leave the parent with no cases.
 - Constants go up to a billion, and divisors up to 1,000. An outline has up to 300 cases, nested 8 deep.
 - A case is undecided, and never complete, if it needs one variable's divisors to have a common multiple over 50,000, or a set of integers in over 1,000 pieces. Near those limits, a check can take seconds.
 
 ## The code
 
-site/src/rules/ has no vars or views. Read conditions, search, regions and reports there, in that order. site/src/state/ has the open proof and the map's state, and site/src/views/ draws them. `stet prove --thorough` and `stet test --thorough --scripts` check it all.
+site/src/rules/ has no vars or views. Read conditions, search, regions, reports and answers there, in that order, and then changes and proofs for the edits. site/src/state/ has the open proof and the map's state, and site/src/views/ draws them. `stet prove --thorough` and `stet test --thorough --scripts` check it all.
 
 The page uses Stet's look, icons, menus, dialogs, toasts, tooltips, shortcuts, extra/sortable and extra/undo. It leaves out these:
 
