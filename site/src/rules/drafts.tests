@@ -60,3 +60,9 @@ test "a draft fills the gap exactly, even after it's written out and read back" 
     expect again.holds(point) == not branches.any(branch => branch.holds(point))
   }
 }
+
+test "a draft comes in time after as many listed values as an outline can have" {
+  set_time_limit(30s)
+  listed = List.filled_by(299, at => parse("n = {at + 1}"))
+  expect remaining_case([parse("n >= 1")], listed) == parse("n > 299")
+}
