@@ -1,0 +1,61 @@
+// No claim says how long a call takes, and the page is frozen until it returns. So these give the
+// rules long outlines, of the kinds that a student might write out.
+import ./cases { Case }
+import ./changes { Refusal }
+import ./conditions { Condition, Point }
+import ./drafts
+import ./parser { parse }
+import ./proofs { Proof }
+import ./reorder
+import ./review
+
+type Listing = values | ranges | remainders | pairs | squares
+
+fn Listing.condition(self, at: Int, spacing: Int) -> Condition {
+  number = at * spacing
+  parse(match self {
+    :values => "a = {number}"
+    :ranges => "{2 * number} <= a < {2 * number + 2}"
+    :remainders => "a mod 750 = {number}"
+    :pairs => "a = {number} and b = {at}"
+    :squares => "a mod 50 = {number % 50} and b = {number / 50}"
+  })
+}
+
+fn listed(listing: Listing, spacing: Int) -> Case {
+  cases = List.filled_by(200, at => Case { condition: listing.condition(at, spacing) })
+  Case { condition: parse("a >= 0"), cases }
+}
+
+test "a long list of cases is judged, drafted and reordered in time" {
+  set_time_limit(120s)
+  proof = Proof("", listed(each(Listing.all), each(1, 3)))
+  expect review.review(proof.root).status == :has_gap
+
+  branches = proof.root.cases.map(case => case.condition)
+  draft = drafts.remaining_case([proof.root.condition], branches) else panic("there's a gap")
+  for a in 0..1600 {
+    point = Point {}.moved('a', a).moved('b', a % 3)
+    expect draft.holds(point) == not branches.any(branch => branch.holds(point))
+  }
+
+  expect reorder.split_first_on(proof.root, [], 'a') is not none
+}
+
+test "a draft comes in time however many variables have just a few values" {
+  set_time_limit(120s)
+  digits = "abcdefghijklmnop".chars.list().map(variable => parse("0 <= {variable} <= 2"))
+  expect drafts.remaining_case(digits, [parse("a = 0")]) == parse("a != 0")
+}
+
+test "a reordering that would tell thousands of values apart is refused in time" {
+  set_time_limit(120s)
+  var root = Case { condition: conditions.always() }
+  for divisor in [2, 3, 5, 7, 11, 13] {
+    for remainder in 0..divisor {
+      root.cases.push(Case { condition: parse("a mod {divisor} = {remainder} and b = {divisor}") })
+    }
+  }
+
+  expect Proof("", root).after(:split_first_on(0, 'a')) fails Refusal.too_hard
+}
