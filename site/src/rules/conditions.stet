@@ -124,6 +124,35 @@ pub fn Fact.opposite(self) -> Fact {
   Fact { variable: @variable, rule: @rule.opposite() }
 }
 
+// Whether it's plain, without a search, that any integer that passes this rule passes the other.
+pub fn Rule.plainly_implies(self, other: Rule) -> Bool {
+  claim every value: Int {
+    if result and @holds(value) { other.holds(value) }
+  }
+
+  match (self, other) {
+    (:compare(:equal, constant), _) => other.holds(constant)
+    (_, :compare(:unequal, constant)) => not @holds(constant)
+    (:compare(:less, bound), :compare(:less | :at_most, _)) => other.holds(bound - 1)
+    (:compare(:at_most, bound), :compare(:less | :at_most, _)) => other.holds(bound)
+    (:compare(:at_least, bound), :compare(:greater | :at_least, _)) => other.holds(bound)
+    (:compare(:greater, bound), :compare(:greater | :at_least, _)) => other.holds(bound + 1)
+    (:leaves(listed), _) if listed.divisor == other.divisor() =>
+      listed.values.all(value => other.holds(value))
+    (_, :avoids(listed)) if listed.divisor == @divisor() =>
+      listed.values.all(value => not @holds(value))
+    else => false
+  }
+}
+
+pub fn Fact.plainly_implies(self, other: Fact) -> Bool {
+  claim every point: Point {
+    if result and @holds(point) { other.holds(point) }
+  }
+
+  @variable == other.variable and @rule.plainly_implies(other.rule)
+}
+
 // A comparison has no divisor, so it counts as 1.
 pub fn Rule.divisor(self) -> Int {
   match self {

@@ -1,5 +1,5 @@
 // Lets the search pass over a run of integers without trying each one.
-import ./conditions { Divisor, Remainders, Rule, passes }
+import ./conditions { Constant, Divisor, Remainders, Rule, passes }
 
 pub type Way = up | down
 
@@ -7,7 +7,7 @@ pub spec fn is_within_steps(other: Int, value: Int, way: Way, steps: Int) -> Boo
   if way == :up { value <= other < value + steps } else { value - steps < other <= value }
 }
 
-// How many integers in a row, starting with `value`, are sure to have a wrong remainder.
+// How many integers in a row, starting with `value`, are sure to fail one of the rules.
 pub fn leap(rules: [Rule], value: Int, way: Way) -> Int {
   claim 0 <= result <= conditions.max_divisor
   claim every other: Int {
@@ -16,10 +16,26 @@ pub fn leap(rules: [Rule], value: Int, way: Way) -> Int {
 
   var longest = 0
   for rule in rules {
-    if rule is :leaves(listed) { longest = max(longest, steps_to(listed, value, way)) }
+    steps = match rule {
+      :compare(:unequal, _) | :avoids(_) => 0
+      :compare(_, constant) => if rule.holds(value) {
+        0
+      } else {
+        steps_short_of(constant, value, way)
+      }
+      :leaves(listed) => steps_to(listed, value, way)
+    }
+
+    longest = max(longest, steps)
   }
 
   longest
+}
+
+// How many steps can be taken before a comparison with this constant might change its answer.
+fn steps_short_of(constant: Constant, value: Int, way: Way) -> Int {
+  ahead = if way == :up { constant - value } else { value - constant }
+  if ahead < 0 { conditions.max_divisor } else { min(ahead, conditions.max_divisor) }
 }
 
 // How far it is from `value` to an integer that has one of these remainders.

@@ -18,8 +18,13 @@ fn Block.narrowed(self, fact: Fact) -> Block? {
     every point: Point { is_in(result, point) == (@has(point) and fact.holds(point)) }
   }
 
-  var facts = copy @facts
-  if not facts.has(fact) { facts.push(fact) }
+  if @facts.any(known => known.plainly_implies(fact)) { return self }
+  opposite = fact.opposite()
+  if @facts.any(known => known.plainly_implies(opposite)) { return none }
+
+  // Needless facts go, or a block would carry one for each case that came before it.
+  var facts = @facts.filter(known => not fact.plainly_implies(known))
+  facts.push(fact)
   if fact.holds(@example) { return Block { facts, example: copy @example } }
 
   // A fact is about one variable, so the example's other variables can stay as they are.

@@ -7,7 +7,10 @@ import ./cases { Case }
 import ./conditions { Condition, Fact }
 import ./notation
 import ./regions { Region }
+import ./search { TooHard }
 import ./wording
+
+const max_classes = 1000
 
 // The values that share one copy of the outline.
 data Group { values: Region, outline: Case }
@@ -44,6 +47,8 @@ fn classes(line: Region, facts: [Fact]) -> List<Region> {
       halves = [class.within_clause([copy fact]), class.within_clause([fact.opposite()])]
       if halves.any(half => half.is_empty()) { [class].list() } else { halves.list() }
     })
+
+    if found.size > max_classes { fail TooHard {} }
   }
 
   found

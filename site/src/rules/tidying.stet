@@ -5,21 +5,25 @@ import ./search
 
 const most_listed_values = 3
 
+// Listing the values of several variables multiplies the clauses.
+const most_clauses = 9
+
 // Returns clauses that together mean the same as this one.
 pub fn tidy(clause: Clause) -> List<Clause> {
   var clauses: List<Clause> = [[]]
   for variable in conditions.variables_of(clause) {
-    choices = tidy_rules(conditions.rules_about(clause, variable))
+    rules = conditions.rules_about(clause, variable)
+    choices = tidy_rules(rules, min(most_listed_values, most_clauses / clauses.size))
     clauses = clauses.flat_map(start => {
-      choices.map(rules => start + rules.map(rule => Fact { variable, rule }))
+      choices.map(choice => start + choice.map(rule => Fact { variable, rule }))
     })
   }
 
   clauses
 }
 
-fn tidy_rules(rules: [Rule]) -> List<List<Rule>> {
-  if few_values(rules) is some(values) {
+fn tidy_rules(rules: [Rule], most_values: Int) -> List<List<Rule>> {
+  if few_values(rules, most_values) is some(values) {
     return values.map(value => [Rule.compare(:equal, value)].list())
   }
 
@@ -29,10 +33,10 @@ fn tidy_rules(rules: [Rule]) -> List<List<Rule>> {
 }
 
 // All the values that pass, if there are few enough to list.
-fn few_values(rules: [Rule]) -> List<Constant>? {
+fn few_values(rules: [Rule], most_values: Int) -> List<Constant>? {
   var values = List<Constant>(), remaining = rules.list()
   while search.solve(remaining) is some(found) {
-    if values.size == most_listed_values { return none }
+    if values.size == most_values { return none }
     value = try Constant.of(found)
     values.push(value)
     remaining.push(:compare(:unequal, value))

@@ -66,7 +66,9 @@ fn pruned(clause: Clause, forbidden: Region) -> Clause {
   var facts = copy clause, at = 0
   while at < facts.size {
     fact = facts.remove(at)
-    if not forbidden.within_clause(facts).is_empty() {
+
+    // Any forbidden point that gets in must fail this fact, and asking that first saves work.
+    if not forbidden.within_clause([fact.opposite()] + copy facts).is_empty() {
       facts.insert(at, fact)
       at += 1
     }
