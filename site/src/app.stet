@@ -5,6 +5,7 @@ import widgets/dialog
 import widgets/shortcuts
 import widgets/toasts
 import widgets/tooltips
+import ./rules/shelves
 import ./state/desk
 import ./views/explorer { Explorer }
 import ./views/help { Help }
@@ -14,6 +15,11 @@ import ./views/sheet { Sheet }
 import ./views/verdict { Verdict }
 
 const config = site.Config { base: "./" }
+
+// A visit opens the proof that was saved last. So one that hangs the page mustn't be saved, or it
+// would shut its author out of all the others.
+claim before desk.save() { next_draw returned _ }
+claim never uses shelves.Shelf.put except [desk.save]
 
 type Shortcut = undo | redo
 
