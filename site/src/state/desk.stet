@@ -103,6 +103,13 @@ fn become(take changed: Proof) {
   offer_undo.stop()
   @typing_in = none
   @opened.proof = changed
+  save_once_drawn()
+}
+
+action save_once_drawn() {
+  restart if running
+
+  await next_draw()
   save()
 }
 
@@ -117,6 +124,7 @@ pub fn open_new(take fresh: Proof) { open(Shelved { id: page.uuid(), proof: fres
 pub fn receive(take received: Proof) {
   known = @saved.first_where(item => item.proof == received)?.id
   open(Shelved { id: known else page.uuid(), proof: received })
+  save_once_drawn()
 }
 
 pub fn open_saved(id: Str) {

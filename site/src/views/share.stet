@@ -45,14 +45,7 @@ task open_link {
   fragment = router.fragment()
   if not sharing.is_link(fragment) { return }
   match sharing.from_fragment(fragment) {
-    some(received) => {
-      desk.receive(received)
-
-      // It's saved only once it has been drawn, or one that hangs the page would do so at every
-      // visit.
-      await next_draw()
-      desk.save()
-    }
+    some(received) => desk.receive(received)
     none => toasts.show("That link is damaged, so its proof can’t be opened.", kind: :error)
   }
 
