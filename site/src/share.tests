@@ -1,5 +1,7 @@
 import test_tabs { css, open_tab }
+import ./examples { Example }
 import ./reading { conditions, open_from_menu }
+import ./rules/sharing
 
 with test_tabs
 
@@ -59,4 +61,18 @@ test "a proof that came in a link is kept, even if it's never changed" {
   friend = open_tab(tab.copied() else panic("nothing was copied"), browser: "phone")
   friend.reload()
   expect conditions(friend) == ["n ≡ 0 (mod 3)", "n ≡ 1 (mod 3)"]
+}
+
+// A test can't serve the site from a folder, so these addresses stand in for one.
+test "opening a link leaves the page at its own address" {
+  home = each("/", "/index.html", "/?course=math%20101")
+  link = "{home}#{sharing.to_fragment(Example.squares.proof())}"
+  tab = open_tab(link)
+  expect conditions(tab) == ["n ≡ 0 (mod 3)", "n ≡ 1 (mod 3)"] and tab.address() == home
+  tab.click("Share")
+  tab.click("Copy a link")
+  expect (tab.copied() else "").ends_with(link)
+
+  tab.visit("{home}#proof=damaged")
+  expect tab.address() == home
 }
