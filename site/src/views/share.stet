@@ -49,5 +49,5 @@ task open_link {
     none => toasts.show("That link is damaged, so its proof can’t be opened.", kind: :error)
   }
 
-  router.replace("/")
+  if Href.on_this_site(router.url.cut('#').0) is some(address) { router.replace(address) }
 }
