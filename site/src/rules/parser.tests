@@ -84,3 +84,12 @@ test "what's written reads back with the same meaning" (sketch: Sketch) {
   again = parse(notation.condition(written))
   expect samples.points().all(point => again.holds(point) == written.holds(point))
 }
+
+test "a thousand isn't read as one or zero" {
+  expect read_back("n = 1,000")
+    == "Leave the commas out of a number, as in 1000. In a list, put a space after each one."
+  expect read_back("n = 1,2,3") == "n = 1 or n = 2 or n = 3"
+  expect read_back("n = 98,99,100") == "n = 98 or n = 99 or n = 100"
+  expect read_back("n = 0,100, 200,or 7") == "n = 0 or n = 100 or n = 200 or n = 7"
+  expect read_back("n = 1,00,000").starts_with("Leave the commas out")
+}
