@@ -93,3 +93,13 @@ test "a thousand isn't read as one or zero" {
   expect read_back("n = 0,100, 200,or 7") == "n = 0 or n = 100 or n = 200 or n = 7"
   expect read_back("n = 1,00,000").starts_with("Leave the commas out")
 }
+
+fn meaning(text: Str) -> Condition? {
+  parse(text) catch _ { none }
+}
+
+test "commas between a number's digits never change what a condition means" (number: Constant) {
+  sentence = each("n = #", "n != #", "# < n", "n = 5 or #", "n = #, 5", "n = # (mod 7)", "# | n")
+  grouped = meaning(sentence.replace("#", number.with_commas()))
+  expect grouped is none or grouped == meaning(sentence.replace("#", "{number}"))
+}
