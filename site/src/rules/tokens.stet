@@ -22,9 +22,9 @@ pub fn read(text: Str) -> List<Token> {
       tokens.push(:word(meant))
       at += typed.size
     } else if first.is_digit() {
-      digits = run_of(rest, c => c.is_digit())
-      tokens.push(:number(digits.to_int() else Int.max_value()))
-      at += digits.size
+      run = run_of(rest, c => c.is_digit() or c == ',')
+      tokens.append(numbers_in(run))
+      at += run.size
     } else if is_letter(first) {
       word = run_of(rest, c => is_letter(c))
       tokens.push(if word.char_count() == 1 { :letter(first) } else { :word(word.lower_ascii()) })
@@ -36,6 +36,34 @@ pub fn read(text: Str) -> List<Token> {
   }
 
   tokens
+}
+
+// Reads digits and commas, such as "7" or "1,2,3". "1,500" could be one number or two, so it's
+// refused.
+fn numbers_in(run: Str) -> List<Token> {
+  parts = run.split(',').list()
+  if could_be_one_number(parts.filter(digits => not digits.is_empty())) {
+    fail Mistake {
+      advice: "Leave the commas out of a number, as in 1000. In a list, put a space after each one.",
+    }
+  }
+
+  var tokens = List<Token>()
+  for at, digits in parts {
+    if at > 0 { tokens.push(:word(",")) }
+    if not digits.is_empty() { tokens.push(:number(digits.to_int() else Int.max_value())) }
+  }
+
+  tokens
+}
+
+// In India, a hundred thousand is written 1,00,000.
+fn could_be_one_number(groups: [Str]) -> Bool {
+  [first, .., last] = groups else return false
+  first.size <= 3
+    and not first.starts_with("0")
+    and last.size == 3
+    and (groups[1..].all(it => it.size == 3) or groups[1..].any(it => it.starts_with("0")))
 }
 
 pub fn is_letter(c: Char) -> Bool { c is 'a'..='z' | 'A'..='Z' | 'α'..='ω' }
