@@ -1,5 +1,6 @@
 import test_tabs { css, open_tab }
-import ./reading { conditions, enter, missed }
+import ./reading { conditions, enter, missed, open_outline }
+import ./rules/samples { outline }
 
 with test_tabs
 
@@ -134,4 +135,25 @@ test "a case can be moved among its siblings, by the keys or by dragging" {
   tab.drag("Move a < 0", "Move a > 0")
   expect conditions(tab) == ["a < 0", "b > 0", "b < 0", "a > 0", "b < 0", "b ≥ 0"]
   expect tab.value("Reasoning for case 1") == "Here |a| = −a."
+}
+
+test "a condition that the page wrote can be opened and saved again" {
+  tab = open_tab("/")
+  tab.click("New proof")
+  enter(tab, "New case", each("n mod 1000 < 500", "always"))
+  written = conditions(tab)
+  tab.click(css(".condition"))
+  expect [tab.value("Condition of case 1")] == written
+  tab.press("enter")
+  expect tab.texts(css(".refused")) == [] and conditions(tab) == written
+}
+
+test "so can a draft that has many alternatives" {
+  ranges = List.filled_by(40, at => "\n  {10 * at} <= n < {10 * at + 9}").join("")
+  tab = open_outline(outline("0 <= n < 400{ranges}"))
+  tab.click("Add the remaining case to the proof")
+  tab.click(css("#condition-41"))
+  expect tab.value("Condition of case 41").ends_with("n = 389 or n = 399")
+  tab.press("enter")
+  expect tab.texts(css(".refused")) == [] and missed(tab) == []
 }
