@@ -1,3 +1,4 @@
+import ./regions
 import ./samples { Sketch }
 
 fn read_back(text: Str) -> Text {
@@ -102,4 +103,19 @@ test "commas between a number's digits never change what a condition means" (num
   sentence = each("n = #", "n != #", "# < n", "n = 5 or #", "n = #, 5", "n = # (mod 7)", "# | n")
   grouped = meaning(sentence.replace("#", number.with_commas()))
   expect grouped is none or grouped == meaning(sentence.replace("#", "{number}"))
+}
+
+type Alternatives = Int where 1 <= it <= regions.max_blocks
+
+// The page writes a remainder's bound as a list, and a draft may have an alternative for each
+// block.
+test "what's written reads back the same, however long it is" (
+  divisor: Divisor,
+  bound: Divisor,
+  count: Alternatives,
+) {
+  remainders = Fact { variable: 'a', rule: remainders_where(divisor, r => r < bound) }
+  others = List.filled_by(count - 1, at => parse("b = {at} and c < {-at}").facts())
+  written = Condition { clauses: [[remainders].list()] + others }
+  expect meaning(notation.condition(written)) == written
 }

@@ -5,7 +5,7 @@
 import ./conditions { Clause, Condition, Fact, Point, all_hold }
 import ./search { TooHard }
 
-const max_blocks = 1000
+pub const max_blocks = 1000
 
 pub type Block { pub readonly facts: List<Fact>, pub readonly example: Point }
   claim all_hold(@facts, @example)
