@@ -1,16 +1,19 @@
 // Reads a condition as a student would type it, such as "0 < n <= 9 and n is odd".
 import ./conditions { Clause, Comparison, Condition, Constant, Divisor, Fact, Rule, leaves }
 import ./notation
+import ./regions
 import ./tokens { Mistake, Token }
 
-const max_clauses = 32
-const max_bytes = 2000
+// Any draft has to read back, and one may have a clause for each block of a region.
+const max_clauses = regions.max_blocks
+
+// A short text can multiply out to many clauses, so that has a lower limit.
+const max_multiplied = 32
 const no_arithmetic = "A condition can’t have arithmetic in it. For n = 3k + 1, write n mod 3 = 1."
 
 type Reader { tokens: List<Token>, at: Size = 0 }
 
 pub fn parse(text: Str) -> Condition fails Mistake {
-  if text.size > max_bytes { refuse("That’s too long for one condition.") }
   var reader = Reader { tokens: tokens.read(text) }
   if reader.tokens.any(token => token is :word("+" | "*" | "/" | "^" | "²")) {
     refuse(no_arithmetic)
@@ -59,21 +62,22 @@ fn Reader.alternatives(edit self) -> List<Clause> {
         part = @statement()
       }
 
-      joined = limited(joined.flat_map(left => part.map(right => left + right)))
+      is_multiplied = joined.size > 1 and part.size > 1
+      limit(joined.size * part.size, if is_multiplied { max_multiplied } else { max_clauses })
+      joined = joined.flat_map(left => part.map(right => left + right))
       if not (@eat(", and") or @eat("and")) { break }
     }
 
-    clauses = limited(clauses + joined)
+    clauses.append(joined)
+    limit(clauses.size, max_clauses)
     if not (@eat(", or") or @eat("or")) { return clauses }
   }
 }
 
-fn limited(take clauses: List<Clause>) -> List<Clause> {
-  if clauses.size > max_clauses {
+fn limit(clause_count: Int, most: Int) {
+  if clause_count > most {
     refuse("That has too many alternatives. Make it several cases.")
   }
-
-  clauses
 }
 
 fn Reader.statement(edit self) -> List<Clause> {
@@ -231,7 +235,8 @@ fn Reader.integers(edit self) -> List<Constant> {
 
 // In "n = 1 or 2" the list goes on, but in "n = 1 or 2 < m" another statement begins.
 fn Reader.eat_list_separator(edit self) -> Bool {
-  var ahead = copy self
+  // This looks at most five tokens ahead: a comma, "or", a sign, a number and what follows.
+  var ahead = Reader { tokens: @tokens[@at..min(@at + 5, @tokens.size)].list() }
   if not (ahead.eat(", or") or ahead.eat(",") or ahead.eat("or")) { return false }
   after_separator = ahead.at
   _ = ahead.eat("-") or ahead.eat("±")
@@ -241,6 +246,6 @@ fn Reader.eat_list_separator(edit self) -> Bool {
     return false
   }
 
-  @at = after_separator
+  @at += after_separator
   true
 }

@@ -57,6 +57,7 @@ test "“and” binds more tightly than “or”" {
   expect read_back("a odd or b odd and c > 0") == "a is odd or (b is odd and c > 0)"
   expect read_back("(a odd or b odd) and c > 0") == "(a is odd and c > 0) or (b is odd and c > 0)"
   expect read_back("n = 1 or 2 < m") == "n = 1 or m > 2"
+  expect read_back("n = 1, or -2 < m") == "n = 1 or m > −2"
   expect read_back("n = 1 or 3 | m") == "n = 1 or m ≡ 0 (mod 3)"
 }
 
@@ -75,6 +76,7 @@ test "a mistake gets advice" {
   expect read_back("n != 1, 2").starts_with("Rule out one number at a time")
   expect read_back("(n > 0") == "A parenthesis isn’t closed."
   expect read_back("(".repeat(99)) == "That has too many parentheses."
+  expect read_back("n = " + "1, ".repeat(1000) + "1").contains("too many alternatives")
   expect read_back("(n = 1, 2, 3) and ".repeat(9) + "n > 0").contains("too many alternatives")
 }
 

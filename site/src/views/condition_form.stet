@@ -80,6 +80,8 @@ view Understood(condition: Condition) {
 
 // Changes the condition of a case that's already there.
 pub view ConditionEditor(report: Report, label: Str, may_be_blank: Bool = false, on.close) {
+  live is_blank = may_be_blank and report.condition.is_always()
+
   fn close() {
     Window.focus("condition-{report.id}")
     on.close()
@@ -88,7 +90,7 @@ pub view ConditionEditor(report: Report, label: Str, may_be_blank: Bool = false,
   <ConditionForm
     key={report.condition}
     label={label}
-    start={if report.condition.is_always() { "" } else { notation.condition(report.condition) }}
+    start={if @is_blank { "" } else { notation.condition(report.condition) }}
     verb="Save"
     may_be_blank={may_be_blank}
     on.enter={if desk.change(:recondition(report.id, value)) { close() }}
