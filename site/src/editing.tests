@@ -93,6 +93,14 @@ test "a run of typing is one step of Undo" {
   expect tab.value("Reasoning for case 2.2") == "Both are negative."
 }
 
+test "Undo brings back reasoning that was typed over" {
+  tab = open_tab("/")
+  tab.type("Reasoning for case 2.2", "Both are negative, so ab > 0.")
+  tab.type("Reasoning for case 2.2", "x")
+  tab.click("Undo the last change")
+  expect tab.value("Reasoning for case 2.2") == "Both are negative, so ab > 0."
+}
+
 test "what Undo and Redo bring back is saved" {
   tab = open_tab("/")
   tab.click("Mark case 2.2 proved")
