@@ -101,6 +101,39 @@ test "Undo brings back reasoning that was typed over" {
   expect tab.value("Reasoning for case 2.2") == "Both are negative, so ab > 0."
 }
 
+type Stroke = letter | backspace | replace_all
+
+test "whatever was once in a field, Undo passes through a text that has it" (
+  is_theorem: Bool,
+  strokes: List<Stroke>,
+) {
+  set_time_limit(120s)
+  tab = open_tab("/")
+  tab.click("New proof")
+  field = if is_theorem { "Theorem" } else { "Reasoning for the proof" }
+
+  // No letter is typed twice, and each goes at the end.
+  var written = List<Text>()
+  for at, stroke in strokes[..min(strokes.size, 8)] {
+    letter = "abcdefgh"[at..at + 1]
+    match stroke {
+      :letter => tab.press_in(field, letter)
+      :backspace => tab.press_in(field, "backspace")
+      :replace_all => tab.type(field, letter)
+    }
+
+    written.push(tab.value(field))
+  }
+
+  var recovered: List<Text> = [tab.value(field)]
+  while not tab.is_disabled("Undo the last change") {
+    tab.click("Undo the last change")
+    recovered.push(tab.value(field))
+  }
+
+  expect written.all(text => recovered.any(it => it.starts_with(text)))
+}
+
 test "what Undo and Redo bring back is saved" {
   tab = open_tab("/")
   tab.click("Mark case 2.2 proved")
