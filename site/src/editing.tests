@@ -82,10 +82,11 @@ test "the theorem's assumption can be given and taken away" {
 
 test "a run of typing is one step of Undo" {
   tab = open_tab("/")
-  tab.type("Reasoning for case 2.2", "Both")
-  tab.type("Reasoning for case 2.2", "Both are negative.")
+  tab.type("Reasoning for case 2.2", "Both are")
+  tab.paste("Reasoning for case 2.2", " negative.")
   tab.type("Theorem", "Another claim.")
   tab.click("Undo the last change")
+  expect tab.value("Theorem").starts_with("For all integers")
   expect tab.value("Reasoning for case 2.2") == "Both are negative."
   tab.press("ctrl+z")
   expect tab.value("Reasoning for case 2.2") == "" and tab.is_disabled("Undo the last change")

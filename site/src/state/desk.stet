@@ -10,6 +10,7 @@ import ../rules/contents { Entry }
 import ../rules/proofs { Proof }
 import ../rules/review
 import ../rules/shelves { Shelf, Shelved }
+import ../rules/typing { Stroke }
 
 live shelf =
   storage.slot("proofs", Shelf {}, to_text: shelves.encode, on.outside_change: hear_other_tab())
@@ -25,9 +26,8 @@ pub live is_saved = @saved.any(item => item.id == @open_id)
 
 var history = undo.History<Proof>.new(max_steps: 200)
 
-// The field that the latest change was typed into. A run of typing is undone as one step.
-var typing_in: Field? = none
-type Field = statement | reasoning(id: Int)
+// The latest change, if it was typed. A run of typing is undone as one step.
+var last_stroke: Stroke? = none
 
 pub live can_undo = @history.can_undo()
 pub live can_redo = @history.can_redo()
@@ -57,11 +57,11 @@ pub fn change(wanted: Change) -> ignorable Bool {
   }
 
   if changed == @proof { return true }
-  field = field_of(wanted)
-  if field is none or field != @typing_in { @history.record(@proof) }
+  stroke = typing.stroke(@proof, wanted)
+  if not typing.is_one_step(@last_stroke, stroke) { @history.record(@proof) }
   notice = notice_for(wanted, mark_count(@proof) - mark_count(changed))
   become(changed)
-  @typing_in = field
+  @last_stroke = stroke
   if notice is some(text) { offer_undo(text) }
   true
 }
@@ -74,14 +74,6 @@ fn notice_for(made: Change, marks_lost: Int) -> Text? {
       "Now {variable} comes first. Check that your reasoning still reads well."
     :recondition(_, _) if marks_lost > 0 =>
       "{marks_lost.with_noun("case", "cases")} gained integers, and will need marking again."
-    else => none
-  }
-}
-
-fn field_of(wanted: Change) -> Field? {
-  match wanted {
-    :restate(_) => Field.statement
-    :write(id, _) => Field.reasoning(id)
     else => none
   }
 }
@@ -101,7 +93,7 @@ pub fn step_forward() {
 // Any change takes away the offer of an Undo, which would otherwise undo the wrong thing.
 fn become(take changed: Proof) {
   offer_undo.stop()
-  @typing_in = none
+  @last_stroke = none
   @opened.proof = changed
   save_once_drawn()
 }
@@ -145,7 +137,7 @@ fn hear_other_tab() {
 fn open(take item: Shelved) {
   offer_undo.stop()
   @history.clear()
-  @typing_in = none
+  @last_stroke = none
   @opened = item
 }
 
