@@ -1,5 +1,6 @@
 import test_tabs { BrowserTab, css, open_tab }
-import ./reading { missed, open_from_menu, verdict }
+import ./reading { missed, open_from_menu, open_outline, verdict }
+import ./rules/samples { outline }
 
 with test_tabs
 
@@ -42,4 +43,10 @@ test "a printed draft shows its gaps, and which cases aren't marked" {
     expect tab.texts(css(".mark"))
       == ["Marked proved", "Marked proved", "Marked proved", "Mark proved"]
   }
+}
+
+test "a printed proof doesn't pass off its first three overlaps as all of them" {
+  tab = open_outline(outline("always\n  n > 0\n  n > 1\n  n > 2\n  n > 3"))
+  print(tab, widths[0])
+  expect tab.count(css(".overlap")) == 3 and tab.is_visible("And 3 more overlaps.")
 }
