@@ -50,3 +50,24 @@ test "a printed proof doesn't pass off its first three overlaps as all of them" 
   print(tab, widths[0])
   expect tab.count(css(".overlap")) == 3 and tab.is_visible("And 3 more overlaps.")
 }
+
+test "printing takes away only controls, and every finding still shows" {
+  tab = open_outline(outline("""
+    n > 0
+      n < 9
+        n < 5
+        n < 6
+        n < 7
+        n < 8
+        n < 0
+      n > 8
+        n mod 997 = 5 and n mod 991 = 7
+      n = 1
+        n odd
+    """))
+
+  findings = css(".note, .gap p, .covered")
+  on_screen = tab.texts(findings).size
+  print(tab, widths[0])
+  expect tab.texts(findings).count(text => not text.is_blank()) == on_screen
+}
