@@ -79,6 +79,9 @@ view Overlaps(report: Report, entry: Entry) {
   }
   if shown < report.overlaps.size {
     <p class="note">
+      <span>
+        "And {(report.overlaps.size - shown).with_noun("more overlap", "more overlaps")}."
+      </span>
       <button class="link" on.click={@shows_all = true}>
         "Show all {report.overlaps.size} overlaps"
       </button>
