@@ -129,3 +129,20 @@ test "any outline that covers something can be reordered, and loses nothing" (
     or (answer(before) == :missed and answer(after) is :covered | :complete)
   expect before.flattened().all(case => samples.written(after).contains(case.reasoning))
 }
+
+test "a small outline can be reordered however much its alternatives overlap" {
+  before = outline("""
+    a odd or a even
+      a odd or a <= 0
+        a != 0 or 3 | a or a odd
+          a = 0 and 3 ∤ a or a even
+          a != 0 or 3 ∤ b ✓
+          b mod 3 = 1 or a > 0 or a = 0 ✓
+          b mod 3 != 1 and a <= 0 or a != 0 ✓
+          a <= 0 or b even or 4 | b ✓
+          a > 0 and b odd or 4 ∤ b ✓
+        a <= 0 or b < 0
+    """)
+
+  expect split_first_on(before, [], 'b') is not none
+}
