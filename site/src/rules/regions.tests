@@ -35,3 +35,17 @@ test "a region has the points that its conditions allow" (kept: Sketch, cut: Ske
   expect samples.points().filter(point => rest.has(point)) == wanted
   expect rest.is_empty() == wanted.is_empty()
 }
+
+// The limit on blocks is for sets that really are intricate, so saying a thing twice mustn't use it
+// up.
+test "a region takes no more blocks for being given the same integers again" (sketch: Sketch) {
+  once = everything().within(sketch.condition())
+  var joined = copy once
+  joined.add_all(once)
+  expect joined.blocks.size == once.blocks.size
+
+  // Three facts make at most seven combinations, however often they're assumed.
+  var nested = copy once
+  for _ in 0..8 { nested = nested.within(sketch.condition()) }
+  expect nested.blocks.size <= 7
+}
