@@ -12,6 +12,14 @@ pub type Block { pub readonly facts: List<Fact>, pub readonly example: Point }
 
 pub fn Block.has(self, point: Point) -> Bool { all_hold(@facts, point) }
 
+fn Block.is_plainly_inside(self, other: Block) -> Bool {
+  claim every point: Point {
+    if result and @has(point) { other.has(point) }
+  }
+
+  other.has(@example) and other.facts.all(fact => @facts.any(known => known.plainly_implies(fact)))
+}
+
 // The part of this block where the fact holds, or none if there's no such part.
 fn Block.narrowed(self, fact: Fact) -> Block? {
   claim if succeeds {
@@ -110,7 +118,19 @@ fn Region.add(edit self, take block: Block) {
   @blocks.push(block)
 }
 
+// A block that's plainly here already is left out, or overlapping alternatives would multiply.
 pub fn Region.add_all(edit self, other: Region) {
+  claim if succeeds {
+    every point: Point { @has(point) == ((old self).has(point) or other.has(point)) }
+  }
+
+  for block in other.blocks {
+    if not @blocks.any(known => block.is_plainly_inside(known)) { @add(block) }
+  }
+}
+
+// This doesn't look for repeats, so it's quicker where there are unlikely to be any.
+fn Region.append(edit self, other: Region) {
   claim if succeeds {
     every point: Point { @has(point) == ((old self).has(point) or other.has(point)) }
   }
@@ -184,7 +204,7 @@ fn Region.outside_clause(self, clause: Clause) -> Region {
   }
 
   var kept = nothing()
-  for block in @blocks { kept.add_all(block.outside(clause)) }
+  for block in @blocks { kept.append(block.outside(clause)) }
 
   kept
 }
