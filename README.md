@@ -13,7 +13,7 @@ An outline for proofs by cases. It finds gaps, overlaps and impossible branches,
 - **Consider b first** rebuilds the splits with another variable on top. If there's a choice, it's under **Reorder**.
 - The **map** colors each integer by its case. Pick a square to follow it through the outline.
 
-Proofs are saved in the browser. You can share one as a link, copy it as text or print it.
+Proofs are saved in the browser. You can share one as a link, copy it as text or print it. **Undo** takes back a run of typing as one step, and a new step begins when you start to erase.
 
 ## The rules that it keeps
 
@@ -36,24 +36,26 @@ These are checked on every call, by a check that's proved. A reordering that fai
 - Reordering never puts integers in a gap that weren't in one. It closes a gap only for integers that another case has too.
 - So unless the verdict is "Can't tell" before or after, it stays the same, or goes from "Not yet" to "Covered, but not finished" or "Yes, all covered". It ends as "Yes" only if all the integers already reached a marked case, and none an unmarked one.
 
+It's also proved, of the whole page, that a proof is saved only after the page has waited to draw it. That's so that an edit or a link that hangs the page doesn't hang the next visit too. This proof rests on Stet's experimental model of a page.
+
 An outline's limits on size and depth, and that no two cases share an id, are checked at each edit, and when a link or a saved proof is read.
 
 The proofs stop here:
 
 - They're about integers that fit in 64 bits, which reach far past any constant that the page accepts.
-- They don't say that a call returns, that an edit is accepted, or that the page reaches a verdict and doesn't say "undecided".
-- They end at the values that the rules return, so they don't cover site/src/state/, the views or the style sheets. Undo brings back an earlier proof, marks and all, and isn't an edit.
+- They don't say how long a call takes or that it returns, that an edit is accepted, or that the page reaches a verdict and doesn't say "undecided".
+- Apart from that one on saving, they end at the values that the rules return, so they don't cover site/src/state/, the views or the style sheets. Undo brings back an earlier proof, marks and all, and isn't an edit.
 
 These are only tested:
 
 - The page never claims to have checked the written reasoning. The verdict says that it hasn't, on a wide screen, on a phone and with the print styles, and so does the help. Printing is tested in Chromium, without page breaks.
 - The page's findings and verdict are those of the open proof. The tests check that after every event, and compare the gaps, drafts and verdict that are drawn with trying every point in a small square.
-- Ordinary outlines do get a verdict, and can be edited and reordered.
+- Ordinary outlines do get a verdict, and can be edited and reordered. Lists of 200 values, ranges or remainders are tested against a generous time limit, and take about a second in Chromium.
 - Comparisons and remainders have their usual meaning, which all the proofs take as their definition.
 - When a condition changes, the cases that gain no integers keep their marks. If that's too intricate to work out, they may lose them.
-- Typed conditions are read as they're meant, and conditions are written out with the same meaning. Drafts are neatly worded.
+- Typed conditions are read as they're meant, and conditions are written out with the same meaning, in a form that can be typed back in. Drafts are neatly worded.
 - Reordering puts the chosen variable first, and loses no reasoning.
-- Each control asks for the right edit, and each draft or trim is given all that its case inherits. All that's drawn, including the map, is right. So are Undo, saving, links and the rest of the copied text.
+- Each control asks for the right edit, and each draft or trim is given all that its case inherits. All that's drawn, including the map, is right. So are Undo, saving, links and the rest of the copied text. Links in a site that's served from a folder were only tried by hand.
 
 ## Where the brief was silent
 
@@ -61,9 +63,10 @@ These are only tested:
 - An overlap is pointed out, but doesn't keep a parent from being complete. An impossible case needs no mark.
 - A remainder is never negative, so −1 mod 3 is 2.
 - Reordering may copy a case, with its reasoning and its mark, and folds a parent's reasoning into its cases when that parent goes. Impossible cases are dropped, and so is a parent whose cases all are. What was written in them moves up, unless another case has the same words.
-- Reordering may close a gap without a word. Say that `a = 0` has a gap, and its sibling `a ≥ 0` has none. Once `b` comes first, those integers may be left in just the case that covers them. So "Not yet" can become "Yes, all covered", which is true of the new outline. A reordering is refused if it's too intricate to check, or if it would leave the parent with no cases.
-- Constants go up to a billion, and divisors up to 1,000. An outline has up to 300 cases, nested 8 deep.
-- A case is undecided, and never complete, if it needs one variable's divisors to have a common multiple over 50,000, or a set of integers in over 1,000 pieces. Near those limits, a check can take seconds.
+- Reordering may close a gap without a word. Say that `a = 0` has a gap, and its sibling `a ≥ 0` has none. Once `b` comes first, those integers may be left in just the case that covers them. So "Not yet" can become "Yes, all covered", which is true of the new outline. A reordering is refused if it's too intricate to check, if it would tell over 1,000 sets of values apart, or if it would leave the parent with no cases.
+- Constants go up to a billion, and divisors up to 1,000. `n = 1,500` is refused, since it could be one number or two.
+- An outline has up to 300 cases, nested 8 deep. A condition has up to 1,000 alternatives, or 32 where brackets have to be multiplied out.
+- A case is undecided, and never complete, if it needs one variable's divisors to have a common multiple over 50,000, or a set of integers in over 1,000 pieces. Drafting a gap that's in hundreds of pieces can freeze the page for several seconds, and the worst that's been seen is half a minute.
 
 ## The code
 
