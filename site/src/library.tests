@@ -91,3 +91,55 @@ test "work goes on when it can't be saved" {
   tab.click("Mark case 1.2 proved")
   expect verdict(tab) == ["Not yet.", "2 gaps", "2 marked proved"]
 }
+
+// Saves a proof of each theorem, with the cases "n is even" and "n is odd".
+fn tab_with_proofs(theorems: [Str]) -> test_tabs.BrowserTab {
+  tab = open_tab("/")
+  for theorem in theorems {
+    tab.click("New proof")
+    tab.type("Theorem", theorem)
+    tab.click("Split n by parity")
+  }
+
+  tab
+}
+
+fn stored(tab: test_tabs.BrowserTab) -> Text { tab.stored(:local, "proofs") else "" }
+
+fn reload_with(tab: test_tabs.BrowserTab, text: Str) {
+  tab.store(:local, "proofs", text, is_heard: false)
+  tab.reload()
+}
+
+// Gives two of the theorem's cases the same id.
+fn damaged(text: Str, theorem: Str) -> Text {
+  (before, some(proof)) = text.cut_text("\"{theorem}\"") else panic("it isn't saved")
+  (start, some(rest)) = proof.cut_text(`"id":2`) else panic("it has no second case")
+  "{before}\"{theorem}\"{start}\"id\":1{rest}"
+}
+
+fn warning(tab: test_tabs.BrowserTab) -> List<Text> { tab.texts(css(".unreadable strong")) }
+
+fn copy_unreadable(tab: test_tabs.BrowserTab) -> Text {
+  tab.click("Copy the stored text")
+  tab.copied() else ""
+}
+
+test "a damaged proof hides no others, and its text outlasts saves and reloads" {
+  tab = tab_with_proofs(["A", "B", "C"])
+  expect warning(tab) == []
+  text = damaged(stored(tab), "B")
+  reload_with(tab, text)
+  expect saved_titles(tab) == ["C", "A"] and warning(tab) == ["1 saved proof couldn’t be read."]
+  expect tab.value("Theorem") == "C" and conditions(tab) == ["n is even", "n is odd"]
+  copied = copy_unreadable(tab)
+  expect text.contains(",{copied},") and copied.contains(`"B"`)
+
+  open_from_menu(tab, "A")
+  expect conditions(tab) == ["n is even", "n is odd"]
+  tab.type("Reasoning for case 1", "Edited.")
+  tab.reload()
+  expect saved_titles(tab) == ["A", "C"] and tab.value("Reasoning for case 1") == "Edited."
+  tab.set_clipboard("")
+  expect warning(tab) == ["1 saved proof couldn’t be read."] and copy_unreadable(tab) == copied
+}
