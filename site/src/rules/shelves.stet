@@ -3,6 +3,7 @@ import json { Json }
 import ./proofs { Proof }
 
 pub data Shelved { key id: Text, proof: Proof }
+pub Shelved is Json
 
 // The proof that was changed most recently comes first.
 pub data Shelf { items: List<Shelved> = [] }
@@ -29,3 +30,5 @@ pub fn Shelf.remove(edit self, id: Str) {
 pub fn encode(shelf: Shelf) -> Text {
   json.encode_deep(shelf) catch _ { panic("a proof is never nested that deeply") }
 }
+
+pub fn decode(text: Str) -> Shelf? { json.try_decode<Shelf>(text) }

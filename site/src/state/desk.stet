@@ -12,8 +12,13 @@ import ../rules/review
 import ../rules/shelves { Shelf, Shelved }
 import ../rules/typing { Stroke }
 
-live shelf =
-  storage.slot("proofs", Shelf {}, to_text: shelves.encode, on.outside_change: hear_other_tab())
+live shelf = storage.slot(
+  "proofs",
+  Shelf {},
+  from_text: shelves.decode,
+  to_text: shelves.encode,
+  on.outside_change: hear_other_tab(),
+)
 
 // An example or a new proof isn't saved until it's changed, so looking round leaves no clutter.
 var opened = @shelf.value.items.first()
