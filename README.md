@@ -15,6 +15,8 @@ An outline for proofs by cases. It finds gaps, overlaps and impossible branches,
 
 Proofs are saved in the browser. You can share one as a link, copy it as text or print it. **Undo** takes back a run of typing as one step, and a new step begins when you start to erase.
 
+If the stored text of some proofs is damaged, the others still open. The page says how many couldn't be read, and keeps their text for you to copy until you discard it.
+
 ## The rules that it keeps
 
 These are proved, for the code in site/src/rules/:
@@ -28,7 +30,7 @@ These are proved, for the code in site/src/rules/:
 - Each edit is made in the case that it names, or for a move or a removal in that case's parent, and nothing outside that case changes. A new condition or a reordering is worked out from all that the case inherits.
 - No edit but marking a case makes integers count as proved that didn't before. When a condition changes, no case that gains integers still counts as marked, and nothing else changes but marks.
 - The copied text ends by saying that the reasoning wasn't checked.
-- Saving or deleting one proof leaves the others in the list that's stored.
+- Saving or deleting one proof leaves the others in the list that's stored, and the text of any that couldn't be read. Discarding that text leaves every proof.
 
 These are checked on every call, by a check that's proved. A reordering that failed it would be refused. It's also proved that they then hold for the whole proof, however deep the reordered case is:
 
@@ -36,7 +38,7 @@ These are checked on every call, by a check that's proved. A reordering that fai
 - Reordering never puts integers in a gap that weren't in one. It closes a gap only for integers that another case has too.
 - So unless the verdict is "Can't tell" before or after, it stays the same, or goes from "Not yet" to "Covered, but not finished" or "Yes, all covered". It ends as "Yes" only if all the integers already reached a marked case, and none an unmarked one.
 
-It's also proved, of the whole page, that a proof is saved only after the page has waited to draw it. That's so that an edit or a link that hangs the page doesn't hang the next visit too. This proof rests on Stet's experimental model of a page.
+It's also proved, of the whole page, that a proof is saved only after the page has waited to draw it. That's so that an edit or a link that hangs the page doesn't hang the next visit too. And unreadable text is discarded only after a yes to a question. These two proofs rest on Stet's experimental model of a page.
 
 An outline's limits on size and depth, and that no two cases share an id, are checked at each edit, and when a link or a saved proof is read.
 
@@ -44,13 +46,14 @@ The proofs stop here:
 
 - They're about integers that fit in 64 bits, which reach far past any constant that the page accepts.
 - They don't say how long a call takes or that it returns, that an edit is accepted, or that the page reaches a verdict and doesn't say "undecided".
-- Apart from that one on saving, they end at the values that the rules return, so they don't cover site/src/state/, the views or the style sheets. Undo brings back an earlier proof, marks and all, and isn't an edit.
+- Apart from those two on the whole page, they end at the values that the rules return, so they don't cover site/src/state/, the views or the style sheets. Undo brings back an earlier proof, marks and all, and isn't an edit.
 
 These are only tested:
 
 - The page never claims to have checked the written reasoning. The verdict says that it hasn't, on a wide screen, on a phone and with the print styles, and so does the help. Printing is tested in Chromium, without page breaks.
 - The page's findings and verdict are those of the open proof. The tests check that after every event, and compare the gaps, drafts and verdict that are drawn with trying every point in a small square.
 - Ordinary outlines do get a verdict, and can be edited and reordered. Lists of 200 values, ranges or remainders are tested against a generous time limit, and take about a second in Chromium.
+- No saved proof is lost or hidden because another is damaged, even if the stored text is no longer JSON.
 - Comparisons and remainders have their usual meaning, which all the proofs take as their definition.
 - When a condition changes, the cases that gain no integers keep their marks. If that's too intricate to work out, they may lose them.
 - Typed conditions are read as they're meant, and conditions are written out with the same meaning, in a form that can be typed back in. Drafts are neatly worded.
@@ -64,6 +67,7 @@ These are only tested:
 - A remainder is never negative, so −1 mod 3 is 2.
 - Reordering may copy a case, with its reasoning and its mark, and folds a parent's reasoning into its cases when that parent goes. Impossible cases are dropped, and so is a parent whose cases all are. What was written in them moves up, unless another case has the same words.
 - Reordering may close a gap without a word. Say that `a = 0` has a gap, and its sibling `a ≥ 0` has none. Once `b` comes first, those integers may be left in just the case that covers them. So "Not yet" can become "Yes, all covered", which is true of the new outline. A reordering is refused if it's too intricate to check, if it would tell over 1,000 sets of values apart, or if it would leave the parent with no cases.
+- If damage takes away the start of a proof, and the one before it is damaged too, they may be counted as one. Proofs that an earlier version set aside under `proofs.unread` go back on the end of the list.
 - Constants go up to a billion, and divisors up to 1,000. `n = 1,500` is refused, since it could be one number or two.
 - An outline has up to 300 cases, nested 8 deep. A condition has up to 1,000 alternatives, or 32 where brackets have to be multiplied out.
 - A case is undecided, and never complete, if it needs one variable's divisors to have a common multiple over 50,000, or a set of integers in over 1,000 pieces. Drafting a gap that's in hundreds of pieces can freeze the page for several seconds, and the worst that's been seen is half a minute.

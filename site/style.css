@@ -95,7 +95,7 @@ textarea.prose::placeholder { font-style: italic }
 
 @media print {
   html, body { background: none }
-  .bar, .explorer, .to-do, .condition-form, .sortable-handle, .app button:not(.plain) { display: none !important }
+  .bar, .unreadable, .explorer, .to-do, .condition-form, .sortable-handle, .app button:not(.plain) { display: none !important }
   .panel { border: 0; box-shadow: none !important }
   textarea.prose:placeholder-shown { display: none }
 }

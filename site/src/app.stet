@@ -9,7 +9,7 @@ import ./rules/shelves
 import ./state/desk
 import ./views/explorer { Explorer }
 import ./views/help { Help }
-import ./views/library { LibraryMenu, NewButton }
+import ./views/library { LibraryMenu, NewButton, UnreadableWarning }
 import ./views/share { ShareMenu }
 import ./views/sheet { Sheet }
 import ./views/verdict { Verdict }
@@ -20,6 +20,9 @@ const config = site.Config { base: "./" }
 // would shut its author out of all the others.
 claim before desk.save() { next_draw returned _ }
 claim never uses shelves.Shelf.put except [desk.save]
+
+// What's left of a damaged proof goes only once its author has agreed.
+claim before shelves.Shelf.discard(_, _) { dialog.confirm returned true }
 
 type Shortcut = undo | redo
 
@@ -54,6 +57,7 @@ view Page() {
       <NewButton/>
     </header>
     <main>
+      <UnreadableWarning/>
       <Sheet key={desk.open_id}/>
       <aside><Verdict/><Explorer/></aside>
     </main>

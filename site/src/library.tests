@@ -143,3 +143,61 @@ test "a damaged proof hides no others, and its text outlasts saves and reloads" 
   tab.set_clipboard("")
   expect warning(tab) == ["1 saved proof couldn’t be read."] and copy_unreadable(tab) == copied
 }
+
+test "what can't be read stays until it's discarded, even if that's all there is" {
+  tab = tab_with_proofs(["A", "B"])
+  reload_with(tab, damaged(damaged(stored(tab), "A"), "B"))
+  expect saved_titles(tab) == [] and warning(tab) == ["2 saved proofs couldn’t be read."]
+  expect copy_unreadable(tab).contains(`"A"`) and copy_unreadable(tab).contains(`"B"`)
+
+  reload_with(tab, "not a shelf")
+  tab.type("Theorem", "Deleted")
+  open_from_menu(tab, "Delete this proof…")
+  tab.click("Delete")
+  tab.type("Theorem", "Kept")
+  tab.click("Discard it…")
+  tab.click("Cancel")
+  tab.reload()
+  expect copy_unreadable(tab) == "not a shelf"
+
+  tab.click("Discard it…")
+  tab.click("Discard")
+  expect warning(tab) == []
+  tab.reload()
+  expect warning(tab) == [] and saved_titles(tab) == ["Kept"]
+  expect tab.stored_keys(:local) == ["proofs"]
+}
+
+test "discarding takes only what was asked about, whatever another tab has done meanwhile" {
+  tab = tab_with_proofs(["A", "B"])
+  reload_with(tab, damaged(stored(tab), "A"))
+  tab.click("Discard it…")
+  other = open_tab("/")
+  other.type("Reasoning for case 1", "Edited.")
+  other.click("New proof")
+  other.type("Theorem", "C")
+  reload_with(other, damaged(stored(other), "B"))
+  tab.click("Discard")
+  tab.reload()
+  expect saved_titles(tab) == ["C"] and warning(tab) == ["1 saved proof couldn’t be read."]
+  expect copy_unreadable(tab).contains("Edited.")
+}
+
+test "proofs that an earlier version set aside come back, once" {
+  tab = tab_with_proofs(["A", "B", "C"])
+  tab.store(:local, "proofs.unread", damaged(stored(tab), "B"))
+  reload_with(tab, `{"items":[]}`)
+  expect saved_titles(tab) == ["C", "A"] and warning(tab) == ["1 saved proof couldn’t be read."]
+  tab.click("Discard it…")
+  tab.click("Discard")
+  tab.reload()
+  expect saved_titles(tab) == ["C", "A"] and warning(tab) == []
+}
+
+test "what was set aside stays there if it can't be saved" {
+  tab = tab_with_proofs(["A"])
+  tab.store(:local, "proofs.unread", "junk")
+  tab.set_storage_full(true)
+  tab.reload()
+  expect tab.stored(:local, "proofs.unread") == "junk"
+}

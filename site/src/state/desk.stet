@@ -9,16 +9,28 @@ import ../rules/changes { Change }
 import ../rules/contents { Entry }
 import ../rules/proofs { Proof }
 import ../rules/review
+import ../rules/salvage
 import ../rules/shelves { Shelf, Shelved }
 import ../rules/typing { Stroke }
 
 live shelf = storage.slot(
   "proofs",
   Shelf {},
-  from_text: shelves.decode,
+  from_text: read_stored,
   to_text: shelves.encode,
   on.outside_change: hear_other_tab(),
 )
+
+fn read_stored(text: Str) -> Shelf? { salvage.read_shelf(text) }
+
+// An earlier version of the page moved the whole shelf to this key if any of it was damaged.
+const set_aside = "proofs.unread"
+
+task bring_back_set_aside {
+  found = salvage.read_shelf(Storage.get(:local, set_aside) else return)
+  @shelf.change(it => it.append_all(found))
+  if not @shelf.has_failed { _ = Storage.set(:local, set_aside, none) }
+}
 
 // An example or a new proof isn't saved until it's changed, so looking round leaves no clutter.
 var opened = @shelf.value.items.first()
@@ -27,6 +39,7 @@ var opened = @shelf.value.items.first()
 pub live open_id = @opened.id
 pub live proof = @opened.proof
 pub live saved = @shelf.value.items
+pub live unreadable = @shelf.value.unreadable
 pub live is_saved = @saved.any(item => item.id == @open_id)
 
 var history = undo.History<Proof>.new(max_steps: 200)
@@ -132,6 +145,8 @@ pub fn delete(id: Str) {
   @shelf.change(it => it.remove(id))
   if @saved.first() is some(next) { open(next) } else { open_new(examples.blank()) }
 }
+
+pub fn discard(texts: [Text]) { @shelf.change(it => it.discard(texts)) }
 
 // Another tab's version replaces this one, and the history goes, or Undo would erase that work.
 fn hear_other_tab() {

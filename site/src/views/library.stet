@@ -1,10 +1,11 @@
-// The menu of saved proofs and examples.
+// The menu of saved proofs and examples, and the warning about any that are damaged.
 import icons { Icon }
 import widgets/dialog
 import widgets/menus
 import ../examples { Example }
 import ../rules/proofs { Proof }
 import ../state/desk
+import ./share
 
 pub view LibraryMenu() {
   <menus.Menu class="ghost" aria-label="Proofs">
@@ -64,4 +65,38 @@ action delete_open_proof() {
   )
 
   if is_sure { desk.delete(id) }
+}
+
+pub view UnreadableWarning() {
+  if desk.unreadable.is_empty() { return }
+
+  <section class="unreadable alert warning" role="alert">
+    <p>
+      <strong>"{counted(desk.unreadable)} couldn’t be read."</strong>
+      " The stored text is kept until you discard it."
+    </p>
+    <button
+      class="small"
+      on.click={share.copy_out(desk.unreadable.join("\n\n"), "The stored text is copied.")}
+    >
+      "Copy the stored text"
+    </button>
+    <button class="small" on.click={discard_unreadable()}>"Discard it…"</button>
+  </section>
+}
+
+fn counted(texts: [Text]) -> Text { texts.size.with_noun("saved proof", "saved proofs") }
+
+action discard_unreadable() {
+  skip if running
+
+  texts = copy desk.unreadable
+  is_sure = await dialog.confirm(
+    "Discard the stored text?",
+    detail: "What’s left of {counted(texts)} will be gone for good.",
+    accept: "Discard",
+    is_destructive: true,
+  )
+
+  if is_sure { desk.discard(texts) }
 }

@@ -28,7 +28,7 @@ fn copy_link() {
   copy_out(link, "The link is copied. It holds this proof as it is now.")
 }
 
-action copy_out(text: Text, notice: Text) {
+pub action copy_out(text: Text, notice: Text) {
   queue if running
 
   if await Clipboard.write(text) {
