@@ -1,5 +1,6 @@
 import test_tabs { css, open_tab }
-import ./reading { conditions, enter, missed, open_from_menu, verdict }
+import ./reading { conditions, enter, missed, open_from_menu, open_outline, verdict }
+import ./rules/samples { outline }
 
 with test_tabs
 
@@ -84,4 +85,31 @@ test "when several variables could come first, they're offered in a menu" {
   tab.click("Reorder the proof")
   tab.click("Consider c first")
   expect tab.texts(css(".paper > .cases > li > .case > header h3")) == ["c is odd", "c is even"]
+}
+
+const primes = """
+  n > 1
+    2 | n ✓
+    3 | n ✓
+    5 | n ✓
+    7 | n ✓
+    11 | n ✓
+    13 | n ✓
+    17 | n ✓
+  """
+
+test "a split that's too intricate to work out still has its small missed integers named" {
+  tab = open_outline(outline(primes))
+  expect verdict(tab) == ["Not yet.", "1 gap", "7 marked proved"]
+  expect missed(tab) == ["n = 19", "n = 23", "n = 29"]
+  expect tab.texts(css(".overlap > span")).first() == "Cases 1 and 2 both cover n = 6"
+  tab.click("Share")
+  tab.click("Copy as text")
+  expect (tab.copied() else "").contains("\nMISSED: for example, n = 19.\n")
+}
+
+test "finding no small integers missed proves nothing" {
+  rest = "n is odd and 3 ∤ n and 5 ∤ n and 7 ∤ n and 11 ∤ n and 13 ∤ n and 17 ∤ n"
+  tab = open_outline(outline("{primes}\n  {rest} ✓"))
+  expect verdict(tab) == ["Can’t tell.", "7 marked proved"] and missed(tab) == []
 }
