@@ -71,3 +71,38 @@ test "a split into a hundred remainders is judged, and drafted" {
   draft = drafts.remaining_case(report.assumptions, report.cases.map(it => it.condition))
   expect draft.map(it => notation.condition(it)) == "n ≡ 99 (mod 100)"
 }
+
+// Any two of these divisors have a common multiple that's too large to search.
+table Prime | divisor: Int {
+  first     | 983
+  second    | 991
+  third     | 997
+}
+
+type Small = Int where -100 <= it <= 100
+
+fn expect_small_gaps_shown(report: Report, case: Case, inherited: [Point]) {
+  allowed = inherited.filter(point => case.condition.holds(point))
+  in_gap = allowed.filter(point => not case.cases.any(child => child.condition.holds(point)))
+  if not case.cases.is_empty() and not in_gap.is_empty() { expect report.status == :has_gap }
+  for at, child in case.cases { expect_small_gaps_shown(report.cases[at], child, allowed) }
+}
+
+test "however intricate a split is, it has a gap if it misses one of −100 to 100" (
+  lost: Small,
+  assumed: List<Prime>,
+  splitting: List<Prime>,
+  is_nested: Bool,
+) {
+  set_time_limit(120s)
+
+  // The assumption rules out only 500, and the cases only take what's far away, or isn't `lost`.
+  assumption = (["n != 500"] + assumed.map(it => "n mod {it.divisor} != 500")).join(" and ")
+  cases = splitting[..min(splitting.size, 3)].map(it => "n mod {it.divisor} = 400")
+    + ["n != {lost} (mod 977)"]
+  indent = if is_nested { "\n    " } else { "\n  " }
+  middle = if is_nested { "\n  always" } else { "" }
+  root = outline("{assumption}{middle}{indent}{cases.join(indent)}")
+  line = List.filled_by(201, at => Point {}.moved('n', at - 100))
+  expect_small_gaps_shown(review(root), root, line)
+}
