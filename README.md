@@ -22,8 +22,8 @@ If the stored text of some proofs is damaged, the others still open. The page sa
 These are proved, for the code in site/src/rules/:
 
 - Every reported gap comes with integers that satisfy the parent, with all that it inherits, and none of its children.
-- A parent is complete only when its cases cover it and each possible one is marked proved, or is split and complete itself.
-- Unless a case is shown as undecided, it's called impossible exactly when no integers reach it, and any gap or overlap among its cases is reported. An overlap comes with integers that both cases cover.
+- A parent is complete only when its cases cover it and each possible one is marked proved, or is split and complete itself. So trying small integers never makes one complete.
+- Unless a case is shown as undecided, it's called impossible exactly when no integers reach it, and any gap among its cases is reported. So is any overlap, except that a case with a gap may say that it's too intricate to check for them. An overlap comes with integers that both cases cover.
 - The verdict is true of the proof as it's saved. "Yes, all covered" means that there's no gap at any depth, and that all the integers that the theorem allows reach a marked case, and none an unmarked one. "Covered, but not finished" means that there's no gap, but some reach an unmarked case. "Not yet" means that there's a gap. "No cases yet" and "Nothing to prove" mean what they say. "Can't tell" promises nothing.
 - Integers that are followed down the outline, as the map's are, end in a gap exactly when they're in one.
 - A drafted case covers exactly what its siblings miss. A trim takes out exactly what the other case covers.
@@ -53,6 +53,7 @@ These are only tested:
 - The page never claims to have checked the written reasoning. The verdict says that it hasn't, on a wide screen, on a phone and with the print styles, and so does the help. Printing is tested in Chromium, without page breaks.
 - The page's findings and verdict are those of the open proof. The tests check that after every event, and compare the gaps, drafts and verdict that are drawn with trying every point in a small square.
 - Ordinary outlines do get a verdict, and can be edited and reordered. Lists of 200 values, ranges or remainders are tested against a generous time limit, and take about a second in Chromium.
+- A split is undecided only if it misses none of the small integers that are listed below.
 - No saved proof is lost or hidden because another is damaged, even if the stored text is no longer JSON.
 - Comparisons and remainders have their usual meaning, which all the proofs take as their definition.
 - When a condition changes, the cases that gain no integers keep their marks. If that's too intricate to work out, they may lose them.
@@ -70,7 +71,8 @@ These are only tested:
 - If damage takes away the start of a proof, and the one before it is damaged too, they may be counted as one. Proofs that an earlier version set aside under `proofs.unread` go back on the end of the list.
 - Constants go up to a billion, and divisors up to 1,000. `n = 1,500` is refused, since it could be one number or two.
 - An outline has up to 300 cases, nested 8 deep. A condition has up to 1,000 alternatives, or 32 where brackets have to be multiplied out.
-- A case is undecided, and never complete, if it needs one variable's divisors to have a common multiple over 50,000, or a set of integers in over 1,000 pieces. Drafting a gap that's in hundreds of pieces can freeze the page for several seconds, and the worst that's been seen is half a minute.
+- A case is undecided, and never complete, if it needs one variable's divisors to have a common multiple over 50,000, or a set of integers in over 1,000 pieces. But first the page tries small integers, and any that are missed make a gap. Counting inherited variables, it tries −100 to 100 for one, and every combination from −20 to 20 for two, −6 to 6 for three, −3 to 3 for four, and −1 to 1 for five to seven. Any after the seventh, in alphabetical order, stay at 0.
+- Drafting a gap that's in hundreds of pieces can freeze the page for several seconds, and the worst that's been seen is half a minute.
 
 ## The code
 

@@ -89,7 +89,7 @@ test "clicking and typing at random never breaks the page" {
 test "the verdict doesn't call a proof covered when it can't tell" {
   tab = open_tab("/")
   tab.click("New proof")
-  enter(tab, "New case", "n mod 997 = 5 and n mod 991 = 7")
+  enter(tab, "New case", "n mod 997 = 5 and n mod 991 = 7 or -100 <= n <= 100")
   expect verdict(tab).first() == "Can’t tell." and not tab.is_visible(role(:img, "End of proof"))
   expect tab.texts(css(".note")).last()
     == "These conditions are too intricate to check, so this can’t count as complete. Try fewer divisors or alternatives."

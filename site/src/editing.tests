@@ -163,7 +163,7 @@ test "a removal can be undone, but the offer goes once something else has change
 test "a case that's too intricate to check says so, and isn't complete" {
   tab = open_tab("/")
   tab.click("Split case 1.1")
-  enter(tab, "New case", "a mod 997 = 5 and a mod 991 = 7")
+  enter(tab, "New case", "a mod 997 = 5 and a mod 991 = 7 or a <= 100")
   expect tab.texts(css(".standing"))
     == ["Has a gap", "In progress", "Undecided", "Undecided", "Has a gap"]
 }

@@ -113,3 +113,10 @@ test "finding no small integers missed proves nothing" {
   tab = open_outline(outline("{primes}\n  {rest} ✓"))
   expect verdict(tab) == ["Can’t tell.", "7 marked proved"] and missed(tab) == []
 }
+
+test "a gap among cases whose overlaps can't be worked out says so" {
+  note = "These cases are too intricate to check for overlaps."
+  expect not open_outline(outline(primes)).is_visible(note)
+  tab = open_outline(outline("m > 2\n  n mod 997 = 1\n  n mod 991 = 2"))
+  expect missed(tab) == ["m = 3, n = 0", "m = 4, n = 0", "m = 3, n = −1"] and tab.is_visible(note)
+}

@@ -62,6 +62,7 @@ test "printing takes away only controls, and every finding still shows" {
         n < 0
       n > 8
         n mod 997 = 5 and n mod 991 = 7
+          n <= 100
       n = 1
         n odd
     """))

@@ -5,6 +5,7 @@ import ./conditions { Condition, Point }
 import ./regions { Region }
 import ./search { TooHard }
 import ./splits { Overlap }
+import ./trials
 
 const examples_per_gap = 3
 
@@ -29,6 +30,8 @@ pub type Report {
   pub readonly status: Status,
   pub readonly missed: List<Point>,
   pub readonly overlaps: List<Overlap>,
+  // A gap was found, but the overlaps were too hard to work out.
+  pub readonly may_hide_overlaps: Bool,
   pub readonly cases: List<Report>,
 }
   // Each case inherits the assumptions above it.
@@ -54,8 +57,9 @@ pub type Report {
     (@status == :impossible) == every point: Point { not admits(@assumptions, point) }
   }
 
-  // Every overlap is reported.
-  claim if @status is :has_gap | :waiting | :complete {
+  // Every overlap is reported, or else the page says that it couldn't check.
+  claim if @may_hide_overlaps { @status == :has_gap }
+  claim if @status is :has_gap | :waiting | :complete and not @may_hide_overlaps {
     every later in 0..@cases.size {
       every earlier in 0..later {
         splits.lists(@overlaps, earlier, later) or every point: Point {
@@ -88,7 +92,7 @@ pub spec fn describes(region: Region?, assumptions: [Condition]) -> Bool {
   }
 }
 
-data Verdict { status: Status, missed: List<Point> = [], overlaps: List<Overlap> = [] }
+data Verdict { status: Status, missed: List<Point> = [], overlaps: List<Overlap>? = [] }
 
 // Judges a case whose own cases have been judged.
 pub fn judge(
@@ -103,18 +107,11 @@ pub fn judge(
   claim result.is_marked == case.is_marked
   claim result.assumptions == old assumptions and result.cases == old children
 
-  variables = conditions.variables_of(
-    assumptions.flat_map(it => it.facts()) + children.flat_map(it => it.condition.facts())
-  )
   verdict = match allowed {
-    none => Verdict { status: :undecided }
     some(region) if region.is_empty() => Verdict { status: :impossible }
-    some(_) if children.is_empty() => Verdict {
-      status: if case.is_marked { :marked } else { :unproved },
-    }
-    some(region) => judge_split(region, children, variables) catch TooHard {} {
-      Verdict { status: :undecided }
-    }
+    _ if not children.is_empty() => judge_split(assumptions, allowed, children)
+    some(_) => Verdict { status: if case.is_marked { :marked } else { :unproved } }
+    none => Verdict { status: :undecided }
   }
 
   Report {
@@ -124,21 +121,37 @@ pub fn judge(
     assumptions,
     status: verdict.status,
     missed: verdict.missed,
-    overlaps: verdict.overlaps,
+    overlaps: verdict.overlaps else [],
+    may_hide_overlaps: verdict.overlaps is none,
     cases: children,
   }
 }
 
-fn judge_split(allowed: Region, children: [Report], variables: [Char]) -> Verdict {
+fn judge_split(assumptions: [Condition], allowed: Region?, children: [Report]) -> Verdict {
   branches = children.map(child => child.condition)
-  missed = splits.gap(allowed, branches).examples(variables, examples_per_gap)
-  status: Status = if not missed.is_empty() {
-    :has_gap
-  } else if children.all(child => child.status.is_settled()) {
-    :complete
-  } else {
-    :waiting
+  variables = conditions.variables_of(
+    assumptions.flat_map(it => it.facts()) + branches.flat_map(it => it.facts())
+  )
+  gap = gap_in(allowed, branches)
+  missed = match gap {
+    some(region) => region.examples(variables, examples_per_gap)
+    none => trials.missed(assumptions, branches, variables, examples_per_gap)
   }
 
-  Verdict { status, missed, overlaps: splits.overlaps(allowed, branches) }
+  if not missed.is_empty() {
+    return Verdict { status: :has_gap, missed, overlaps: overlaps_in(allowed, branches) }
+  }
+
+  if gap is none { return Verdict { status: :undecided } }
+  overlaps = overlaps_in(allowed, branches) else return Verdict { status: :undecided }
+  is_settled = children.all(child => child.status.is_settled())
+  Verdict { status: if is_settled { :complete } else { :waiting }, overlaps }
+}
+
+fn gap_in(allowed: Region?, branches: [Condition]) -> Region? {
+  splits.gap(try allowed, branches) catch TooHard {} { none }
+}
+
+fn overlaps_in(allowed: Region?, branches: [Condition]) -> List<Overlap>? {
+  splits.overlaps(try allowed, branches) catch TooHard {} { none }
 }

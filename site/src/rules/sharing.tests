@@ -9,7 +9,7 @@ test "the copied text numbers nested cases, and shows each one's status and gap"
           b > 0: Done. ✓
         b even
       a < 0
-        a mod 997 = 5 and a mod 991 = 7 ✓
+        a mod 997 = 5 and a mod 991 = 7 or a >= -100 ✓
     """))
 
   expect to_text(proof, review.review(proof.root)) == """
@@ -25,7 +25,7 @@ test "the copied text numbers nested cases, and shows each one's status and gap"
         MISSED: for example, a = 0, b = −1, c = 1.
       Case 1.2: b is even. [Not marked]
     Case 2: a < 0. [Undecided]
-      Case 2.1: a ≡ 5 (mod 997) and a ≡ 7 (mod 991). [Undecided]
+      Case 2.1: (a ≡ 5 (mod 997) and a ≡ 7 (mod 991)) or a ≥ −100. [Undecided]
 
     The conditions were checked by machine. The written reasoning was not.
     """

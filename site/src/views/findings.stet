@@ -87,6 +87,12 @@ view Overlaps(report: Report, entry: Entry) {
       </button>
     </p>
   }
+  if report.may_hide_overlaps {
+    <p class="note">
+      <Icon name={icons.circle_question_mark}/>
+      "These cases are too intricate to check for overlaps."
+    </p>
+  }
 }
 
 view OverlapNote(parent: Report, number: Str, overlap: Overlap) {
