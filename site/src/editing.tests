@@ -1,5 +1,5 @@
 import test_tabs { css, open_tab }
-import ./reading { conditions, enter, missed, open_outline }
+import ./reading { conditions, enter, missed, notices, open_outline }
 import ./rules/samples { outline }
 
 with test_tabs
@@ -198,4 +198,31 @@ test "so can a draft that has many alternatives" {
   expect tab.value("Condition of case 41").ends_with("n = 389 or n = 399")
   tab.press("enter")
   expect tab.texts(css(".refused")) == [] and missed(tab) == []
+}
+
+const large_divisors = """
+  always
+    997 | n
+      991 | n ✓
+      991 ∤ n
+    997 ∤ n
+  """
+
+test "saving a condition unchanged changes nothing, even where it's undecided" {
+  tab = open_outline(outline(large_divisors))
+  tab.click(css("#condition-2"))
+  tab.press_in("Condition of case 1.1", "enter")
+  expect not tab.is_visible("Condition of case 1.1") and tab.is_checked("Mark case 1.1 proved")
+  expect notices(tab) == [] and tab.is_disabled("Undo the last change")
+}
+
+test "a mark that goes because a change is too intricate isn't blamed on a gain" {
+  tab = open_outline(outline(large_divisors))
+  tab.click(css("#condition-2"))
+  enter(tab, "Condition of case 1.1", "991 | n and n >= 0")
+  expect not tab.is_checked("Mark case 1.1 proved")
+  expect notices(tab)
+    == ["The page couldn’t tell whether integers were gained, so 1 case will need marking again."]
+  tab.click("Undo")
+  expect tab.is_checked("Mark case 1.1 proved")
 }

@@ -23,3 +23,8 @@ pub fn open_from_menu(tab: BrowserTab, title: Str) {
   tab.click("Proofs")
   tab.click(title)
 }
+
+// The words of each toast that offers an Undo.
+pub fn notices(tab: BrowserTab) -> List<Text> {
+  tab.texts(css(".toast")).map(text => text.cut_text("Undo").0.trim())
+}
