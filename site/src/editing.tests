@@ -1,6 +1,6 @@
 import test_tabs { css, open_tab }
 import ./reading { conditions, enter, missed, notices, open_outline }
-import ./rules/samples { outline }
+import ./rules/samples { Sketch, outline }
 
 with test_tabs
 
@@ -226,3 +226,26 @@ test "a mark that goes because a change is too intricate isn't blamed on a gain"
   tab.click("Undo")
   expect tab.is_checked("Mark case 1.1 proved")
 }
+
+// The page may write a condition in a form that reads back as another, such as "a is odd" for "2 ∤
+// a".
+test "any condition that's saved unchanged leaves the proof as it was" (
+  sketch: Sketch,
+  id: Opened,
+) {
+  set_time_limit(120s)
+  var root = outline("always\n  always\n    a mod 997 = 5 and a mod 991 = 7 ✓\n    always ✓")
+  if id == :assumption {
+    root.condition = sketch.condition()
+  } else {
+    root.cases[0].condition = sketch.condition()
+  }
+
+  tab = open_outline(root)
+  tab.click(css("#condition-{Int(id)}"))
+  tab.press("enter")
+  expect tab.count(css(".condition-form")) == 0
+  expect notices(tab) == [] and tab.is_disabled("Undo the last change")
+}
+
+type Opened = assumption | first_case

@@ -19,9 +19,27 @@ pub spec fn only_unmarks(before: Case, after: Case) -> Bool {
     }
 }
 
+// Each case that has lost its mark is now reached by integers that the condition `replaced` kept
+// out.
+pub spec fn were_outgrown(
+  before: Case,
+  after: Case,
+  above: [Condition],
+  replaced: Condition,
+) -> Bool {
+  assumptions = above + [after.condition]
+  has_gained = any point: Point { admits(assumptions, point) and not replaced.holds(point) }
+
+  (if before.is_marked and not after.is_marked { has_gained })
+    and every at in 0..min(before.cases.size, after.cases.size) {
+      were_outgrown(before.cases[at], after.cases[at], assumptions, replaced)
+    }
+}
+
 // Gives a case another condition. `above` has the conditions that it inherits.
 pub fn with_condition(case: Case, above: [Condition], condition: Condition) -> Case {
   claim result.condition == condition and only_unmarks(case, result)
+  claim if condition == case.condition { result == case }
 
   // No integers come to count as proved that weren't before.
   claim every point: Point {

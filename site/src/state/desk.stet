@@ -7,6 +7,7 @@ import ../examples { Example }
 import ../rules/answers
 import ../rules/changes { Change }
 import ../rules/contents { Entry }
+import ../rules/notices
 import ../rules/proofs { Proof }
 import ../rules/review
 import ../rules/salvage
@@ -77,26 +78,12 @@ pub fn change(wanted: Change) -> ignorable Bool {
   if changed == @proof { return true }
   stroke = typing.stroke(@proof, wanted)
   if not typing.is_one_step(@last_stroke, stroke) { @history.record(@proof) }
-  notice = notice_for(wanted, mark_count(@proof) - mark_count(changed))
+  notice = notices.of(wanted, @proof.root, changed.root)?.text()
   become(changed)
   @last_stroke = stroke
   if notice is some(text) { offer_undo(text) }
   true
 }
-
-// A change that takes something away is announced.
-fn notice_for(made: Change, marks_lost: Int) -> Text? {
-  match made {
-    :remove(_) => "The case was removed."
-    :split_first_on(_, variable) =>
-      "Now {variable} comes first. Check that your reasoning still reads well."
-    :recondition(_, _) if marks_lost > 0 =>
-      "{marks_lost.with_noun("case", "cases")} gained integers, and will need marking again."
-    else => none
-  }
-}
-
-fn mark_count(it: Proof) -> Int { it.root.flattened().count(case => case.is_marked) }
 
 pub fn step_back() {
   var earlier = @proof
