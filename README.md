@@ -28,7 +28,8 @@ These are proved, for the code in site/src/rules/:
 - Integers that are followed down the outline, as the map's are, end in a gap exactly when they're in one.
 - A drafted case covers exactly what its siblings miss. A trim takes out exactly what the other case covers.
 - Each edit is made in the case that it names, or for a move or a removal in that case's parent, and nothing outside that case changes. A new condition or a reordering is worked out from all that the case inherits.
-- No edit but marking a case makes integers count as proved that didn't before. When a condition changes, no case that gains integers still counts as marked, and nothing else changes but marks.
+- No edit but marking a case makes integers count as proved that didn't before. When a condition changes, no case that gains integers still counts as marked, and nothing else changes but marks. Giving a case the condition that it has changes nothing.
+- The notice says that cases gained integers only if each one that lost its mark did.
 - The copied text ends by saying that the reasoning wasn't checked.
 - Saving or deleting one proof leaves the others in the list that's stored, and the text of any that couldn't be read. Discarding that text leaves every proof.
 
@@ -56,7 +57,7 @@ These are only tested:
 - A split is undecided only if it misses none of the small integers that are listed below.
 - No saved proof is lost or hidden because another is damaged, even if the stored text is no longer JSON.
 - Comparisons and remainders have their usual meaning, which all the proofs take as their definition.
-- When a condition changes, the cases that gain no integers keep their marks. If that's too intricate to work out, they may lose them.
+- When a condition changes, the cases that gain no integers keep their marks. If that's too intricate to work out, they may lose them, and the notice says that the page couldn't tell. Saving a condition's text unchanged is no edit.
 - Typed conditions are read as they're meant, and conditions are written out with the same meaning, in a form that can be typed back in. Drafts are neatly worded.
 - Reordering puts the chosen variable first, and loses no reasoning.
 - Each control asks for the right edit, and each draft or trim is given all that its case inherits. All that's drawn, including the map, is right. So are Undo, saving, links and the rest of the copied text. Links in a site that's served from a folder were only tried by hand.

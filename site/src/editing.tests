@@ -209,7 +209,9 @@ const large_divisors = """
   """
 
 test "saving a condition unchanged changes nothing, even where it's undecided" {
-  tab = open_outline(outline(large_divisors))
+  tab = open_outline(
+    outline(large_divisors.replace("991 | n", each("991 | n", "991 | n or 2 ∤ m")))
+  )
   tab.click(css("#condition-2"))
   tab.press_in("Condition of case 1.1", "enter")
   expect not tab.is_visible("Condition of case 1.1") and tab.is_checked("Mark case 1.1 proved")

@@ -5,6 +5,7 @@ import ./conditions { Condition, Point }
 import ./drafts
 import ./regions { Region }
 import ./reports { admits }
+import ./review
 import ./search { TooHard }
 
 // Apart from the top condition, the outlines are the same, except that some marks may have gone.
@@ -17,6 +18,12 @@ pub spec fn only_unmarks(before: Case, after: Case) -> Bool {
       after.cases[at].condition == before.cases[at].condition
         and only_unmarks(before.cases[at], after.cases[at])
     }
+}
+
+proof fn only_unmarks_itself(case: Case) {
+  claim only_unmarks(case, case)
+
+  prove every child in case.cases { only_unmarks(child, child) } by { only_unmarks_itself(child) }
 }
 
 // Each case that has lost its mark is now reached by integers that the condition `replaced` kept
@@ -46,8 +53,18 @@ pub fn with_condition(case: Case, above: [Condition], condition: Condition) -> C
     if admits(above, point) and lands(result, point, true) { lands(case, point, true) }
   }
 
-  gained = drafts.admitted(above).outside(case.condition) catch TooHard {} { regions.everything() }
+  if condition == case.condition {
+    proof only_unmarks_itself(case)
+    return case
+  }
+
+  gained = kept_out(above, case.condition) else regions.everything()
   unmarked_within(Case { ..copy case, condition }, gained)
+}
+
+// The inherited points that the condition turns away, or none if that's too hard to work out.
+fn kept_out(above: [Condition], condition: Condition) -> Region? {
+  drafts.admitted(above).outside(condition) catch TooHard {} { none }
 }
 
 fn unmarked_within(case: Case, gained: Region) -> Case {
@@ -61,4 +78,38 @@ fn unmarked_within(case: Case, gained: Region) -> Case {
   for child in case.cases { cases.push(unmarked_within(child, reaching)) }
 
   Case { ..case, is_marked: case.is_marked and reaching.is_empty(), cases }
+}
+
+// Marks also go when a change is too hard to work out, and then this is false.
+pub fn is_surely_outgrown(before: Case, above: [Condition], after: Case) -> Bool {
+  claim if result { were_outgrown(before, after, above, before.condition) }
+
+  reaches_lost_marks(before, after, kept_out(above, before.condition), above, before.condition)
+}
+
+fn reaches_lost_marks(
+  before: Case,
+  after: Case,
+  gained: Region?,
+  above: [Condition],
+  replaced: Condition,
+) -> Bool {
+  proved require if gained is some(known) {
+    every point: Point {
+      known.has(point) == (admits(above, point) and not replaced.holds(point))
+    }
+  }
+
+  claim if result { were_outgrown(before, after, above, replaced) }
+
+  reaching = review.narrow(gained, after.condition)
+  if before.is_marked and not after.is_marked and reaching?.example() is none { return false }
+  assumptions = above + [after.condition]
+  for at in 0..min(before.cases.size, after.cases.size) {
+    if not reaches_lost_marks(before.cases[at], after.cases[at], reaching, assumptions, replaced) {
+      return false
+    }
+  }
+
+  true
 }

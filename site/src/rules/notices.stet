@@ -5,7 +5,11 @@ import ./conditions { Condition }
 import ./marks
 import ./paths
 
-pub type Notice = removed | reordered(variable: Char) | gained(marks_lost: Int)
+pub type Notice =
+  | removed
+  | reordered(variable: Char)
+  | gained(marks_lost: Int)
+  | may_have_gained(marks_lost: Int)
 
 pub fn Notice.text(self) -> Text {
   match self {
@@ -14,6 +18,7 @@ pub fn Notice.text(self) -> Text {
       "Now {variable} comes first. Check that your reasoning still reads well."
     :gained(marks_lost) =>
       "{marks_lost.with_noun("case", "cases")} gained integers, and will need marking again."
+    :may_have_gained(marks_lost) => "The page couldn’t tell whether integers were gained, so {marks_lost.with_noun("case", "cases")} will need marking again."
   }
 }
 
@@ -35,7 +40,11 @@ fn about_marks(was: Case, above: [Condition], now: Case) -> Notice? {
 
   marks_lost = mark_count(was) - mark_count(now)
   if marks_lost <= 0 { return none }
-  :gained(marks_lost)
+  if marks.is_surely_outgrown(was, above, now) {
+    :gained(marks_lost)
+  } else {
+    :may_have_gained(marks_lost)
+  }
 }
 
 fn mark_count(root: Case) -> Int { root.flattened().count(case => case.is_marked) }

@@ -68,6 +68,6 @@ fn review_case(case: Case, above: [Condition], inherited: Region?) -> Report {
   reports.judge(case, assumptions, allowed, children)
 }
 
-fn narrow(inherited: Region?, condition: Condition) -> Region? {
+pub fn narrow(inherited: Region?, condition: Condition) -> Region? {
   (try inherited).within(condition) catch TooHard {} { none }
 }

@@ -87,13 +87,19 @@ pub view ConditionEditor(report: Report, label: Str, may_be_blank: Bool = false,
     on.close()
   }
 
+  // What's written for a condition may read back in another form, as "n is odd" does for "2 ∤ n".
+  fn save(condition: Condition) {
+    is_unchanged = read(notation.condition(report.condition)) == :understood(condition)
+    if is_unchanged or desk.change(:recondition(report.id, condition)) { close() }
+  }
+
   <ConditionForm
     key={report.condition}
     label={label}
     start={if @is_blank { "" } else { notation.condition(report.condition) }}
     verb="Save"
     may_be_blank={may_be_blank}
-    on.enter={if desk.change(:recondition(report.id, value)) { close() }}
+    on.enter={save(value)}
     on.close={close()}
   />
 }
