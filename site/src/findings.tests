@@ -120,3 +120,17 @@ test "a gap among cases whose overlaps can't be worked out says so" {
   tab = open_outline(outline("m > 2\n  n mod 997 = 1\n  n mod 991 = 2"))
   expect missed(tab) == ["m = 3, n = 0", "m = 4, n = 0", "m = 3, n = −1"] and tab.is_visible(note)
 }
+
+const undrafted = "The remaining case is too intricate to draft."
+
+test "a gap that would take hundreds of alternatives is shown in time, without a draft" {
+  set_time_limit(60s)
+  tab = open_outline(samples.positive_pairs(9))
+  expect verdict(tab).first() == "Not yet." and missed(tab).size == 3
+  expect tab.count(css(".draft b")) == 0 and tab.is_visible(undrafted)
+
+  fewer = open_outline(samples.positive_pairs(2))
+  expect fewer.texts(css(".draft b"))
+    == ["(a ≤ 0 and c ≤ 0) or (a ≤ 0 and d ≤ 0) or (b ≤ 0 and c ≤ 0) or (b ≤ 0 and d ≤ 0)"]
+  expect not fewer.is_visible(undrafted)
+}

@@ -119,3 +119,11 @@ pub fn written(case: Case, indent: Str = "") -> Text {
   line = "{indent}{notation.condition(case.condition)}{reasoning}{if case.is_marked { " ✓" } else { "" }}"
   ([line] + case.cases.map(child => written(child, indent: "{indent}  "))).join("\n")
 }
+
+// The cases "a > 0 and b > 0", "c > 0 and d > 0" and so on. Each one doubles the gap's
+// alternatives.
+pub fn positive_pairs(count: Int) -> Case {
+  letters = "abcdefghijklmnopqrstuvwxyz".chars.list()
+  lines = List.filled_by(count, at => "\n  {letters[2 * at]} > 0 and {letters[2 * at + 1]} > 0")
+  outline("always{lines.join("")}")
+}
