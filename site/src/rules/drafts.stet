@@ -6,6 +6,9 @@ import ./search { TooHard }
 import ./splits
 import ./wording
 
+// A longer draft is no use to a reader, and freezes the page while it's worded.
+const max_alternatives = 50
+
 pub fn admitted(assumptions: [Condition]) -> Region {
   claim if succeeds {
     every point: Point { result.has(point) == admits(assumptions, point) }
@@ -28,6 +31,8 @@ pub fn remaining_case(assumptions: [Condition], branches: [Condition]) -> Condit
     }
   }
 
+  claim if succeeds and result is some(draft) { draft.clauses.size <= max_alternatives }
+
   allowed = admitted(assumptions)
   gap = splits.gap(allowed, branches)
   if gap.is_empty() { return none }
@@ -44,6 +49,8 @@ pub fn trimmed(assumptions: [Condition], case: Condition, other: Condition) -> C
       }
     }
   }
+
+  claim if succeeds and result is some(draft) { draft.clauses.size <= max_alternatives }
 
   allowed = admitted(assumptions)
   rest = allowed.within(case).outside(other)
