@@ -26,7 +26,7 @@ These are proved, for the code in site/src/rules/:
 - Unless a case is shown as undecided, it's called impossible exactly when no integers reach it, and any gap among its cases is reported. So is any overlap, except that a case with a gap may say that it's too intricate to check for them. An overlap comes with integers that both cases cover.
 - The verdict is true of the proof as it's saved. "Yes, all covered" means that there's no gap at any depth, and that all the integers that the theorem allows reach a marked case, and none an unmarked one. "Covered, but not finished" means that there's no gap, but some reach an unmarked case. "Not yet" means that there's a gap. "No cases yet" and "Nothing to prove" mean what they say. "Can't tell" promises nothing.
 - Integers that are followed down the outline, as the map's are, end in a gap exactly when they're in one.
-- A drafted case covers exactly what its siblings miss. A trim takes out exactly what the other case covers.
+- A drafted case covers exactly what its siblings miss. A trim takes out exactly what the other case covers. Neither has over 50 alternatives.
 - Each edit is made in the case that it names, or for a move or a removal in that case's parent, and nothing outside that case changes. A new condition or a reordering is worked out from all that the case inherits.
 - No edit but marking a case makes integers count as proved that didn't before. When a condition changes, no case that gains integers still counts as marked, and nothing else changes but marks. Giving a case the condition that it has changes nothing.
 - The notice says that cases gained integers only if each one that lost its mark did.
@@ -73,7 +73,7 @@ These are only tested:
 - Constants go up to a billion, and divisors up to 1,000. `n = 1,500` is refused, since it could be one number or two.
 - An outline has up to 300 cases, nested 8 deep. A condition has up to 1,000 alternatives, or 32 where brackets have to be multiplied out.
 - A case is undecided, and never complete, if it needs one variable's divisors to have a common multiple over 50,000, or a set of integers in over 1,000 pieces. But first the page tries small integers, and any that are missed make a gap. Counting inherited variables, it tries −100 to 100 for one, and every combination from −20 to 20 for two, −6 to 6 for three, −3 to 3 for four, and −1 to 1 for five to seven. Any after the seventh, in alphabetical order, stay at 0.
-- Drafting a gap that's in hundreds of pieces can freeze the page for several seconds, and the worst that's been seen is half a minute.
+- A gap has no draft if the page can't word it in 50 alternatives, or if it was found only by trying small integers. It still shows missed integers, and says that the remaining case is too intricate to draft. An overlap has no **Trim** past the same limit. Giving up on a gap in hundreds of pieces takes about a second, and the worst that's been seen is three.
 
 ## The code
 

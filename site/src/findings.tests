@@ -87,6 +87,8 @@ test "when several variables could come first, they're offered in a menu" {
   expect tab.texts(css(".paper > .cases > li > .case > header h3")) == ["c is odd", "c is even"]
 }
 
+const undrafted = "The remaining case is too intricate to draft."
+
 const primes = """
   n > 1
     2 | n ✓
@@ -101,7 +103,7 @@ const primes = """
 test "a split that's too intricate to work out still has its small missed integers named" {
   tab = open_outline(outline(primes))
   expect verdict(tab) == ["Not yet.", "1 gap", "7 marked proved"]
-  expect missed(tab) == ["n = 19", "n = 23", "n = 29"]
+  expect missed(tab) == ["n = 19", "n = 23", "n = 29"] and tab.is_visible(undrafted)
   expect tab.texts(css(".overlap > span")).first() == "Cases 1 and 2 both cover n = 6"
   tab.click("Share")
   tab.click("Copy as text")
@@ -121,10 +123,8 @@ test "a gap among cases whose overlaps can't be worked out says so" {
   expect missed(tab) == ["m = 3, n = 0", "m = 4, n = 0", "m = 3, n = −1"] and tab.is_visible(note)
 }
 
-const undrafted = "The remaining case is too intricate to draft."
-
 test "a gap that would take hundreds of alternatives is shown in time, without a draft" {
-  set_time_limit(60s)
+  set_time_limit(15s)
   tab = open_outline(samples.positive_pairs(9))
   expect verdict(tab).first() == "Not yet." and missed(tab).size == 3
   expect tab.count(css(".draft b")) == 0 and tab.is_visible(undrafted)

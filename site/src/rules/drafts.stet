@@ -36,7 +36,7 @@ pub fn remaining_case(assumptions: [Condition], branches: [Condition]) -> Condit
   allowed = admitted(assumptions)
   gap = splits.gap(allowed, branches)
   if gap.is_empty() { return none }
-  wording.describe(gap, allowed)
+  wording.describe(gap, allowed, max_alternatives)
 }
 
 // What's left of a case once another's integers are taken out of it, or none if nothing is.
@@ -55,7 +55,7 @@ pub fn trimmed(assumptions: [Condition], case: Condition, other: Condition) -> C
   allowed = admitted(assumptions)
   rest = allowed.within(case).outside(other)
   if rest.is_empty() { return none }
-  wording.describe(rest, allowed)
+  wording.describe(rest, allowed, max_alternatives)
 }
 
 // Given assumptions that no integers satisfy, leaves out those that aren't to blame.

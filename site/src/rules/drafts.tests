@@ -66,3 +66,15 @@ test "a draft comes in time after as many listed values as an outline can have" 
   listed = List.filled_by(299, at => parse("n = {at + 1}"))
   expect remaining_case([parse("n >= 1")], listed) == parse("n > 299")
 }
+
+// Ranges with `width` integers left out after each but the last.
+fn draft_between_ranges(holes: Int, width: Int) -> Condition? {
+  ranges = List.filled_by(holes + 1, at => parse("{10 * at} <= n < {10 * at + 10 - width}"))
+  remaining_case([parse("0 <= n <= {10 * holes}")], ranges)
+}
+
+test "a gap has a draft if 50 alternatives will do, even where a person would list more" {
+  width = each(1, 2, 3, 4)
+  expect draft_between_ranges(50, width)?.clauses.size == 50
+  expect draft_between_ranges(51, width) fails TooHard {}
+}

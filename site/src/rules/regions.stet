@@ -183,6 +183,21 @@ pub fn Region.within_clause(self, clause: Clause) -> Region {
   kept
 }
 
+// Whether the clause holds anywhere in the region. This is much quicker than working out where.
+pub fn Region.meets(self, clause: Clause) -> Bool {
+  claim if succeeds {
+    result == any point: Point { @has(point) and all_hold(clause, point) }
+  }
+
+  opposites = clause.map(fact => fact.opposite())
+  for block in @blocks {
+    if opposites.any(fact => block.facts.any(known => known.plainly_implies(fact))) { continue }
+    if block.within(clause) is not none { return true }
+  }
+
+  false
+}
+
 pub fn Region.outside(self, condition: Condition) -> Region {
   claim if succeeds {
     every point: Point {

@@ -30,7 +30,11 @@ pub fn regroup(parent: Case, allowed: Region, variable: Char) -> Case {
     }
   }
 
-  cases = groups.map(it => Case { ..it.outline, condition: wording.describe(it.values, line) })
+  cases = groups.map(it => Case {
+    ..it.outline,
+    condition: wording.describe(it.values, line, regions.max_blocks),
+  })
+
   Case { ..parent, reasoning: with_leftovers(parent, cases), cases }
 }
 

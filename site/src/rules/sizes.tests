@@ -8,6 +8,8 @@ import ./parser { parse }
 import ./proofs { Proof }
 import ./reorder
 import ./review
+import ./samples
+import ./search { TooHard }
 
 type Listing = values | ranges | remainders | pairs | squares
 
@@ -29,17 +31,34 @@ fn listed(listing: Listing, spacing: Int) -> Case {
 
 test "a long list of cases is judged, drafted and reordered in time" {
   set_time_limit(120s)
-  proof = Proof("", listed(each(Listing.all), each(1, 3)))
+  (listing, spacing) = (each(Listing.all), each(1, 3))
+  proof = Proof("", listed(listing, spacing))
   expect review.review(proof.root).status == :has_gap
+  expect reorder.split_first_on(proof.root, [], 'a') is not none
 
+  // These leave a gap beside each of their 200 cases.
   branches = proof.root.cases.map(case => case.condition)
+  if listing == :pairs or (listing == :ranges and spacing == 3) {
+    expect drafts.remaining_case([proof.root.condition], branches) fails TooHard {}
+    return
+  }
+
   draft = drafts.remaining_case([proof.root.condition], branches) else panic("there's a gap")
   for a in 0..1600 {
     point = Point {}.moved('a', a).moved('b', a % 3)
     expect draft.holds(point) == not branches.any(branch => branch.holds(point))
   }
+}
 
-  expect reorder.split_first_on(proof.root, [], 'a') is not none
+test "a gap or a trim that doubles with each alternative is drafted or given up on in time" {
+  set_time_limit(30s)
+  count = each(5, 6, 9, 13)
+  branches = samples.positive_pairs(count).cases.map(case => case.condition)
+  all = Condition { clauses: branches.flat_map(branch => branch.clauses) }
+  draft = drafts.remaining_case([], branches) catch TooHard {} { none }
+  trim = drafts.trimmed([], conditions.always(), all) catch TooHard {} { none }
+  expect draft?.clauses.size == if count == 5 { some(32) } else { none }
+  expect trim == draft
 }
 
 test "a draft comes in time however many variables have just a few values" {

@@ -6,14 +6,14 @@ import ./search
 const most_listed_values = 3
 
 // Listing the values of several variables multiplies the clauses.
-const most_clauses = 9
+pub const most_clauses = 9
 
-// Returns clauses that together mean the same as this one.
-pub fn tidy(clause: Clause) -> List<Clause> {
+// Returns up to `most` clauses that together mean the same as this one.
+pub fn tidy(clause: Clause, most: Size) -> List<Clause> {
   var clauses: List<Clause> = [[]]
   for variable in conditions.variables_of(clause) {
     rules = conditions.rules_about(clause, variable)
-    choices = tidy_rules(rules, min(most_listed_values, most_clauses / clauses.size))
+    choices = tidy_rules(rules, min(most_listed_values, most / clauses.size))
     clauses = clauses.flat_map(start => {
       choices.map(choice => start + choice.map(rule => Fact { variable, rule }))
     })

@@ -5,27 +5,37 @@ import ./search { TooHard }
 import ./tidying
 
 // Within `context`, the result holds on `target` and nowhere else. A neat wording is used only if
-// it passes that test, and otherwise the target's own description is.
-pub fn describe(target: Region, context: Region) -> Condition {
-  claim every point: Point {
-    not context.has(point) or result.holds(point) == target.has(point)
+// it passes that test, and otherwise the target's own description is. It fails if neither fits in
+// `most` clauses.
+pub fn describe(target: Region, context: Region, most: Size) -> Condition {
+  claim if succeeds {
+    result.clauses.size <= most and every point: Point {
+      not context.has(point) or result.holds(point) == target.has(point)
+    }
   }
 
   {
-    neat = propose(target, context)
-    if context.within(neat).equals(target) { return neat }
+    var neat = propose(target, context, most, tidying.most_clauses)
+
+    // Listing values reads better than a range does, but takes more clauses.
+    if neat.clauses.size > most { neat = propose(target, context, most, 1) }
+    if neat.clauses.size <= most and context.within(neat).equals(target) { return neat }
   } catch TooHard {} {}
 
+  if target.blocks.size > most { fail TooHard {} }
   target.condition()
 }
 
-fn propose(target: Region, context: Region) -> Condition {
+fn propose(target: Region, context: Region, most: Size, most_per_block: Size) -> Condition {
   forbidden = context.outside(target.condition())
-  var clauses = List<Clause>()
+  var clauses = List<Clause>(), blocks_worded = 0
   for block in target.blocks {
-    if not is_covered(block.facts, clauses, context) {
-      clauses.append(shortest(block.facts, forbidden))
-    }
+    if is_covered(block.facts, clauses, context) { continue }
+
+    // Some of these may turn out to be needless, so there's room for twice as many as will fit.
+    if blocks_worded == 2 * most { fail TooHard {} }
+    blocks_worded += 1
+    clauses.append(shortest(block.facts, forbidden, most_per_block))
   }
 
   // A later clause may have made an earlier one needless.
@@ -46,15 +56,18 @@ fn place(clause: Clause) -> (Char, Int) {
 }
 
 fn is_covered(clause: Clause, others: List<Clause>, context: Region) -> Bool {
-  context.within_clause(clause).outside(Condition { clauses: others }).is_empty()
+  (region, cover) = (context.within_clause(clause), Condition { clauses: others })
+
+  // Trying the examples is quick, and usually settles it.
+  region.blocks.all(block => cover.holds(block.example)) and region.outside(cover).is_empty()
 }
 
 // Tidying first uses what's inherited, and turns "odd, and not 1 mod 4" into "3 mod 4". Pruning
 // first keeps it out. Either may come out shorter.
-fn shortest(clause: Clause, forbidden: Region) -> List<Clause> {
+fn shortest(clause: Clause, forbidden: Region, most: Size) -> List<Clause> {
   bare = pruned(clause, forbidden)
-  var best = tidying.tidy(clause).map(it => pruned(it, forbidden))
-  for other in [tidying.tidy(bare).map(it => pruned(it, forbidden)), [bare].list()] {
+  var best = tidying.tidy(clause, most).map(it => pruned(it, forbidden))
+  for other in [tidying.tidy(bare, most).map(it => pruned(it, forbidden)), [bare].list()] {
     if tidying.weight(other) < tidying.weight(best) { best = other }
   }
 
@@ -68,7 +81,7 @@ fn pruned(clause: Clause, forbidden: Region) -> Clause {
     fact = facts.remove(at)
 
     // Any forbidden point that gets in must fail this fact, and asking that first saves work.
-    if not forbidden.within_clause([fact.opposite()] + copy facts).is_empty() {
+    if forbidden.meets([fact.opposite()] + copy facts) {
       facts.insert(at, fact)
       at += 1
     }

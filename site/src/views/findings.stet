@@ -54,6 +54,8 @@ view Gap(report: Report, entry: Entry) {
           <Icon name={icons.plus}/>"Add it"
         </button>
       </p>
+    } else {
+      <p>"The remaining case is too intricate to draft."</p>
     }
   </div>
 }

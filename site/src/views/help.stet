@@ -27,7 +27,7 @@ pub view Help() {
           "Split the proof into cases, and split those again if you need to. Each case inherits the conditions above it."
         </li>
         <li>
-          "The page considers all the integers, and not just those on the map. If your cases miss any, it names some and drafts the remaining case."
+          "The page considers all the integers, and not just those on the map. If your cases miss any, it names some, and drafts the remaining case unless that’s too intricate."
         </li>
         <li>
           "Write your reasoning under each case, and mark it proved. That’s your word, since the page never checks your reasoning."
