@@ -1,5 +1,5 @@
 import test_tabs { css, open_tab }
-import ./reading { conditions, enter, missed, open_from_menu, open_outline, verdict }
+import ./reading { conditions, enter, missed, notices, open_from_menu, open_outline, verdict }
 import ./rules/samples { outline }
 
 with test_tabs
@@ -41,6 +41,7 @@ test "another variable can be considered first, and the same integers are still 
     == "Here |a| = −a.\n\nThen ab < 0, so |ab| = (−a)b = |a| · |b|."
   expect tab.is_checked("Mark case 1.2 proved") and not tab.is_checked("Mark case 3.2 proved")
   expect tab.is_visible("Consider a first in the proof")
+  expect notices(tab) == ["Now b comes first. Check that your reasoning still reads well."]
   tab.click("Undo")
   expect conditions(tab) == ["a > 0", "b ≥ 0", "b < 0", "a < 0", "b > 0", "b < 0"]
 }
@@ -60,6 +61,18 @@ test "reordering closes a gap whose integers another case has, and Undo opens it
   expect verdict(tab) == ["Yes, all covered."] and missed(tab) == []
   tab.click("Undo")
   expect verdict(tab) == ["Not yet.", "1 gap", "4 marked proved"]
+}
+
+test "a reordering that closes a gap says so, and names integers that were in it" {
+  tab = open_outline(outline("always\n  a = 0\n    b > 0 ✓\n  a >= 0 ✓\n  a < 0 ✓"))
+  expect verdict(tab).first() == "Not yet."
+  tab.click("Consider b first in the proof")
+  expect verdict(tab) == ["Yes, all covered."]
+  expect notices(tab) == [
+    "Now b comes first. A gap was closed: it had a = 0, b = 0, which another case already covered. Check that your reasoning still reads well.",
+  ]
+  tab.click("Undo")
+  expect verdict(tab).first() == "Not yet." and missed(tab).first() == "a = 0, b = 0"
 }
 
 test "three overlaps are listed, and the rest on request" {
