@@ -1,9 +1,10 @@
 // What the page says, beside its offer of an Undo, about a change that takes something away.
-import ./cases { Case }
+import ./cases { Case, slips }
 import ./changes { Change }
-import ./conditions { Condition }
+import ./conditions { Condition, Point }
 import ./marks
 import ./paths
+import ./reports { admits }
 
 pub type Notice =
   | removed
@@ -26,13 +27,29 @@ pub fn Notice.text(self) -> Text {
 pub fn of(change: Change, before: Case, after: Case) -> Notice? {
   match change {
     :remove(_) => :removed
-    :split_first_on(_, variable) => :reordered(variable)
+    :split_first_on(id, variable) => {
+      (was, above) = paths.follow(before, try paths.find(before, id))
+      about_gaps(was, above, try after.find(id), variable)
+    }
     :recondition(id, _) => {
       (was, above) = paths.follow(before, try paths.find(before, id))
       about_marks(was, above, try after.find(id))
     }
     else => none
   }
+}
+
+spec fn is_closed(was: Case, above: [Condition], now: Case, point: Point) -> Bool {
+  admits(above, point) and slips(was, point) and not slips(now, point)
+}
+
+fn about_gaps(was: Case, above: [Condition], now: Case, variable: Char) -> Notice {
+  // No gap closes without a word.
+  claim if result is :reordered(_) {
+    every point: Point { not is_closed(was, above, now, point) }
+  }
+
+  :reordered(variable)
 }
 
 fn about_marks(was: Case, above: [Condition], now: Case) -> Notice? {
