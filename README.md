@@ -30,6 +30,7 @@ These are proved, for the code in site/src/rules/:
 - Each edit is made in the case that it names, or for a move or a removal in that case's parent, and nothing outside that case changes. A new condition or a reordering is worked out from all that the case inherits.
 - No edit but marking a case makes integers count as proved that didn't before. When a condition changes, no case that gains integers still counts as marked, and nothing else changes but marks. Giving a case the condition that it has changes nothing.
 - The notice says that cases gained integers only if each one that lost its mark did.
+- A reordering gets the usual notice only if it closed no gap in the reordered case. Integers that the notice names were in a gap there and no longer are, and another case already had them.
 - The copied text ends by saying that the reasoning wasn't checked.
 - Saving or deleting one proof leaves the others in the list that's stored, and the text of any that couldn't be read. Discarding that text leaves every proof.
 
@@ -68,7 +69,7 @@ These are only tested:
 - An overlap is pointed out, but doesn't keep a parent from being complete. An impossible case needs no mark.
 - A remainder is never negative, so −1 mod 3 is 2.
 - Reordering may copy a case, with its reasoning and its mark, and folds a parent's reasoning into its cases when that parent goes. Impossible cases are dropped, and so is a parent whose cases all are. What was written in them moves up, unless another case has the same words.
-- Reordering may close a gap without a word. Say that `a = 0` has a gap, and its sibling `a ≥ 0` has none. Once `b` comes first, those integers may be left in just the case that covers them. So "Not yet" can become "Yes, all covered", which is true of the new outline. A reordering is refused if it's too intricate to check, if it would tell over 1,000 sets of values apart, or if it would leave the parent with no cases.
+- Reordering may close a gap, and its notice then says so, or that the page couldn't tell. Say that `a = 0` has a gap, and its sibling `a ≥ 0` has none. Once `b` comes first, those integers may be left in just the case that covers them. So "Not yet" can become "Yes, all covered", which is true of the new outline. A reordering is refused if it's too intricate to check, if it would tell over 1,000 sets of values apart, or if it would leave the parent with no cases.
 - If damage takes away the start of a proof, and the one before it is damaged too, they may be counted as one. Proofs that an earlier version set aside under `proofs.unread` go back on the end of the list.
 - Constants go up to a billion, and divisors up to 1,000. `n = 1,500` is refused, since it could be one number or two.
 - An outline has up to 300 cases, nested 8 deep. A condition has up to 1,000 alternatives, or 32 where brackets have to be multiplied out.

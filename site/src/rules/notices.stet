@@ -1,22 +1,36 @@
 // What the page says, beside its offer of an Undo, about a change that takes something away.
-import ./cases { Case, slips }
+import ./cases { Case, lands, slips }
 import ./changes { Change }
 import ./conditions { Condition, Point }
+import ./drafts
 import ./marks
+import ./notation
 import ./paths
+import ./reorder
 import ./reports { admits }
+import ./search { TooHard }
 
 pub type Notice =
   | removed
-  | reordered(variable: Char)
+  | reordered(variable: Char, Closing)
   | gained(marks_lost: Int)
   | may_have_gained(marks_lost: Int)
 
-pub fn Notice.text(self) -> Text {
+// What a reordering did to the gaps.
+pub type Closing = none_closed | closed(example: Point) | unknown
+
+pub fn Notice.text(self, variables: [Char]) -> Text {
   match self {
     :removed => "The case was removed."
-    :reordered(variable) =>
-      "Now {variable} comes first. Check that your reasoning still reads well."
+    :reordered(variable, closing) => {
+      news = match closing {
+        :none_closed => ""
+        :closed(point) => " A gap was closed: it had {notation.point(point, variables)}, which another case already covered."
+        :unknown => " The page couldn’t tell whether that closed a gap."
+      }
+
+      "Now {variable} comes first.{news} Check that your reasoning still reads well."
+    }
     :gained(marks_lost) =>
       "{marks_lost.with_noun("case", "cases")} gained integers, and will need marking again."
     :may_have_gained(marks_lost) => "The page couldn’t tell whether integers were gained, so {marks_lost.with_noun("case", "cases")} will need marking again."
@@ -29,7 +43,7 @@ pub fn of(change: Change, before: Case, after: Case) -> Notice? {
     :remove(_) => :removed
     :split_first_on(id, variable) => {
       (was, above) = paths.follow(before, try paths.find(before, id))
-      about_gaps(was, above, try after.find(id), variable)
+      :reordered(variable, closing_of(was, above, try after.find(id)))
     }
     :recondition(id, _) => {
       (was, above) = paths.follow(before, try paths.find(before, id))
@@ -43,13 +57,28 @@ spec fn is_closed(was: Case, above: [Condition], now: Case, point: Point) -> Boo
   admits(above, point) and slips(was, point) and not slips(now, point)
 }
 
-fn about_gaps(was: Case, above: [Condition], now: Case, variable: Char) -> Notice {
+fn closing_of(was: Case, above: [Condition], now: Case) -> Closing {
   // No gap closes without a word.
-  claim if result is :reordered(_) {
+  claim if result == :none_closed {
     every point: Point { not is_closed(was, above, now, point) }
   }
 
-  :reordered(variable)
+  // The integers that are named were in a gap, and another case already had them.
+  claim if result is :closed(point) {
+    is_closed(was, above, now, point)
+      and if reorder.keeps(was, now, point) { lands(was, point, true) or lands(was, point, false) }
+  }
+
+  closed = {
+    inherited = drafts.admitted(above)
+    reorder.slipping(was, inherited).example_outside(reorder.slipping(now, inherited))
+  } catch TooHard {} {
+    return :unknown
+  }
+
+  point = closed else return :none_closed
+  proof cases.lands_or_slips(now, point)
+  :closed(point)
 }
 
 fn about_marks(was: Case, above: [Condition], now: Case) -> Notice? {

@@ -26,3 +26,33 @@ test "an intricate case casts doubt on a gain only if it lost its own mark" {
   expect notice(outline(text), widen) == Notice.gained(1)
   expect notice(outline("{text} ✓"), widen) == Notice.may_have_gained(2)
 }
+
+test "a gap that's closed deep in an outline, or only in part, is named with all that it inherits" {
+  root = outline("""
+    c > 4
+      c odd
+        a = 0
+          b > 0
+        a >= 0 and b < -6
+    """)
+
+  expect notice(root, :split_first_on(1, 'b'))?.text(root.variables())
+    == "Now b comes first. A gap was closed: it had a = 0, b = −7, c = 5, which another case already covered. Check that your reasoning still reads well."
+}
+
+test "an ordinary reordering is known to have closed a gap or not" (
+  assumption: Sketch?,
+  entries: List<Entry>,
+) {
+  set_time_limit(120s)
+  before = Proof("", samples.generated(assumption, entries))
+  change = Change.split_first_on(0, 'b')
+  after = before.after(change) catch _ { return }
+  closed = samples.points().filter(point => {
+    samples.fate(before.root, point).is_missed and not samples.fate(after.root, point).is_missed
+  })
+
+  some(:reordered('b', closing)) =
+    of(change, before.root, after.root) else panic("there's no notice")
+  expect if closed.is_empty() { closing == :none_closed } else { closing is :closed(_) }
+}

@@ -236,13 +236,23 @@ pub fn Region.is_inside(self, other: Region) -> Bool {
     result == every point: Point { not @has(point) or other.has(point) }
   }
 
+  @example_outside(other) is none
+}
+
+// One of this region's points that the other lacks.
+pub fn Region.example_outside(self, other: Region) -> Point? {
+  claim if succeeds and result is some(point) { @has(point) and not other.has(point) }
+  claim if succeeds and result is none {
+    every point: Point { not @has(point) or other.has(point) }
+  }
+
   // Taking one block at a time keeps the pieces few.
   condition = other.condition()
   for block in @blocks {
-    if not Region { blocks: [block] }.outside(condition).is_empty() { return false }
+    if Region { blocks: [block] }.outside(condition).example() is some(point) { return point }
   }
 
-  true
+  none
 }
 
 pub fn Region.equals(self, other: Region) -> Bool {

@@ -108,7 +108,7 @@ fn landing(case: Case, inherited: Region, is_marked: Bool) -> Region {
 }
 
 // The inherited points that end up in a gap.
-fn slipping(case: Case, inherited: Region) -> Region {
+pub fn slipping(case: Case, inherited: Region) -> Region {
   claim if succeeds {
     every point: Point {
       result.has(point) == (inherited.has(point) and slips(case, point))

@@ -4,6 +4,7 @@ import ./cases { Case }
 import ./changes { Refusal }
 import ./conditions { Condition, Point }
 import ./drafts
+import ./notices
 import ./parser { parse }
 import ./proofs { Proof }
 import ./reorder
@@ -34,7 +35,9 @@ test "a long list of cases is judged, drafted and reordered in time" {
   (listing, spacing) = (each(Listing.all), each(1, 3))
   proof = Proof("", listed(listing, spacing))
   expect review.review(proof.root).status == :has_gap
-  expect reorder.split_first_on(proof.root, [], 'a') is not none
+  reordered = reorder.split_first_on(proof.root, [], 'a') else panic("it was refused")
+  expect notices.of(:split_first_on(0, 'a'), proof.root, reordered)
+    is some(:reordered('a', :none_closed))
 
   // These leave a gap beside each of their 200 cases.
   branches = proof.root.cases.map(case => case.condition)

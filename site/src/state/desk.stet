@@ -78,7 +78,7 @@ pub fn change(wanted: Change) -> ignorable Bool {
   if changed == @proof { return true }
   stroke = typing.stroke(@proof, wanted)
   if not typing.is_one_step(@last_stroke, stroke) { @history.record(@proof) }
-  notice = notices.of(wanted, @proof.root, changed.root)?.text()
+  notice = notices.of(wanted, @proof.root, changed.root)?.text(@variables)
   become(changed)
   @last_stroke = stroke
   if notice is some(text) { offer_undo(text) }
