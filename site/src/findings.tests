@@ -147,3 +147,14 @@ test "a gap that would take hundreds of alternatives is shown in time, without a
     == ["(a ≤ 0 and c ≤ 0) or (a ≤ 0 and d ≤ 0) or (b ≤ 0 and c ≤ 0) or (b ≤ 0 and d ≤ 0)"]
   expect not fewer.is_visible(undrafted)
 }
+
+fn tab_with_digits() -> test_tabs.BrowserTab {
+  tab = open_tab("/")
+  tab.click("New proof")
+  for digit in 0..=9 { enter(tab, "New case", "n = {digit}") }
+  tab
+}
+
+test "what ten values in a row miss is drafted as what's below and above them" {
+  expect tab_with_digits().texts(css(".draft b")) == ["n < 0 or n > 9"]
+}
