@@ -1,6 +1,7 @@
 import ./notation
 import ./parser { parse }
 import ./samples { Sketch }
+import ./tidying
 
 fn draft(assumption: Str, branches: [Str]) -> Text {
   found = remaining_case([parse(assumption)], branches.map(text => parse(text)))
@@ -77,4 +78,21 @@ test "a gap has a draft if 50 alternatives will do, even where a person would li
   width = each(1, 2, 3, 4)
   expect draft_between_ranges(50, width)?.clauses.size == 50
   expect draft_between_ranges(51, width) fails TooHard {}
+}
+
+type Start = Int where -20 <= it <= 20
+type Length = Int where 3 <= it <= 12
+
+test "values in a row are drafted as briefly as their range, in whatever order they're listed" (
+  start: Start,
+  length: Length,
+  first: u8,
+  has_second_run: Bool,
+) {
+  starts: List<Int> = if has_second_run { [start, 40] } else { [start] }
+  values =
+    starts.flat_map(from => List.filled_by(length, at => "n = {from + (at + first) % length}"))
+  ranges = starts.map(from => "{from} <= n < {from + length}")
+  (listed, ranged) = (parse(draft("always", values)), parse(draft("always", ranges)))
+  expect tidying.weight(listed.clauses) <= tidying.weight(ranged.clauses)
 }
