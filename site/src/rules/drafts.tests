@@ -33,6 +33,20 @@ test "a draft uses what's inherited, but doesn't repeat it" {
   expect draft("1 <= n <= 9", ["2 | n", "3 | n", "n < 2"]) == "n = 5 or n = 7"
 }
 
+test "a draft goes around values that are listed in a row, unless that's longer" {
+  run = ["n = 0", "n = 1", "n = 2"]
+  expect draft("always", run[..2]) == "n ≠ 0 and n ≠ 1"
+  expect draft("always", run + ["n = 7"]) == "n < 0 or (n > 2 and n ≠ 7)"
+  expect draft("always", run + ["n = 4", "n = 5", "n = 6"]) == "n < 0 or n = 3 or n > 6"
+  expect draft("n even", ["n = 0", "n = 2", "n = 4"]) == "n < 0 or n > 4"
+  expect draft("always", run + ["m > 0"]) == "m ≤ 0 and n ≠ 0 and n ≠ 1 and n ≠ 2"
+}
+
+test "a gap keeps its draft if going around each run would take too many alternatives" {
+  listed = List.filled_by(240, at => parse("n = {at + at / 4}"))
+  expect remaining_case([], listed)?.clauses.size == 1
+}
+
 test "a draft near the largest constant can still be written" {
   expect draft("n > 999999999", ["n even"]) == "n is odd"
   expect draft("always", ["n <= 1000000000"]) == "n > 1000000000"

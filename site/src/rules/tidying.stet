@@ -4,12 +4,14 @@ import ./conditions { Clause, Constant, Divisor, Fact, Rule, leaves }
 import ./search
 
 const most_listed_values = 3
+const shortest_run = 3
 
 // Listing the values of several variables multiplies the clauses.
-pub const most_clauses = 9
+const most_clauses = 9
 
-// Returns up to `most` clauses that together mean the same as this one.
-pub fn tidy(clause: Clause, most: Size) -> List<Clause> {
+// Returns clauses that together mean the same as this one. There's at most one unless `may_spread`.
+pub fn tidy(clause: Clause, may_spread: Bool) -> List<Clause> {
+  most = if may_spread { most_clauses } else { 1 }
   var clauses: List<Clause> = [[]]
   for variable in conditions.variables_of(clause) {
     rules = conditions.rules_about(clause, variable)
@@ -47,12 +49,7 @@ fn few_values(rules: [Rule], most_values: Int) -> List<Constant>? {
 
 // Moves each bound past the values that are ruled out beside it, so n ≥ 0 and n ≠ 0 gains n > 0.
 fn tightened(comparisons: [Rule]) -> List<Rule> {
-  var holes = List<Constant>()
-  for rule in comparisons {
-    if rule is :compare(:unequal, hole) { holes.push(hole) }
-  }
-
-  holes.sort()
+  holes = holes_in(comparisons)
   var rules = comparisons.list()
   for hole in holes {
     if rules.any(rule => is_lower_bound(rule) and not rule.holds(hole - 1)) {
@@ -67,6 +64,61 @@ fn tightened(comparisons: [Rule]) -> List<Rule> {
   }
 
   rules
+}
+
+// The values that are ruled out one at a time, in order.
+fn holes_in(rules: [Rule]) -> List<Constant> {
+  var holes = List<Constant>()
+  for rule in rules {
+    if rule is :compare(:unequal, hole) { holes.push(hole) }
+  }
+
+  holes.sorted()
+}
+
+// Turns n ≠ 0 and n ≠ 1 and n ≠ 2 into n < 0 or n > 2, where that's lighter and fits in `most`
+// clauses. They mean the same as this one wherever the `known` facts hold.
+pub fn around_runs(clause: Clause, known: Clause, most: Int) -> List<Clause> {
+  var clauses: List<Clause> = [clause]
+  for variable in conditions.variables_of(clause) {
+    holes = holes_in(conditions.rules_about(clause, variable))
+    var stretches: List<Clause> = [[]]
+    for (first, last) in runs_of(holes, conditions.rules_about(known, variable)) {
+      stretches[stretches.size - 1].push(Fact { variable, rule: :compare(:less, first) })
+      stretches.push([Fact { variable, rule: :compare(:greater, last) }])
+    }
+
+    if clauses.size * stretches.size > most { continue }
+    split = clauses.flat_map(facts => stretches.map(bounds => bounded(facts, bounds)))
+    if weight(split) < weight(clauses) { clauses = split }
+  }
+
+  clauses
+}
+
+fn bounded(facts: Clause, bounds: Clause) -> Clause {
+  facts.filter(fact => not bounds.any(bound => bound.plainly_implies(fact))) + bounds
+}
+
+// The first and last of each run of holes. If n is known to be even, then 0, 2 and 4 are a run.
+fn runs_of(holes: [Constant], known: [Rule]) -> List<(Constant, Constant)> {
+  remainders = known.filter(rule => rule is not :compare(_, _))
+  var runs = List<(Constant, Constant)>(), start = 0
+  for at, hole in holes {
+    if holes.get(at + 1) is some(next) and not passes_between(remainders, hole, next) { continue }
+    if at + 1 - start >= shortest_run { runs.push((holes[start], hole)) }
+    start = at + 1
+  }
+
+  runs
+}
+
+fn passes_between(rules: [Rule], low: Int, high: Int) -> Bool {
+  for value in low + 1..high {
+    if conditions.passes(rules, value) { return true }
+  }
+
+  false
 }
 
 fn is_lower_bound(rule: Rule) -> Bool { rule is :compare(:greater | :at_least, _) }

@@ -15,10 +15,10 @@ pub fn describe(target: Region, context: Region, most: Size) -> Condition {
   }
 
   {
-    var neat = propose(target, context, most, tidying.most_clauses)
+    var neat = propose(target, context, most, true)
 
-    // Listing values reads better than a range does, but takes more clauses.
-    if neat.clauses.size > most { neat = propose(target, context, most, 1) }
+    // Spreading a block over several clauses often reads better, but there may not be room.
+    if neat.clauses.size > most { neat = propose(target, context, most, false) }
     if neat.clauses.size <= most and context.within(neat).equals(target) { return neat }
   } catch TooHard {} {}
 
@@ -26,7 +26,7 @@ pub fn describe(target: Region, context: Region, most: Size) -> Condition {
   target.condition()
 }
 
-fn propose(target: Region, context: Region, most: Size, most_per_block: Size) -> Condition {
+fn propose(target: Region, context: Region, most: Size, may_spread: Bool) -> Condition {
   forbidden = context.outside(target.condition())
   var clauses = List<Clause>(), blocks_worded = 0
   for block in target.blocks {
@@ -35,7 +35,13 @@ fn propose(target: Region, context: Region, most: Size, most_per_block: Size) ->
     // Some of these may turn out to be needless, so there's room for twice as many as will fit.
     if blocks_worded == 2 * most { fail TooHard {} }
     blocks_worded += 1
-    clauses.append(shortest(block.facts, forbidden, most_per_block))
+    for clause in shortest(block.facts, forbidden, may_spread) {
+      room = if may_spread { most - clauses.size } else { 1 }
+      clauses.append(match tidying.around_runs(clause, block.facts, room) {
+        [whole] => [whole].list()
+        parts => parts.flat_map(part => shortest(part, forbidden, false))
+      })
+    }
   }
 
   // A later clause may have made an earlier one needless.
@@ -64,10 +70,10 @@ fn is_covered(clause: Clause, others: List<Clause>, context: Region) -> Bool {
 
 // Tidying first uses what's inherited, and turns "odd, and not 1 mod 4" into "3 mod 4". Pruning
 // first keeps it out. Either may come out shorter.
-fn shortest(clause: Clause, forbidden: Region, most: Size) -> List<Clause> {
+fn shortest(clause: Clause, forbidden: Region, may_spread: Bool) -> List<Clause> {
   bare = pruned(clause, forbidden)
-  var best = tidying.tidy(clause, most).map(it => pruned(it, forbidden))
-  for other in [tidying.tidy(bare, most).map(it => pruned(it, forbidden)), [bare].list()] {
+  var best = tidying.tidy(clause, may_spread).map(it => pruned(it, forbidden))
+  for other in [tidying.tidy(bare, may_spread).map(it => pruned(it, forbidden)), [bare].list()] {
     if tidying.weight(other) < tidying.weight(best) { best = other }
   }
 
