@@ -158,3 +158,11 @@ fn tab_with_digits() -> test_tabs.BrowserTab {
 test "what ten values in a row miss is drafted as what's below and above them" {
   expect tab_with_digits().texts(css(".draft b")) == ["n < 0 or n > 9"]
 }
+
+test "adding the draft closes the form, and leaves the focus in the new case" {
+  tab = tab_with_digits()
+  expect tab.is_visible("New case")
+  tab.click("Add the remaining case to the proof")
+  expect verdict(tab).first() == "Covered, but not finished." and not tab.is_visible("New case")
+  expect tab.is_focused("Reasoning for case 11")
+}
