@@ -166,3 +166,38 @@ test "adding the draft closes the form, and leaves the focus in the new case" {
   expect verdict(tab).first() == "Covered, but not finished." and not tab.is_visible("New case")
   expect tab.is_focused("Reasoning for case 11")
 }
+
+type FormStep = toggle | write | erase | enter_case
+
+test "whatever was done with the form, adding the draft closes it just if it's empty" (
+  steps: List<FormStep>,
+) {
+  set_time_limit(120s)
+  tab = open_outline(outline("n > 0\n  n odd\n    n = 1"))
+  tab.click("Add a case to case 1")
+  var text: Text? = ""
+  for step in steps[..min(steps.size, 5)] {
+    if step != :toggle and text is none { continue }
+    match step {
+      :toggle => tab.click("Add a case to case 1")
+      :write => tab.type("New case", "n <")
+      :erase => tab.type("New case", "")
+      :enter_case => enter(tab, "New case", "n = 3")
+    }
+
+    text = if step == :toggle and text is not none {
+      none
+    } else if step == :write {
+      "n <"
+    } else {
+      ""
+    }
+  }
+
+  // Another parent's draft is nothing to do with this form.
+  tab.click("Add the remaining case to the proof")
+  expect tab.is_visible("New case") == (text is not none)
+  tab.click("Add the remaining case to case 1")
+  expect tab.is_visible("New case") == (text == "n <")
+  if text == "n <" { expect tab.value("New case") == text }
+}
