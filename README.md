@@ -9,7 +9,7 @@ An outline for proofs by cases. It finds gaps, overlaps and impossible branches,
 
 - **Split** the proof into cases, and split those again. Type conditions such as `n < 0`, `0 < n <= 9`, `n is odd`, `n mod 3 = 1` or `3 | n`, joined by `and` and `or`. Any single letter is an integer variable. Click a condition to change it.
 - **Write** your reasoning under each case, and mark it proved.
-- Where integers are missed, the page shows some and drafts the remaining case. **Add it** takes the draft, and **Trim** ends an overlap.
+- Where integers are missed, the page shows some and drafts the remaining case. **Add it** takes the draft, and closes the form for a new case unless you've typed in it. **Trim** ends an overlap.
 - **Consider b first** rebuilds the splits with another variable on top. If there's a choice, it's under **Reorder**.
 - The **map** colors each integer by its case. Pick a square to follow it through the outline.
 

@@ -6,7 +6,7 @@ import ../state/desk
 import ./condition_form { ConditionForm }
 import ./math { Math }
 
-pub view Composer(parent: Report, on.close) {
+pub view Composer(parent: Report, on.text: Text, on.close) {
   var added = 0
 
   // The form stays open for the next case for as long as something is still missing.
@@ -22,6 +22,7 @@ pub view Composer(parent: Report, on.close) {
     start=""
     verb="Add"
     may_be_blank={false}
+    on.text={on.text(value)}
     on.enter={add([value])}
     on.close={on.close()}
   >

@@ -14,12 +14,14 @@ fn read(text: Str) -> Reading {
   :understood(condition)
 }
 
-// With `may_be_blank`, an empty field stands for assuming nothing.
+// With `may_be_blank`, an empty field stands for assuming nothing. `on.text` hears what's in the
+// field, from when it appears.
 pub view ConditionForm(
   label: Str,
   start: Str,
   verb: Str,
   may_be_blank: Bool,
+  on.text: Text,
   on.enter: Condition,
   on.close,
   children: view(),
@@ -29,6 +31,12 @@ pub view ConditionForm(
   // Half a condition isn't a mistake yet, so advice only turns red once it has been submitted.
   var was_refused = false
   live reading = read(@text)
+
+  task tell_text {
+    restart on @text
+
+    on.text(@text)
+  }
 
   fn submit() {
     match @reading {

@@ -14,11 +14,11 @@ import ./math { Formula, Formulas }
 
 const overlaps_at_first = 3
 
-// Says whether a parent's cases cover it.
-pub view Coverage(report: Report, entry: Entry) {
+// Says whether a parent's cases cover it. `on.fill` hears that the drafted case was added.
+pub view Coverage(report: Report, entry: Entry, on.fill) {
   <Overlaps report={report} entry={entry}/>
   match report.status {
-    :has_gap => <Gap report={report} entry={entry}/>
+    :has_gap => <Gap report={report} entry={entry} on.fill={on.fill()}/>
     :waiting | :complete => <p class="covered">
       <Icon name={icons.check}/>"These cases miss nothing."
     </p>
@@ -30,10 +30,18 @@ pub view Coverage(report: Report, entry: Entry) {
   }
 }
 
-view Gap(report: Report, entry: Entry) {
+view Gap(report: Report, entry: Entry, on.fill) {
   live branches = report.cases.map(child => child.condition)
   live draft: Condition? = drafts.remaining_case(report.assumptions, @branches) catch TooHard {} {
     none
+  }
+
+  fn add_draft(condition: Condition) {
+    if not desk.change(:add(report.id, [condition])) { return }
+    on.fill()
+    if desk.skeleton.find(report.id)?.cases.last() is some(added) {
+      Window.focus("reasoning-{added.id}")
+    }
   }
 
   <div class="gap" class.traced={probe.trace.gaps.has(report.id)} id="gap-{report.id}">
@@ -49,7 +57,7 @@ view Gap(report: Report, entry: Entry) {
         <button
           class="small"
           aria-label="Add the remaining case to {entry.name()}"
-          on.click={add_draft(report.id, remaining)}
+          on.click={add_draft(remaining)}
         >
           <Icon name={icons.plus}/>"Add it"
         </button>
@@ -58,13 +66,6 @@ view Gap(report: Report, entry: Entry) {
       <p>"The remaining case is too intricate to draft."</p>
     }
   </div>
-}
-
-fn add_draft(parent: Int, condition: Condition) {
-  if not desk.change(:add(parent, [condition])) { return }
-  if desk.skeleton.find(parent)?.cases.last() is some(added) {
-    Window.focus("reasoning-{added.id}")
-  }
 }
 
 view Overlaps(report: Report, entry: Entry) {

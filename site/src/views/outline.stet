@@ -16,6 +16,8 @@ import ./math { Formula, Formulas, Math }
 
 // All that comes under a case's heading. The whole proof has one of these too.
 pub view Body(report: Report, entry: Entry, edit is_adding: Bool) {
+  var has_typed_a_case = false
+
   <textarea
     class="prose reasoning"
     id="reasoning-{report.id}"
@@ -39,10 +41,15 @@ pub view Body(report: Report, entry: Entry, edit is_adding: Bool) {
       view row(child) { <CaseView report={child}/> }
     </Sortable>
   }
-  <Coverage report={report} entry={entry}/>
+  <Coverage
+    report={report}
+    entry={entry}
+    on.fill={if not @has_typed_a_case { @is_adding = false }}
+  />
   if @is_adding {
     <Composer
       parent={report}
+      on.text={@has_typed_a_case = not value.is_blank()}
       on.close={
         @is_adding = false
         Window.focus("add-{report.id}")
