@@ -27,6 +27,32 @@ test "two levels change places, and each case keeps its reasoning and its mark" 
     """
 }
 
+test "a case that stays split keeps its own reasoning" {
+  before = """
+    always
+      a > 0: Here |a| = a.
+        a is even
+          b > 0: One.
+          b <= 0: Two.
+        a is odd: Three.
+      a <= 0: Four.
+    """
+
+  expect reordered(before, 'b') == """
+    always
+      b > 0
+        a > 0: Here |a| = a.
+          a is even: One.
+          a is odd: Three.
+        a ≤ 0: Four.
+      b ≤ 0
+        a > 0: Here |a| = a.
+          a is even: Two.
+          a is odd: Three.
+        a ≤ 0: Four.
+    """
+}
+
 test "a variable that's already first isn't offered" {
   expect choices(outline(parities)) == ['b']
   expect choices(outline("always\n  a > 0 and b > 0")) == ['a', 'b']
