@@ -156,6 +156,38 @@ test "any outline that covers something can be reordered, and loses nothing" (
   expect before.flattened().all(case => samples.written(after).contains(case.reasoning))
 }
 
+// For each way that the integers have to a case that isn't split, what they pass, and then its
+// mark.
+fn passages(case: Case, point: Point) -> List<Text> {
+  if not case.condition.holds(point) { return [] }
+  if case.cases.is_empty() {
+    return ["{case.reasoning}{if case.is_marked { "✓" } else { "" }}".replace("\n", "")]
+  }
+
+  words = case.reasoning.replace("\n", "")
+  case.cases.flat_map(child => passages(child, point)).map(rest => words + rest)
+}
+
+test "integers pass the same reasoning, in the same order, after a reordering" (
+  assumption: Sketch?,
+  entries: List<Entry>,
+) {
+  set_time_limit(120s)
+  before = Case { ..samples.generated(assumption, entries), reasoning: "<top>" }
+  points = samples.points()
+  if before.cases.is_empty() or points.all(point => passages(before, point).is_empty()) { return }
+
+  after = split_first_on(before, [], 'b') else panic("it was refused")
+  expect after.reasoning.starts_with("<top>")
+  for point in points {
+    was = before.cases.flat_map(child => passages(child, point))
+    now = after.cases.flat_map(child => passages(child, point))
+    if before.condition.holds(point) {
+      expect was.all(it => now.has(it)) and now.all(it => was.has(it))
+    }
+  }
+}
+
 test "a small outline can be reordered however much its alternatives overlap" {
   before = outline("""
     a odd or a even
