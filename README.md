@@ -39,6 +39,7 @@ These are checked on every call, by a check that's proved. A reordering that fai
 - Reordering doesn't change which integers reach a marked case, which reach an unmarked one, and so which reach neither.
 - Reordering never puts integers in a gap that weren't in one. It closes a gap only for integers that another case has too.
 - So unless the verdict is "Can't tell" before or after, it stays the same, or goes from "Not yet" to "Covered, but not finished" or "Yes, all covered". It ends as "Yes" only if all the integers already reached a marked case, and none an unmarked one.
+- On their way down to a marked case, or an unmarked one, integers pass the same reasoning after a reordering as before, in the same order. Only the reordered case's own may have words added to its end. This is proved of that case, and nothing outside it changes. It says nothing of a way that ends in a gap.
 
 It's also proved, of the whole page, that a proof is saved only after the page has waited to draw it. That's so that an edit or a link that hangs the page doesn't hang the next visit too. And unreadable text is discarded only after a yes to a question. These two proofs rest on Stet's experimental model of a page.
 
@@ -60,7 +61,7 @@ These are only tested:
 - Comparisons and remainders have their usual meaning, which all the proofs take as their definition.
 - When a condition changes, the cases that gain no integers keep their marks. If that's too intricate to work out, they may lose them, and the notice says that the page couldn't tell. Saving a condition's text unchanged is no edit.
 - Typed conditions are read as they're meant, and conditions are written out with the same meaning, in a form that can be typed back in. Drafts are neatly worded.
-- Reordering puts the chosen variable first, and loses no reasoning.
+- Reordering puts the chosen variable first, and loses no reasoning that was written in a case that it drops.
 - Each control asks for the right edit, and each draft or trim is given all that its case inherits. All that's drawn, including the map, is right. So are Undo, saving, links and the rest of the copied text. Links in a site that's served from a folder were only tried by hand.
 
 ## Where the brief was silent

@@ -4,6 +4,7 @@ import ./conditions { Condition, Point }
 import ./marks
 import ./reorder
 import ./reports { admits }
+import ./routes { Route, follows }
 import ./search { TooHard }
 
 pub type Change =
@@ -54,6 +55,9 @@ pub spec fn is_made(change: Change, was: Case, above: [Condition], now: Case) ->
       and reorder.split_first_on(was, above, variable) returns some(reordered)
       and are_alike(now, reordered)
       and share_reasoning(now, reordered)
+      and every point: Point {
+        if admits(above, point) { reorder.keeps_reasoning(was, now, point) }
+      }
   }
 }
 
@@ -130,7 +134,9 @@ fn reordered(parent: Case, above: [Condition], variable: Char, first_id: Int) ->
     fails Refusal {
   claim if succeeds {
     every point: Point {
-      if admits(above, point) { reorder.keeps(parent, result, point) }
+      if admits(above, point) {
+        reorder.keeps(parent, result, point) and reorder.keeps_reasoning(parent, result, point)
+      }
     }
   }
 
@@ -143,6 +149,14 @@ fn reordered(parent: Case, above: [Condition], variable: Char, first_id: Int) ->
     if admits(above, point) { reorder.keeps(parent, case, point) }
   } by {
     cases.alike_treat_alike(case, unnumbered, point)
+  }
+
+  prove every point: Point {
+    every route: Route {
+      follows(case, point, "", route) == follows(unnumbered, point, "", route)
+    }
+  } by {
+    routes.alike_follow_alike(case, unnumbered, point, "", route)
   }
 
   case

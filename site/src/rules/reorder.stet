@@ -6,6 +6,7 @@ import ./drafts
 import ./regions { Region }
 import ./regrouping
 import ./reports { admits }
+import ./routes { Route, follows }
 import ./splits
 
 // The variables that could be brought to the front.
@@ -27,8 +28,19 @@ pub spec fn keeps(before: Case, after: Case, point: Point) -> Bool {
     and if slips(after, point) { slips(before, point) }
 }
 
-// So the verdict changes in only one way, unless it's "Can't tell" before or after: "Not yet" can
-// give way to "Covered" or "Yes", where all the integers already reached a case that isn't split.
+// Reasoning stays with the integers that it was written for. On their way down to each mark, or
+// lack of one, they pass just the words that they did before. Only the parent's own may be added
+// to.
+pub spec fn keeps_reasoning(before: Case, after: Case, point: Point) -> Bool {
+  (before.reasoning.is_blank() or after.reasoning.starts_with(before.reasoning))
+    and every route: Route {
+      follows(after, point, "", route) == follows(before, point, "", route)
+    }
+}
+
+// By `keeps`, the verdict changes in only one way, unless it's "Can't tell" before or after: "Not
+// yet" can give way to "Covered" or "Yes", where all the integers already reached a case that isn't
+// split.
 pub proof fn keeps_answer(before: Case, after: Case, was: Answer, now: Answer) {
   require every point: Point { keeps(before, after, point) }
   require is_true_of(was, before), is_true_of(now, after), was != :undecided, now != :undecided
@@ -57,11 +69,13 @@ pub proof fn keeps_answer(before: Case, after: Case, was: Answer, now: Answer) {
 }
 
 // `above` has the conditions that the parent inherits. The result is none if the new outline would
-// do more than `keeps` allows.
+// do more than `keeps` and `keeps_reasoning` allow.
 pub fn split_first_on(parent: Case, above: [Condition], variable: Char) -> Case? {
   claim if succeeds and result is some(reordered) {
     every point: Point {
-      if admits(above, point) { keeps(parent, reordered, point) }
+      if admits(above, point) {
+        keeps(parent, reordered, point) and keeps_reasoning(parent, reordered, point)
+      }
     }
   }
 
@@ -73,38 +87,17 @@ pub fn split_first_on(parent: Case, above: [Condition], variable: Char) -> Case?
 fn is_faithful(before: Case, after: Case, inherited: Region) -> Bool {
   claim if succeeds and result {
     every point: Point {
-      if inherited.has(point) { keeps(before, after, point) }
+      if inherited.has(point) {
+        keeps(before, after, point) and keeps_reasoning(before, after, point)
+      }
     }
   }
 
   after.condition == before.condition
     and after.cases.is_empty() == before.cases.is_empty()
-    and landing(after, inherited, true).equals(landing(before, inherited, true))
-    and landing(after, inherited, false).equals(landing(before, inherited, false))
+    and (before.reasoning.is_blank() or after.reasoning.starts_with(before.reasoning))
+    and routes.are_same(before, after, inherited)
     and slipping(after, inherited).is_inside(slipping(before, inherited))
-}
-
-// The inherited points that end up in a case with this mark.
-fn landing(case: Case, inherited: Region, is_marked: Bool) -> Region {
-  claim if succeeds {
-    every point: Point {
-      result.has(point) == (inherited.has(point) and lands(case, point, is_marked))
-    }
-  }
-
-  allowed = inherited.within(case.condition)
-  if case.cases.is_empty() and case.is_marked == is_marked { return allowed }
-  var found = regions.nothing()
-  for at, child in case.cases {
-    invariant every point: Point {
-      found.has(point)
-        == (allowed.has(point) and any done in 0..at { lands(case.cases[done], point, is_marked) })
-    }
-
-    found.add_all(landing(child, allowed, is_marked))
-  }
-
-  found
 }
 
 // The inherited points that end up in a gap.

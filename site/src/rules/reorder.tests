@@ -130,6 +130,20 @@ test "the check refuses an outline that does more than a reordering may" {
   expect not is_faithful(outline("always\n  always ✓"), outline("always ✓"), regions.everything())
 }
 
+test "the check refuses an outline that parts integers from their reasoning" {
+  before = outline("always: Top.\n  n > 0: Up.\n    n odd: Odd. ✓\n    n even")
+  for (text, is_allowed) in [
+    ("always: Top. More.\n  n > 0: Up.\n    n even\n    n odd: Odd. ✓", true),
+    ("always: Top.\n  n > 0 and n even: Up.\n  n odd: Up.\n    n > 0: Odd. ✓", true),
+    ("always: Top.\n  n > 0 and n even\n  n odd: Up.\n    n > 0: Odd. ✓", false),  // Some lose it.
+    ("always: Top. Up.\n  n > 0\n    n odd: Odd. ✓\n    n even", false),  // It moves up.
+    ("always: Top.\n  n > 0: Up.\n    n odd ✓\n    n even: Odd.", false),  // Others get it.
+    ("always\n  n > 0: Up.\n    n odd: Odd. ✓\n    n even", false),  // The parent's goes.
+  ] {
+    expect is_faithful(before, outline(text), regions.everything()) == is_allowed
+  }
+}
+
 test "any outline that covers something can be reordered, and loses nothing" (
   assumption: Sketch?,
   entries: List<Entry>,
