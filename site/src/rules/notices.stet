@@ -6,6 +6,7 @@ import ./drafts
 import ./marks
 import ./notation
 import ./paths
+import ./regions { Region }
 import ./reorder
 import ./reports { admits }
 import ./search { TooHard }
@@ -60,7 +61,9 @@ spec fn is_closed(was: Case, above: [Condition], now: Case, point: Point) -> Boo
 fn closing_of(was: Case, above: [Condition], now: Case) -> Closing {
   // No gap closes without a word.
   claim if result == :none_closed {
-    every point: Point { not is_closed(was, above, now, point) }
+    every point: Point {
+      if reorder.keeps(was, now, point) { not is_closed(was, above, now, point) }
+    }
   }
 
   // The integers that are named were in a gap, and another case already had them.
@@ -71,14 +74,40 @@ fn closing_of(was: Case, above: [Condition], now: Case) -> Closing {
 
   closed = {
     inherited = drafts.admitted(above)
-    reorder.slipping(was, inherited).example_outside(reorder.slipping(now, inherited))
+    gaps = reorder.slipping(was, inherited)
+
+    // Only integers that another case has can leave a gap, and there are seldom many of those.
+    shared = landing(was, gaps) catch TooHard {} { gaps }
+    shared.example_outside(reorder.slipping(now, inherited))
   } catch TooHard {} {
     return :unknown
   }
 
-  point = closed else return :none_closed
-  proof cases.lands_or_slips(now, point)
-  :closed(point)
+  prove every point: Point {
+    now.condition.holds(point)
+      == (lands(now, point, true) or lands(now, point, false) or slips(now, point))
+  } by {
+    cases.lands_or_slips(now, point)
+  }
+
+  if closed is some(point) { :closed(point) } else { :none_closed }
+}
+
+// The inherited points that end up in a case that isn't split.
+fn landing(case: Case, inherited: Region) -> Region {
+  claim if succeeds {
+    every point: Point {
+      result.has(point)
+        == (inherited.has(point) and (lands(case, point, true) or lands(case, point, false)))
+    }
+  }
+
+  allowed = inherited.within(case.condition)
+  if case.cases.is_empty() { return allowed }
+  var found = regions.nothing()
+  for child in case.cases { found.add_all(landing(child, allowed)) }
+
+  found
 }
 
 fn about_marks(was: Case, above: [Condition], now: Case) -> Notice? {

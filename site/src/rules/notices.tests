@@ -56,3 +56,9 @@ test "an ordinary reordering is known to have closed a gap or not" (
     of(change, before.root, after.root) else panic("there's no notice")
   expect if closed.is_empty() { closing == :none_closed } else { closing is :closed(_) }
 }
+
+test "a reordering whose gaps are too hard to compare isn't passed off as closing none" {
+  root = outline("always\n  n mod 997 = 5\n  n mod 991 = 7")
+  expect of(:split_first_on(0, 'n'), root, root)?.text(['n'])
+    == "Now n comes first. The page couldn’t tell whether that closed a gap. Check that your reasoning still reads well."
+}
