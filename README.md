@@ -39,7 +39,7 @@ These are checked on every call, by a check that's proved. A reordering that fai
 - Reordering doesn't change which integers reach a marked case, which reach an unmarked one, and so which reach neither.
 - Reordering never puts integers in a gap that weren't in one. It closes a gap only for integers that another case has too.
 - So unless the verdict is "Can't tell" before or after, it stays the same, or goes from "Not yet" to "Covered, but not finished" or "Yes, all covered". It ends as "Yes" only if all the integers already reached a marked case, and none an unmarked one.
-- On their way down to a marked case, or an unmarked one, integers pass the same reasoning after a reordering as before, in the same order. Only the reordered case's own may have words added to its end. This is proved of that case, and nothing outside it changes. It says nothing of a way that ends in a gap.
+- On their way down to a marked case, or an unmarked one, integers pass the same reasoning after a reordering as before, in the same order. Only the reordered case's own may have words added to its end. This is proved of that case, and nothing outside it changes. It says nothing of a way that ends in a gap, since a gap may move up past a case and its words.
 
 It's also proved, of the whole page, that a proof is saved only after the page has waited to draw it. That's so that an edit or a link that hangs the page doesn't hang the next visit too. And unreadable text is discarded only after a yes to a question. These two proofs rest on Stet's experimental model of a page.
 
@@ -62,6 +62,8 @@ These are only tested:
 - When a condition changes, the cases that gain no integers keep their marks. If that's too intricate to work out, they may lose them, and the notice says that the page couldn't tell. Saving a condition's text unchanged is no edit.
 - Typed conditions are read as they're meant, and conditions are written out with the same meaning, in a form that can be typed back in. Drafts are neatly worded.
 - Reordering puts the chosen variable first, and loses no reasoning that was written in a case that it drops.
+- Each notice is worked out for the case that was changed, with all that it inherits, and is worded to match.
+- A gap does get a draft within the limit below.
 - Each control asks for the right edit, and each draft or trim is given all that its case inherits. All that's drawn, including the map, is right. So are Undo, saving, links and the rest of the copied text. Links in a site that's served from a folder were only tried by hand.
 
 ## Where the brief was silent
@@ -79,7 +81,7 @@ These are only tested:
 
 ## The code
 
-site/src/rules/ has no vars or views. Read conditions, search, regions, reports and answers there, in that order, and then changes and proofs for the edits. site/src/state/ has the open proof and the map's state, and site/src/views/ draws them. `stet prove --thorough` and `stet test --thorough --scripts` check it all.
+site/src/rules/ has no vars or views. Read conditions, search, regions, reports and answers there, in that order, and then changes, proofs and notices for the edits. shelves and salvage keep the saved proofs. site/src/state/ has the open proof and the map's state, and site/src/views/ draws them. `stet prove --thorough` and `stet test --thorough --scripts` check it all.
 
 The page uses Stet's look, icons, menus, dialogs, toasts, tooltips, shortcuts, extra/sortable and extra/undo. It leaves out these:
 
