@@ -8,9 +8,10 @@ An outline for proofs by cases. It finds gaps, overlaps and impossible branches,
 ## Using it
 
 - **Split** the proof into cases, and split those again. Type conditions such as `n < 0`, `0 < n <= 9`, `n is odd`, `n mod 3 = 1` or `3 | n`, joined by `and` and `or`. Any single letter is an integer variable. Click a condition to change it.
+- **Relate** two variables by their sum or difference, as in `a < b`, `a ≥ b + 2`, `0 < a ≤ b ≤ c`, `a + b is even` or `a ≡ b (mod 3)`. Each comparison or remainder has one or two variables, each once, so `2a < b`, `ab > 0` and `a + b < c` are refused. With two or three variables, the ready-made splits also compare each pair.
 - **Write** your reasoning under each case, and mark it proved.
-- Where integers are missed, the page shows some and drafts the remaining case. **Add it** takes the draft, and closes the form for a new case unless you've typed in it. **Trim** ends an overlap.
-- **Consider b first** rebuilds the splits with another variable on top. If there's a choice, it's under **Reorder**.
+- Where integers are missed, the page shows some, which vary over all the proof's variables, and drafts the remaining case. **Add it** takes the draft, and closes the form for a new case unless you've typed in it. **Trim** ends an overlap.
+- **Consider b first** rebuilds the splits with the facts about b alone on top, so a variable that has none isn't offered. A fact that ties b to another variable stays below, and goes only where it's impossible or says nothing new. If there's a choice, it's under **Reorder**.
 - The **map** colors each integer by its case. Pick a square to follow it through the outline.
 
 Proofs are saved in the browser. You can share one as a link, copy it as text or print it. **Undo** takes back a run of typing as one step, and a new step begins when you start to erase.
@@ -71,12 +72,14 @@ These are only tested:
 - A case that's split has no mark of its own, and counts as proved once it's complete. Splitting a marked case takes its mark away. Changing the theorem's words or the reasoning doesn't.
 - An overlap is pointed out, but doesn't keep a parent from being complete. An impossible case needs no mark.
 - A remainder is never negative, so −1 mod 3 is 2.
-- Reordering may copy a case, with its reasoning and its mark, and folds a parent's reasoning into its cases when that parent goes. Impossible cases are dropped, and so is a parent whose cases all are. What was written in them moves up, unless another case has the same words.
+- How a relation is written makes no difference to any status. The page writes `a − b < 0` as `a < b`, and `a ≤ b and a ≥ b` as `a = b`.
+- Reordering may copy a case, with its reasoning and its mark, and folds a parent's reasoning into its cases when that parent goes. Impossible cases are dropped, and so is a parent whose cases all are. What was written in them moves up, unless another case has the same words. A case isn't kept just for the words on a way that ends in a gap.
 - Reordering may close a gap, and its notice then says so, or that the page couldn't tell. Say that `a = 0` has a gap, and its sibling `a ≥ 0` has none. Once `b` comes first, those integers may be left in just the case that covers them. So "Not yet" can become "Yes, all covered", which is true of the new outline. A reordering is refused if it's too intricate to check, if it would tell over 1,000 sets of values apart, or if it would leave the parent with no cases.
-- If damage takes away the start of a proof, and the one before it is damaged too, they may be counted as one. Proofs that an earlier version set aside under `proofs.unread` go back on the end of the list.
+- Unknown fields in a saved proof don't count as damage. If damage takes away the start of a proof, and the one before it is damaged too, they may be counted as one. Proofs that an earlier version set aside under `proofs.unread` go back on the end of the list.
 - Constants go up to a billion, and divisors up to 1,000. `n = 1,500` is refused, since it could be one number or two.
 - An outline has up to 300 cases, nested 8 deep. A condition has up to 1,000 alternatives, or 32 where brackets have to be multiplied out.
 - A case is undecided, and never complete, if it needs one variable's divisors to have a common multiple over 50,000, or a set of integers in over 1,000 pieces. But first the page tries small integers, and any that are missed make a gap. Counting inherited variables, it tries −100 to 100 for one, and every combination from −20 to 20 for two, −6 to 6 for three, −3 to 3 for four, and −1 to 1 for five to seven. Any after the seventh, in alphabetical order, stay at 0.
+- Within those limits, an outline gets a verdict whatever its constants, if it relates up to five variables and has no remainders, or up to three with divisors whose common multiple is at most 12. Past that, a case may be undecided.
 - A gap has no draft if the page can't word it in 50 alternatives, or if it was found only by trying small integers. It still shows missed integers, and says that the remaining case is too intricate to draft. An overlap has no **Trim** past the same limit. Giving up on a gap in hundreds of pieces takes about a second, and the worst that's been seen is three.
 
 ## The code
