@@ -10,7 +10,7 @@ test "a typed case closes the gap, and its parent is complete once every case is
   tab.type("New case", "b=0")
   expect tab.texts(css(".reading")) == ["Reads as b = 0"]
   tab.press("enter")
-  expect missed(tab) == ["a = 0, b = 0"]
+  expect missed(tab) == ["a = 0, b = 0", "a = 0, b = 1", "a = 0, b = −1"]
   expect tab.is_focused("Add a case to case 2")
 
   tab.click("Mark case 2.2 proved")
@@ -77,7 +77,7 @@ test "the theorem's assumption can be given and taken away" {
   expect missed(tab) == []
   tab.click("Change the assumption")
   enter(tab, "Assumption", "")
-  expect missed(tab).size == 4
+  expect missed(tab).size == 6
 }
 
 test "a run of typing is one step of Undo" {

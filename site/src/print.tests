@@ -38,7 +38,10 @@ test "a printed draft shows its gaps, and which cases aren't marked" {
   for width in widths {
     print(tab, width)
     expect verdict(tab) == ["Not yet."] and tab.is_visible(disclaimer)
-    expect missed(tab) == ["a = −1, b = 0", "a = −2, b = 0", "a = −3, b = 0", "a = 0, b = 0"]
+    expect missed(tab) == [
+      "a = −1, b = 0", "a = −2, b = 0", "a = −3, b = 0", "a = 0, b = 0", "a = 0, b = 1",
+      "a = 0, b = −1",
+    ]
     expect tab.texts(css(".standing")) == ["Has a gap", "Complete", "Has a gap"]
     expect tab.texts(css(".mark"))
       == ["Marked proved", "Marked proved", "Marked proved", "Mark proved"]

@@ -56,6 +56,11 @@ pub fn Point.bulk(self) -> (Int, Int) {
   (@values.values().sum(value => value.abs()), @values.count((_, value) => value < 0))
 }
 
+// The variables that have the same value at all these points.
+pub fn unvaried(variables: [Char], points: [Point]) -> List<Char> {
+  variables.filter(variable => points.all(point => point.at(variable) == points[0].at(variable)))
+}
+
 // The facts that pin these variables to this point, or none if a value is too large to write.
 pub fn Point.as_clause(self, variables: [Char]) -> Clause? {
   var facts = List<Fact>()

@@ -263,7 +263,8 @@ pub fn Region.equals(self, other: Region) -> Bool {
   @is_inside(other) and other.is_inside(self)
 }
 
-// Up to `count` of the region's points, which differ in at least one of these variables.
+// Up to `count` of the region's points, which differ in at least one of these variables. The last
+// one varies what the others haven't, so that a free variable doesn't look fixed.
 pub fn Region.examples(self, variables: [Char], count: Int) -> List<Point> {
   require count >= 1
   claim every point in result { @has(point) }
@@ -276,8 +277,26 @@ pub fn Region.examples(self, variables: [Char], count: Int) -> List<Point> {
 
     latest = found[found.size - 1].as_clause(variables) else break
     rest = rest.outside_clause(latest) catch TooHard {} { break }
+    if found.size == count - 1 {
+      rest = rest.away_from(first, conditions.unvaried(variables, found))
+    }
+
     found.push(rest.example() else break)
   }
 
   found
+}
+
+// A part of the region, in which as many of these variables as it can find have left their values
+// at `start`.
+fn Region.away_from(self, start: Point, variables: [Char]) -> Region {
+  claim every point: Point { not result.has(point) or @has(point) }
+
+  var rest = copy self
+  for fact in start.as_clause(variables) else [] {
+    moved = rest.within_clause([fact.opposite()]) catch TooHard {} { continue }
+    if not moved.is_empty() { rest = moved }
+  }
+
+  rest
 }

@@ -94,12 +94,13 @@ pub spec fn describes(region: Region?, assumptions: [Condition]) -> Bool {
 
 data Verdict { status: Status, missed: List<Point> = [], overlaps: List<Overlap>? = [] }
 
-// Judges a case whose own cases have been judged.
+// Judges a case whose own cases have been judged. Missed integers vary over all the `variables`.
 pub fn judge(
   case: Case,
   take assumptions: List<Condition>,
   allowed: Region?,
   take children: List<Report>,
+  variables: [Char],
 ) -> Report {
   proved require describes(allowed, assumptions)
   proved require every child in children { child.assumptions == assumptions + [child.condition] }
@@ -109,7 +110,7 @@ pub fn judge(
 
   verdict = match allowed {
     some(region) if region.is_empty() => Verdict { status: :impossible }
-    _ if not children.is_empty() => judge_split(assumptions, allowed, children)
+    _ if not children.is_empty() => judge_split(assumptions, allowed, children, variables)
     some(_) => Verdict { status: if case.is_marked { :marked } else { :unproved } }
     none => Verdict { status: :undecided }
   }
@@ -127,11 +128,13 @@ pub fn judge(
   }
 }
 
-fn judge_split(assumptions: [Condition], allowed: Region?, children: [Report]) -> Verdict {
+fn judge_split(
+  assumptions: [Condition],
+  allowed: Region?,
+  children: [Report],
+  variables: [Char],
+) -> Verdict {
   branches = children.map(child => child.condition)
-  variables = conditions.variables_of(
-    assumptions.flat_map(it => it.facts()) + branches.flat_map(it => it.facts())
-  )
   gap = gap_in(allowed, branches)
   missed = match gap {
     some(region) => region.examples(variables, examples_per_gap)

@@ -34,11 +34,12 @@ pub fn review(root: Case) -> Report {
     every point: Point { not root.condition.holds(point) or lands(root, point, true) }
   }
 
-  review_case(root, [], regions.everything())
+  review_case(root, [], regions.everything(), root.variables())
 }
 
 // `inherited` is the region that `above` describes, or none if that was too hard to work out.
-fn review_case(case: Case, above: [Condition], inherited: Region?) -> Report {
+// `variables` are those of the whole proof.
+fn review_case(case: Case, above: [Condition], inherited: Region?, variables: [Char]) -> Report {
   proved require describes(inherited, above)
   claim mirrors(result, case) and result.assumptions == above + [case.condition]
   claim if result.status.is_settled() {
@@ -62,10 +63,10 @@ fn review_case(case: Case, above: [Condition], inherited: Region?) -> Report {
         }
     }
 
-    children.push(review_case(child, assumptions, allowed))
+    children.push(review_case(child, assumptions, allowed, variables))
   }
 
-  reports.judge(case, assumptions, allowed, children)
+  reports.judge(case, assumptions, allowed, children, variables)
 }
 
 pub fn narrow(inherited: Region?, condition: Condition) -> Region? {
