@@ -55,7 +55,7 @@ fn read_point(text: Str) -> Point {
   var point = Point {}
   for fact in parser.parse(text.replace(",", " and")).facts() {
     :compare(:equal, value) = fact.rule else panic("that isn't a point")
-    point = point.moved(fact.variable, value)
+    point = point.moved(fact.term.first(), value)
   }
 
   point

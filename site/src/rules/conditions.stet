@@ -27,8 +27,70 @@ pub fn leaves(divisor: Divisor, values: List<Int>) -> Rule {
   :leaves(Remainders { divisor, values })
 }
 
-// One thing that's said about one variable.
-pub data Fact { variable: Char, rule: Rule }
+// What a fact is about.
+pub type Term = alone(Char) | sum(Char, Char) | difference(Char, Char)
+
+pub fn Term.first(self) -> Char {
+  match self {
+    :alone(variable) | :sum(variable, _) | :difference(variable, _) => variable
+  }
+}
+
+pub fn Term.second(self) -> Char? {
+  match self {
+    :alone(_) => none
+    :sum(_, variable) | :difference(_, variable) => variable
+  }
+}
+
+pub fn Term.is_relation(self) -> Bool { self is not :alone(_) }
+
+// Whether this term relates the variable to another.
+pub fn Term.ties(self, variable: Char) -> Bool {
+  match self {
+    :alone(_) => false
+    :sum(one, other) | :difference(one, other) => one == variable or other == variable
+  }
+}
+
+// The sum of two 64-bit integers may need more bits.
+pub fn Term.at(self, point: Point) -> i128 {
+  match self {
+    :alone(variable) => point.at(variable)
+    :sum(one, other) => i128(point.at(one)) + point.at(other)
+    :difference(one, other) => i128(point.at(one)) - point.at(other)
+  }
+}
+
+// One thing that's said about one variable, or about the sum or difference of two.
+pub data Fact { term: Term, rule: Rule }
+
+// A fact is saved with just one of these optional fields. A relation has no `rule`, so that an
+// earlier version of the page finds a < b unreadable, and can't take it for a < 0.
+pub data SavedFact { variable: Char, rule: Rule?, plus: Relation?, minus: Relation? }
+pub data Relation { variable: Char, rule: Rule }
+
+pub Fact is StandIn {
+  fn stand_in(self) -> SavedFact {
+    blank = SavedFact { variable: @term.first(), rule: none, plus: none, minus: none }
+    match @term {
+      :alone(_) => SavedFact { ..blank, rule: @rule }
+      :sum(_, variable) => SavedFact { ..blank, plus: Relation { variable, rule: @rule } }
+      :difference(_, variable) => SavedFact { ..blank, minus: Relation { variable, rule: @rule } }
+    }
+  }
+
+  fn from_stand_in(take saved: SavedFact) -> Fact? {
+    if saved.rule is some(rule) { return Fact { term: :alone(saved.variable), rule } }
+    other = try (saved.plus else saved.minus)
+    if other.variable == saved.variable { return none }
+    (one, two) = (saved.variable, other.variable)
+    Fact {
+      term: if saved.plus is none { :difference(one, two) } else { :sum(one, two) },
+      rule: other.rule,
+    }
+  }
+}
 
 // Facts that are joined by "and".
 pub type Clause = List<Fact>
@@ -65,14 +127,15 @@ pub fn unvaried(variables: [Char], points: [Point]) -> List<Char> {
 pub fn Point.as_clause(self, variables: [Char]) -> Clause? {
   var facts = List<Fact>()
   for variable in variables {
-    facts.push(Fact { variable, rule: :compare(:equal, try Constant.of(@at(variable))) })
+    value = try Constant.of(@at(variable))
+    facts.push(Fact { term: :alone(variable), rule: :compare(:equal, value) })
   }
 
   facts
 }
 
 // A remainder is never negative, so −1 leaves 2 when it's divided by 3.
-pub fn Rule.holds(self, value: Int) -> Bool {
+pub fn Rule.holds(self, value: i128) -> Bool {
   match self {
     :compare(:less, constant) => value < constant
     :compare(:at_most, constant) => value <= constant
@@ -80,14 +143,14 @@ pub fn Rule.holds(self, value: Int) -> Bool {
     :compare(:unequal, constant) => value != constant
     :compare(:at_least, constant) => value >= constant
     :compare(:greater, constant) => value > constant
-    :leaves(listed) => listed.values.has(value.floor_mod(listed.divisor))
-    :avoids(listed) => not listed.values.has(value.floor_mod(listed.divisor))
+    :leaves(listed) => listed.values.has(Int(value.floor_mod(listed.divisor)))
+    :avoids(listed) => not listed.values.has(Int(value.floor_mod(listed.divisor)))
   }
 }
 
-pub fn passes(rules: [Rule], value: Int) -> Bool { rules.all(rule => rule.holds(value)) }
+pub fn passes(rules: [Rule], value: i128) -> Bool { rules.all(rule => rule.holds(value)) }
 
-pub fn Fact.holds(self, point: Point) -> Bool { @rule.holds(point.at(@variable)) }
+pub fn Fact.holds(self, point: Point) -> Bool { @rule.holds(@term.at(point)) }
 
 pub fn all_hold(facts: [Fact], point: Point) -> Bool { facts.all(fact => fact.holds(point)) }
 
@@ -114,7 +177,7 @@ table opposite_of(comparison: Comparison) -> Comparison {
 }
 
 pub fn Rule.opposite(self) -> Rule {
-  claim every value: Int { result.holds(value) != @holds(value) }
+  claim every value: i128 { result.holds(value) != @holds(value) }
 
   match self {
     :compare(comparison, constant) => :compare(opposite_of(comparison), constant)
@@ -126,12 +189,50 @@ pub fn Rule.opposite(self) -> Rule {
 pub fn Fact.opposite(self) -> Fact {
   claim every point: Point { result.holds(point) != @holds(point) }
 
-  Fact { variable: @variable, rule: @rule.opposite() }
+  Fact { term: @term, rule: @rule.opposite() }
 }
+
+// The comparison that says the same with its two sides swapped.
+pub table mirrored(comparison: Comparison) -> Comparison {
+  :less     => :greater
+  :at_most  => :at_least
+  :equal    => :equal
+  :unequal  => :unequal
+  :at_least => :at_most
+  :greater  => :less
+}
+
+// The rule that −n passes when n passes this one.
+pub fn Rule.negated(self) -> Rule {
+  match self {
+    :compare(comparison, constant) => :compare(mirrored(comparison), -constant)
+    :leaves(listed) => :leaves(listed.negated())
+    :avoids(listed) => :avoids(listed.negated())
+  }
+}
+
+fn Remainders.negated(self) -> Remainders {
+  values = @values.map(value => if value == 0 { 0 } else { @divisor - value })
+  Remainders { divisor: @divisor, values: values.sorted() }
+}
+
+// The same fact with its variables the other way round, as b > a is to a < b.
+pub fn Fact.swapped(self) -> Fact {
+  claim every point: Point { result.holds(point) == @holds(point) }
+
+  match @term {
+    :alone(_) => self
+    :sum(one, other) => Fact { term: :sum(other, one), rule: @rule }
+    :difference(one, other) => Fact { term: :difference(other, one), rule: @rule.negated() }
+  }
+}
+
+// Whether the variables are out of alphabetical order.
+pub fn Fact.is_backward(self) -> Bool { @term.second() is some(second) and second < @term.first() }
 
 // Whether it's plain, without a search, that any integer that passes this rule passes the other.
 pub fn Rule.plainly_implies(self, other: Rule) -> Bool {
-  claim every value: Int {
+  claim every value: i128 {
     if result and @holds(value) { other.holds(value) }
   }
 
@@ -155,7 +256,7 @@ pub fn Fact.plainly_implies(self, other: Fact) -> Bool {
     if result and @holds(point) { other.holds(point) }
   }
 
-  @variable == other.variable and @rule.plainly_implies(other.rule)
+  @term == other.term and @rule.plainly_implies(other.rule)
 }
 
 // A comparison has no divisor, so it counts as 1.
@@ -172,17 +273,18 @@ pub fn Condition.facts(self) -> List<Fact> { @clauses.flat_map(clause => clause)
 pub fn variables_of(facts: [Fact]) -> List<Char> {
   var variables = List<Char>()
   for fact in facts {
-    if not variables.has(fact.variable) { variables.push(fact.variable) }
+    if not variables.has(fact.term.first()) { variables.push(fact.term.first()) }
+    if fact.term.second() is some(second) and not variables.has(second) { variables.push(second) }
   }
 
   variables.sorted()
 }
 
-pub fn rules_about(facts: [Fact], variable: Char) -> List<Rule> {
-  claim every value: Int {
+pub fn rules_about(facts: [Fact], term: Term) -> List<Rule> {
+  claim every value: i128 {
     result.all(rule => rule.holds(value))
-      == every fact in facts { fact.variable != variable or fact.rule.holds(value) }
+      == every fact in facts { fact.term != term or fact.rule.holds(value) }
   }
 
-  facts.filter(fact => fact.variable == variable).map(fact => fact.rule)
+  facts.filter(fact => fact.term == term).map(fact => fact.rule)
 }

@@ -16,11 +16,41 @@ test "a negative number has the remainder that a mathematician would give it" {
 }
 
 test "a condition needs all the facts of any one clause" {
-  positive = Fact { variable: 'a', rule: :compare(:greater, 0) }
-  odd = Fact { variable: 'b', rule: leaves(2, [1]) }
+  positive = Fact { term: :alone('a'), rule: :compare(:greater, 0) }
+  odd = Fact { term: :alone('b'), rule: leaves(2, [1]) }
   point = Point {}.moved('a', 5)
   expect not Condition { clauses: [[positive, odd]] }.holds(point)
   expect Condition { clauses: [[positive, odd]] }.holds(point.moved('b', -1))
   expect Condition { clauses: [[odd], [positive]] }.holds(point)
   expect variables_of([odd, positive, odd]) == ['a', 'b']
+}
+
+test "a relation is about the sum or the difference, however large that is" {
+  point = Point {}.moved('a', 2).moved('b', 7)
+  expect Term.sum('a', 'b').at(point) == 9 and Term.difference('a', 'b').at(point) == -5
+  huge = Point {}.moved('a', Int.max_value()).moved('b', Int.max_value())
+  expect Fact { term: :sum('a', 'b'), rule: :compare(:greater, 0) }.holds(huge)
+}
+
+fn saved(fact: Fact) -> Text {
+  json.encode(Condition { clauses: [[fact]] }).replace(`{"clauses":[[`, "").replace(`]]}`, "")
+}
+
+fn from_saved(fact: Str) -> Fact? {
+  json.try_decode<Condition>(`{"clauses":[[` + fact + `]]}`)?.facts().first()
+}
+
+test "a fact about one variable is saved as it always was" {
+  text = `{"variable":"a","rule":{"compare":["less",0]}}`
+  negative = Fact { term: :alone('a'), rule: :compare(:less, 0) }
+  expect saved(negative) == text and from_saved(text) == negative
+}
+
+test "a relation is saved in a form that can't be taken for a fact about one variable" {
+  less = Fact { term: :difference('a', 'b'), rule: :compare(:less, 0) }
+  text = `{"variable":"a","minus":{"variable":"b","rule":{"compare":["less",0]}}}`
+  expect saved(less) == text and from_saved(text) == less
+  expect from_saved(text.replace("minus", "plus"))?.term == Term.sum('a', 'b')
+  expect from_saved(text.replace("minus", "minis")) is none
+  expect from_saved(text.replace(`"b"`, `"a"`)) is none
 }

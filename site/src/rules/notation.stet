@@ -1,5 +1,5 @@
 // Writes conditions as a mathematician would.
-import ./conditions { Clause, Comparison, Condition, Fact, Point, Remainders }
+import ./conditions { Clause, Comparison, Condition, Fact, Point, Remainders, Term }
 
 // This has a true minus sign, and not a hyphen.
 pub fn number(value: Int) -> Text { "{value}".replace("-", "−") }
@@ -27,53 +27,146 @@ pub fn condition(it: Condition) -> Text {
     .join(" or ")
 }
 
-// A lower bound that's followed by an upper one is written as one part, as in 0 < n ≤ 5.
-fn clause_parts(facts: Clause) -> List<Text> {
+// Comparisons that lead from one to the next are written as one part, as in 0 < a ≤ b.
+fn clause_parts(clause: Clause) -> List<Text> {
+  facts = with_equalities(clause)
   var parts = List<Text>(), at = 0
   while at < facts.size {
-    if facts.get(at + 1) is some(next) and range(facts[at], next) is some(text) {
-      parts.push(text)
-      at += 2
+    (up, down) = (chain(facts[at..], rising), chain(facts[at..], falling))
+    links = if up.size >= down.size { up } else { down }
+    if links.size > 1 {
+      parts.push(links[0].left + links.map(it => " {it.comparison.symbol} {it.right}").join(""))
     } else {
       parts.push(fact(facts[at]))
-      at += 1
     }
+
+    at += max(1, links.size)
   }
 
   parts
 }
 
-fn range(lower: Fact, upper: Fact) -> Text? {
-  :compare(above, low) = lower.rule else return none
-  :compare(below, _) = upper.rule else return none
-  is_range = (above is :greater | :at_least) and (below is :less | :at_most)
-  if not is_range or lower.variable != upper.variable { return none }
-  "{number(low)} {mirrored(above).symbol} {fact(upper)}"
+// Turns a ≤ b and a ≥ b into a = b.
+fn with_equalities(clause: Clause) -> Clause {
+  var facts = List<Fact>()
+  for next in clause {
+    if reversed(next) is some(other)
+        and edit facts.first_where(it => it == other or it == other.swapped()) is some(earlier)
+        and earlier.rule is :compare(_, constant) {
+      earlier.rule = :compare(:equal, constant)
+    } else {
+      facts.push(next)
+    }
+  }
+
+  facts
 }
 
-// The comparison that says the same with its two sides swapped.
-pub table mirrored(comparison: Comparison) -> Comparison {
-  :less     => :greater
-  :at_most  => :at_least
-  :equal    => :equal
-  :unequal  => :unequal
-  :at_least => :at_most
-  :greater  => :less
+// Gives a ≥ b for a ≤ b.
+fn reversed(it: Fact) -> Fact? {
+  :compare(comparison, constant) = it.rule else return none
+  if not it.term.is_relation() or comparison is not :at_most | :at_least { return none }
+  Fact { ..it, rule: :compare(conditions.mirrored(comparison), constant) }
+}
+
+// A comparison with its two sides written out.
+data Link { left: Text, comparison: Comparison, right: Text, is_relation: Bool }
+
+fn link(it: Term, comparison: Comparison, constant: Int) -> Link {
+  (left, right) = if it is :difference(one, other) {
+    ("{one}", shifted(other, constant))
+  } else {
+    (term(it), number(constant))
+  }
+
+  Link { left, comparison, right, is_relation: it.is_relation() }
+}
+
+// The fact as a step up a chain, with its sides swapped if need be.
+fn rising(it: Fact) -> Link? {
+  :compare(comparison, constant) = it.rule else return none
+  step = link(it.term, comparison, constant)
+  match comparison {
+    :less | :at_most | :equal => step
+    :greater | :at_least => Link {
+      left: step.right,
+      comparison: conditions.mirrored(comparison),
+      right: step.left,
+      is_relation: step.is_relation,
+    }
+    :unequal => none
+  }
+}
+
+// A chain goes down only if that's how its facts were put.
+fn falling(it: Fact) -> Link? {
+  :compare(comparison, constant) = it.rule else return none
+  if comparison is :greater | :at_least | :equal {
+    link(it.term, comparison, constant)
+  } else {
+    none
+  }
+}
+
+// The links of the chain that the facts begin with.
+fn chain(facts: [Fact], link_for: fn(Fact) -> Link?) -> List<Link> {
+  var links = List<Link>()
+  for it in facts {
+    next = link_for(it) else break
+    if links.last() is some(last) and not last.leads_to(next) { break }
+    links.push(next)
+  }
+
+  links
+}
+
+// Links are joined by a variable, and nobody writes 0 < n = 3.
+fn Link.leads_to(self, next: Link) -> Bool {
+  @right == next.left
+    and @right.chars.list().any(c => not c.is_digit() and c != '−')
+    and (@is_relation or next.is_relation or (@comparison != :equal and next.comparison != :equal))
+}
+
+fn term(it: Term) -> Text {
+  match it {
+    :alone(variable) => "{variable}"
+    :sum(one, other) => "{one} + {other}"
+    :difference(one, other) => "{one} − {other}"
+  }
+}
+
+fn shifted(variable: Char, amount: Int) -> Text {
+  if amount == 0 { return "{variable}" }
+  "{variable} {if amount > 0 { "+" } else { "−" }} {amount.abs()}"
 }
 
 fn fact(it: Fact) -> Text {
   match it.rule {
-    :compare(comparison, constant) => "{it.variable} {comparison.symbol} {number(constant)}"
-    :leaves(remainders) => "{it.variable} {congruence(remainders, true)}"
-    :avoids(remainders) => "{it.variable} {congruence(remainders, false)}"
+    :compare(comparison, constant) => {
+      sides = link(it.term, comparison, constant)
+      "{sides.left} {comparison.symbol} {sides.right}"
+    }
+    :leaves(remainders) => congruence(it.term, remainders, true)
+    :avoids(remainders) => congruence(it.term, remainders, false)
   }
 }
 
-fn congruence(remainders: Remainders, is_wanted: Bool) -> Text {
+fn congruence(it: Term, remainders: Remainders, is_wanted: Bool) -> Text {
+  modulus = "(mod {remainders.divisor})"
   if remainders.divisor == 2 and remainders.values is [only] {
-    return if (only == 0) == is_wanted { "is even" } else { "is odd" }
+    is_even = (only == 0) == is_wanted
+    if it is :difference(one, other) { return "{one} {congruent(is_even)} {other} {modulus}" }
+    return "{term(it)} is {if is_even { "even" } else { "odd" }}"
+  }
+
+  if it is :difference(one, other) and remainders.values is [only] {
+    return "{one} {congruent(is_wanted)} {shifted(other, only)} {modulus}"
   }
 
   values = remainders.values.map(value => "{value}").join(", ")
-  "{if is_wanted { "≡" } else { "≢" }} {values} (mod {remainders.divisor})"
+  "{term(it)} {congruent(is_wanted)} {values} {modulus}"
+}
+
+fn congruent(is_so: Bool) -> Str {
+  if is_so { "≡" } else { "≢" }
 }

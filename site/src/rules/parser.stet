@@ -1,6 +1,5 @@
 // Reads a condition as a student would type it, such as "0 < n <= 9 and n is odd".
 import ./conditions { Clause, Comparison, Condition, Constant, Divisor, Fact, Rule, leaves }
-import ./notation
 import ./regions
 import ./tokens { Mistake, Token }
 
@@ -84,7 +83,7 @@ fn Reader.statement(edit self) -> List<Clause> {
   if @eat("always") { return [[]] }
   if @peek() is some(:number(_) | :word("-")) { return [@from_number()] }
   variable = @variable()
-  @rules().map(rule => [Fact { variable, rule }])
+  @rules().map(rule => [Fact { term: :alone(variable), rule }])
 }
 
 // Reads "3 | n", "0 < n" or "0 < n < 9".
@@ -93,14 +92,18 @@ fn Reader.from_number(edit self) -> Clause {
   is_multiple = @eat("|") or @eat("divides")
   if is_multiple or @eat("∤") or @eat("does not divide") {
     rule = leaves(as_divisor(first), [0])
-    return [Fact { variable: @variable(), rule: if is_multiple { rule } else { rule.opposite() } }]
+    return [
+      Fact { term: :alone(@variable()), rule: if is_multiple { rule } else { rule.opposite() } },
+    ]
   }
 
   comparison = @comparison() else refuse("After a number comes <, = or |, as in 0 < n or 3 | n.")
   variable = @variable()
-  var facts: Clause = [Fact { variable, rule: :compare(notation.mirrored(comparison), first) }]
+  var facts: Clause = [
+    Fact { term: :alone(variable), rule: :compare(conditions.mirrored(comparison), first) },
+  ]
   if @comparison() is some(second) {
-    facts.push(Fact { variable, rule: :compare(second, @integer()) })
+    facts.push(Fact { term: :alone(variable), rule: :compare(second, @integer()) })
   }
 
   facts

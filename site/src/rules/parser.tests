@@ -1,5 +1,6 @@
 import ./regions
 import ./samples { Sketch }
+import ./notation
 
 fn read_back(text: Str) -> Text {
   notation.condition(parse(text)) catch mistake { mistake.advice }
@@ -116,7 +117,7 @@ test "what's written reads back the same, however long it is" (
   bound: Divisor,
   count: Alternatives,
 ) {
-  remainders = Fact { variable: 'a', rule: remainders_where(divisor, r => r < bound) }
+  remainders = Fact { term: :alone('a'), rule: remainders_where(divisor, r => r < bound) }
   others = List.filled_by(count - 1, at => parse("b = {at} and c < {-at}").facts())
   written = Condition { clauses: [[remainders].list()] + others }
   expect meaning(notation.condition(written)) == written

@@ -35,14 +35,19 @@ fn Block.narrowed(self, fact: Fact) -> Block? {
   facts.push(fact)
   if fact.holds(@example) { return Block { facts, example: copy @example } }
 
-  // A fact is about one variable, so the example's other variables can stay as they are.
-  rules = conditions.rules_about(facts, fact.variable)
+  rules = conditions.rules_about(facts, fact.term)
   prove every point: Point {
-    if all_hold(facts, point) { conditions.passes(rules, point.at(fact.variable)) }
+    if all_hold(facts, point) { conditions.passes(rules, fact.term.at(point)) }
   }
 
   value = try search.solve(rules)
-  Block { facts, example: @example.moved(fact.variable, value) }
+
+  // If no other variable is tied to this one, the rest of the example can stay as it is.
+  if fact.term is :alone(variable) and not facts.any(known => known.term.ties(variable)) {
+    return Block { facts, example: @example.moved(variable, value) }
+  }
+
+  fail TooHard {}
 }
 
 spec fn is_in(block: Block?, point: Point) -> Bool { block is some(found) and found.has(point) }

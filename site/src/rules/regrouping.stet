@@ -20,7 +20,7 @@ pub fn regroup(parent: Case, allowed: Region, variable: Char) -> Case {
   line = values_in(allowed, variable)
   stem = Case { condition: conditions.always(), cases: parent.cases }
   var groups = List<Group>()
-  for values in classes(line, parent.facts_below().filter(fact => fact.variable == variable)) {
+  for values in classes(line, parent.facts_below().filter(fact => fact.term == :alone(variable))) {
     value = values.example()?.at(variable) else continue
     outline = restricted(stem, allowed.within(values.condition()), variable, value) else continue
     if edit groups.first_where(group => group.outline == outline) is some(group) {
@@ -40,7 +40,7 @@ pub fn regroup(parent: Case, allowed: Region, variable: Char) -> Case {
 
 // The values that the variable takes anywhere in the region.
 fn values_in(region: Region, variable: Char) -> Region {
-  clauses = region.blocks.map(block => block.facts.filter(fact => fact.variable == variable))
+  clauses = region.blocks.map(block => block.facts.filter(fact => fact.term == :alone(variable)))
   regions.everything().within(Condition { clauses })
 }
 
@@ -80,8 +80,8 @@ fn restricted(case: Case, inherited: Region, variable: Char, value: Int) -> Case
 
 fn substituted(condition: Condition, variable: Char, value: Int) -> Condition {
   clauses = condition.clauses
-    .filter(clause => clause.all(fact => fact.variable != variable or fact.rule.holds(value)))
-    .map(clause => clause.filter(fact => fact.variable != variable))
+    .filter(clause => clause.all(fact => fact.term != :alone(variable) or fact.rule.holds(value)))
+    .map(clause => clause.filter(fact => fact.term != :alone(variable)))
   Condition { clauses }
 }
 

@@ -159,7 +159,7 @@ test "any outline that covers something can be reordered, and loses nothing" (
   }
 
   after = split_first_on(before, [], 'b') else panic("it was refused")
-  expect after.cases.all(case => case.condition.facts().all(fact => fact.variable == 'b'))
+  expect after.cases.all(case => case.condition.facts().all(fact => fact.term == :alone('b')))
   for point in points {
     (was, now) = (fate(before, point), fate(after, point))
     expect now == was or now == Fate { ..was, is_missed: false }

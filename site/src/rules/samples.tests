@@ -23,7 +23,7 @@ fn FactSketch.fact(self) -> Fact {
     :remainder(divisor, seed, false) => leaves(divisor, [Int(seed) % divisor]).opposite()
   }
 
-  Fact { variable: if @is_b { 'b' } else { 'a' }, rule }
+  Fact { term: :alone(if @is_b { 'b' } else { 'a' }), rule }
 }
 
 pub fn Sketch.condition(self) -> Condition {

@@ -62,7 +62,7 @@ pub fn solve(rules: [Rule]) -> Int? {
   }
 
   claim if succeeds and result is none {
-    every value: Int { not passes(rules, value) }
+    every value: i128 { not passes(rules, value) }
   }
 
   period = period_of(rules)
@@ -81,7 +81,7 @@ pub fn solve(rules: [Rule]) -> Int? {
     }
 
     next = landmark_after(rules, start) else {
-      prove every value: Int { not passes(rules, value) } by {
+      prove every value: i128 { not passes(rules, value) } by {
         slides_to_searched(rules, period, start, value)
       }
 
@@ -100,9 +100,9 @@ pub fn solve(rules: [Rule]) -> Int? {
 }
 
 // If the search has gone a period past `start`, nothing passes until the next landmark.
-proof fn slides_to_searched(rules: [Rule], period: Int, start: Int, value: Int) {
+proof fn slides_to_searched(rules: [Rule], period: Int, start: Int, value: i128) {
   require 1 <= period <= max_period, 0 <= start <= conditions.max_constant
-  require Int.min_value() <= value <= Int.max_value()
+  require i128.min_value() <= value <= i128.max_value()
   require every rule in rules { period % rule.divisor() == 0 }
   require every rule in rules {
     landmark(rule) <= start or max(value, -value) < landmark(rule)

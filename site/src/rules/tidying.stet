@@ -1,6 +1,6 @@
 // Rewrites a clause the way that a person would put it. Nothing here is trusted, since wording.stet
 // checks whatever it proposes.
-import ./conditions { Clause, Constant, Divisor, Fact, Rule, leaves }
+import ./conditions { Clause, Constant, Divisor, Fact, Rule, Term, leaves }
 import ./search
 
 const most_listed_values = 3
@@ -13,15 +13,29 @@ const most_clauses = 9
 pub fn tidy(clause: Clause, may_spread: Bool) -> List<Clause> {
   most = if may_spread { most_clauses } else { 1 }
   var clauses: List<Clause> = [[]]
-  for variable in conditions.variables_of(clause) {
-    rules = conditions.rules_about(clause, variable)
+  for term in terms_of(clause) {
+    rules = conditions.rules_about(clause, term)
     choices = tidy_rules(rules, min(most_listed_values, most / clauses.size))
     clauses = clauses.flat_map(start => {
-      choices.map(choice => start + choice.map(rule => Fact { variable, rule }))
+      choices.map(choice => start + choice.map(rule => Fact { term, rule }))
     })
   }
 
   clauses
+}
+
+// Single variables come first, and then differences and sums, in alphabetical order.
+pub fn place_of(term: Term) -> (Bool, Char, Char, Bool) {
+  (term.is_relation(), term.first(), term.second() else ' ', term is :sum(_, _))
+}
+
+fn terms_of(clause: Clause) -> List<Term> {
+  var terms = List<Term>()
+  for fact in clause {
+    if not terms.has(fact.term) { terms.push(fact.term) }
+  }
+
+  terms.sorted_by(place_of)
 }
 
 fn tidy_rules(rules: [Rule], most_values: Int) -> List<List<Rule>> {
@@ -80,12 +94,12 @@ fn holes_in(rules: [Rule]) -> List<Constant> {
 // clauses. They mean the same as this one wherever the `known` facts hold.
 pub fn around_runs(clause: Clause, known: Clause, most: Int) -> List<Clause> {
   var clauses: List<Clause> = [clause]
-  for variable in conditions.variables_of(clause) {
-    holes = holes_in(conditions.rules_about(clause, variable))
+  for term in terms_of(clause) {
+    holes = holes_in(conditions.rules_about(clause, term))
     var stretches: List<Clause> = [[]]
-    for (first, last) in runs_of(holes, conditions.rules_about(known, variable)) {
-      stretches[stretches.size - 1].push(Fact { variable, rule: :compare(:less, first) })
-      stretches.push([Fact { variable, rule: :compare(:greater, last) }])
+    for (first, last) in runs_of(holes, conditions.rules_about(known, term)) {
+      stretches[stretches.size - 1].push(Fact { term, rule: :compare(:less, first) })
+      stretches.push([Fact { term, rule: :compare(:greater, last) }])
     }
 
     if clauses.size * stretches.size > most { continue }
@@ -155,7 +169,7 @@ fn shortest_repeat(pattern: [Bool]) -> Int {
 // Puts each variable's lower bound just before its upper one, so that they read as a range.
 pub fn in_reading_order(clause: Clause) -> Clause {
   clause.sorted_by(
-    fact => (fact.variable, not is_lower_bound(fact.rule), not is_upper_bound(fact.rule))
+    fact => (place_of(fact.term), not is_lower_bound(fact.rule), not is_upper_bound(fact.rule))
   )
 }
 

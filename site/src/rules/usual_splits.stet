@@ -16,5 +16,5 @@ pub fn UsualSplit.conditions(self, variable: Char) -> List<Condition> {
     none => [:compare(:less, 0), :compare(:equal, 0), :compare(:greater, 0)]
   }
 
-  rules.map(rule => Condition { clauses: [[Fact { variable, rule }]] })
+  rules.map(rule => Condition { clauses: [[Fact { term: :alone(variable), rule }]] })
 }

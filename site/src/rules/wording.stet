@@ -57,7 +57,7 @@ fn propose(target: Region, context: Region, most: Size, may_spread: Bool) -> Con
 
 // Clauses are read in the order of their variables, and then along the number line.
 fn place(clause: Clause) -> (Char, Int) {
-  variable = clause.first()?.variable else ' '
+  variable = clause.first()?.term.first() else ' '
   (variable, regions.everything().within_clause(clause).example()?.at(variable) else 0)
 }
 
