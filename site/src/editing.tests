@@ -40,10 +40,10 @@ test "a condition that can't be read adds nothing, and stays to be mended" {
   tab = open_tab("/")
   tab.click("Add a case to the proof")
   tab.press("enter")
-  enter(tab, "New case", "a < b")
+  enter(tab, "New case", "a < a + 1")
   expect tab.texts(css(".refused"))
-    == ["A variable can be compared with a number, but not with a variable."]
-  expect tab.value("New case") == "a < b" and conditions(tab).size == 6
+    == ["Use a only once in a comparison or a remainder, as in a < b + 1 or a > 0."]
+  expect tab.value("New case") == "a < a + 1" and conditions(tab).size == 6
   tab.type("New case", "s = 0")
   expect tab.texts(css(".reading")) == ["Reads as s = 0, which brings in s"]
 }

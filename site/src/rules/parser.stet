@@ -1,21 +1,27 @@
-// Reads a condition as a student would type it, such as "0 < n <= 9 and n is odd".
-import ./conditions { Clause, Comparison, Condition, Constant, Divisor, Fact, Rule, leaves }
+// Reads a condition as a student would type it, such as "0 < a <= b and a + b is odd".
+import ./conditions { Clause, Comparison, Condition, Constant, Divisor, Rule, leaves }
 import ./regions
-import ./tokens { Mistake, Token }
+import ./sums { Sum, no_variable, what_can_be_typed }
+import ./tokens { Mistake, Token, refuse }
 
 // Any draft has to read back, and one may have a clause for each block of a region.
 const max_clauses = regions.max_blocks
 
 // A short text can multiply out to many clauses, so that has a lower limit.
 const max_multiplied = 32
-const no_arithmetic = "A condition can’t have arithmetic in it. For n = 3k + 1, write n mod 3 = 1."
+
+const no_multiplying =
+  "Variables can’t be multiplied or divided. {what_can_be_typed} For n = 3k + 1, write n mod 3 = 1."
+
+const no_number = "A number is missing."
+const divisor_range = "Divide by a number from 2 to {conditions.max_divisor}."
 
 type Reader { tokens: List<Token>, at: Size = 0 }
 
 pub fn parse(text: Str) -> Condition fails Mistake {
   var reader = Reader { tokens: tokens.read(text) }
-  if reader.tokens.any(token => token is :word("+" | "*" | "/" | "^" | "²")) {
-    refuse(no_arithmetic)
+  if reader.tokens.any(token => token is :word("*" | "·" | "×" | "/" | "^" | "²")) {
+    refuse(no_multiplying)
   }
 
   clauses = reader.alternatives() catch TooDeep {} { refuse("That has too many parentheses.") }
@@ -23,11 +29,10 @@ pub fn parse(text: Str) -> Condition fails Mistake {
   Condition { clauses }
 }
 
-fn refuse(advice: Str) -> never { fail Mistake { advice } }
-
 fn advice_for_extra(token: Token) -> Text {
   match token {
-    :letter(_) | :word("-") => no_arithmetic
+    :letter(_) => no_multiplying
+    :word("+" | "-" | "mod") => "“{token.spelling()}” doesn’t fit there. Write a remainder as (a + b) mod 4 = 1 or a ≡ b (mod 3)."
     :word(".") => "Use whole numbers only."
     else => "“{token.spelling()}” doesn’t fit there. Join conditions with “and” or “or”."
   }
@@ -54,7 +59,7 @@ fn Reader.alternatives(edit self) -> List<Clause> {
     var joined: List<Clause> = [[]]
     loop {
       var part = List<Clause>()
-      if @eat("(") {
+      if not @has_sum_in_parentheses() and @eat("(") {
         part = @alternatives()
         if not @eat(")") { refuse("A parenthesis isn’t closed.") }
       } else {
@@ -79,53 +84,117 @@ fn limit(clause_count: Int, most: Int) {
   }
 }
 
+// Whether the parenthesis that comes next holds a sum, as in (a + b) mod 4 = 1, and no condition.
+fn Reader.has_sum_in_parentheses(self) -> Bool {
+  var depth = 0
+  for token in @tokens[@at..] {
+    match token {
+      :word("(") => depth += 1
+      :word(")") => depth -= 1
+      :number(_) | :letter(_) | :word("+" | "-") => {}
+      else => return false
+    }
+
+    if depth == 0 { return true }
+  }
+
+  false
+}
+
 fn Reader.statement(edit self) -> List<Clause> {
   if @eat("always") { return [[]] }
-  if @peek() is some(:number(_) | :word("-")) { return [@from_number()] }
-  variable = @variable()
-  @rules().map(rule => [Fact { term: :alone(variable), rule }])
-}
-
-// Reads "3 | n", "0 < n" or "0 < n < 9".
-fn Reader.from_number(edit self) -> Clause {
-  first = @integer()
+  left = @sum(no_variable)
   is_multiple = @eat("|") or @eat("divides")
   if is_multiple or @eat("∤") or @eat("does not divide") {
-    rule = leaves(as_divisor(first), [0])
-    return [
-      Fact { term: :alone(@variable()), rule: if is_multiple { rule } else { rule.opposite() } },
-    ]
+    if not left.is_number() { refuse(divisor_range) }
+    rule = leaves(as_divisor(left.constant), [0])
+    return [[@sum(no_variable).passing(if is_multiple { rule } else { rule.opposite() })]]
   }
 
-  comparison = @comparison() else refuse("After a number comes <, = or |, as in 0 < n or 3 | n.")
-  variable = @variable()
-  var facts: Clause = [
-    Fact { term: :alone(variable), rule: :compare(conditions.mirrored(comparison), first) },
-  ]
-  if @comparison() is some(second) {
-    facts.push(Fact { term: :alone(variable), rule: :compare(second, @integer()) })
+  if @comparison() is some(comparison) { return @comparisons(left, comparison) }
+  if left.is_number() {
+    refuse("After a number comes <, = or |, as in 0 < n or 3 | n.")
   }
 
-  facts
+  [[left.passing(if @eat("mod") { @remainder_comparison() } else { @description() })]]
 }
 
-// Reads what's said after a variable. It returns several rules if any one of them will do.
-fn Reader.rules(edit self) -> List<Rule> {
-  if @eat("mod") { return [@remainder_comparison()] }
-  comparison = @comparison() else return [@description()]
-  if comparison is not :equal | :unequal { return [:compare(comparison, @integer())] }
+// Reads the rest of "a < b + 1", "0 < a ≤ b", "a ≡ b (mod 3)" or "n = 1, 2".
+fn Reader.comparisons(edit self, left: Sum, first: Comparison) -> List<Clause> {
+  may_list = (first is :equal | :unequal) and not left.is_number()
+  if may_list and @has_list() { return @listed(left, first) }
 
+  var links: List<(Sum, Comparison, Sum)> = [
+    (left, first, @sum(if left.is_number() { no_variable } else { no_number })),
+  ]
+  while @comparison() is some(next) {
+    links.push((copy links[links.size - 1].2, next, @sum(no_number)))
+  }
+
+  may_be_congruence = links.all(link => link.1 == :equal) or (first == :unequal and links.size == 1)
+  if may_be_congruence and @modulus() is some(divisor) {
+    rule = if first == :equal { leaves(divisor, [0]) } else { leaves(divisor, [0]).opposite() }
+    return [links.map(((one, _, other)) => one.minus(other).passing(rule))]
+  }
+
+  [links.map(((one, comparison, other)) => sums.compared(one, comparison, other))]
+}
+
+// Reads the rest of "n = 1, 2" or "n ≡ ±1 (mod 6)".
+fn Reader.listed(edit self, left: Sum, comparison: Comparison) -> List<Clause> {
   values = @integers()
   if @modulus() is some(divisor) {
     rule = remainders_where(divisor, r => values.any(value => value.floor_mod(divisor) == r))
-    return [if comparison == :equal { rule } else { rule.opposite() }]
+    return [[left.passing(if comparison == :equal { rule } else { rule.opposite() })]]
   }
 
-  if comparison == :unequal and values.size > 1 {
+  if comparison == :unequal {
     refuse("Rule out one number at a time, as in n ≠ 0 and n ≠ 1.")
   }
 
-  values.map(value => Rule.compare(comparison, value))
+  values.map(value => [left.passing(:compare(:equal, value))])
+}
+
+// Reads "n", "−3", "a − b + 2" or "−(a + b)". `if_missing` is the advice for when there's none.
+fn Reader.sum(edit self, if_missing: Str) -> Sum {
+  max_depth 12
+
+  var total = Sum {}, is_taken = false
+  loop {
+    if @eat("-") { is_taken = not is_taken } else { _ = @eat("+") }
+    var part = Sum {}
+    if @eat("(") {
+      part = @sum(if_missing)
+      if not @eat(")") { refuse("A parenthesis isn’t closed.") }
+    } else {
+      part = @letter_or_number(if_missing)
+    }
+
+    if @has_factor() { refuse(no_multiplying) }
+    total.add(if is_taken { part.negated() } else { part })
+    is_taken = @eat("-")
+    if not is_taken and not @eat("+") { return total }
+  }
+}
+
+fn Reader.letter_or_number(edit self, if_missing: Str) -> Sum {
+  match @peek() {
+    some(:letter(letter)) => {
+      @at += 1
+      Sum { added: [letter] }
+    }
+    some(:number(_)) => Sum { constant: @integer() }
+    some(:word("and" | "or" | "is" | "not" | "mod")) => refuse(if_missing)
+    some(:word(word)) if word.chars.list().all(tokens.is_letter) =>
+      refuse("A variable is one letter, and variables can’t be multiplied. {what_can_be_typed}")
+    else => refuse(if_missing)
+  }
+}
+
+// Whether what comes next would multiply what came before, as in 2a or 3(a + b).
+fn Reader.has_factor(self) -> Bool {
+  (@peek() is some(:letter(_) | :word("(")))
+    and @peek(ahead: 1) is not some(:word("mod" | "multiple"))
 }
 
 // Reads the rest of "n mod 3 = 1" or "n mod 10 < 5".
@@ -193,16 +262,7 @@ fn Reader.modulus(edit self) -> Divisor? {
   divisor
 }
 
-fn as_divisor(number: Int) -> Divisor {
-  Divisor.of(number) else refuse("Divide by a number from 2 to {conditions.max_divisor}.")
-}
-
-fn Reader.variable(edit self) -> Char {
-  some(:letter(letter)) =
-    @peek() else refuse("A variable belongs there. That’s one letter, such as n.")
-  @at += 1
-  letter
-}
+fn as_divisor(number: Int) -> Divisor { Divisor.of(number) else refuse(divisor_range) }
 
 fn Reader.comparison(edit self) -> Comparison? {
   for comparison in Comparison.all {
@@ -217,10 +277,11 @@ fn Reader.integer(edit self) -> Constant {
   match @peek() {
     some(:number(size)) => {
       @at += 1
-      Constant.of(sign * size) else refuse("Use numbers of up to a billion.")
+      Constant.of(sign * size) else refuse(sums.too_large)
     }
-    some(:letter(_)) => refuse("A variable can be compared with a number, but not with a variable.")
-    else => refuse("A number is missing.")
+    some(:letter(_)) =>
+      refuse("A number belongs there, as in n mod 3 = 1, n = ±1 or a ≡ b (mod 3).")
+    else => refuse(no_number)
   }
 }
 
@@ -236,6 +297,16 @@ fn Reader.integers(edit self) -> List<Constant> {
   }
 }
 
+fn Reader.has_list(self) -> Bool {
+  // This looks at a sign and a number, and then as far as eat_list_separator does.
+  var ahead = Reader { tokens: @tokens[@at..min(@at + 7, @tokens.size)].list() }
+  if ahead.eat("±") { return true }
+  _ = ahead.eat("-")
+  if ahead.peek() is not some(:number(_)) { return false }
+  ahead.at += 1
+  ahead.eat_list_separator()
+}
+
 // In "n = 1 or 2" the list goes on, but in "n = 1 or 2 < m" another statement begins.
 fn Reader.eat_list_separator(edit self) -> Bool {
   // This looks at most five tokens ahead: a comma, "or", a sign, a number and what follows.
@@ -245,9 +316,8 @@ fn Reader.eat_list_separator(edit self) -> Bool {
   _ = ahead.eat("-") or ahead.eat("±")
   if ahead.peek() is not some(:number(_)) { return false }
   ahead.at += 1
-  if ahead.comparison() is not none or ahead.peek() is some(:word("|" | "∤" | "divides" | "does")) {
-    return false
-  }
+  if ahead.peek() is some(:word("+" | "-" | "|" | "∤" | "divides" | "does")) { return false }
+  if ahead.comparison() is not none { return false }
 
   @at += after_separator
   true

@@ -62,10 +62,89 @@ test "“and” binds more tightly than “or”" {
   expect read_back("n = 1 or 3 | m") == "n = 1 or m ≡ 0 (mod 3)"
 }
 
+test "relations can be typed in the usual ways" {
+  for (meant, spellings) in [
+    ("a < b", "a<b; a - b < 0; -b < -a; 0 < b - a and always; a - b is negative; (a) < (b)"),
+    ("b ≥ a + 1", "a + 1 <= b; b − a ≥ 1; 1 + a ≤ b; b - (a + 1) >= 0; b + 2 >= a + 3"),
+    ("a = b + 1", "a − b = 1; a - 1 - b is zero; a <= b + 1 and a >= b + 1"),
+    ("a + b > 0", "a > −b; -a - b < 0; -(a + b) < 0; 0 < a + b; a - -b > +0"),
+    ("n < 4", "n + 1 < 5; -n > -4; 4 - n is positive"),
+    ("a + b is even", "a + b even; 2 | a + b; 2 | (a + b); a + b + 1 is odd; a ≡ -b (mod 2)"),
+    ("a ≡ b (mod 3)", "3 | a − b; a = b mod 3; (a - b) % 3 = 0; a - b a multiple of 3"),
+    ("a ≢ b (mod 3)", "3 ∤ a − b; a != b (mod 3); (a - b) mod 3 != 0; a - b is not divisible by 3"),
+    ("a + b ≡ 1 (mod 4)", "(a + b) mod 4 = 1; ((a + b) mod 4 = 1); (2 - a - b) mod 4 = 1"),
+    ("a ≡ b (mod 3) and b ≡ c (mod 3)", "a ≡ b ≡ c (mod 3)"),
+    ("a = b + 1 or a = b − 1", "a - b = ±1; a - b = 1, -1; a - b = 1 or 1 + a - b = 0"),
+  ] {
+    for text in spellings.split(';') { expect (text, read_back(text)) == (text, meant) }
+  }
+}
+
+test "chains read back as they were typed" {
+  for text in [
+    "0 < a ≤ b ≤ c", "d ≤ c ≤ b ≤ a", "a ≥ b ≥ c > 0", "a < b < c < a + 2", "b = c < a",
+    "b − 1 ≤ a ≤ b + 1", "0 < a + b < 5", "a = b = 0 or 1 < c < 5",
+  ] {
+    expect read_back(text) == text
+  }
+}
+
+test "a relation that's out of reach gets advice that fits" {
+  for text in ["2a < b", "(b < 2a)", "3(a + b) > 0", "a * b > 0", "a / 2 < b", "a² < b"] {
+    expect read_back(text)
+      == "Variables can’t be multiplied or divided. You can add or subtract two, as in a < b + 2 or a + b ≥ 0. For n = 3k + 1, write n mod 3 = 1."
+  }
+
+  expect read_back("ab > 0")
+    .starts_with("A variable is one letter, and variables can’t be multiplied.")
+  for text in ["a + b < c", "a + b ≡ c (mod 3)", "a - b - c is odd"] {
+    expect read_back(text).starts_with("A comparison or a remainder has at most two variables.")
+  }
+
+  for text in ["a < a + 1", "a + a > 0", "b + a - a < 3", "3 | a - a"] {
+    expect read_back(text).starts_with("Use a only once")
+  }
+
+  expect read_back("0 < 1 < n") == "A variable belongs there. That’s one letter, such as n."
+  expect read_back("a | b") == "Divide by a number from 2 to 1000."
+  expect read_back("a mod 3 = b mod 3").ends_with("a ≡ b (mod 3).")
+  expect read_back("a < b mod 3").ends_with("a ≡ b (mod 3).")
+  expect read_back("a + 1000000000 < b - 1") == "Use numbers of up to a billion."
+  expect read_back("a < " + "(".repeat(99)) == "That has too many parentheses."
+}
+
+// A letter in a typed relation, and where it stands.
+data Placed { is_left: Bool, is_taken: Bool }
+
+test "a relation means what arithmetic says, whichever side each part is on" (
+  first: Placed,
+  second: Placed,
+  constants: (samples.Near, samples.Near),
+  comparison: Comparison,
+  divisor: samples.Few?,
+) {
+  var sides: List<Text> = ["{constants.0}", "{constants.1}"]
+  for (letter, it) in [('b', first), ('a', second)] {
+    sides[if it.is_left { 0 } else { 1 }].add(" {if it.is_taken { "-" } else { "+" }} {letter}")
+  }
+
+  modulus = if comparison is :equal | :unequal { divisor } else { none }
+  typed =
+    parse("{sides[0]} {comparison.symbol} {sides[1]} {modulus.map(it => "(mod {it})") else ""}")
+  again = parse(notation.condition(typed))
+  for point in samples.points() {
+    var excess: Int = constants.0 - constants.1
+    for (letter, it) in [('b', first), ('a', second)] {
+      excess += if it.is_left != it.is_taken { point.at(letter) } else { -point.at(letter) }
+    }
+
+    is_true = Rule.compare(comparison, 0).holds(modulus.map(it => excess % it) else excess)
+    expect typed.holds(point) == is_true and again.holds(point) == is_true
+  }
+}
+
 test "a mistake gets advice" {
-  expect read_back("a < b") == "A variable can be compared with a number, but not with a variable."
   expect read_back("n = 2k + 1").contains("write n mod 3 = 1")
-  expect read_back("a + b > 0").contains("can’t have arithmetic")
   expect read_back("n > 1.5") == "Use whole numbers only."
   expect read_back("n mod 3 = 3") == "A remainder after dividing by 3 is from 0 to 2."
   expect read_back("n mod 3 > 2") == "A remainder after dividing by 3 is from 0 to 2."
@@ -117,7 +196,11 @@ test "what's written reads back the same, however long it is" (
   bound: Divisor,
   count: Alternatives,
 ) {
-  remainders = Fact { term: :alone('a'), rule: remainders_where(divisor, r => r < bound) }
+  remainders = conditions.Fact {
+    term: :alone('a'),
+    rule: remainders_where(divisor, r => r < bound),
+  }
+
   others = List.filled_by(count - 1, at => parse("b = {at} and c < {-at}").facts())
   written = Condition { clauses: [[remainders].list()] + others }
   expect meaning(notation.condition(written)) == written

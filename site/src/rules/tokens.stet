@@ -6,6 +6,8 @@ pub type Token = number(Int) | letter(Char) | word(Text)
 // Something that's wrong with what was typed, in words that say how to mend it.
 pub data Mistake { advice: Text }
 
+pub fn refuse(advice: Str) -> never { fail Mistake { advice } }
+
 // Longer spellings come before the ones that they begin with.
 const spellings: List<(Text, Text)> = [
   ("<=", "≤"), ("⩽", "≤"), (">=", "≥"), ("⩾", "≥"), ("!=", "≠"), ("/=", "≠"), ("=/=", "≠"),
