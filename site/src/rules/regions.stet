@@ -3,6 +3,7 @@
 // A region is a union of blocks, and a block is the set where some facts all hold. Each block
 // carries one of its own points, so a region that isn't empty can always show why.
 import ./conditions { Clause, Condition, Fact, Point, all_hold }
+import ./relations
 import ./search { TooHard }
 
 pub const max_blocks = 1000
@@ -22,6 +23,15 @@ fn Block.is_plainly_inside(self, other: Block) -> Bool {
 
 // The part of this block where the fact holds, or none if there's no such part.
 fn Block.narrowed(self, fact: Fact) -> Block? {
+  claim if succeeds {
+    every point: Point { is_in(result, point) == (@has(point) and fact.holds(point)) }
+  }
+
+  // A block has its relations one way round, so that it's plain when two are about the same term.
+  if fact.is_backward() { @narrowed_by(fact.swapped()) } else { @narrowed_by(fact) }
+}
+
+fn Block.narrowed_by(self, fact: Fact) -> Block? {
   claim if succeeds {
     every point: Point { is_in(result, point) == (@has(point) and fact.holds(point)) }
   }
@@ -47,7 +57,8 @@ fn Block.narrowed(self, fact: Fact) -> Block? {
     return Block { facts, example: @example.moved(variable, value) }
   }
 
-  fail TooHard {}
+  example = try relations.solve(facts, fact.term.first(), @example)
+  Block { facts, example }
 }
 
 spec fn is_in(block: Block?, point: Point) -> Bool { block is some(found) and found.has(point) }

@@ -1,0 +1,144 @@
+// Finds integers that meet bounds such as a − b ≤ 2 and −a − b ≤ 0, or shows that there are none.
+//
+// Variables are taken out one at a time, by adding each upper bound on one to each lower bound.
+// No variable has a multiplier, so what's left has a solution in integers just when the whole has.
+import ./conditions { Fact, Point, Term }
+
+type Part = nothing | plus(Char) | minus(Char)
+
+// The two parts add up to `most` or less.
+pub type Bound { one: Part, other: Part, most: Int }
+
+spec fn value_of(part: Part, point: Point) -> Int {
+  match part {
+    :nothing => 0
+    :plus(variable) => point.at(variable)
+    :minus(variable) => -point.at(variable)
+  }
+}
+
+pub spec fn is_met(bound: Bound, point: Point) -> Bool {
+  value_of(bound.one, point) + value_of(bound.other, point) <= bound.most
+}
+
+pub spec fn are_met(bounds: [Bound], point: Point) -> Bool {
+  every bound in bounds { is_met(bound, point) }
+}
+
+fn Part.negated(self) -> Part {
+  match self {
+    :nothing => :nothing
+    :plus(variable) => :minus(variable)
+    :minus(variable) => :plus(variable)
+  }
+}
+
+pub fn at_most(term: Term, most: Int) -> Bound {
+  claim every point: Point { is_met(result, point) == (term.at(point) <= most) }
+
+  match term {
+    :alone(variable) => Bound { one: :plus(variable), other: :nothing, most }
+    :sum(one, other) => Bound { one: :plus(one), other: :plus(other), most }
+    :difference(one, other) => Bound { one: :plus(one), other: :minus(other), most }
+  }
+}
+
+pub fn at_least(term: Term, least: Int) -> Bound {
+  claim every point: Point { is_met(result, point) == (term.at(point) >= least) }
+
+  upper = at_most(term, least)
+  Bound { one: upper.one.negated(), other: upper.other.negated(), most: -least }
+}
+
+// A remainder or a ≠ sets no bound.
+pub fn set_by(fact: Fact) -> List<Bound> {
+  claim every point: Point { not fact.holds(point) or are_met(result, point) }
+
+  match fact.rule {
+    :compare(:less, constant) => [at_most(fact.term, constant - 1)]
+    :compare(:at_most, constant) => [at_most(fact.term, constant)]
+    :compare(:equal, constant) => [at_most(fact.term, constant), at_least(fact.term, constant)]
+    :compare(:at_least, constant) => [at_least(fact.term, constant)]
+    :compare(:greater, constant) => [at_least(fact.term, constant + 1)]
+    else => []
+  }
+}
+
+// Moves the `variables` of `found` to meet the bounds, which mention no others, or returns false if
+// nothing meets them. Each goes as near to zero as those before it allow.
+pub fn solve(bounds: [Bound], variables: [Char], edit found: Point) -> Bool {
+  claim if not result {
+    every point: Point { not are_met(bounds, point) }
+  }
+
+  [.., last] = variables else return true
+  rest = without(bounds, last) else return false
+  if not solve(rest, variables[..variables.size - 1], edit found) { return false }
+  value = nearest_to_zero(bounds, last, found)
+  found.values[last] = value
+  true
+}
+
+// What the bounds say about the other variables, or none if they plainly can't be met.
+fn without(bounds: [Bound], variable: Char) -> List<Bound>? {
+  claim every point: Point {
+    if are_met(bounds, point) { result is some(rest) and are_met(rest, point) }
+  }
+
+  (up, down) = (Part.plus(variable), Part.minus(variable))
+  var rest = bounds.filter(bound => bound.beside(up) is none and bound.beside(down) is none)
+  for upper in bounds {
+    one = upper.beside(up) else continue
+    for lower in bounds {
+      other = lower.beside(down) else continue
+      most = upper.most + lower.most
+      if one == other.negated() {
+        if most < 0 { return none }
+      } else if one == other {
+        add(edit rest, Bound { one, other: :nothing, most: most.floor_div(2) })
+      } else {
+        add(edit rest, Bound { one, other, most })
+      }
+    }
+  }
+
+  rest
+}
+
+// The bound's other part, if it has this one.
+fn Bound.beside(self, part: Part) -> Part? {
+  if @one == part { @other } else if @other == part { @one } else { none }
+}
+
+// Only the tightest bound on the same two parts is kept, or they would multiply at each step.
+fn add(edit bounds: List<Bound>, bound: Bound) {
+  claim every point: Point {
+    if are_met(old bounds, point) and is_met(bound, point) { are_met(bounds, point) }
+  }
+
+  at = bounds.find_where(known => known.beside(bound.one) == bound.other)
+    else return bounds.push(bound)
+
+  if bound.most < bounds[at].most { bounds[at] = bound }
+}
+
+fn nearest_to_zero(bounds: [Bound], variable: Char, point: Point) -> Int {
+  var value = 0
+  for bound in bounds {
+    if bound.beside(:plus(variable)) is some(other) {
+      value = min(value, bound.most - other.at(point))
+    } else if bound.beside(:minus(variable)) is some(other) {
+      value = max(value, other.at(point) - bound.most)
+    }
+  }
+
+  value
+}
+
+fn Part.at(self, point: Point) -> Int {
+  match self {
+    :nothing => 0
+    :plus(variable) => point.at(variable)
+    :minus(variable) => -point.at(variable)
+  }
+}

@@ -1,0 +1,90 @@
+import ./conditions { Comparison, Rule }
+import ./notation
+import ./parser { parse }
+import ./regions
+
+// Regions put a clause's facts to the search one at a time.
+fn example(text: Str) -> Text {
+  condition = parse(text)
+  point = regions.everything().within(condition).example() else return "none"
+  notation.point(point, conditions.variables_of(condition.facts()))
+}
+
+test "it finds small integers, however large the constants are" {
+  expect example("0 < a < b < c") == "a = 1, b = 2, c = 3"
+  expect example("a != b") == "a = 0, b = 1"
+  expect example("a + b = 7 and a - b = 1 and c odd") == "a = 4, b = 3, c = 1"
+  expect example("a > 1000000000 and b > a + 1000000000") == "a = 1000000001, b = 2000000002"
+  expect example("a >= b and a != b and a != b + 2 and a != b + 1") == "a = 0, b = −3"
+}
+
+test "it knows that there's nothing between neighboring integers" {
+  expect example("a < b < c < a + 2") == "none"
+  expect example("a + b = 1 and a = b") == "none"
+  expect example("a + b = 1 and b + c = 1 and a + c = 1") == "none"
+  expect example("a < b < c < d < e < a + 5") == "a = 0, b = 1, c = 2, d = 3, e = 4"
+}
+
+// These variables are all different, and each is one of so many values.
+fn pigeons(letters: Str, holes: Int) -> Text {
+  all = letters.chars.list()
+  ranges = all.map(it => "{1000000000 - holes} < {it} <= 1000000000")
+  pairs = all.flat_map(one => all.filter(it => it > one).map(other => "{one} != {other}"))
+  example((ranges + pairs).join(" and "))
+}
+
+test "it goes on to the end with five variables, and gives up on a long search with more" {
+  expect pigeons("abcde", 4) == "none" and pigeons("abcde", 5) != "none"
+  expect pigeons("abcdef", 5) == "none" and pigeons("abcdefgh", 8) != "none"
+  expect pigeons("abcdefgh", 7) fails TooHard {}
+}
+
+type Letter = Int where 0 <= it <= 4
+type Small = Int where -3 <= it <= 3
+data Pick { one: Letter, other: Letter, is_sum: Bool }
+
+fn Pick.term(self, letters: [Char]) -> Term {
+  (one, other) = (letters[@one % letters.size], letters[@other % letters.size])
+  if one == other {
+    :alone(one)
+  } else if @is_sum {
+    :sum(one, other)
+  } else {
+    :difference(one, other)
+  }
+}
+
+// Adds the facts one by one, and skips each that would leave no point of the box. It's shifted to
+// be around `center`.
+fn expect_to_agree(letters: [Char], reach: Int, center: Int, wanted: [(Term, Rule)]) {
+  var points: List<Point> = [Point {}], region = regions.everything()
+  for letter in letters {
+    points = points.flat_map(point => {
+      List.filled_by(2 * reach + 1, at => point.moved(letter, center + at - reach))
+    })
+
+    region = region.within(parse("{center - reach} <= {letter} <= {center + reach}"))
+  }
+
+  middle = points[points.size / 2]
+  for (term, rule) in wanted[..min(wanted.size, 16)] {
+    var fact = Fact { term, rule }
+    if rule is :compare(comparison, constant) {
+      fact.rule = :compare(comparison, conditions.Constant(Int(term.at(middle)) + constant))
+    }
+
+    (fewer, narrower) =
+      (points.filter(point => fact.holds(point)), region.within_clause([copy fact]))
+    expect narrower.is_empty() == fewer.is_empty()
+    if not fewer.is_empty() { (points, region) = (fewer, narrower) }
+  }
+}
+
+test "with five variables, it agrees with trying every point of a box" (
+  picks: List<(Pick, Comparison, Small)>,
+  is_far: Bool,
+) {
+  letters = "abcde".chars.list()
+  wanted = picks.map(((pick, comparison, by)) => (pick.term(letters), Rule.compare(comparison, by)))
+  expect_to_agree(letters, 2, if is_far { -499_999_990 } else { 0 }, wanted)
+}
