@@ -2,7 +2,9 @@
 //
 // Variables are taken out one at a time, by adding each upper bound on one to each lower bound.
 // No variable has a multiplier, so what's left has a solution in integers just when the whole has.
+// That's still so on a grid, if its pinned variables go last and their bounds are rounded to it.
 import ./conditions { Fact, Point, Term }
+import ./grids { Grid, is_on }
 
 type Part = nothing | plus(Char) | minus(Char)
 
@@ -65,24 +67,27 @@ pub fn set_by(fact: Fact) -> List<Bound> {
 }
 
 // Moves the `variables` of `found` to meet the bounds, which mention no others, or returns false if
-// nothing meets them. Each goes as near to zero as those before it allow.
-pub fn solve(bounds: [Bound], variables: [Char], edit found: Point) -> Bool {
+// nothing on the grid meets them. Those that are pinned have to come first. Each goes as near to
+// zero as those before it allow.
+pub fn solve(bounds: [Bound], grid: Grid, variables: [Char], edit found: Point) -> Bool {
   claim if not result {
-    every point: Point { not are_met(bounds, point) }
+    every point: Point { not (are_met(bounds, point) and is_on(grid, point)) }
   }
 
   [.., last] = variables else return true
-  rest = without(bounds, last) else return false
-  if not solve(rest, variables[..variables.size - 1], edit found) { return false }
-  value = nearest_to_zero(bounds, last, found)
+  rest = without(bounds, grid, last) else return false
+  if not solve(rest, grid, variables[..variables.size - 1], edit found) { return false }
+  value = nearest_to_zero(bounds, grid, last, found)
   found.values[last] = value
   true
 }
 
 // What the bounds say about the other variables, or none if they plainly can't be met.
-fn without(bounds: [Bound], variable: Char) -> List<Bound>? {
+fn without(bounds: [Bound], grid: Grid, variable: Char) -> List<Bound>? {
   claim every point: Point {
-    if are_met(bounds, point) { result is some(rest) and are_met(rest, point) }
+    if are_met(bounds, point) and is_on(grid, point) {
+      result is some(rest) and are_met(rest, point)
+    }
   }
 
   (up, down) = (Part.plus(variable), Part.minus(variable))
@@ -91,7 +96,7 @@ fn without(bounds: [Bound], variable: Char) -> List<Bound>? {
     one = upper.beside(up) else continue
     for lower in bounds {
       other = lower.beside(down) else continue
-      most = upper.most + lower.most
+      most = upper.most_on(grid) + lower.most_on(grid)
       if one == other.negated() {
         if most < 0 { return none }
       } else if one == other {
@@ -103,6 +108,25 @@ fn without(bounds: [Bound], variable: Char) -> List<Bound>? {
   }
 
   rest
+}
+
+// The most that the parts can add up to on the grid.
+fn Bound.most_on(self, grid: Grid) -> Int {
+  claim every point: Point {
+    if is_met(self, point) and is_on(grid, point) {
+      value_of(@one, point) + value_of(@other, point) <= result
+    }
+  }
+
+  if not (@one.is_settled_by(grid) and @other.is_settled_by(grid)) { return @most }
+  @most - (@most - @one.at(grid.base) - @other.at(grid.base)).floor_mod(grid.period)
+}
+
+fn Part.is_settled_by(self, grid: Grid) -> Bool {
+  match self {
+    :nothing => true
+    :plus(variable) | :minus(variable) => grid.pinned.has(variable)
+  }
 }
 
 // The bound's other part, if it has this one.
@@ -122,13 +146,13 @@ fn add(edit bounds: List<Bound>, bound: Bound) {
   if bound.most < bounds[at].most { bounds[at] = bound }
 }
 
-fn nearest_to_zero(bounds: [Bound], variable: Char, point: Point) -> Int {
-  var value = 0
+fn nearest_to_zero(bounds: [Bound], grid: Grid, variable: Char, point: Point) -> Int {
+  var value = grid.smallest(variable)
   for bound in bounds {
     if bound.beside(:plus(variable)) is some(other) {
-      value = min(value, bound.most - other.at(point))
+      value = min(value, bound.most_on(grid) - other.at(point))
     } else if bound.beside(:minus(variable)) is some(other) {
-      value = max(value, other.at(point) - bound.most)
+      value = max(value, other.at(point) - bound.most_on(grid))
     }
   }
 

@@ -1,16 +1,20 @@
 // Finds integers for facts that tie variables together, or shows that there are none.
 //
 // It starts with just the facts' bounds. If the point that meets those is ruled out by a ≠, it
-// looks on each side of that value.
+// looks on each side of that value. If it has a wrong remainder, it tries each remainder that one
+// of the variables can have.
 import ./bounds { Bound, are_met }
 import ./conditions { Fact, Point, Term, all_hold }
+import ./grids { Grid, is_on }
 import ./search { TooHard }
 
-// A search always goes on to the end if it has no more variables than this.
-const always_solved = 5
+// These searches always go on to the end. The period is 1 if there are no remainders.
+fn is_always_solved(variable_count: Int, period: Int) -> Bool {
+  if period == 1 { variable_count <= 5 } else { variable_count <= 3 and period <= 12 }
+}
 
 // Any other is given up after this many tries.
-const max_tries = 2000
+const max_tries = 3000
 
 data Puzzle { facts: [Fact], variables: List<Char>, start: Point }
 
@@ -24,11 +28,10 @@ pub fn solve(facts: [Fact], variable: Char, start: Point) -> Point? {
 
   variables = tied_to(facts, variable)
   tied = facts.filter(fact => variables.has(fact.term.first()))
-  var tries_left: Int? = if variables.size <= always_solved { none } else { max_tries }
-  Puzzle { facts, variables, start: copy start }.explore(
-    tied.flat_map(bounds.set_by),
-    edit tries_left,
-  )
+  period = search.period_of(tied.map(fact => fact.rule))
+  var tries_left: Int? = if is_always_solved(variables.size, period) { none } else { max_tries }
+  puzzle = Puzzle { facts, variables, start: copy start }
+  puzzle.explore(tied.flat_map(bounds.set_by), Grid { period }, edit tries_left)
 }
 
 // The variable, and all that a chain of relations leads to from it.
@@ -53,27 +56,41 @@ fn spend(edit tries_left: Int?) {
   tries_left = left - 1
 }
 
-// Looks only among the points that meet these bounds.
-fn Puzzle.explore(self, limits: [Bound], edit tries_left: Int?) -> Point? {
+// Looks only among the points of the grid that meet these bounds.
+fn Puzzle.explore(self, limits: [Bound], grid: Grid, edit tries_left: Int?) -> Point? {
   claim if succeeds and result is some(point) { all_hold(@facts, point) }
-  claim if succeeds and result is none {
-    every point: Point { not (all_hold(@facts, point) and are_met(limits, point)) }
-  }
+  claim if succeeds and result is none { has_none(@facts, limits, grid) }
 
   spend(edit tries_left)
-  var point = copy @start
-  if not bounds.solve(limits, @variables, edit point) { return none }
+  if @facts.any(fact => grid.rules_out(fact)) { return none }
+  var found = copy @start
+  order = copy grid.pinned + @variables.filter(variable => not grid.pinned.has(variable))
+  if not bounds.solve(limits, grid, order, edit found) { return none }
 
   // The latest fact is the likeliest to leave no solution, and finding that first saves work.
-  broken = @facts.last_where(fact => not fact.holds(point)) else return point
-  match broken.rule {
-    :compare(:unequal, hole) => {
-      (nearer, further) = sides_of(@facts, broken.term, hole)
-      if @explore(limits + [nearer], edit tries_left) is some(found) { return found }
-      @explore(limits + [further], edit tries_left)
-    }
-    :compare(_, _) => panic("the point meets every bound")
-    else => fail TooHard {}
+  broken = @facts.last_where(fact => not fact.holds(found)) else return found
+  if broken.rule is :compare(:unequal, hole) {
+    (nearer, further) = sides_of(@facts, broken.term, hole)
+    if @explore(limits + [nearer], grid, edit tries_left) is some(point) { return point }
+    return @explore(limits + [further], grid, edit tries_left)
+  }
+
+  variable = conditions.variables_of([copy broken]).first_where(it => not grid.pinned.has(it))
+    else panic("the point meets every bound, and has the grid's remainders")
+  (from, way) = (found.at(variable), if found.at(variable) < 0 { -1 } else { 1 })
+  var finer = copy grid
+  finer.pinned.push(variable)
+  for step in 0..grid.period {
+    finer.base.values[variable] = from + way * step
+    if @explore(limits, finer, edit tries_left) is some(point) { return point }
+  }
+
+  none
+}
+
+spec fn has_none(facts: [Fact], limits: [Bound], grid: Grid) -> Bool {
+  every point: Point {
+    not (all_hold(facts, point) and are_met(limits, point) and is_on(grid, point))
   }
 }
 

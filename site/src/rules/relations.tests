@@ -25,6 +25,27 @@ test "it knows that there's nothing between neighboring integers" {
   expect example("a < b < c < d < e < a + 5") == "a = 0, b = 1, c = 2, d = 3, e = 4"
 }
 
+test "remainders and comparisons are weighed together" {
+  expect example("a even and b even and a < b < a + 2") == "none"
+  expect example("a odd and b odd and a + b odd") == "none"
+  expect example("a + b odd and b + c odd and a + c odd") == "none"
+  expect example("a = b and 4 | a + b + 2 and a < 0") == "a = −1, b = −1"
+  expect example("a ≡ b (mod 4) and b ≡ c (mod 3) and a < b < c < a + 7") == "none"
+  expect example("999999999 < a and a ≡ b (mod 4) and b ≡ c (mod 3) and a < b < c < a + 8")
+    == "a = 1000000009, b = 1000000013, c = 1000000016"
+}
+
+test "larger divisors are tried for a while, and then given up on" {
+  expect example("a ≡ b + 7 (mod 1000) and b ≡ 499 (mod 1000)") == "a = −494, b = 499"
+  expect example("a ≡ b (mod 50) and a + b odd") == "none"
+  expect example("a ≡ b (mod 100) and a + b odd") fails TooHard {}
+}
+
+test "a variable that's tied to no other is no burden on those that are" {
+  expect example("n mod 997 = 5 and a < b and a + b odd and c > d")
+    == "a = 0, b = 1, c = 0, d = −1, n = 5"
+}
+
 // These variables are all different, and each is one of so many values.
 fn pigeons(letters: Str, holes: Int) -> Text {
   all = letters.chars.list()
@@ -87,4 +108,34 @@ test "with five variables, it agrees with trying every point of a box" (
   letters = "abcde".chars.list()
   wanted = picks.map(((pick, comparison, by)) => (pick.term(letters), Rule.compare(comparison, by)))
   expect_to_agree(letters, 2, if is_far { -499_999_990 } else { 0 }, wanted)
+}
+
+table Modulus | divisor: conditions.Divisor {
+  two         | 2
+  three       | 3
+  four        | 4
+  six         | 6
+  twelve      | 12
+}
+
+type Saying = bound(Comparison, Small) | remainder(Modulus, u8, Bool)
+
+test "with three variables and remainders, it agrees with trying every point of a box" (
+  picks: List<(Pick, Saying)>,
+  is_far: Bool,
+) {
+  letters = "abc".chars.list()
+  wanted = picks.map(((pick, saying)) => {
+    rule: Rule = match saying {
+      :bound(comparison, by) => :compare(comparison, by)
+      :remainder(modulus, seed, is_wanted) => {
+        leaving = conditions.leaves(modulus.divisor, [Int(seed) % modulus.divisor])
+        if is_wanted { leaving } else { leaving.opposite() }
+      }
+    }
+
+    (pick.term(letters), rule)
+  })
+
+  expect_to_agree(letters, 7, if is_far { 499_999_990 } else { 0 }, wanted)
 }

@@ -8,7 +8,8 @@ import ./parser { parse }
 pub type Near = Int where -2 <= it <= 2
 pub type Few = Int where 2 <= it <= 4
 pub type RuleSketch = bound(Comparison, Near) | remainder(Few, u8, Bool)
-pub data FactSketch { is_b: Bool, rule: RuleSketch }
+pub data FactSketch { is_b: Bool, tie: Tie?, rule: RuleSketch }
+pub type Tie = plus | minus
 
 pub type Sketch =
   | one(FactSketch)
@@ -23,7 +24,12 @@ fn FactSketch.fact(self) -> Fact {
     :remainder(divisor, seed, false) => leaves(divisor, [Int(seed) % divisor]).opposite()
   }
 
-  Fact { term: :alone(if @is_b { 'b' } else { 'a' }), rule }
+  (one, other) = if @is_b { ('b', 'a') } else { ('a', 'b') }
+  match @tie {
+    none => Fact { term: :alone(one), rule }
+    some(:plus) => Fact { term: :sum(one, other), rule }
+    some(:minus) => Fact { term: :difference(one, other), rule }
+  }
 }
 
 pub fn Sketch.condition(self) -> Condition {
@@ -36,10 +42,14 @@ pub fn Sketch.condition(self) -> Condition {
 }
 
 // The remainders repeat every 12, so these points show all that sketched conditions can tell apart.
+// They go that far from each axis and each diagonal, beyond the constants.
 pub fn points() -> List<Point> {
   var all = List<Point>()
-  for a in -14..=14 {
-    for b in -14..=14 { all.push(Point {}.moved('a', a).moved('b', b)) }
+  for a in -28..=28 {
+    for b in -28..=28 {
+      if min(a.abs(), b.abs()) > 14 or (a.abs() - b.abs()).abs() > 14 { continue }
+      all.push(Point {}.moved('a', a).moved('b', b))
+    }
   }
 
   all
