@@ -25,6 +25,34 @@ test "a draft is worded as a person would word it" {
   expect draft("always", ["n odd", "n even"]) == "none"
 }
 
+test "so is one that relates variables" {
+  for (assumption, branches, wanted) in [
+    ("always", "a < b; a > b", "a = b"),
+    ("always", "b > a; b + 1 <= a", "a = b"),
+    ("always", "a = b", "a ≠ b"),
+    ("always", "a = b; a > b", "a < b"),
+    ("always", "a >= b + 1", "a ≤ b"),
+    ("always", "a + b <= -1", "a + b ≥ 0"),
+    ("always", "b <= a + 2", "b > a + 2"),
+    ("always", "b <= a; b >= a + 9", "a < b < a + 9"),
+    ("always", "a - b = 0, 1, 2", "a < b or a > b + 2"),
+    ("always", "a + b even", "a + b is odd"),
+    ("always", "a ≡ b (mod 3); a ≡ b + 1 (mod 3)", "a ≡ b + 2 (mod 3)"),
+    ("always", "a > b; b > c; c > a", "a = c = b"),
+    ("always", "c <= 0; c >= a; a >= b", "0 < c < a < b"),
+    ("always", "a <= b and a <= c; b < a and b < c; c < a and c < b", "a > b = c"),
+    ("always", "a < b and c > 0; a > b; a = b and c > 0", "c ≤ 0 and a ≤ b"),
+    ("always", "a > b and c > 0; a = b; a < b and c > 0", "c ≤ 0 and a ≠ b"),
+    ("always", "a + b > 0; a + b < 0; a != b", "a = 0 and b = 0"),
+    ("a <= b", "a < b", "a = b"),
+    ("a <= b <= c", "a < c", "a = c"),
+    ("a odd and b odd", "a ≡ b (mod 4); a + b odd", "a ≢ b (mod 4)"),
+    ("1000000 <= a < b", "a > 1000000; b > a + 1", "b = 1000001"),
+  ] {
+    expect (branches, draft(assumption, branches.split(';').list())) == (branches, wanted)
+  }
+}
+
 test "a draft uses what's inherited, but doesn't repeat it" {
   expect draft("n odd", ["n mod 4 = 1"]) == "n ≡ 3 (mod 4)"
   expect draft("3 ∤ n", ["n even"]) == "n is odd"

@@ -108,6 +108,11 @@ fn falling(it: Fact) -> Link? {
   }
 }
 
+// Whether the two facts are written as a chain, when one follows the other.
+pub fn leads_to(one: Fact, next: Fact) -> Bool {
+  rising(one) is some(lower) and rising(next) is some(upper) and lower.leads_to(upper)
+}
+
 // The links of the chain that the facts begin with.
 fn chain(facts: [Fact], link_for: fn(Fact) -> Link?) -> List<Link> {
   var links = List<Link>()

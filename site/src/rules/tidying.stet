@@ -1,6 +1,8 @@
 // Rewrites a clause the way that a person would put it. Nothing here is trusted, since wording.stet
 // checks whatever it proposes.
-import ./conditions { Clause, Constant, Divisor, Fact, Rule, Term, leaves }
+import ./conditions { Clause, Comparison, Constant, Divisor, Fact, Rule, Term, leaves }
+import ./notation
+import ./regions
 import ./search
 
 const most_listed_values = 3
@@ -13,8 +15,9 @@ const most_clauses = 9
 pub fn tidy(clause: Clause, may_spread: Bool) -> List<Clause> {
   most = if may_spread { most_clauses } else { 1 }
   var clauses: List<Clause> = [[]]
-  for term in terms_of(clause) {
-    rules = conditions.rules_about(clause, term)
+  facts = with_equations(clause)
+  for term in terms_of(facts) {
+    rules = conditions.rules_about(facts, term)
     choices = tidy_rules(rules, min(most_listed_values, most / clauses.size))
     clauses = clauses.flat_map(start => {
       choices.map(choice => start + choice.map(rule => Fact { term, rule }))
@@ -22,6 +25,35 @@ pub fn tidy(clause: Clause, may_spread: Bool) -> List<Clause> {
   }
 
   clauses
+}
+
+// A bound that other relations hold to its limit is an equation, so a ≤ b ≤ c ≤ a is a = b = c.
+// If that leaves both its variables with just one value, those are given in its place.
+fn with_equations(clause: Clause) -> Clause {
+  if not clause.any(fact => fact.term.is_relation()) { return clause }
+  region = regions.everything().within_clause(clause)
+  example = region.example() else return clause
+  clause.flat_map(fact => {
+    if fact.term.is_relation()
+        and example.as_clause(conditions.variables_of([copy fact])) is some(values)
+        and values.all(value => not region.meets([value.opposite()])) {
+      return values
+    }
+
+    limit = limit_of(fact.rule) else return [fact]
+    equation = Fact { term: fact.term, rule: :compare(:equal, limit) }
+    [if region.meets([equation.opposite()]) { fact } else { equation }]
+  })
+}
+
+// The last value that a bound lets through.
+fn limit_of(rule: Rule) -> Constant? {
+  match rule {
+    :compare(:at_most | :at_least, limit) => limit
+    :compare(:less, constant) => Constant.of(constant - 1)
+    :compare(:greater, constant) => Constant.of(constant + 1)
+    else => none
+  }
 }
 
 // Single variables come first, and then differences and sums, in alphabetical order.
@@ -166,11 +198,101 @@ fn shortest_repeat(pattern: [Bool]) -> Int {
   pattern.size
 }
 
-// Puts each variable's lower bound just before its upper one, so that they read as a range.
+// Makes one clause of any two that differ only as a < b and a = b do.
+pub fn joined(clauses: [Clause]) -> List<Clause> {
+  var kept = List<Clause>()
+  for clause in clauses {
+    plain = clause.map(without_needless_constant)
+    if edit kept.first_where(known => either(known, plain) is not none) is some(known) {
+      known = either(known, plain) else panic("these were found to join")
+    } else {
+      kept.push(plain)
+    }
+  }
+
+  kept
+}
+
+fn either(one: Clause, other: Clause) -> Clause? {
+  if one.size != other.size or not one.any(fact => fact.term.is_relation()) { return none }
+  [first] = one.filter(fact => not other.has(fact)) else return none
+  [second] = other.filter(fact => not one.has(fact)) else return none
+  (:compare(this, constant), :compare(that, same)) = (first.rule, second.rule) else return none
+  if first.term != second.term or not first.term.is_relation() or constant != same { return none }
+  both = Fact { term: first.term, rule: :compare(try either_of(this, that), constant) }
+  one.map(fact => if fact == first { both } else { fact })
+}
+
+fn either_of(one: Comparison, other: Comparison) -> Comparison? {
+  match (one, other) {
+    (:less, :equal) | (:equal, :less) => Comparison.at_most
+    (:greater, :equal) | (:equal, :greater) => Comparison.at_least
+    (:less, :greater) | (:greater, :less) => Comparison.unequal
+    else => none
+  }
+}
+
+// Puts each term's lower bound just before its upper one, so that they read as a range, and has
+// relations follow one another where they make a chain.
 pub fn in_reading_order(clause: Clause) -> Clause {
-  clause.sorted_by(
-    fact => (place_of(fact.term), not is_lower_bound(fact.rule), not is_upper_bound(fact.rule))
-  )
+  sorted = clause
+    .map(fact => if has_only_minus_signs(clause, fact.term) { fact.swapped() } else { fact })
+    .sorted_by(
+      fact => (place_of(fact.term), not is_lower_bound(fact.rule), not is_upper_bound(fact.rule))
+    )
+  if clause.any(fact => fact.term.is_relation()) { chained(sorted) } else { sorted }
+}
+
+// Turns a < b + 1 into a ≤ b, and a + b ≥ 1 into a + b > 0.
+fn without_needless_constant(fact: Fact) -> Fact {
+  if not fact.term.is_relation() { return fact }
+  comparison: Comparison = match fact.rule {
+    :compare(:less, 1) => :at_most
+    :compare(:at_most, -1) => :less
+    :compare(:at_least, 1) => :greater
+    :compare(:greater, -1) => :at_least
+    else => return fact
+  }
+
+  Fact { term: fact.term, rule: :compare(comparison, 0) }
+}
+
+// Such a difference reads better the other way round, as b > a + 2 does than a < b − 2.
+fn has_only_minus_signs(clause: Clause, term: Term) -> Bool {
+  if term is not :difference(_, _) { return false }
+  rules = conditions.rules_about(clause, term)
+  rules.any(rule => rule is :compare(_, constant) and constant < 0)
+    and not rules.any(rule => rule is :compare(_, constant) and constant > 0)
+}
+
+fn chained(take facts: Clause) -> Clause {
+  var ordered = List<Fact>()
+  while not facts.is_empty() {
+    at = facts.find_where(fact => ways_to_put(fact).any(it => continues(ordered, it)))
+      else facts.find_where(fact => not facts.any(other => notation.leads_to(other, fact)))
+      else 0
+    ways = ways_to_put(facts.remove(at))
+    ordered.push(
+      ways.first_where(it => continues(ordered, it))
+        else ways.first_where(it => facts.any(other => notation.leads_to(it, other)))
+        else ways[0]
+    )
+  }
+
+  ordered
+}
+
+fn continues(facts: Clause, next: Fact) -> Bool {
+  facts.last() is some(last) and notation.leads_to(last, next)
+}
+
+// In a chain, a = b can go either way round.
+fn ways_to_put(fact: Fact) -> List<Fact> {
+  if fact.term is :difference(_, _) and fact.rule == :compare(:equal, 0) {
+    [fact, fact.swapped()]
+  } else {
+    [fact]
+  }
 }
 
 // Roughly how much there is to read. The weights make "n ≢ 0 (mod 3)" lighter than

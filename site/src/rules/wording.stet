@@ -1,5 +1,5 @@
 // Finds a short condition that picks out part of a region.
-import ./conditions { Clause, Condition, Point }
+import ./conditions { Clause, Condition, Point, Term }
 import ./regions { Region }
 import ./search { TooHard }
 import ./tidying
@@ -50,15 +50,16 @@ fn propose(target: Region, context: Region, most: Size, may_spread: Bool) -> Con
     if not is_covered(clause, clauses, context) { clauses.insert(at, clause) }
   }
 
-  var ordered = clauses.map(clause => tidying.in_reading_order(clause)).map(it => (place(it), it))
+  var ordered = tidying.joined(clauses).map(tidying.in_reading_order).map(it => (place(it), it))
   ordered.sort_by(it => it.0)
   Condition { clauses: ordered.map(it => it.1) }
 }
 
-// Clauses are read in the order of their variables, and then along the number line.
-fn place(clause: Clause) -> (Char, Int) {
-  variable = clause.first()?.term.first() else ' '
-  (variable, regions.everything().within_clause(clause).example()?.at(variable) else 0)
+// Clauses are read in the order of their first terms, and then along the number line.
+fn place(clause: Clause) -> ((Bool, Char, Char, Bool), i128) {
+  term = clause.first()?.term else Term.alone(' ')
+  example = regions.everything().within_clause(clause).example() else Point {}
+  (tidying.place_of(term), term.at(example))
 }
 
 fn is_covered(clause: Clause, others: List<Clause>, context: Region) -> Bool {
