@@ -1,10 +1,10 @@
 // Rebuilds the cases below a parent so that one variable is split first. Nothing here is trusted,
 // since reorder.stet checks the result.
 //
-// The variable's values are sorted into classes that no condition tells apart. Each class becomes a
-// case, and gets a copy of the old outline with all that the class decides taken out.
+// The variable's values are sorted into classes that no fact about it alone tells apart. Each class
+// becomes a case, and gets a copy of the old outline with all that the class decides taken out.
 import ./cases { Case }
-import ./conditions { Condition, Fact }
+import ./conditions { Clause, Condition, Fact }
 import ./notation
 import ./regions { Region }
 import ./search { TooHard }
@@ -17,12 +17,16 @@ data Group { values: Region, outline: Case }
 
 // `allowed` is the region that the parent admits. The new cases' ids aren't unique.
 pub fn regroup(parent: Case, allowed: Region, variable: Char) -> Case {
-  line = values_in(allowed, variable)
+  var line = values_in(allowed, variable)
   stem = Case { condition: conditions.always(), cases: parent.cases }
   var groups = List<Group>()
   for values in classes(line, parent.facts_below().filter(fact => fact.term == :alone(variable))) {
     value = values.example()?.at(variable) else continue
-    outline = restricted(stem, allowed.within(values.condition()), variable, value) else continue
+    reached = allowed.within(values.condition())
+
+    // A relation may rule a class out, and then the others' wording needn't.
+    if reached.is_empty() { line = line.outside(values.condition()) }
+    outline = restricted(stem, reached, variable, value) else continue
     if edit groups.first_where(group => group.outline == outline) is some(group) {
       group.values.add_all(values)
     } else {
@@ -38,7 +42,7 @@ pub fn regroup(parent: Case, allowed: Region, variable: Char) -> Case {
   Case { ..parent, reasoning: with_leftovers(parent, cases), cases }
 }
 
-// The values that the variable takes anywhere in the region.
+// The values that the region's facts about this variable alone leave it.
 fn values_in(region: Region, variable: Char) -> Region {
   clauses = region.blocks.map(block => block.facts.filter(fact => fact.term == :alone(variable)))
   regions.everything().within(Condition { clauses })
@@ -64,7 +68,17 @@ fn restricted(case: Case, inherited: Region, variable: Char, value: Int) -> Case
   allowed = inherited.within(case.condition)
   if allowed.is_empty() { return none }
   rest = substituted(case.condition, variable, value)
-  condition = if rest.is_always() { case.condition } else { rest }
+  untied = without_settled_ties(rest, inherited, variable)
+
+  // A case that stays has to say something, even if that's nothing new.
+  condition = if rest.is_always() {
+    case.condition
+  } else if untied.is_always() {
+    rest
+  } else {
+    untied
+  }
+
   if case.cases.is_empty() { return Case { ..case, condition } }
 
   cases = case.cases.filter_map(child => restricted(child, allowed, variable, value))
@@ -82,6 +96,20 @@ fn substituted(condition: Condition, variable: Char, value: Int) -> Condition {
   clauses = condition.clauses
     .filter(clause => clause.all(fact => fact.term != :alone(variable) or fact.rule.holds(value)))
     .map(clause => clause.filter(fact => fact.term != :alone(variable)))
+  Condition { clauses }
+}
+
+// Leaves out each fact that ties the variable to another but says nothing new in this region, and
+// each alternative that has such a tie and is impossible.
+fn without_settled_ties(condition: Condition, inherited: Region, variable: Char) -> Condition {
+  var clauses = List<Clause>()
+  for clause in condition.clauses {
+    if clause.any(fact => fact.term.ties(variable)) and not inherited.meets(clause) { continue }
+    clauses.push(
+      clause.filter(fact => not fact.term.ties(variable) or inherited.meets([fact.opposite()]))
+    )
+  }
+
   Condition { clauses }
 }
 

@@ -9,12 +9,13 @@ import ./reports { admits }
 import ./routes { Route, follows }
 import ./splits
 
-// The variables that could be brought to the front.
+// The variables that could be brought to the front. Each has a fact of its own to split on.
 pub fn choices(parent: Case) -> List<Char> {
-  below = conditions.variables_of(parent.facts_below())
+  facts = parent.facts_below()
+  below = conditions.variables_of(facts)
   if below.size < 2 { return [] }
   first = conditions.variables_of(parent.cases.flat_map(case => case.condition.facts()))
-  below.filter(variable => first != [variable])
+  below.filter(variable => first != [variable] and facts.any(it => it.term == :alone(variable)))
 }
 
 // All that a reordering may do to some integers. They reach a marked case, or an unmarked one, just

@@ -59,6 +59,53 @@ test "a variable that's already first isn't offered" {
   expect choices(outline("b > 0\n  a > 0\n    a odd")) == []
 }
 
+test "nor is a variable that has no facts of its own" {
+  expect choices(outline("a > 0\n  a < b\n  a >= b")) == []
+  expect choices(outline("a > 0\n  a < b\n    b odd\n  a >= b")) == ['b']
+}
+
+test "a tie stays below, and goes only where it's impossible or says nothing new" {
+  before = """
+    a >= 0
+      a < b or c = 0: One.
+      a >= b and c != 0
+        b > 0: Two.
+        b <= 0: Three.
+    """
+
+  expect reordered(before, 'b') == """
+    a ≥ 0
+      b > 0
+        a < b or c = 0: One.
+        a ≥ b and c ≠ 0: Two.
+      b ≤ 0
+        c = 0: One.
+        c ≠ 0: Three.
+    """
+}
+
+test "a tie that says nothing new stays if it's all that a case has left" {
+  expect reordered("a > 0\n  a > b and b < 0: One.\n  a odd: Two.", 'b') == """
+    a > 0
+      b < 0
+        a > b: One.
+        a is odd: Two.
+      b ≥ 0
+        a is odd: Two.
+    """
+}
+
+test "values that a relation rules out get no case, and no mention" {
+  before = "0 < a < b\n  a odd\n    b < 0\n    0 <= b <= 5: Low.\n    b > 5: High."
+  expect reordered(before, 'b') == """
+    0 < a < b
+      b ≤ 5
+        a is odd: Low.
+      b > 5
+        a is odd: High.
+    """
+}
+
 test "a case that ignores the variable is copied, and a gap stays a gap" {
   expect reordered("always\n  a = 0: Zero. ✓\n  a != 0\n    b > 0: Up. ✓", 'b') == """
     always
