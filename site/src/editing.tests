@@ -58,6 +58,20 @@ test "a ready-made split shows which of its cases can't happen" {
   expect not tab.is_visible("Mark case 1.1.1 proved") and tab.is_visible("Mark case 1.1.2 proved")
 }
 
+test "with two or three variables, a ready-made split compares each pair" {
+  tab = open_tab("/")
+  tab.click("Split case 1.2")
+  expect tab.texts(css(".usual button")).last() == "a with b"
+  tab.click("Compare a with b")
+  expect conditions(tab)[2..6] == ["b < 0", "a < b", "a = b", "a > b"]
+  expect tab.count(css(".impossible")) == 2 and tab.is_visible("Mark case 1.2.3 proved")
+
+  tab.click("Add an assumption")
+  enter(tab, "Assumption", "c > a")
+  tab.click("Split case 1.1")
+  expect tab.texts(css(".usual button"))[18..] == ["a with b", "a with c", "b with c"]
+}
+
 test "widening a case takes its mark away, and says so" {
   tab = open_tab("/")
   tab.click("b > 0")

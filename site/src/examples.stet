@@ -8,6 +8,7 @@ pub table Example | title: Str                   | lesson: Str {
   squares         | "Squares and threes"         | "A first proof by remainders"
   twenty_four     | "Why 24 divides n² − 1"      | "An impossible case, and a missing one"
   sierpinski      | "Sierpiński’s number, 78557" | "Overlapping cases that almost cover"
+  max_and_min     | "The larger and the smaller" | "Comparing two variables, and a forgotten tie"
   two_squares     | "Sums of two squares"        | "A finished proof to reorder"
 }
 
@@ -17,6 +18,7 @@ pub fn Example.proof(self) -> Proof {
     :squares => squares()
     :twenty_four => twenty_four()
     :sierpinski => sierpinski()
+    :max_and_min => max_and_min()
     :two_squares => two_squares()
   }
 }
@@ -71,6 +73,16 @@ fn sierpinski() -> Proof {
       proved("n mod 12 = 11", "13 divides 2¹² − 1 and 78557 · 2¹¹ + 1, so it divides N."),
       proved("n mod 18 = 15", "19 divides 2¹⁸ − 1 and 78557 · 2¹⁵ + 1, so it divides N."),
       proved("n mod 36 = 27", "37 divides 2³⁶ − 1 and 78557 · 2²⁷ + 1, so it divides N."),
+    ]),
+  )
+}
+
+fn max_and_min() -> Proof {
+  theorem(
+    "For all integers a and b, max(a, b) + min(a, b) = a + b.",
+    split("always", "We go by which of a and b is larger.", [
+      proved("a < b", "Then max(a, b) = b and min(a, b) = a, which add up to a + b."),
+      proved("a > b", "Then max(a, b) = a and min(a, b) = b, which add up to a + b."),
     ]),
   )
 }

@@ -37,6 +37,9 @@ test "each example shows what it's there to show" {
   open_from_menu(tab, "Sierpiński’s number, 78557")
   expect missed(tab) == ["n = 3", "n = 39", "n = 75"]
   expect tab.texts(css(".draft b")) == ["n ≡ 3 (mod 36)"]
+  open_from_menu(tab, "The larger and the smaller")
+  expect tab.value("Theorem").contains("max(a, b) + min(a, b) = a + b")
+  expect tab.texts(css(".draft b")) == ["a = b"]
   open_from_menu(tab, "Sums of two squares")
   tab.click("Consider b first in the proof")
   expect verdict(tab) == ["Yes, all covered."]

@@ -12,3 +12,9 @@ test "each ready-made split is the one that its label names" {
     expect written("mod {divisor}") == List.filled_by(divisor, it => "k ≡ {it} (mod {divisor})")
   }
 }
+
+test "each pair of two or three variables can be compared" {
+  expect comparing('x', 'y').map(it => notation.condition(it)) == ["x < y", "x = y", "x > y"]
+  expect pairs(['a', 'b', 'n']) == [('a', 'b'), ('a', 'n'), ('b', 'n')]
+  expect pairs(['a']).is_empty() and pairs(['a', 'b', 'c', 'd']).is_empty()
+}

@@ -42,6 +42,22 @@ pub view Composer(parent: Report, on.text: Text, on.close) {
           }
         </p>
       }
+      pairs = usual_splits.pairs(desk.variables)
+      if not pairs.is_empty() {
+        <p class="usual">
+          <span>"Or compare"</span>
+          for (one, other) in pairs key (one, other) {
+            <button
+              type="button"
+              class="small"
+              aria-label="Compare {one} with {other}"
+              on.click={add(usual_splits.comparing(one, other))}
+            >
+              <Math text="{one} with {other}"/>
+            </button>
+          }
+        </p>
+      }
     }
   </ConditionForm>
 }

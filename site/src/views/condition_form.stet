@@ -65,7 +65,7 @@ pub view ConditionForm(
     <p class="reading" class.refused={@was_refused} aria-live="polite">
       match @reading {
         :blank if may_be_blank => "Try n >= 1 or n is odd. Leave it blank to assume nothing."
-        :blank => "Type a condition, such as n < 0, n is odd, n mod 3 = 1, or a > 0 and 3 | b."
+        :blank => "Type a condition, such as n < 0, a < b, n is odd, n mod 3 = 1, or a > 0 and 3 | b."
         :understood(condition) => <Understood condition={condition}/>
         :mistaken(advice) => "{advice}"
       }

@@ -5,6 +5,8 @@ import widgets/dialog
 const spellings: List<(Text, List<Text>)> = [
   ("Comparisons", ["n < 0", "n >= 2", "n != 1", "0 < n <= 9", "n = 1, 2, 3", "n is positive"]),
   ("Remainders", ["n is odd", "n mod 3 = 1", "n = 1, 5 (mod 6)", "3 | n", "n mod 4 != 0"]),
+  ("Two variables", ["a < b", "a >= b + 2", "a - b = 1", "a + b >= 0", "0 < a <= b <= c"]),
+  ("Their remainders", ["a + b is even", "3 | a - b", "(a + b) mod 4 = 1", "a = b (mod 3)"]),
   ("Together", ["a > 0 and b is even", "a = 0 or b = 0", "(a < 0 or b < 0) and c is odd"]),
 ]
 
@@ -38,7 +40,7 @@ pub view Help() {
       </ol>
       <h3>"Typing a condition"</h3>
       <p>
-        "Any single letter is an integer variable. A remainder is never negative, so −1 mod 3 is 2."
+        "Any single letter is an integer variable. A comparison or a remainder can have two, added or subtracted, but not multiplied. A remainder is never negative, so −1 mod 3 is 2."
       </p>
       <dl>
         for (kind, samples) in spellings key kind {
