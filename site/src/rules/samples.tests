@@ -137,3 +137,14 @@ pub fn positive_pairs(count: Int) -> Case {
   lines = List.filled_by(count, at => "\n  {letters[2 * at]} > 0 and {letters[2 * at + 1]} > 0")
   outline("always{lines.join("")}")
 }
+
+// A marked case for each order that the letters can be in, such as a ≤ c ≤ b.
+pub fn orderings(letters: Str, symbol: Str) -> Case {
+  var orders: List<List<Text>> = [[]]
+  all = letters.chars.list().map(letter => "{letter}")
+  for _ in all {
+    orders = orders.flat_map(start => all.filter(it => not start.has(it)).map(it => start + [it]))
+  }
+
+  outline("always" + orders.map(order => "\n  {order.join(" {symbol} ")} ✓").join(""))
+}

@@ -1,0 +1,146 @@
+// Proofs that relate variables, from the typing to the verdict.
+import test_tabs { BrowserTab, css, open_tab }
+import ./reading { conditions, enter, missed, notices, open_outline, verdict }
+import ./rules/samples { outline }
+
+with test_tabs
+
+fn drafts(tab: BrowserTab) -> List<Text> { tab.texts(css(".draft b")) }
+
+// The values in each of the missed examples.
+fn missed_values(tab: BrowserTab) -> List<List<Int>> {
+  missed(tab).map(text => {
+    text.replace("−", "-").split(',').list().filter_map(part => part.cut('=').1?.trim().to_int())
+  })
+}
+
+test "less and greater miss the diagonal, and the finished proof is saved, shared and copied" {
+  tab = open_tab("/")
+  tab.click("New proof")
+  for condition in ["a < b", "a > b"] { enter(tab, "New case", condition) }
+  for number in [1, 2] { tab.click("Mark case {number} proved") }
+  expect verdict(tab).first() == "Not yet." and drafts(tab) == ["a = b"]
+  expect missed(tab) == ["a = 0, b = 0", "a = 1, b = 1", "a = −1, b = −1"]
+  expect tab.texts(css(".squares .square")) == List<Text>.filled_by(169, at => {
+    (a, b) = (Int(at) % 13 - 6, 6 - Int(at) / 13)
+    if a < b { "1" } else if a > b { "2" } else { "?" }
+  })
+
+  tab.click("Add the remaining case to the proof")
+  tab.click("Mark case 3 proved")
+  expect verdict(tab) == ["Yes, all covered."]
+  tab.reload()
+  tab.click("Share")
+  tab.click("Copy a link")
+  friend = open_tab(tab.copied() else panic("nothing was copied"), browser: "phone")
+  for it in [tab, friend] {
+    expect verdict(it) == ["Yes, all covered."] and conditions(it) == ["a < b", "a > b", "a = b"]
+  }
+
+  tab.click("Share")
+  tab.click("Copy as text")
+  expect (tab.copied() else "").contains(
+    "Case 1: a < b. [Marked proved]\nCase 2: a > b. [Marked proved]\nCase 3: a = b. [Marked proved]"
+  )
+}
+
+test "a tie for the smallest of three is found, and drafted in one chain" {
+  tab = open_outline(outline("always\n  a ≤ b and a ≤ c\n  b < a and b < c\n  c < a and c < b"))
+  expect missed_values(tab).size == 3 and missed_values(tab).all(it => it[1] == it[2] < it[0])
+  expect drafts(tab) == ["a > b = c"]
+}
+
+test "the orderings of four variables cover everything, unless they're strict" {
+  set_time_limit(30s)
+  tab = open_outline(samples.orderings("abcd", "≤"))
+  expect verdict(tab) == ["Yes, all covered."] and conditions(tab).size == 24
+  expect conditions(tab).first() == "a ≤ b ≤ c ≤ d" and conditions(tab).last() == "d ≤ c ≤ b ≤ a"
+
+  strict = open_outline(samples.orderings("abcd", "<"))
+  expect verdict(strict).first() == "Not yet." and missed_values(strict).size == 3
+  expect missed_values(strict).all(values => values.size == 4 and Set.of(values).size < 4)
+  expect drafts(strict) == ["a = b or a = c or a = d or b = c or b = d or c = d"]
+}
+
+test "nothing lies between neighboring integers" {
+  tab = open_outline(outline("""
+    always
+      a ≤ b
+      a ≥ b + 1
+      a < b < c < a + 2
+      a + b = 1 and a = b
+      a is even and b is even and a < b < a + 2
+    """))
+
+  expect missed(tab) == [] and tab.count(css(".overlap")) == 0
+  expect tab.texts(css(".impossible .math"))
+    == ["a < b < c < a + 2", "a + b = 1 and a = b", "a is even and b is even and a < b < a + 2"]
+}
+
+test "two odd numbers have a difference or a sum that 4 divides" {
+  tab = open_outline(outline("a is odd and b is odd\n  a ≡ b (mod 4)\n  a + b is odd"))
+  expect tab.texts(css(".case .standing")) == ["Impossible"]
+  expect tab.is_visible("Mark case 1 proved") and missed_values(tab).size == 3
+  expect missed_values(tab).all(it => it[0] % 2 != 0 and (it[0] + it[1]) % 4 == 0)
+  tab.click("Add a case to the proof")
+  enter(tab, "New case", "4 | a + b")
+  expect verdict(tab).first() == "Covered, but not finished." and tab.count(css(".overlap")) == 0
+}
+
+test "one missed pair is found, however far away it is" {
+  tab = open_outline(outline("1000000 ≤ a < b\n  a > 1000000\n  b > a + 1"))
+  expect verdict(tab).first() == "Not yet." and missed(tab) == ["a = 1000000, b = 1000001"]
+}
+
+fn recondition(tab: BrowserTab, condition: Str) {
+  tab.click(css("#condition-1"))
+  enter(tab, "Condition of case 1", condition)
+}
+
+test "a relation keeps its mark when it's reworded, and loses it when it's widened" {
+  tab = open_outline(outline("always\n  a < b ✓\n  a ≥ b ✓"))
+  recondition(tab, "a + 1 ≤ b")
+  expect conditions(tab).first() == "b ≥ a + 1" and notices(tab) == []
+  expect verdict(tab) == ["Yes, all covered."]
+
+  recondition(tab, "a ≤ b")
+  expect not tab.is_checked("Mark case 1 proved")
+  expect notices(tab) == ["1 case gained integers, and will need marking again."]
+  expect tab.texts(css(".overlap > span")) == ["Cases 1 and 2 both cover a = 0, b = 0"]
+  tab.click("Trim case 2 away from case 1")
+  expect conditions(tab) == ["a ≤ b", "a > b"] and tab.is_checked("Mark case 2 proved")
+}
+
+test "considering b first leaves its ties below, where they say something" {
+  tab = open_outline(outline("""
+    a ≥ 0
+      a < b: One. ✓
+      a ≥ b: Two.
+        b > 0: Three. ✓
+        b ≤ 0: Four.
+    """))
+
+  expect verdict(tab).first() == "Covered, but not finished."
+  tab.click("Consider b first in the proof")
+  expect conditions(tab) == ["b > 0", "a < b", "a ≥ b", "b ≤ 0"]
+  expect ["1.1", "1.2", "2"].map(it => tab.value("Reasoning for case {it}"))
+    == ["One.", "Two.\n\nThree.", "Two.\n\nFour."]
+  expect ["1.1", "1.2", "2"].map(it => tab.is_checked("Mark case {it} proved"))
+    == [true, true, false]
+  expect verdict(tab).first() == "Covered, but not finished." and tab.count(css(".reorder")) == 0
+}
+
+test "what the page can't relate is refused with advice, and changes nothing" {
+  tab = open_tab("/")
+  before = conditions(tab)
+  tab.click("Add a case to the proof")
+  for (text, advice) in [
+    ("2a < b", "Variables can’t be multiplied or divided. You can add or subtract two"),
+    ("ab > 0", "variables can’t be multiplied. You can add or subtract two"),
+    ("a + b < c", "at most two variables. You can add or subtract two"),
+    ("a < a + 1", "Use a only once"),
+  ] {
+    enter(tab, "New case", text)
+    expect tab.has_text(css(".refused"), advice) and conditions(tab) == before
+  }
+}
