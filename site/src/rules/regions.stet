@@ -311,7 +311,11 @@ fn Region.away_from(self, start: Point, variables: [Char]) -> Region {
   var rest = copy self
   for fact in start.as_clause(variables) else [] {
     moved = rest.within_clause([fact.opposite()]) catch TooHard {} { continue }
-    if not moved.is_empty() { rest = moved }
+
+    // Going on with just one block keeps this quick.
+    if moved.blocks.min_by(block => block.example.bulk()) is some(best) {
+      rest = Region { blocks: [best] }
+    }
   }
 
   rest

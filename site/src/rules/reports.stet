@@ -8,6 +8,7 @@ import ./splits { Overlap }
 import ./trials
 
 const examples_per_gap = 3
+const free_values = [0, 1, -1]
 
 pub table Status | label: Str {
   impossible     | "Impossible"     // No integers satisfy this case and those above it.
@@ -135,13 +136,17 @@ fn judge_split(
   variables: [Char],
 ) -> Verdict {
   branches = children.map(child => child.condition)
+  mentioned = conditions.variables_of(
+    assumptions.flat_map(it => it.facts()) + branches.flat_map(it => it.facts())
+  )
   gap = gap_in(allowed, branches)
-  missed = match gap {
-    some(region) => region.examples(variables, examples_per_gap)
-    none => trials.missed(assumptions, branches, variables, examples_per_gap)
+  found = match gap {
+    some(region) => region.examples(mentioned, examples_per_gap)
+    none => trials.missed(assumptions, branches, mentioned, examples_per_gap)
   }
 
-  if not missed.is_empty() {
+  if not found.is_empty() {
+    missed = spread(found, variables.filter(it => not mentioned.has(it)), assumptions, branches)
     return Verdict { status: :has_gap, missed, overlaps: overlaps_in(allowed, branches) }
   }
 
@@ -149,6 +154,30 @@ fn judge_split(
   overlaps = overlaps_in(allowed, branches) else return Verdict { status: :undecided }
   is_settled = children.all(child => child.status.is_settled())
   Verdict { status: if is_settled { :complete } else { :waiting }, overlaps }
+}
+
+// The split doesn't mention the `free` variables, so each example can give them another value.
+fn spread(
+  found: [Point],
+  free: [Char],
+  assumptions: [Condition],
+  branches: [Condition],
+) -> List<Point> {
+  require not found.is_empty()
+  claim not result.is_empty()
+  claim every point in result {
+    found.has(point) or trials.is_missed(assumptions, branches, point)
+  }
+
+  if free.is_empty() { return found.list() }
+  var points: List<Point> = [found[0]]
+  for at in 1..examples_per_gap {
+    var point = copy found[at % found.size]
+    for variable in free { point.values[variable] = free_values[at] }
+    if trials.is_missed(assumptions, branches, point) { points.push(point) }
+  }
+
+  points
 }
 
 fn gap_in(allowed: Region?, branches: [Condition]) -> Region? {

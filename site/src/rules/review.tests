@@ -19,16 +19,18 @@ test "positive and negative miss zero, however well they're proved" {
 
 test "missed integers vary over all the proof's variables, and not just those in the split" {
   report = review(outline("always\n  a odd\n    b > 0"))
-  expect missed(report, ['a', 'b']) == ["a = 0, b = 0", "a = 0, b = 1", "a = 2, b = 0"]
+  expect missed(report, ['a', 'b']) == ["a = 0, b = 0", "a = 2, b = 1", "a = −2, b = −1"]
 
   wide = review(outline("always\n  a != 0\n    b > 0 and c > 0 and d > 0 and e > 0"))
   expect conditions.unvaried("abcde".chars.list(), wide.missed) == ['a']
+  mentioned = review(outline("a > 0 and b > 0 and c > 0 and d > 0\n  e != 0"))
+  expect conditions.unvaried("abcde".chars.list(), mentioned.missed) == ['e']
 }
 
 test "other variables vary too in a gap that's found by trial, and don't shorten its reach" {
   hard = "n mod 997 = 400 and n mod 991 = 400"
   report = review(outline("always\n  n != 100 (mod 977)\n    m > 0\n  {hard}"))
-  expect missed(report, ['m', 'n']) == ["m = 0, n = 100", "m = 1, n = 100", "m = 2, n = 100"]
+  expect missed(report, ['m', 'n']) == ["m = 0, n = 100", "m = 1, n = 100", "m = −1, n = 100"]
 }
 
 test "a case inherits what's assumed above it" {

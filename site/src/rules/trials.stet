@@ -14,8 +14,7 @@ table reach(variable_count: Int) -> Int {
   else   => 1
 }
 
-// Up to `count` small points that the assumptions admit and the branches miss. They vary over
-// all the `variables`.
+// Up to `count` small points that the assumptions admit and the branches miss.
 pub fn missed(
   assumptions: [Condition],
   branches: [Condition],
@@ -26,22 +25,18 @@ pub fn missed(
     admits(assumptions, point) and not branches.any(it => it.holds(point))
   }
 
-  // Only the variables that are mentioned are tried, or the others would shorten their reach.
-  mentioned = conditions.variables_of(
-    assumptions.flat_map(it => it.facts()) + branches.flat_map(it => it.facts())
-  )
-  found = small_points(mentioned).filter(point => is_missed(assumptions, branches, point))
-  free = variables.filter(variable => not mentioned.has(variable))
-  shown = spread(smallest(found, mentioned, count), free, count)
-  shown.filter(point => is_missed(assumptions, branches, point))
+  found = small_points(variables).filter(point => is_missed(assumptions, branches, point))
+  smallest(found, variables, count)
 }
 
-fn is_missed(assumptions: [Condition], branches: [Condition], point: Point) -> Bool {
+pub fn is_missed(assumptions: [Condition], branches: [Condition], point: Point) -> Bool {
   assumptions.all(it => it.holds(point)) and not branches.any(it => it.holds(point))
 }
 
 // The last one is the smallest that varies what the others haven't.
 fn smallest(take points: List<Point>, variables: [Char], count: Size) -> List<Point> {
+  claim every point in result { (old points).has(point) }
+
   points.sort_by(point => point.bulk())
   if not 1 < count < points.size { return points[..min(count, points.size)].list() }
   (first, rest) = (points[..count - 1], points[count - 1..])
@@ -49,16 +44,6 @@ fn smallest(take points: List<Point>, variables: [Char], count: Size) -> List<Po
   last = rest.min_by(point => fixed.count(it => point.at(it) == first[0].at(it)))
     else panic("there are points to spare")
   first + [last]
-}
-
-// Gives the `free` variables another value at each of `count` points.
-fn spread(points: [Point], free: [Char], count: Size) -> List<Point> {
-  if points.is_empty() or free.is_empty() { return points.list() }
-  List.filled_by(count, at => {
-    var point = copy points[at % points.size]
-    for variable in free { point = point.moved(variable, at) }
-    point
-  })
 }
 
 fn small_points(variables: [Char]) -> List<Point> {
