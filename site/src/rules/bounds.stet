@@ -134,6 +134,16 @@ fn Bound.beside(self, part: Part) -> Part? {
   if @one == part { @other } else if @other == part { @one } else { none }
 }
 
+pub fn tightened(bounds: [Bound], bound: Bound) -> List<Bound> {
+  claim every point: Point {
+    if are_met(bounds, point) and is_met(bound, point) { are_met(result, point) }
+  }
+
+  var tighter = bounds.list()
+  add(edit tighter, bound)
+  tighter
+}
+
 // Only the tightest bound on the same two parts is kept, or they would multiply at each step.
 fn add(edit bounds: List<Bound>, bound: Bound) {
   claim every point: Point {

@@ -70,13 +70,14 @@ fn Block.within(self, clause: Clause) -> Block? {
     }
   }
 
-  var block = self
-  for at, fact in clause {
+  // The first fact often leaves nothing, and then the block is never copied.
+  var block = try @narrowed(clause.first() else return self)
+  for at in 1..clause.size {
     invariant every point: Point {
       block.has(point) == (@has(point) and all_hold(clause[..at], point))
     }
 
-    block = try block.narrowed(fact)
+    block = try block.narrowed(clause[at])
   }
 
   block
@@ -221,8 +222,8 @@ pub fn Region.outside(self, condition: Condition) -> Region {
     }
   }
 
-  var rest = copy self
-  for clause in condition.clauses { rest = rest.outside_clause(clause) }
+  var rest = @outside_clause(condition.clauses.first() else return self)
+  for clause in condition.clauses[1..] { rest = rest.outside_clause(clause) }
 
   rest
 }

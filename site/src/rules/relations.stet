@@ -71,8 +71,11 @@ fn Puzzle.explore(self, limits: [Bound], grid: Grid, edit tries_left: Int?) -> P
   broken = @facts.last_where(fact => not fact.holds(found)) else return found
   if broken.rule is :compare(:unequal, hole) {
     (nearer, further) = sides_of(@facts, broken.term, hole)
-    if @explore(limits + [nearer], grid, edit tries_left) is some(point) { return point }
-    return @explore(limits + [further], grid, edit tries_left)
+    if @explore(bounds.tightened(limits, nearer), grid, edit tries_left) is some(point) {
+      return point
+    }
+
+    return @explore(bounds.tightened(limits, further), grid, edit tries_left)
   }
 
   variable = conditions.variables_of([copy broken]).first_where(it => not grid.pinned.has(it))
