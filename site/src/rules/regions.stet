@@ -208,7 +208,12 @@ pub fn Region.meets(self, clause: Clause) -> Bool {
 
   opposites = clause.map(fact => fact.opposite())
   for block in @blocks {
-    if opposites.any(fact => block.facts.any(known => known.plainly_implies(fact))) { continue }
+    // Trying the example is quick, and spares most of the comparing.
+    is_plainly_apart = opposites.any(fact => {
+      fact.holds(block.example) and block.facts.any(known => known.plainly_implies(fact))
+    })
+
+    if is_plainly_apart { continue }
     if block.within(clause) is not none { return true }
   }
 

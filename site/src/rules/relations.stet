@@ -16,6 +16,9 @@ fn is_always_solved(variable_count: Int, period: Int) -> Bool {
 // Any other is given up after this many tries.
 const max_tries = 3000
 
+// Each try gets slower with more variables, and one edit may need thousands of searches.
+const max_tied = 12
+
 data Puzzle { facts: [Fact], variables: List<Char>, start: Point }
 
 // `start` already satisfies any facts that aren't tied to this variable, and keeps its values for
@@ -27,6 +30,7 @@ pub fn solve(facts: [Fact], variable: Char, start: Point) -> Point? {
   }
 
   variables = tied_to(facts, variable)
+  if variables.size > max_tied { fail TooHard {} }
   tied = facts.filter(fact => variables.has(fact.term.first()))
   period = search.period_of(tied.map(fact => fact.rule))
   var tries_left: Int? = if is_always_solved(variables.size, period) { none } else { max_tries }

@@ -60,6 +60,12 @@ test "it goes on to the end with five variables, and gives up on a long search w
   expect pigeons("abcdefgh", 7) fails TooHard {}
 }
 
+test "it doesn't search among more than twelve variables that are tied together" {
+  chain = "abcdefghijkl".chars.list().map(letter => "{letter}").join(" < ")
+  expect example(chain).ends_with("k = 10, l = 11")
+  expect example("{chain} < m") fails TooHard {}
+}
+
 type Letter = Int where 0 <= it <= 4
 type Small = Int where -3 <= it <= 3
 data Pick { one: Letter, other: Letter, is_sum: Bool }

@@ -60,6 +60,16 @@ test "what's too hard to decide is never complete" {
   expect report.status == :undecided
 }
 
+test "a search among related variables that's given up on proves nothing" {
+  hard = "a ≡ b (mod 100) and a + b odd"
+  expect statuses(review(outline("always\n  {hard}\n  always ✓")))
+    == [:undecided, :undecided, :marked]
+
+  // Small integers are still tried.
+  report = review(outline("a ≡ b (mod 100)\n  a + b odd ✓\n  a != 7 ✓"))
+  expect report.status == :has_gap and missed(report, ['a', 'b']) == ["a = 7, b = 7"]
+}
+
 // This judges by trying every point, and shares nothing with regions.
 fn plain_statuses(case: Case, inherited: [Point]) -> List<Status> {
   allowed = inherited.filter(point => case.condition.holds(point))

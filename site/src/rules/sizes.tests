@@ -81,3 +81,25 @@ test "a reordering that would tell thousands of values apart is refused in time"
 
   expect Proof("", root).after(:split_first_on(0, 'a')) fails Refusal.too_hard
 }
+
+test "every ordering of five variables is judged and drafted in time" {
+  set_time_limit(60s)
+  expect review.review(samples.orderings("abcde", "≤")).status == :complete
+  strict = samples.orderings("abcde", "<")
+  expect review.review(strict).status == :has_gap
+  expect drafts.remaining_case([], strict.cases.map(case => case.condition))?.clauses.size == 10
+}
+
+test "so is a long list of differences, or of three variables' remainders" {
+  set_time_limit(120s)
+  differences = List.filled_by(200, at => "\n  a - b = {at}").join("")
+  listing = samples.outline("1000000000 <= b <= a{differences}")
+  expect review.review(listing).status == :has_gap
+  expect drafts.remaining_case([listing.condition], listing.cases.map(case => case.condition))
+    == parse("a > b + 199")
+
+  remainders =
+    List.filled_by(144, at => "\n  a - b = {at / 12} (mod 12) and b + c = {at} (mod 12) ✓")
+  expect review.review(samples.outline("a < b < c{remainders.join("")}")).status == :complete
+  expect review.review(samples.outline("a < b < c{remainders[1..].join("")}")).status == :has_gap
+}
