@@ -120,7 +120,8 @@ pub fn Point.bulk(self) -> (Int, Int) {
 
 // The variables that have the same value at all these points.
 pub fn unvaried(variables: [Char], points: [Point]) -> List<Char> {
-  variables.filter(variable => points.all(point => point.at(variable) == points[0].at(variable)))
+  first = points.first() else return variables.list()
+  variables.filter(variable => points.all(point => point.at(variable) == first.at(variable)))
 }
 
 // The facts that pin these variables to this point, or none if a value is too large to write.

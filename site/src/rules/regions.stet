@@ -2,7 +2,7 @@
 //
 // A region is a union of blocks, and a block is the set where some facts all hold. Each block
 // carries one of its own points, so a region that isn't empty can always show why.
-import ./conditions { Clause, Condition, Fact, Point, all_hold }
+import ./conditions { Clause, Condition, Fact, Point, Term, all_hold }
 import ./relations
 import ./search { TooHard }
 
@@ -43,22 +43,37 @@ fn Block.narrowed_by(self, fact: Fact) -> Block? {
   // Needless facts go, or a block would carry one for each case that came before it.
   var facts = @facts.filter(known => not fact.plainly_implies(known))
   facts.push(fact)
+  prove every point: Point {
+    all_hold(facts, point) == (@has(point) and fact.holds(point))
+  }
+
   if fact.holds(@example) { return Block { facts, example: copy @example } }
 
-  rules = conditions.rules_about(facts, fact.term)
+  example = try mended(@example, fact.term, facts)
+  Block { facts, example }
+}
+
+// A point where all the facts hold. Those that aren't about the term already hold at `start`.
+fn mended(start: Point, term: Term, facts: [Fact]) -> Point? {
+  proved require every fact in facts { fact.term == term or fact.holds(start) }
+  claim if succeeds and result is some(point) { all_hold(facts, point) }
+  claim if succeeds and result is none {
+    every point: Point { not all_hold(facts, point) }
+  }
+
+  rules = conditions.rules_about(facts, term)
   prove every point: Point {
-    if all_hold(facts, point) { conditions.passes(rules, fact.term.at(point)) }
+    if all_hold(facts, point) { conditions.passes(rules, term.at(point)) }
   }
 
   value = try search.solve(rules)
 
-  // If no other variable is tied to this one, the rest of the example can stay as it is.
-  if fact.term is :alone(variable) and not facts.any(known => known.term.ties(variable)) {
-    return Block { facts, example: @example.moved(variable, value) }
+  // If no other variable is tied to this one, the rest of the point can stay as it is.
+  if term is :alone(variable) and not facts.any(fact => fact.term.ties(variable)) {
+    return start.moved(variable, value)
   }
 
-  example = try relations.solve(facts, fact.term.first(), @example)
-  Block { facts, example }
+  relations.solve(facts, term.first(), start)
 }
 
 spec fn is_in(block: Block?, point: Point) -> Bool { block is some(found) and found.has(point) }

@@ -63,7 +63,9 @@ fn spend(edit tries_left: Int?) {
 // Looks only among the points of the grid that meet these bounds.
 fn Puzzle.explore(self, limits: [Bound], grid: Grid, edit tries_left: Int?) -> Point? {
   claim if succeeds and result is some(point) { all_hold(@facts, point) }
-  claim if succeeds and result is none { has_none(@facts, limits, grid) }
+  claim if succeeds and result is none {
+    every point: Point { not is_solution(@facts, limits, grid, point) }
+  }
 
   spend(edit tries_left)
   if @facts.any(fact => grid.rules_out(fact)) { return none }
@@ -82,23 +84,28 @@ fn Puzzle.explore(self, limits: [Bound], grid: Grid, edit tries_left: Int?) -> P
     return @explore(bounds.tightened(limits, further), grid, edit tries_left)
   }
 
+  // The point meets every bound and has the grid's remainders, so there's always a variable to pin.
+  // But only tests say so, and if they missed a slip, "undecided" would still be true.
   variable = conditions.variables_of([copy broken]).first_where(it => not grid.pinned.has(it))
-    else panic("the point meets every bound, and has the grid's remainders")
-  (from, way) = (found.at(variable), if found.at(variable) < 0 { -1 } else { 1 })
-  var finer = copy grid
-  finer.pinned.push(variable)
+    else fail TooHard {}
+  from = found.at(variable)
   for step in 0..grid.period {
-    finer.base.values[variable] = from + way * step
+    // No solution has one of the remainders that have been tried.
+    invariant every point: Point {
+      if is_solution(@facts, limits, grid, point) {
+        grids.steps_outward(from, point.at(variable), grid.period) >= step
+      }
+    }
+
+    finer = grid.pinning(variable, from, step)
     if @explore(limits, finer, edit tries_left) is some(point) { return point }
   }
 
   none
 }
 
-spec fn has_none(facts: [Fact], limits: [Bound], grid: Grid) -> Bool {
-  every point: Point {
-    not (all_hold(facts, point) and are_met(limits, point) and is_on(grid, point))
-  }
+spec fn is_solution(facts: [Fact], limits: [Bound], grid: Grid, point: Point) -> Bool {
+  all_hold(facts, point) and are_met(limits, point) and is_on(grid, point)
 }
 
 // The bounds on each side of a run of values that are ruled out for the term, one of which is

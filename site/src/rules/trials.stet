@@ -30,20 +30,22 @@ pub fn missed(
 }
 
 pub fn is_missed(assumptions: [Condition], branches: [Condition], point: Point) -> Bool {
+  claim result == (admits(assumptions, point) and not branches.any(it => it.holds(point)))
+
   assumptions.all(it => it.holds(point)) and not branches.any(it => it.holds(point))
 }
 
 // The last one is the smallest that varies what the others haven't.
 fn smallest(take points: List<Point>, variables: [Char], count: Size) -> List<Point> {
-  claim every point in result { (old points).has(point) }
+  claim every point in result {
+    any given in old points { identical(given, point) }
+  }
 
   points.sort_by(point => point.bulk())
   if not 1 < count < points.size { return points[..min(count, points.size)].list() }
   (first, rest) = (points[..count - 1], points[count - 1..])
   fixed = conditions.unvaried(variables, first)
-  last = rest.min_by(point => fixed.count(it => point.at(it) == first[0].at(it)))
-    else panic("there are points to spare")
-  first + [last]
+  first + rest.sorted_by(point => conditions.unvaried(fixed, first + [point]).size)[..1]
 }
 
 fn small_points(variables: [Char]) -> List<Point> {
