@@ -55,16 +55,12 @@ proof fn agrees_with_base(grid: Grid, fact: Fact, point: Point) {
   require grid.pinned.has(fact.term.second() else fact.term.first())
   claim fact.holds(point) == fact.holds(grid.base)
 
-  prove (fact.term.at(point) - fact.term.at(grid.base)) % grid.period == 0
-
   leave_alike(fact.term.at(point), fact.term.at(grid.base), grid.period, fact.rule.divisor())
 }
 
 proof fn leave_alike(one: Int, other: Int, period: Int, divisor: Int) {
   require period >= 1, divisor >= 1, period % divisor == 0, (one - other) % period == 0
   claim one.floor_mod(divisor) == other.floor_mod(divisor)
-
-  prove one == other + (one - other) / period * (period / divisor) * divisor
 }
 
 // The value nearest to zero that the variable has on the grid.
