@@ -1,0 +1,53 @@
+import ./conditions { Condition, Fact, Rule }
+import ./parser { parse }
+import ./samples { Entry, Sketch }
+import ./notation
+
+type Rewording = keep | swap | shift | both
+
+// Puts b > a, a ≤ b − 1 or b ≥ a + 1 for a < b.
+fn reworded(fact: Fact, rewording: Rewording) -> Fact {
+  rule: Rule = match fact.rule {
+    _ if rewording is :keep | :swap => fact.rule
+    :compare(:less, constant) => :compare(:at_most, constant - 1)
+    :compare(:at_most, constant) => :compare(:less, constant + 1)
+    :compare(:at_least, constant) => :compare(:greater, constant - 1)
+    :compare(:greater, constant) => :compare(:at_least, constant + 1)
+    else => fact.rule
+  }
+
+  shifted = Fact { term: fact.term, rule }
+  if rewording is :swap | :both { shifted.swapped() } else { shifted }
+}
+
+// Each case is reworded in its own way, written out and typed back in.
+fn retyped(case: Case, seed: Int) -> Case {
+  rewording = Rewording.all[(seed / 2.pow(case.id % 8)) % 4]
+  clauses = case.condition.clauses.map(clause => clause.map(fact => reworded(fact, rewording)))
+  condition = parse(notation.condition(Condition { clauses })) catch it { panic("{it.advice}") }
+  Case { ..case, condition, cases: case.cases.map(child => retyped(child, seed)) }
+}
+
+fn statuses(report: Report) -> List<reports.Status> {
+  [report.status] + report.cases.flat_map(child => statuses(child))
+}
+
+test "rewording an outline changes no status, even beside a case that's undecided" (
+  assumption: Sketch?,
+  entries: List<Entry>,
+  seed: u16,
+  has_hard_case: Bool,
+) {
+  set_time_limit(120s)
+  var root = samples.generated(assumption, entries)
+  if has_hard_case {
+    root.cases.push(Case { id: 99, condition: parse("a ≡ b (mod 100) and a + b odd") })
+  }
+
+  expect statuses(review.review(retyped(root, seed))) == statuses(review.review(root))
+}
+
+test "each way of writing a < b means the same" {
+  other = parse(each("b > a", "a + 1 ≤ b", "a − b < 0", "b − a ≥ 1", "−a > −b", "a ≤ b − 1"))
+  expect samples.points().all(point => other.holds(point) == (point.at('a') < point.at('b')))
+}
