@@ -20,12 +20,13 @@ If the stored text of some proofs is damaged, the others still open. The page sa
 
 ## The rules that it keeps
 
-These are proved, for the code in site/src/rules/:
+These are proved, for the code in site/src/rules/, with or without relations:
 
 - Every reported gap comes with integers that satisfy the parent, with all that it inherits, and none of its children.
-- A parent is complete only when its cases cover it and each possible one is marked proved, or is split and complete itself. So trying small integers never makes one complete.
+- A parent is complete only when its cases cover it and each possible one is marked proved, or is split and complete itself. So trying small integers, or a search that's given up on, never makes one complete.
 - Unless a case is shown as undecided, it's called impossible exactly when no integers reach it, and any gap among its cases is reported. So is any overlap, except that a case with a gap may say that it's too intricate to check for them. An overlap comes with integers that both cases cover.
 - The verdict is true of the proof as it's saved. "Yes, all covered" means that there's no gap at any depth, and that all the integers that the theorem allows reach a marked case, and none an unmarked one. "Covered, but not finished" means that there's no gap, but some reach an unmarked case. "Not yet" means that there's a gap. "No cases yet" and "Nothing to prove" mean what they say. "Can't tell" promises nothing.
+- Putting one condition for another that the same integers satisfy never changes the verdict, unless it's "Can't tell" before or after. Nor does it change a case's status, unless that case or one below it is undecided before or after.
 - Integers that are followed down the outline, as the map's are, end in a gap exactly when they're in one.
 - A drafted case covers exactly what its siblings miss. A trim takes out exactly what the other case covers. Neither has over 50 alternatives.
 - Each edit is made in the case that it names, or for a move or a removal in that case's parent, and nothing outside that case changes. A new condition or a reordering is worked out from all that the case inherits.
@@ -57,12 +58,15 @@ These are only tested:
 - The page never claims to have checked the written reasoning. The verdict says that it hasn't, on a wide screen, on a phone and with the print styles, and so does the help. Printing is tested in Chromium, without page breaks.
 - The page's findings and verdict are those of the open proof. The tests check that after every event, and compare the gaps, drafts and verdict that are drawn with trying every point in a small square.
 - Ordinary outlines do get a verdict, and can be edited and reordered. Lists of 200 values, ranges or remainders are tested against a generous time limit, and take about a second in Chromium.
+- The search among related variables gets an answer within the limits below. It's compared with trying every point of a box, for five variables, and for three with remainders. In Chromium, the 24 orderings of four variables open in about half a second, and the 120 of five in about one.
+- Missed integers vary over all the proof's variables.
 - A split is undecided only if it misses none of the small integers that are listed below.
 - No saved proof is lost or hidden because another is damaged, even if the stored text is no longer JSON.
-- Comparisons and remainders have their usual meaning, which all the proofs take as their definition.
+- Sums, differences, comparisons and remainders have their usual meaning, which all the proofs take as their definition.
 - When a condition changes, the cases that gain no integers keep their marks. If that's too intricate to work out, they may lose them, and the notice says that the page couldn't tell. Saving a condition's text unchanged is no edit.
-- Typed conditions are read as they're meant, and conditions are written out with the same meaning, in a form that can be typed back in. Drafts are neatly worded.
-- Reordering puts the chosen variable first, and loses no reasoning that was written in a case that it drops.
+- Typed conditions are read as they're meant, so `a < b`, `b > a` and `a + 1 ≤ b` have the same integers. Such a rewording doesn't change which cases are undecided either.
+- Old proofs and links are read as they were, and conditions are written out with the same meaning, in a form that can be typed back in. Drafts are neatly worded.
+- Reordering puts the chosen variable's own facts first, keeps its ties below, and loses no reasoning that was written in a case that it drops.
 - Each notice is worked out for the case that was changed, with all that it inherits, and is worded to match.
 - A gap does get a draft within the limit below.
 - Each control asks for the right edit, and each draft or trim is given all that its case inherits. All that's drawn, including the map, is right. So are Undo, saving, links and the rest of the copied text. Links in a site that's served from a folder were only tried by hand.
@@ -72,19 +76,21 @@ These are only tested:
 - A case that's split has no mark of its own, and counts as proved once it's complete. Splitting a marked case takes its mark away. Changing the theorem's words or the reasoning doesn't.
 - An overlap is pointed out, but doesn't keep a parent from being complete. An impossible case needs no mark.
 - A remainder is never negative, so −1 mod 3 is 2.
-- How a relation is written makes no difference to any status. The page writes `a − b < 0` as `a < b`, and `a ≤ b and a ≥ b` as `a = b`.
-- Reordering may copy a case, with its reasoning and its mark, and folds a parent's reasoning into its cases when that parent goes. Impossible cases are dropped, and so is a parent whose cases all are. What was written in them moves up, unless another case has the same words. A case isn't kept just for the words on a way that ends in a gap.
+- The page writes `a − b < 0` as `a < b`, `a + 1 ≤ b` as `b ≥ a + 1`, `a ≤ b and a ≥ b` as `a = b`, and `a − b is even` as `a ≡ b (mod 2)`. It reads `a + b mod 4` as `(a + b) mod 4`, and `a = b mod 3` as a congruence.
+- A gap shows up to three examples. The last varies what the first two haven't, as far as one example can, and variables that the split doesn't mention are 0, 1 and −1. There may be fewer once a value is past a billion.
+- Reordering may copy a case, with its reasoning and its mark, and folds a parent's reasoning into its cases when that parent goes. Impossible cases are dropped, and so is a parent whose cases all are. What was written in them moves up, unless another case has the same words. A case isn't kept just for the words on a way that ends in a gap. A tie that says nothing new stays if it's all that a case has left, and the case has siblings.
 - Reordering may close a gap, and its notice then says so, or that the page couldn't tell. Say that `a = 0` has a gap, and its sibling `a ≥ 0` has none. Once `b` comes first, those integers may be left in just the case that covers them. So "Not yet" can become "Yes, all covered", which is true of the new outline. A reordering is refused if it's too intricate to check, if it would tell over 1,000 sets of values apart, or if it would leave the parent with no cases.
-- Unknown fields in a saved proof don't count as damage. If damage takes away the start of a proof, and the one before it is damaged too, they may be counted as one. Proofs that an earlier version set aside under `proofs.unread` go back on the end of the list.
-- Constants go up to a billion, and divisors up to 1,000. `n = 1,500` is refused, since it could be one number or two.
+- Unknown fields in a saved proof don't count as damage. But where other damage has spoiled the JSON around it, such a proof is kept as unreadable, since a stray bracket looks the same. A version of the page from before relations finds a proof that has one unreadable, and keeps its text.
+- If damage takes away the start of a proof, and the one before it is damaged too, they may be counted as one. Proofs that an earlier version set aside under `proofs.unread` go back on the end of the list.
+- Constants go up to a billion, and divisors up to 1,000. That goes for what a comparison's constants add up to as well. `n = 1,500` is refused, since it could be one number or two.
 - An outline has up to 300 cases, nested 8 deep. A condition has up to 1,000 alternatives, or 32 where brackets have to be multiplied out.
 - A case is undecided, and never complete, if it needs one variable's divisors to have a common multiple over 50,000, or a set of integers in over 1,000 pieces. But first the page tries small integers, and any that are missed make a gap. Counting inherited variables, it tries −100 to 100 for one, and every combination from −20 to 20 for two, −6 to 6 for three, −3 to 3 for four, and −1 to 1 for five to seven. Any after the seventh, in alphabetical order, stay at 0.
-- Within those limits, an outline gets a verdict whatever its constants, if it relates up to five variables and has no remainders, or up to three with divisors whose common multiple is at most 12. Past that, a case may be undecided.
+- Within those limits, an outline gets a verdict whatever its constants, if it relates up to five variables and has no remainders, or up to three with divisors whose common multiple is at most 12. That counts just the variables that a chain of relations ties together, in a case and all that it inherits. Past that, a search is given up after 3,000 tries, each of one remainder or one side of a `≠`. It's given up at once with over 12 such variables, or a common multiple over 50,000. The case is then undecided, unless small integers show a gap. So `a ≡ b (mod 50) and a + b is odd` is found impossible, but with 100 it's undecided.
 - A gap has no draft if the page can't word it in 50 alternatives, or if it was found only by trying small integers. It still shows missed integers, and says that the remaining case is too intricate to draft. An overlap has no **Trim** past the same limit. Giving up on a gap in hundreds of pieces takes about a second, and the worst that's been seen is three.
 
 ## The code
 
-site/src/rules/ has no vars or views. Read conditions, search, regions, reports and answers there, in that order, and then changes, proofs and notices for the edits. shelves and salvage keep the saved proofs. site/src/state/ has the open proof and the map's state, and site/src/views/ draws them. `stet prove --thorough` and `stet test --thorough --scripts` check it all.
+site/src/rules/ has no vars or views. Read conditions, search, regions, reports and answers there, in that order, and then changes, proofs and notices for the edits. relations, bounds and grids are the search among related variables. shelves and salvage keep the saved proofs. site/src/state/ has the open proof and the map's state, and site/src/views/ draws them. `stet prove --thorough` and `stet test --thorough --scripts` check it all.
 
 The page uses Stet's look, icons, menus, dialogs, toasts, tooltips, shortcuts, extra/sortable and extra/undo. It leaves out these:
 
