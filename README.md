@@ -12,6 +12,7 @@ An outline for proofs by cases. It finds gaps, overlaps and impossible branches,
 - **Write** your reasoning under each case, and mark it proved.
 - Where integers are missed, the page shows some, which vary over all the proof's variables, and drafts the remaining case. **Add it** takes the draft, and closes the form for a new case unless you've typed in it. **Trim** ends an overlap.
 - **Consider b first** rebuilds the splits with the facts about b alone on top, so a variable that has none isn't offered. A fact that ties b to another variable stays below, and goes only where it's impossible or says nothing new. If there's a choice, it's under **Reorder**.
+- **Mirror** adds a copy of a case directly after it, with two of the proof's variables swapped in its condition and in all those below it, but not in what it inherits. At least one of the two is in the case's own condition, and if several pairs are, you choose. Reasoning is copied word for word, and if there's any, the copy begins with "Swap a and b in what follows." A mark is copied only where the integers already count as proved, so you mark any new ones yourself. From then on the copy is an ordinary case.
 - The **map** colors each integer by its case. Pick a square to follow it through the outline.
 
 Proofs are saved in the browser. You can share one as a link, copy it as text or print it. **Undo** takes back a run of typing as one step, and a new step begins when you start to erase.
@@ -80,6 +81,8 @@ These are only tested:
 - A gap shows up to three examples. The last varies what the first two haven't, as far as one example can, and variables that the split doesn't mention are 0, 1 and −1. There may be fewer once a value is past a billion.
 - Reordering may copy a case, with its reasoning and its mark, and folds a parent's reasoning into its cases when that parent goes. Impossible cases are dropped, and so is a parent whose cases all are. What was written in them moves up, unless another case has the same words. A case isn't kept just for the words on a way that ends in a gap. A tie that says nothing new stays if it's all that a case has left, and the case has siblings.
 - Reordering may close a gap, and its notice then says so, or that the page couldn't tell. Say that `a = 0` has a gap, and its sibling `a ≥ 0` has none. Once `b` comes first, those integers may be left in just the case that covers them. So "Not yet" can become "Yes, all covered", which is true of the new outline. A reordering is refused if it's too intricate to check, if it would tell over 1,000 sets of values apart, or if it would leave the parent with no cases.
+- A mirrored case would bring its marks with it, but only marking may make integers count as proved, and that rule comes first. So a case in the copy keeps its mark just if all the integers that reach it already reached a marked case, anywhere in the proof. The mirror of `a = b` stays marked, and that of `a < b` doesn't, unless `a > b` was proved too. A mark may also go if that's too intricate to work out. A notice says how many marks weren't copied.
+- In a mirrored case, a sum has its letters in alphabetical order, so `a + b ≥ 0` stays as it is. Reasoning that's only spaces doesn't count as any. The pair is named without regard to capitals, as in "Swap a and B".
 - Unknown fields in a saved proof don't count as damage. But where other damage has spoiled the JSON around it, such a proof is kept as unreadable, since a stray bracket looks the same. A version of the page from before relations finds a proof that has one unreadable, and keeps its text.
 - If damage takes away the start of a proof, and the one before it is damaged too, they may be counted as one. Proofs that an earlier version set aside under `proofs.unread` go back on the end of the list.
 - Constants go up to a billion, and divisors up to 1,000. That goes for what a comparison's constants add up to as well. `n = 1,500` is refused, since it could be one number or two.
