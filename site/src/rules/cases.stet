@@ -83,6 +83,11 @@ pub fn Case.flattened(self) -> List<Case> {
 
 pub fn Case.ids(self) -> List<Int> { [@id] + @cases.flat_map(child => child.ids()) }
 
+// Whether anything is written in this case, or in one below it.
+pub fn Case.has_reasoning(self) -> Bool {
+  not @reasoning.is_blank() or @cases.any(child => child.has_reasoning())
+}
+
 // Gives new ids to all the cases below this one, counting up from `next_id`.
 pub fn Case.renumber_below(edit self, edit next_id: Int) {
   claim are_alike(self, old self) and share_reasoning(self, old self) and @id == old @id

@@ -2,10 +2,12 @@
 import ./cases { Case, are_alike, lands, share_reasoning }
 import ./conditions { Condition, Point }
 import ./marks
+import ./mirrors
 import ./reorder
 import ./reports { admits }
 import ./routes { Route, follows }
 import ./search { TooHard }
+import ./swaps { Swap }
 
 pub type Change =
   | restate(Text)
@@ -15,6 +17,7 @@ pub type Change =
   | add(parent: Int, conditions: List<Condition>)
   | remove(id: Int)
   | move(id: Int, to: Size)
+  | mirror(id: Int, swap: Swap)
   | split_first_on(parent: Int, variable: Char)
 
 pub table Refusal | message: Str {
@@ -25,7 +28,7 @@ pub table Refusal | message: Str {
 }
 
 // The change is meant for the case `was`, and turns it into `now`. `above` has the conditions that
-// the case inherits. A case is removed or moved in its parent.
+// the case inherits. A case is removed, moved or mirrored in its parent.
 pub spec fn is_made(change: Change, was: Case, above: [Condition], now: Case) -> Bool {
   match change {
     :restate(_) => now == was
@@ -50,6 +53,11 @@ pub spec fn is_made(change: Change, was: Case, above: [Condition], now: Case) ->
           and now.cases[landed] == case
           and without(now.cases, landed) == without(was.cases, at)
       }
+    :mirror(id, _) => now == Case { ..was, cases: now.cases }
+      and now.cases.size == was.cases.size + 1
+      and any at, case in was.cases {
+        case.id == id and without(now.cases, at + 1) == was.cases
+      }
     :split_first_on(id, variable) => was.id == id
       and now.id == id
       and reorder.split_first_on(was, above, variable) returns some(reordered)
@@ -67,14 +75,16 @@ spec fn without(siblings: [Case], at: Int) -> [Case] {
   siblings[..at] + siblings[at + 1..]
 }
 
-// New cases are given ids from `first_id` up.
-pub fn made(change: Change, was: Case, above: [Condition], first_id: Int) -> Case fails Refusal {
+// `root` is the whole outline. New cases are given ids from `first_id` up.
+pub fn made(change: Change, was: Case, above: [Condition], root: Case, first_id: Int) -> Case fails Refusal {
   proved require is_meant_for(change, was)
   claim if succeeds { is_made(change, was, above, result) }
   claim if fails { change is :split_first_on(_, _) }
   claim if succeeds and change is not :mark(_, true) {
     every point: Point {
-      if admits(above, point) and lands(result, point, true) { lands(was, point, true) }
+      if admits(above, point) and lands(result, point, true) {
+        lands(was, point, true) or (change is :mirror(_, _) and lands(root, point, true))
+      }
     }
   }
 
@@ -92,6 +102,11 @@ pub fn made(change: Change, was: Case, above: [Condition], first_id: Int) -> Cas
     :add(_, added) => with_cases(was, added, first_id)
     :remove(id) => without_case(was, position(was, id))
     :move(id, to) => with_case_moved(was, position(was, id), to)
+    :mirror(id, swap) => {
+      at = position(was, id)
+      image = mirrors.mirror(was.cases[at], swap, above + [was.condition], root, first_id)
+      with_case_inserted(was, at + 1, image)
+    }
     :split_first_on(_, variable) => reordered(was, above, variable, first_id)
   }
 }
@@ -101,7 +116,7 @@ pub spec fn is_meant_for(change: Change, case: Case) -> Bool {
     :restate(_) => true
     :write(id, _) | :mark(id, _) | :recondition(id, _) | :add(id, _) | :split_first_on(id, _) =>
       case.id == id
-    :remove(id) | :move(id, _) => any child in case.cases { child.id == id }
+    :remove(id) | :move(id, _) | :mirror(id, _) => any child in case.cases { child.id == id }
   }
 }
 
@@ -127,6 +142,11 @@ fn without_case(take parent: Case, at: Size) -> Case {
 fn with_case_moved(take parent: Case, from: Size, to: Size) -> Case {
   case = parent.cases.remove(from)
   parent.cases.insert(min(to, parent.cases.size), case)
+  parent
+}
+
+fn with_case_inserted(take parent: Case, at: Size, take case: Case) -> Case {
+  parent.cases.insert(at, case)
   parent
 }
 

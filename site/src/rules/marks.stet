@@ -1,5 +1,6 @@
 // A mark vouches for the integers that its case had when the mark was made. So when a condition
-// changes, any case that gains integers loses its mark.
+// changes, any case that gains integers loses its mark, and a copy isn't marked where it has
+// integers that weren't proved.
 import ./cases { Case, lands }
 import ./conditions { Condition, Point }
 import ./drafts
@@ -65,6 +66,32 @@ pub fn with_condition(case: Case, above: [Condition], condition: Condition) -> C
 // The inherited points that the condition turns away, or none if that's too hard to work out.
 fn kept_out(above: [Condition], condition: Condition) -> Region? {
   drafts.admitted(above).outside(condition) catch TooHard {} { none }
+}
+
+// Takes the marks from a case that's about to join the outline `root`, wherever they would make
+// integers count as proved that don't yet. `above` has the conditions that it will inherit.
+pub fn unmarked_where_new(case: Case, above: [Condition], root: Case) -> Case {
+  if not has_mark(case) { return case }
+  reaching = drafts.admitted(above + [case.condition]) catch TooHard {} { regions.everything() }
+  unmarked_within(case, unproved(root, reaching))
+}
+
+fn has_mark(case: Case) -> Bool { case.is_marked or case.cases.any(child => has_mark(child)) }
+
+// The region without the points that reach a mark in this case. They stay if it's too hard to take
+// them out, which can only cost a mark.
+fn unproved(case: Case, region: Region) -> Region {
+  if not has_mark(case) { return region }
+  {
+    var rest = region.outside(case.condition)
+    if case.cases.is_empty() { return rest }
+    var inside = region.within(case.condition)
+    for child in case.cases { inside = unproved(child, inside) }
+    rest.add_all(inside)
+    rest
+  } catch TooHard {} {
+    region
+  }
 }
 
 fn unmarked_within(case: Case, gained: Region) -> Case {

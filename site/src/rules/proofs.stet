@@ -69,7 +69,7 @@ pub fn Proof.after(self, change: Change) -> Proof fails Refusal {
   (case, above) = paths.follow(@root, path)
   first_id = (@root.ids().max() else 0) + 1
   var root = copy @root
-  paths.put(edit root, path, changes.made(change, case, above, first_id))
+  paths.put(edit root, path, changes.made(change, case, above, @root, first_id))
 
   // What `made` claims of the one case holds for the whole outline.
   prove every point: Point {
@@ -103,6 +103,6 @@ fn path_for(change: Change, root: Case) -> List<Size>? {
     :restate(_) => []
     :write(id, _) | :mark(id, _) | :recondition(id, _) | :add(id, _) | :split_first_on(id, _) =>
       paths.find(root, id)
-    :remove(id) | :move(id, _) => paths.find_parent(root, id)
+    :remove(id) | :move(id, _) | :mirror(id, _) => paths.find_parent(root, id)
   }
 }
