@@ -16,6 +16,7 @@ pub type Notice =
   | reordered(variable: Char, Closing)
   | gained(marks_lost: Int)
   | may_have_gained(marks_lost: Int)
+  | not_copied(marks_lost: Int)
 
 // What a reordering did to the gaps.
 pub type Closing = none_closed | closed(example: Point) | unknown
@@ -35,6 +36,7 @@ pub fn Notice.text(self, variables: [Char]) -> Text {
     :gained(marks_lost) =>
       "{marks_lost.with_noun("case", "cases")} gained integers, and will need marking again."
     :may_have_gained(marks_lost) => "The page couldn’t tell whether integers were gained, so {marks_lost.with_noun("case", "cases")} will need marking again."
+    :not_copied(marks_lost) => "{marks_lost.with_noun("mark wasn’t", "marks weren’t")} copied. Only you can mark new integers as proved."
   }
 }
 
@@ -49,6 +51,10 @@ pub fn of(change: Change, before: Case, after: Case) -> Notice? {
     :recondition(id, _) => {
       (was, above) = paths.follow(before, try paths.find(before, id))
       about_marks(was, above, try after.find(id))
+    }
+    :mirror(id, _) => {
+      marks_lost = mark_count(before) + mark_count(try before.find(id)) - mark_count(after)
+      if marks_lost > 0 { :not_copied(marks_lost) } else { none }
     }
     else => none
   }

@@ -1,6 +1,7 @@
 import ./parser { parse }
 import ./proofs { Proof }
 import ./samples { Entry, Sketch, outline }
+import ./swaps { Swap }
 
 fn notice(root: Case, change: Change) -> Notice? {
   before = Proof("", root)
@@ -61,4 +62,16 @@ test "a reordering whose gaps are too hard to compare isn't passed off as closin
   root = outline("always\n  n mod 997 = 5\n  n mod 991 = 7")
   expect of(:split_first_on(0, 'n'), root, root)?.text(['n'])
     == "Now n comes first. The page couldn’t tell whether that closed a gap. Check that your reasoning still reads well."
+}
+
+test "a mirror's notice counts the marks that weren't copied, if there are any" {
+  root =
+    outline("always\n  a <= b\n    a < b - 1 ✓\n    a = b - 1 ✓\n    a = b ✓\n  a > 0\n  a = 9 ✓")
+  texts = [1, 6, 4, 5].map(id => notice(root, :mirror(id, Swap { one: 'a', other: 'b' }))?.text([]))
+  expect texts == [
+    some("2 marks weren’t copied. Only you can mark new integers as proved."),
+    some("1 mark wasn’t copied. Only you can mark new integers as proved."),
+    none,
+    none,
+  ]
 }
