@@ -12,6 +12,13 @@ pub fn conditions(tab: BrowserTab) -> List<Text> { tab.texts(css(".case h3")) }
 
 pub fn missed(tab: BrowserTab) -> List<Text> { tab.texts(css(".missed .math")) }
 
+// The values in an example such as "a = 1, b = −2".
+pub fn values_in(text: Str) -> List<Int> {
+  text.replace("−", "-").split(',').list().filter_map(part => part.cut('=').1?.trim().to_int())
+}
+
+pub fn missed_values(tab: BrowserTab) -> List<List<Int>> { missed(tab).map(text => values_in(text)) }
+
 pub fn enter(tab: BrowserTab, field: Str, text: Str) {
   tab.type(field, text)
   tab.press("enter")

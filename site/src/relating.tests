@@ -1,18 +1,11 @@
 // Proofs that relate variables, from the typing to the verdict.
 import test_tabs { BrowserTab, css, open_tab }
-import ./reading { conditions, enter, missed, notices, open_outline, verdict }
+import ./reading { conditions, enter, missed, missed_values, notices, open_outline, verdict }
 import ./rules/samples { outline }
 
 with test_tabs
 
 fn drafts(tab: BrowserTab) -> List<Text> { tab.texts(css(".draft b")) }
-
-// The values in each of the missed examples.
-fn missed_values(tab: BrowserTab) -> List<List<Int>> {
-  missed(tab).map(text => {
-    text.replace("−", "-").split(',').list().filter_map(part => part.cut('=').1?.trim().to_int())
-  })
-}
 
 test "less and greater miss the diagonal, and the finished proof is saved, shared and copied" {
   tab = open_tab("/")

@@ -10,11 +10,13 @@
 .example {
   display: inline-block;
   width: auto;
+  max-width: 100%;
   padding: 0 0.5rem;
   border: 1px solid var(--rule);
-  border-radius: 999px;
+  border-radius: 0.9rem;
   background: var(--paper);
   color: var(--foreground);
+  white-space: normal;
 }
 
 .example:hover { border-color: var(--muted-foreground) }

@@ -1,7 +1,7 @@
 .help { width: 38rem; max-width: calc(100vw - 2rem) }
 
 h2, h3 { font-family: var(--font-serif); letter-spacing: 0 }
-h2 { font-size: 1.5rem }
+h2 { font-size: 1.5rem; outline: none }
 h3 { font-size: 1.15rem }
 li { margin-bottom: 0.4rem }
 

@@ -23,7 +23,8 @@ pub view Help() {
   </button>
   if @is_open {
     <dialog.Dialog class="help" aria-label="How it works" on.close={@is_open = false}>
-      <h2>"How it works"</h2>
+      // With the focus on Done, a help that's taller than the window would open at its end.
+      <h2 tabindex="-1" autofocus>"How it works"</h2>
       <ol>
         <li>
           "Split the proof into cases, and split those again if you need to. Each case inherits the conditions above it."
@@ -38,6 +39,10 @@ pub view Help() {
           "A parent is complete when its cases cover it and each possible one is marked or complete. Overlaps are pointed out, but do no harm."
         </li>
       </ol>
+      <h3>"Mirroring a case"</h3>
+      <p>
+        "Mirror adds a copy of a case and all below it, with two variables swapped in their conditions, so a < b gives b < a. What the case inherits isn’t swapped. Reasoning is copied word for word, after a line that says what to swap. A mark is copied only where the integers already count as proved."
+      </p>
       <h3>"Typing a condition"</h3>
       <p>
         "Any single letter is an integer variable. A comparison or a remainder can have two, added or subtracted, but not multiplied. A remainder is never negative, so −1 mod 3 is 2."

@@ -29,7 +29,7 @@
 .condition:hover { background: var(--desk) }
 
 .tools { display: flex; align-items: center; gap: 0.1rem; margin-left: auto }
-.tools button, .add, .reorder { color: var(--muted-foreground) }
+.tools button, .add, .reorder, .mirror { color: var(--muted-foreground) }
 
 .mark { display: flex; align-items: center; gap: 0.4rem; cursor: pointer }
 
@@ -45,5 +45,6 @@
 @media (max-width: 40rem) {
   .body { margin-left: 0.2rem; padding-left: 0.9rem }
   .tools { flex-wrap: wrap; justify-content: end }
+  .tools .add, .tools .mirror { padding-inline: 0.3rem }
   .given { display: none }
 }

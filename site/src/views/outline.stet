@@ -6,6 +6,7 @@ import ../rules/contents { Entry }
 import ../rules/notation
 import ../rules/reorder
 import ../rules/reports { Report }
+import ../rules/swaps { Swap }
 import ../state/desk
 import ../state/probe
 import ./badge { Badge }
@@ -89,6 +90,38 @@ pub view Reorder(entry: Entry) {
 
 view ConsiderFirst(variable: Char) { <span>"Consider " <Math text="{variable}"/> " first"</span> }
 
+view Mirror(report: Report, entry: Entry) {
+  live choices = swaps.choices(report.condition, desk.variables)
+
+  fn mirror(swap: Swap) {
+    known = desk.skeleton.ids()
+    if not desk.change(:mirror(report.id, swap)) { return }
+    if desk.skeleton.ids().first_where(id => not known.has(id)) is some(added) {
+      Window.focus("condition-{added}")
+    }
+  }
+
+  if @choices is [only] {
+    <button
+      class="ghost small mirror"
+      aria-label="Mirror {entry.name()}"
+      data-tip="Copy this case, with {only.one} and {only.other} swapped"
+      on.click={mirror(only)}
+    >
+      <Icon name={icons.arrow_left_right}/>"Mirror"
+    </button>
+  } else if not @choices.is_empty() {
+    <menus.Menu class="ghost small mirror" aria-label="Mirror {entry.name()}">
+      view label() { <Icon name={icons.arrow_left_right}/>"Mirror" }
+      for swap in @choices key (swap.one, swap.other) {
+        <menus.MenuItem on.click={mirror(swap)}>
+          <span>"Swap " <Math text="{swap.one}"/> " and " <Math text="{swap.other}"/></span>
+        </menus.MenuItem>
+      }
+    </menus.Menu>
+  }
+}
+
 fn prompt(report: Report) -> Str {
   if report.status == :impossible { return "Add a remark, if you like…" }
   if report.cases.is_empty() { "Write your reasoning…" } else { "Write what its cases share…" }
@@ -124,6 +157,7 @@ view CaseView(report: Report) {
       <div class="tools">
         <Standing report={report} entry={entry}/>
         <Reorder entry={entry}/>
+        <Mirror report={report} entry={entry}/>
         <AddButton report={report} entry={entry} on.click={@is_adding = not @is_adding}/>
         <button
           class="ghost icon small"
