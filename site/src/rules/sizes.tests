@@ -11,6 +11,7 @@ import ./reorder
 import ./review
 import ./samples
 import ./search { TooHard }
+import ./swaps { Swap }
 
 type Listing = values | ranges | remainders | pairs | squares
 
@@ -102,4 +103,21 @@ test "so is a long list of differences, or of three variables' remainders" {
     List.filled_by(144, at => "\n  a - b = {at / 12} (mod 12) and b + c = {at} (mod 12) ✓")
   expect review.review(samples.outline("a < b < c{remainders.join("")}")).status == :complete
   expect review.review(samples.outline("a < b < c{remainders[1..].join("")}")).status == :has_gap
+}
+
+test "a long list of marked cases is mirrored in time, and keeps the marks that were proved" {
+  set_time_limit(120s)
+  (listing, spacing) = (each(Listing.all), each(1, 3))
+  cases = listed(listing, spacing).cases[..149].map(case => Case { ..case, is_marked: true })
+  root = Case {
+    condition: conditions.always(),
+    cases: [Case { condition: parse("a >= 0"), cases }],
+  }
+
+  image = Proof("", root).after(:mirror(1, Swap { one: 'a', other: 'b' })).root.cases[1]
+  expect image.cases.count(case => case.is_marked) == match (listing, spacing) {
+    (:pairs, 1) => 149
+    (:pairs, _) => 1
+    else => 0
+  }
 }
