@@ -17,7 +17,9 @@ pub fn values_in(text: Str) -> List<Int> {
   text.replace("−", "-").split(',').list().filter_map(part => part.cut('=').1?.trim().to_int())
 }
 
-pub fn missed_values(tab: BrowserTab) -> List<List<Int>> { missed(tab).map(text => values_in(text)) }
+pub fn missed_values(tab: BrowserTab) -> List<List<Int>> {
+  missed(tab).map(text => values_in(text))
+}
 
 pub fn enter(tab: BrowserTab, field: Str, text: Str) {
   tab.type(field, text)

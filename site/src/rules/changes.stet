@@ -53,10 +53,13 @@ pub spec fn is_made(change: Change, was: Case, above: [Condition], now: Case) ->
           and now.cases[landed] == case
           and without(now.cases, landed) == without(was.cases, at)
       }
-    :mirror(id, _) => now == Case { ..was, cases: now.cases }
+    :mirror(id, swap) => now == Case { ..was, cases: now.cases }
       and now.cases.size == was.cases.size + 1
       and any at, case in was.cases {
-        case.id == id and without(now.cases, at + 1) == was.cases
+        case.id == id
+          and without(now.cases, at + 1) == was.cases
+          and mirrors.is_mirror(case, now.cases[at + 1], swap)
+          and now.cases[at + 1].reasoning.ends_with(case.reasoning)
       }
     :split_first_on(id, variable) => was.id == id
       and now.id == id
@@ -76,7 +79,8 @@ spec fn without(siblings: [Case], at: Int) -> [Case] {
 }
 
 // `root` is the whole outline. New cases are given ids from `first_id` up.
-pub fn made(change: Change, was: Case, above: [Condition], root: Case, first_id: Int) -> Case fails Refusal {
+pub fn made(change: Change, was: Case, above: [Condition], root: Case, first_id: Int) -> Case
+    fails Refusal {
   proved require is_meant_for(change, was)
   claim if succeeds { is_made(change, was, above, result) }
   claim if fails { change is :split_first_on(_, _) }

@@ -71,22 +71,48 @@ fn kept_out(above: [Condition], condition: Condition) -> Region? {
 // Takes the marks from a case that's about to join the outline `root`, wherever they would make
 // integers count as proved that don't yet. `above` has the conditions that it will inherit.
 pub fn unmarked_where_new(case: Case, above: [Condition], root: Case) -> Case {
-  if not has_mark(case) { return case }
+  claim result.condition == case.condition and only_unmarks(case, result)
+  claim every point: Point {
+    if admits(above, point) and lands(result, point, true) { lands(root, point, true) }
+  }
+
+  if not has_mark(case) {
+    proof only_unmarks_itself(case)
+    return case
+  }
+
   reaching = drafts.admitted(above + [case.condition]) catch TooHard {} { regions.everything() }
   unmarked_within(case, unproved(root, reaching))
 }
 
-fn has_mark(case: Case) -> Bool { case.is_marked or case.cases.any(child => has_mark(child)) }
+fn has_mark(case: Case) -> Bool {
+  claim every point: Point { result or not lands(case, point, true) }
+
+  case.is_marked or case.cases.any(child => has_mark(child))
+}
 
 // The region without the points that reach a mark in this case. They stay if it's too hard to take
 // them out, which can only cost a mark.
 fn unproved(case: Case, region: Region) -> Region {
+  claim every point: Point {
+    if region.has(point) and not lands(case, point, true) { result.has(point) }
+  }
+
   if not has_mark(case) { return region }
   {
     var rest = region.outside(case.condition)
     if case.cases.is_empty() { return rest }
     var inside = region.within(case.condition)
-    for child in case.cases { inside = unproved(child, inside) }
+    for child in case.cases {
+      invariant every point: Point {
+        if region.has(point) and case.condition.holds(point) and not lands(case, point, true) {
+          inside.has(point)
+        }
+      }
+
+      inside = unproved(child, inside)
+    }
+
     rest.add_all(inside)
     rest
   } catch TooHard {} {

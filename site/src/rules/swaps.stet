@@ -17,20 +17,32 @@ pub fn choices(condition: Condition, variables: [Char]) -> List<Swap> {
   found
 }
 
-// The same integers, with the values of the two variables exchanged.
-pub spec fn exchanged(point: Point, swap: Swap) -> Point {
-  point.moved(swap.one, point.at(swap.other)).moved(swap.other, point.at(swap.one))
+// The two points have the same integers, but with the values of the two variables exchanged.
+pub spec fn are_exchanged(point: Point, turned: Point, swap: Swap) -> Bool {
+  turned.at(swap.one) == point.at(swap.other)
+    and turned.at(swap.other) == point.at(swap.one)
+    and every variable: Char {
+      variable == swap.one or variable == swap.other or turned.at(variable) == point.at(variable)
+    }
 }
 
 pub fn Swap.of_condition(self, condition: Condition) -> Condition {
   claim every point: Point {
-    result.holds(point) == condition.holds(exchanged(point, self))
+    every turned: Point {
+      if are_exchanged(point, turned, self) { result.holds(point) == condition.holds(turned) }
+    }
   }
 
   Condition { clauses: condition.clauses.map(clause => clause.map(fact => @of_fact(fact))) }
 }
 
 fn Swap.of_fact(self, fact: Fact) -> Fact {
+  claim every point: Point {
+    every turned: Point {
+      if are_exchanged(point, turned, self) { result.holds(point) == fact.holds(turned) }
+    }
+  }
+
   term: Term = match fact.term {
     :alone(variable) => :alone(@of_variable(variable))
     :sum(one, other) => :sum(@of_variable(one), @of_variable(other))
