@@ -12,7 +12,7 @@ An outline for proofs by cases. It finds gaps, overlaps and impossible branches,
 - **Write** your reasoning under each case, and mark it proved.
 - Where integers are missed, the page shows some, which vary over all the proof's variables, and drafts the remaining case. **Add it** takes the draft, and closes the form for a new case unless you've typed in it. **Trim** ends an overlap.
 - **Consider b first** rebuilds the splits with the facts about b alone on top, so a variable that has none isn't offered. A fact that ties b to another variable stays below, and goes only where it's impossible or says nothing new. If there's a choice, it's under **Reorder**.
-- **Mirror** adds a copy of a case directly after it, with two of the proof's variables swapped in its condition and in all those below it, but not in what it inherits. At least one of the two is in the case's own condition, and if several pairs are, you choose. Reasoning is copied word for word, and if there's any, the copy begins with "Swap a and b in what follows." A mark is copied only where the integers already count as proved, so you mark any new ones yourself. From then on the copy is an ordinary case.
+- **Mirror** adds a copy of a case directly after it, with two of the proof's variables swapped in its condition and in all those below it, but not in what it inherits. At least one of the two is in the case's own condition, and if several pairs qualify, you choose. Reasoning is copied word for word, and if there's any, the copy begins with "Swap a and b in what follows." A mark is copied only where the integers already count as proved, so you mark any new ones yourself. From then on the copy is an ordinary case.
 - The **map** colors each integer by its case. Pick a square to follow it through the outline.
 
 Proofs are saved in the browser. You can share one as a link, copy it as text or print it. **Undo** takes back a run of typing as one step, and a new step begins when you start to erase.
@@ -30,8 +30,9 @@ These are proved, for the code in site/src/rules/, with or without relations:
 - Putting one condition for another that the same integers satisfy never changes the verdict, unless it's "Can't tell" before or after. Nor does it change a case's status, unless that case or one below it is undecided before or after.
 - Integers that are followed down the outline, as the map's are, end in a gap exactly when they're in one.
 - A drafted case covers exactly what its siblings miss. A trim takes out exactly what the other case covers. Neither has over 50 alternatives.
-- Each edit is made in the case that it names, or for a move or a removal in that case's parent, and nothing outside that case changes. A new condition or a reordering is worked out from all that the case inherits.
+- Each edit is made in the case that it names, or for a move, a removal or a mirror in that case's parent, and nothing outside that case changes. A new condition or a reordering is worked out from all that the case inherits.
 - No edit but marking a case makes integers count as proved that didn't before. When a condition changes, no case that gains integers still counts as marked, and nothing else changes but marks. Giving a case the condition that it has changes nothing.
+- Mirroring puts one copy directly after the original, and leaves the original, its siblings and all below them as they were. The copy has the same cases below it, in the same order and with the same reasoning, and its own reasoning ends with the original's. Integers satisfy a copied condition exactly when, with the two values exchanged, they satisfy the one that it was copied from. No case in the copy is marked unless its original is, and the copy makes no integers count as proved that didn't before.
 - The notice says that cases gained integers only if each one that lost its mark did.
 - A reordering gets the usual notice only if it closed no gap in the reordered case. Integers that the notice names were in a gap there and no longer are, and another case already had them.
 - The copied text ends by saying that the reasoning wasn't checked.
@@ -68,6 +69,7 @@ These are only tested:
 - Typed conditions are read as they're meant, so `a < b`, `b > a` and `a + 1 ≤ b` have the same integers. Such a rewording doesn't change which cases are undecided either.
 - Old proofs and links are read as they were, and conditions are written out with the same meaning, in a form that can be typed back in. Drafts are neatly worded.
 - Reordering puts the chosen variable's own facts first, keeps its ties below, and loses no reasoning that was written in a case that it drops.
+- Mirror offers the right pairs, and puts "Swap a and b in what follows." just where it should. The copy keeps each mark whose integers were already proved, unless that's too intricate to work out. In Chromium, mirroring a case with 149 below it takes under half a second.
 - Each notice is worked out for the case that was changed, with all that it inherits, and is worded to match.
 - A gap does get a draft within the limit below.
 - Each control asks for the right edit, and each draft or trim is given all that its case inherits. All that's drawn, including the map, is right. So are Undo, saving, links and the rest of the copied text. Links in a site that's served from a folder were only tried by hand.
@@ -93,7 +95,7 @@ These are only tested:
 
 ## The code
 
-site/src/rules/ has no vars or views. Read conditions, search, regions, reports and answers there, in that order, and then changes, proofs and notices for the edits. relations, bounds and grids are the search among related variables. shelves and salvage keep the saved proofs. site/src/state/ has the open proof and the map's state, and site/src/views/ draws them. `stet prove --thorough` and `stet test --thorough --scripts` check it all.
+site/src/rules/ has no vars or views. Read conditions, search, regions, reports and answers there, in that order, and then changes, proofs and notices for the edits. swaps and mirrors make a mirrored case, and marks decides which marks an edit leaves. relations, bounds and grids are the search among related variables. shelves and salvage keep the saved proofs. site/src/state/ has the open proof and the map's state, and site/src/views/ draws them. `stet prove --thorough` and `stet test --thorough --scripts` check it all.
 
 The page uses Stet's look, icons, menus, dialogs, toasts, tooltips, shortcuts, extra/sortable and extra/undo. It leaves out these:
 
