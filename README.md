@@ -21,39 +21,59 @@ If the stored text of some proofs is damaged, the others still open. The page sa
 
 ## The rules that it keeps
 
-These are proved, for the code in site/src/rules/, with or without relations:
+Integers *count as proved* if they reach at least one marked case. Where cases overlap, the same integers may also reach an unmarked case, or a gap.
+
+These are proved of what the page finds:
 
 - Every reported gap comes with integers that satisfy the parent, with all that it inherits, and none of its children.
-- A parent is complete only when its cases cover it and each possible one is marked proved, or is split and complete itself. So trying small integers, or a search that's given up on, never makes one complete.
-- Unless a case is shown as undecided, it's called impossible exactly when no integers reach it, and any gap among its cases is reported. So is any overlap, except that a case with a gap may say that it's too intricate to check for them. An overlap comes with integers that both cases cover.
-- The verdict is true of the proof as it's saved. "Yes, all covered" means that there's no gap at any depth, and that all the integers that the theorem allows reach a marked case, and none an unmarked one. "Covered, but not finished" means that there's no gap, but some reach an unmarked case. "Not yet" means that there's a gap. "No cases yet" and "Nothing to prove" mean what they say. "Can't tell" promises nothing.
-- Putting one condition for another that the same integers satisfy never changes the verdict, unless it's "Can't tell" before or after. Nor does it change a case's status, unless that case or one below it is undecided before or after.
-- Integers that are followed down the outline, as the map's are, end in a gap exactly when they're in one.
-- A drafted case covers exactly what its siblings miss. A trim takes out exactly what the other case covers. Neither has over 50 alternatives.
-- Each edit is made in the case that it names, or for a move, a removal or a mirror in that case's parent, and nothing outside that case changes. A new condition or a reordering is worked out from all that the case inherits.
-- No edit but marking a case makes integers count as proved that didn't before. When a condition changes, no case that gains integers still counts as marked, and nothing else changes but marks. Giving a case the condition that it has changes nothing.
-- Mirroring puts one copy directly after the original, and leaves the original, its siblings and all below them as they were. The copy has the same cases below it, in the same order and with the same reasoning, and its own reasoning ends with the original's. Integers satisfy a copied condition exactly when, with the two values exchanged, they satisfy the one that it was copied from. No case in the copy is marked unless its original is, and the copy makes no integers count as proved that didn't before.
+- A parent is complete only when its cases cover it, and each possible one is marked proved or is complete itself. So trying small integers, or a search that's given up on, never makes one complete.
+- Unless a case is shown as undecided, it's called impossible exactly when no integers reach it, and any gap among its cases is reported.
+- So is any overlap, with integers that both cases cover. But a case that has a gap may say that it's too intricate to check for overlaps.
+- The verdict is true of the outline:
+  - "Yes, all covered": there's no gap at any depth. All the integers that the theorem allows reach a marked case, and none an unmarked one.
+  - "Covered, but not finished": there's no gap, but some integers reach an unmarked case.
+  - "Not yet": there's a gap.
+  - "No cases yet": the proof isn't split.
+  - "Nothing to prove": no integers satisfy the theorem's assumption.
+  - "Can't tell" promises nothing.
+- Two outlines that differ only in how their conditions are worded get the same verdict, unless one gets "Can't tell". Each case has the same status in both, unless it or a case below it is undecided. But rewording a condition is an edit, and if it's too intricate to work out, it can cost marks and so change the verdict.
+- Integers that you pick on the map end in a gap exactly when they're in one. Which case the map names is only tested.
+- Of the integers that the parent allows, a drafted case covers exactly those that its siblings miss, and a trim takes out exactly those that the other case covers. Neither has over 50 alternatives.
+
+These are proved of edits:
+
+- An edit changes nothing outside the case that it's made in. A move, a removal or a mirror is made in the case's parent. A new condition or a reordering takes account of all that the case inherits.
+- Only marking a case makes more integers count as proved. Another edit can still bring the verdict to "Yes", as removing an unmarked overlap may, but only if all the integers that the theorem now allows counted as proved already.
+- When a condition changes, any case that gains integers loses its mark, and nothing else changes but marks. Giving a case the condition that it already has changes nothing.
 - The notice says that cases gained integers only if each one that lost its mark did.
-- A reordering gets the usual notice only if it closed no gap in the reordered case. Integers that the notice names were in a gap there and no longer are, and another case already had them.
+- Mirroring puts one copy directly after the original. It leaves the original, its siblings and all below them as they were.
+- The copy has the same cases below it, in the same order and with the same reasoning. Its own reasoning ends with the original's. No case in it is marked unless its original is.
+- Integers satisfy a copied condition exactly when, with the two values exchanged, they satisfy the one that it was copied from.
+- If a reordering closes a gap in the reordered case, its notice says so, or says that the page couldn't tell. Any integers that it names have left a gap there, and another case already had them.
+
+These are proved of sharing and saving:
+
 - The copied text ends by saying that the reasoning wasn't checked.
-- Saving or deleting one proof leaves the others in the list that's stored, and the text of any that couldn't be read. Discarding that text leaves every proof.
+- Saving or deleting one proof leaves the others in the list, and the text of any that couldn't be read. Discarding that text leaves every proof.
+- Unreadable text is discarded only after a yes to a question.
+- A proof is saved only after the page has waited to draw it. So an edit or a link that hangs the page for good isn't saved, but one that's just slow is, and slows the next visit too.
 
-These are checked on every call, by a check that's proved. A reordering that failed it would be refused. It's also proved that they then hold for the whole proof, however deep the reordered case is:
+These are checked on every reordering, and one that fails is refused. The check itself is proved:
 
-- Reordering doesn't change which integers reach a marked case, which reach an unmarked one, and so which reach neither.
-- Reordering never puts integers in a gap that weren't in one. It closes a gap only for integers that another case has too.
-- So unless the verdict is "Can't tell" before or after, it stays the same, or goes from "Not yet" to "Covered, but not finished" or "Yes, all covered". It ends as "Yes" only if all the integers already reached a marked case, and none an unmarked one.
-- On their way down to a marked case, or an unmarked one, integers pass the same reasoning after a reordering as before, in the same order. Only the reordered case's own may have words added to its end. This is proved of that case, and nothing outside it changes. It says nothing of a way that ends in a gap, since a gap may move up past a case and its words.
-
-It's also proved, of the whole page, that a proof is saved only after the page has waited to draw it. That's so that an edit or a link that hangs the page doesn't hang the next visit too. And unreadable text is discarded only after a yes to a question. These two proofs rest on Stet's experimental model of a page.
+- The same integers reach a marked case as before, and the same integers reach an unmarked one, anywhere in the proof.
+- No integers fall into a gap that weren't in one. A gap closes only for integers that another case has too.
+- So the verdict stays the same, or goes from "Not yet" to "Covered, but not finished" or "Yes, all covered". It ends as "Yes" only if all the integers already reached a marked case, and none an unmarked one. Nothing is promised if it's "Can't tell" before or after.
+- On their way down to a case that isn't split, integers pass the same reasoning as before, in the same order. Only the reordered case's own reasoning may gain words, at its end. Integers that end in a gap may pass less, since a gap can move up past a case.
 
 An outline's limits on size and depth, and that no two cases share an id, are checked at each edit, and when a link or a saved proof is read.
 
 The proofs stop here:
 
+- They're about each condition as the page read it, which it shows after "Reads as". Reading what you type is only tested, so check that line.
 - They're about integers that fit in 64 bits, which reach far past any constant that the page accepts.
-- They don't say how long a call takes or that it returns, that an edit is accepted, or that the page reaches a verdict and doesn't say "undecided".
-- Apart from those two on the whole page, they end at the values that the rules return, so they don't cover site/src/state/, the views or the style sheets. Undo brings back an earlier proof, marks and all, and isn't an edit.
+- They don't say how long the page takes, or that it finishes. Nor do they say that an edit is accepted, or that the verdict isn't "Can't tell".
+- They cover the answers that the code in site/src/rules/ works out. Drawing those answers, the controls, Undo and the browser's storage are only tested. Undo isn't an edit, and brings back an earlier proof, marks and all.
+- The two rules on when text is discarded and when a proof is saved do cover the whole page, but rest on Stet's experimental model of a page.
 
 These are only tested:
 
@@ -91,7 +111,7 @@ These are only tested:
 - An outline has up to 300 cases, nested 8 deep. A condition has up to 1,000 alternatives, or 32 where brackets have to be multiplied out.
 - A case is undecided, and never complete, if it needs one variable's divisors to have a common multiple over 50,000, or a set of integers in over 1,000 pieces. But first the page tries small integers, and any that are missed make a gap. Counting inherited variables, it tries −100 to 100 for one, and every combination from −20 to 20 for two, −6 to 6 for three, −3 to 3 for four, and −1 to 1 for five to seven. Any after the seventh, in alphabetical order, stay at 0.
 - Within those limits, an outline gets a verdict whatever its constants, if it relates up to five variables and has no remainders, or up to three with divisors whose common multiple is at most 12. That counts just the variables that a chain of relations ties together, in a case and all that it inherits. Past that, a search is given up after 3,000 tries, each of one remainder or one side of a `≠`. It's given up at once with over 12 such variables, or a common multiple over 50,000. The case is then undecided, unless small integers show a gap. So `a ≡ b (mod 50) and a + b is odd` is found impossible, but with 100 it's undecided.
-- A gap has no draft if the page can't word it in 50 alternatives, or if it was found only by trying small integers. It still shows missed integers, and says that the remaining case is too intricate to draft. An overlap has no **Trim** past the same limit. Giving up on a gap in hundreds of pieces takes about a second, and the worst that's been seen is three.
+- A gap has no draft if the page can't word it in 50 alternatives, or if it was found only by trying small integers. It still shows missed integers, and says that the remaining case is too intricate to draft. An overlap has no **Trim** past the same limit. Giving up on a gap in hundreds of pieces should take about a second, and three at worst, but REVIEWS.md has one that takes 30.
 
 ## The code
 
