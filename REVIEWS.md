@@ -34,3 +34,39 @@ README.md allows each of these, but a student could be hurt by them.
 - **Reordering can put "Swap a and b in what follows." above the whole proof.** Assume `a > 0`, with the cases `b < 0` (with some reasoning) and `b ≥ 0`, and split the second into `a > 1` and `a = 1`. Mirror case 1, whose copy is impossible, and choose "Consider a first". The proof's own reasoning gains "From the case “a < 0”: Swap a and b in what follows.", which now reads as if it applied to every case. The notice does say to check the reasoning.
 - **Rewording a condition can cost every mark below it.** Assume `251 | n or 257 | n`, with `n > 0` and `n ≤ 0` both marked, and change the assumption to `257 | n or 251 | n`. Both marks go, with a notice, and "Yes" becomes "Covered, but not finished". README.md called it proved that rewording never changes the verdict, and the next commit corrects that.
 - **"Can't tell" can still stand beside a map that shows the gap.** Assume `n > 1`, with `p | n` for each prime p below 100. Trying 101 on the map says "n = 101 is missed in the proof", but only integers up to 100 are tried for the verdict.
+
+## 2027-01-09, at 55fd4a4
+
+The code hasn't changed since the review above, so its three bugs are still open. This one looked at what passes between the page and the browser.
+
+**What I tried,** on the released site in Chromium, with real key and mouse events:
+
+- What Share puts on the clipboard, at a site's top and in a folder. Links with a stray character at the end, and a link that's opened again after an edit.
+- Ctrl+Z and Ctrl+Shift+Z, from each place where the page leaves the focus. Typing by an input method, and double clicks.
+- Switching proofs, reloading and closing the tab during a slow edit, and typing during one. No edit was lost.
+- Some 8,000 random clicks and keys, wide and at a phone's width. Nothing threw, the reasoning that was drawn always matched what was saved, and each run looked the same after a reload.
+- Some 780 reorderings, up to four in a row, with blank, repeated and many-paragraph reasoning. No words were lost, and one was refused only where it would leave no cases.
+- Pigeonhole proofs on up to ten variables, orderings of five, and grids of over 200 remainders. Each opened in about two seconds or less. Eight levels of cases and a menu of 45 swaps both fit a phone.
+
+### Bugs
+
+1. **"Copy a link" leaves out the site's address, so nobody can open the link.**
+   - Input: open any proof, choose Share and then "Copy a link", and paste it anywhere.
+   - Right answer: a whole address, such as `https://example.org/#proof=eyJz…`. README.md says that you can share a proof as a link, and two tickets have a case that's the same "from a shared link".
+   - What it did: it said "The link is copied", and the clipboard held `/#proof=eyJz…`, with no scheme or host. From a folder, it held `/cases/?from=class#proof=eyJz…`. Told to go there, Chromium said "Cannot navigate to invalid URL". The proof does open once the site's address is put in front by hand. The test in share.tests passes, since a test's tab accepts a bare path.
+
+2. **Ctrl+Z after adding a case keeps the case, and erases writing somewhere else.**
+   - Input: in a new proof, write a theorem and add `n < 0`. Write "Then -n is positive." under it, and mark it. Press "Add it", and then Ctrl+Z.
+   - Right answer: case 2 goes, as it does by the Undo button, and as Ctrl+Z takes back a removal or a mark. At the least, case 1 is left alone.
+   - What it did: case 2 stayed. The focus jumped to case 1, whose reasoning was erased while it stayed marked, and that was saved with no notice. A second Ctrl+Z erased the theorem. The Undo button or Ctrl+Shift+Z brings the words back, but after a reload they're gone.
+   - Typing a case does it too: write a theorem, type `n < 0`, and press Enter and then Ctrl+Z. The case stays, and the theorem is erased.
+   - The keys and the buttons can also garble text. Type "one two" as reasoning, press the Undo and Redo buttons, click in the field, and press Ctrl+Z and then Ctrl+Shift+Z. It saved "one twoone twoone two".
+
+### For the owner to decide
+
+Each of these could be deliberate, but a student could be hurt by it.
+
+- **A comma before "and" is accepted, but groups nothing.** `n < 0 or n > 0, and n is even` is read as `n < 0 or (n > 0 and n is even)`. With `n > 0 and n is odd` and `n = 0`, all marked, the verdict is "Yes, all covered", though in plain English n = −1 is in no case. The page does show its brackets.
+- **A remainder can't be given a name, and trying isn't refused.** Assume `r = n % 3`, with `r = 0`, `r = 1` and `r = 2`. That's read as `r ≡ n (mod 3)`, so the verdict is "Not yet", with n = 0, r = 3 missed. README.md gives this reading for `mod`, but `%` seldom means a congruence.
+- **Looking at another proof ends Undo.** In the opening example, remove case 1, open another example, and go back. Undo is disabled, so the case and the two below it are gone with their reasoning. Removing never asked, and README.md doesn't say how long Undo lasts.
+- **"Show all" can make marking slow.** With the 120 orderings of five variables by `≤`, "Show all 7140 overlaps" froze the page for 8 seconds. Marking a case then took 6, where it had taken 0.2, and there's no control to fold the list up again.
