@@ -50,7 +50,7 @@ test "a copy is an ordinary case, which is saved and shared" {
   tab.reload()
   tab.click("Share")
   tab.click("Copy a link")
-  friend = open_tab(tab.copied() else panic("nothing was copied"), browser: "phone")
+  friend = reading.open_copied_link(tab)
   for it in [tab, friend] {
     expect conditions(it) == ["a < b", "b < a", "a = b"] and reasonings(it) == ["", "Likewise.", ""]
   }

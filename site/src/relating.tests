@@ -25,7 +25,7 @@ test "less and greater miss the diagonal, and the finished proof is saved, share
   tab.reload()
   tab.click("Share")
   tab.click("Copy a link")
-  friend = open_tab(tab.copied() else panic("nothing was copied"), browser: "phone")
+  friend = reading.open_copied_link(tab)
   for it in [tab, friend] {
     expect verdict(it) == ["Yes, all covered."] and conditions(it) == ["a < b", "a > b", "a = b"]
   }

@@ -10,12 +10,11 @@ test "a link opens the same proof in another browser, and a reload keeps later w
   tab.type("Reasoning for case 2.2", "Then ab > 0 & so on: 100% ∎")
   tab.click("Share")
   tab.click("Copy a link")
-  link = tab.copied() else panic("nothing was copied")
 
-  friend = open_tab(link, browser: "phone")
+  friend = reading.open_copied_link(tab)
   expect conditions(friend) == conditions(tab) and friend.is_checked("Mark case 2.1 proved")
   expect friend.value("Reasoning for case 2.2") == "Then ab > 0 & so on: 100% ∎"
-  friend.visit(link)
+  friend.visit("/#{tab.copied()?.cut('#').1 else ""}")
   friend.click("Remove case 1")
   friend.reload()
   expect conditions(friend).size == 3
@@ -58,12 +57,12 @@ test "a proof that came in a link is kept, even if it's never changed" {
   open_from_menu(tab, "Squares and threes")
   tab.click("Share")
   tab.click("Copy a link")
-  friend = open_tab(tab.copied() else panic("nothing was copied"), browser: "phone")
+  friend = reading.open_copied_link(tab)
   friend.reload()
   expect conditions(friend) == ["n ≡ 0 (mod 3)", "n ≡ 1 (mod 3)"]
 }
 
-// A test can't serve the site from a folder, so these addresses stand in for one.
+// A page test can't serve the site from a folder, so test/links.mjs does that.
 test "opening a link leaves the page at its own address" {
   home = each("/", "/index.html", "/?course=math%20101")
   link = "{home}#{sharing.to_fragment(Example.squares.proof())}"
