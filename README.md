@@ -92,7 +92,7 @@ These are only tested:
 - Mirror offers the right pairs, and puts "Swap a and b in what follows." just where it should. The copy keeps each mark whose integers were already proved, unless that's too intricate to work out. In Chromium, mirroring a case with 149 below it takes under half a second.
 - Each notice is worked out for the case that was changed, with all that it inherits, and is worded to match.
 - A gap does get a draft within the limit below.
-- Each control asks for the right edit, and each draft or trim is given all that its case inherits. All that's drawn, including the map, is right. So are Undo, saving, links and the rest of the copied text. Links in a site that's served from a folder were only tried by hand.
+- Each control asks for the right edit, and each draft or trim is given all that its case inherits. All that's drawn, including the map, is right. So are Undo, saving, links and the rest of the copied text. A copied link has the page's whole address, and is opened in a new browser for a site in a folder, at the top of its host and on a port.
 
 ## Where the brief was silent
 

@@ -35,7 +35,7 @@ export async function withSite(home, steps) {
   try {
     await steps((address) => openTab(send, address));
   } finally {
-    chromium.kill();
+    send("Browser.close");
     await ended;
     rmSync(profile, { recursive: true, force: true, maxRetries: 10 });
   }

@@ -23,7 +23,7 @@ pub view ShareMenu() {
 }
 
 fn copy_link() {
-  address = Window.address()
+  address = window.location.href
   link = "{address.cut('#').0}#{sharing.to_fragment(desk.proof)}"
   copy_out(link, "The link is copied. It holds this proof as it is now.")
 }
