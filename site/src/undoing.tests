@@ -1,6 +1,7 @@
 // Undo and Redo, by their keys and by their buttons.
 import test_tabs { BrowserTab, css, open_tab }
-import ./reading { conditions, enter, verdict }
+import ./reading { conditions, enter, open_outline, verdict }
+import ./rules/samples { outline }
 
 with test_tabs
 
@@ -44,4 +45,92 @@ test "the keys take back a case that was typed, and share their steps with the b
   expect tab.value("Reasoning for case 1") == ""
   tab.press("ctrl+shift+z")
   expect tab.value("Reasoning for case 1") == "one two"
+}
+
+type Place =
+  | theorem
+  | reasoning
+  | new_case
+  | condition
+  | assumption
+  | map_value
+  | map_axis
+  | mark
+  | handle
+  | menu
+  | help
+  | question
+
+fn Place.enter(self, tab: BrowserTab) {
+  match self {
+    :theorem => tab.click("Theorem")
+    :reasoning => tab.click("Reasoning for case 1")
+    :new_case => tab.click("Split case 1")
+    :condition => tab.click("a < b")
+    :assumption => tab.click("Change the assumption")
+    :map_value => tab.type("Value of a", "7")
+    :map_axis => tab.focus("Across")
+    :mark => tab.focus("Mark case 1 proved")
+    :handle => tab.focus("Move a < b")
+    :menu => tab.click("Share")
+    :help => tab.click("How it works")
+    :question => reading.open_from_menu(tab, "Delete this proof…")
+  }
+}
+
+fn Place.leave(self, tab: BrowserTab) {
+  if self is :new_case | :condition | :assumption | :menu | :help | :question {
+    tab.press("escape")
+  }
+}
+
+// The proof as it's saved, and the writing that's in its fields.
+fn version(tab: BrowserTab) -> (Text?, Text, Text) {
+  (tab.stored(:local, "proofs"), tab.value(css("#statement")), tab.value(css("#reasoning-1")))
+}
+
+data Move { is_back: Bool, key_at: Place? }
+
+// Makes a few edits, and then expects each move to bring back just the version before or after.
+fn expect_versions(moves: [Move]) {
+  tab = open_outline(outline("c > 0\n  a < b\n  a = b"))
+  var versions = [version(tab)].list()
+  for edit_number in 0..4 {
+    match edit_number {
+      0 => tab.type("Theorem", "T")
+      1 => tab.type("Reasoning for case 1", "one two")
+      2 => tab.click("Mark case 1 proved")
+      else => tab.click("Add the remaining case to the proof")
+    }
+
+    versions.push(version(tab))
+  }
+
+  var at = versions.size - 1
+  for move in moves {
+    button = if move.is_back { "Undo the last change" } else { "Redo the change" }
+    move.key_at?.enter(tab)
+    if move.key_at is not none {
+      tab.press(if move.is_back { "ctrl+z" } else { "ctrl+shift+z" })
+    } else if not tab.is_disabled(button) {
+      tab.click(button)
+    }
+
+    move.key_at?.leave(tab)
+    at = (if move.is_back { at - 1 } else { at + 1 }).clamp(0, versions.size - 1)
+    expect version(tab) == versions[at]
+  }
+}
+
+test "the keys go through every version and back, wherever the focus is" {
+  set_time_limit(120s)
+  place = each(Place.all)
+  expect_versions(List.filled_by(10, at => Move { is_back: at < 5, key_at: place }))
+}
+
+test "any mix of keys and buttons brings back only the versions that there were" (
+  moves: List<Move>,
+) {
+  set_time_limit(120s)
+  expect_versions(moves[..min(moves.size, 8)])
 }
