@@ -15,7 +15,9 @@ An outline for proofs by cases. It finds gaps, overlaps and impossible branches,
 - **Mirror** adds a copy of a case directly after it, with two of the proof's variables swapped in its condition and in all those below it, but not in what it inherits. At least one of the two is in the case's own condition, and if several pairs qualify, you choose. Reasoning is copied word for word, and if there's any, the copy begins with "Swap a and b in what follows." A mark is copied only where the integers already count as proved, so you mark any new ones yourself. From then on the copy is an ordinary case.
 - The **map** colors each integer by its case. Pick a square to follow it through the outline.
 
-Proofs are saved in the browser. You can share one as a link, copy it as text or print it. **Undo** takes back a run of typing as one step, and a new step begins when you start to erase.
+Proofs are saved in the browser. You can share one as a link, copy it as text or print it. **Undo** takes back a run of typing as one step, and a new step begins when you start to erase. Opening another proof ends Undo.
+
+Ctrl+Z does what the Undo button does, and Ctrl+Shift+Z what Redo does, wherever the focus is. So do Cmd on a Mac, and the Undo and Redo in the browser's own menus. But in a condition that you've typed and not yet submitted, Ctrl+Z first takes back just that typing, and Ctrl+Shift+Z straight afterward brings it back.
 
 If the stored text of some proofs is damaged, the others still open. The page says how many couldn't be read, and keeps their text for you to copy until you discard it.
 
@@ -83,6 +85,7 @@ These are only tested:
 - The search among related variables gets an answer within the limits below. It's compared with trying every point of a box, for five variables, and for three with remainders. In Chromium, the 24 orderings of four variables open in about half a second, and the 120 of five in about one.
 - Missed integers vary over all the proof's variables.
 - A split is undecided only if it misses none of the small integers that are listed below.
+- Undo and Redo, by key or by button, bring back only versions of the proof that you had. The keys are tried in each kind of field, in a menu and in the dialogs.
 - No saved proof is lost or hidden because another is damaged, even if the stored text is no longer JSON.
 - Sums, differences, comparisons and remainders have their usual meaning, which all the proofs take as their definition.
 - When a condition changes, the cases that gain no integers keep their marks. If that's too intricate to work out, they may lose them, and the notice says that the page couldn't tell. Saving a condition's text unchanged is no edit.

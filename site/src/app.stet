@@ -1,14 +1,13 @@
 // An outline for proofs by cases, which finds the integers that an argument has missed.
-import icons { Icon }
 import site
 import widgets/dialog
-import widgets/shortcuts
 import widgets/toasts
 import widgets/tooltips
 import ./rules/shelves
 import ./state/desk
 import ./views/explorer { Explorer }
 import ./views/help { Help }
+import ./views/history { History }
 import ./views/library { LibraryMenu, NewButton, UnreadableWarning }
 import ./views/share { ShareMenu }
 import ./views/sheet { Sheet }
@@ -24,24 +23,8 @@ claim never uses shelves.Shelf.put except [desk.save]
 // What's left of a damaged proof goes only once its author has agreed.
 claim before shelves.Shelf.discard(_, _) { dialog.confirm returned true }
 
-type Shortcut = undo | redo
-
-const commands: List<shortcuts.Command<Shortcut>> = [
-  shortcuts.Command { id: :undo, label: "Undo", keys: "mod+z" },
-  shortcuts.Command { id: :redo, label: "Redo", keys: "mod+shift+z" },
-]
-
 view Page() {
-  var listener = shortcuts.Listener()
-
-  <div
-    class="app"
-    on.keydown={match @listener.press(event, commands) {
-      some(:undo) => desk.step_back()
-      some(:redo) => desk.step_forward()
-      none => {}
-    }}
-  >
+  <div class="app">
     <header class="bar">
       <h1>
         <span class="logo" aria-hidden="true"><i></i><i></i><i></i><i></i></span>
@@ -65,25 +48,4 @@ view Page() {
     <toasts.ToastList/>
     <tooltips.Tooltips/>
   </div>
-}
-
-view History() {
-  <button
-    class="ghost icon"
-    aria-label="Undo the last change"
-    data-tip="Undo"
-    disabled={not desk.can_undo}
-    on.click={desk.step_back()}
-  >
-    <Icon name={icons.undo_2}/>
-  </button>
-  <button
-    class="ghost icon"
-    aria-label="Redo the change"
-    data-tip="Redo"
-    disabled={not desk.can_redo}
-    on.click={desk.step_forward()}
-  >
-    <Icon name={icons.redo_2}/>
-  </button>
 }

@@ -63,8 +63,8 @@ type Place =
 
 fn Place.enter(self, tab: BrowserTab) {
   match self {
-    :theorem => tab.click("Theorem")
-    :reasoning => tab.click("Reasoning for case 1")
+    :theorem => tab.focus("Theorem")
+    :reasoning => tab.focus("Reasoning for case 1")
     :new_case => tab.click("Split case 1")
     :condition => tab.click("a < b")
     :assumption => tab.click("Change the assumption")
@@ -133,4 +133,24 @@ test "any mix of keys and buttons brings back only the versions that there were"
 ) {
   set_time_limit(120s)
   expect_versions(moves[..min(moves.size, 8)])
+}
+
+test "in a condition that's being typed, the keys act on that typing first, and on nothing else" {
+  (opener, field, start) =
+    each(("Split case 1", "New case", ""), ("n < 0", "Condition of case 1", "n < 0"))
+  tab = with_one_case()
+  tab.click("Close")
+  tab.type("Reasoning for case 1", "Words.")
+  tab.click(opener)
+  tab.type(field, "n < -")
+  for (keys, condition, reasoning) in [
+    ("ctrl+z", start, "Words."),
+    ("ctrl+shift+z", "n < -", "Words."),
+    ("ctrl+z", start, "Words."),
+    ("ctrl+z", start, ""),
+    ("ctrl+shift+z", start, "Words."),
+  ] {
+    tab.press(keys)
+    expect tab.value(field) == condition and tab.value("Reasoning for case 1") == reasoning
+  }
 }

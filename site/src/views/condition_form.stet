@@ -1,9 +1,11 @@
 // The field in which a condition is typed. It shows how the text will be read before it's used.
+import browser
 import ../rules/conditions { Condition }
 import ../rules/notation
 import ../rules/parser
 import ../rules/reports { Report }
 import ../state/desk
+import ./history
 import ./math { Formula, Math }
 
 type Reading = blank | understood(Condition) | mistaken(advice: Text)
@@ -32,6 +34,9 @@ pub view ConditionForm(
   var was_refused = false
   live reading = read(@text)
 
+  // What was typed here, if Undo has just taken it back.
+  var undone: Text? = none
+
   task tell_text {
     restart on @text
 
@@ -46,6 +51,21 @@ pub view ConditionForm(
     }
   }
 
+  // Typing that hasn't been submitted is the latest thing done, so Undo takes that back first.
+  fn hear_undo(handle: EventHandle) {
+    step = history.intercept(browser.event_of(handle) else return) else return
+    typed = @undone.take()
+    if step == :undo and @text != start {
+      @undone = @text
+      @text = start
+      @was_refused = false
+    } else if step == :redo and typed is some(again) {
+      @text = again
+    } else {
+      step.take_in_proof()
+    }
+  }
+
   <form class="condition-form" on.submit={submit()} on.keydown.escape={on.close()}>
     <div class="entry">
       <input
@@ -57,7 +77,13 @@ pub view ConditionForm(
         autocapitalize="off"
         spellcheck="false"
         value={edit @text}
-        on.input={@was_refused = false}
+        data-hears-undo
+        on.keydown={hear_undo(event.handle)}
+        on.beforeinput={hear_undo(event.handle)}
+        on.input={
+          @was_refused = false
+          @undone = none
+        }
       />
       <button class="primary">{verb}</button>
       <button type="button" class="ghost" on.click={on.close()}>"Close"</button>
