@@ -137,3 +137,42 @@ test "what the page can't relate is refused with advice, and changes nothing" {
     expect tab.has_text(css(".refused"), advice) and conditions(tab) == before
   }
 }
+
+const join_advice = "A chain of congruences can have no sign but ≡. Write two facts joined by “and”, as in a = b and b ≡ 1 (mod 2)."
+
+const modulus_advice = "Give each ≡ or ≢ its own modulus, as in a ≡ 0 (mod 3) and b ≡ 1 (mod 3)."
+
+test "= and ≡ aren't taken for each other, wherever a condition is typed" {
+  (opener, field) = each(
+    ("Add a case to the proof", "New case"),
+    ("a > 0", "Condition of case 1"),
+    ("Add an assumption", "Assumption"),
+  )
+
+  tab = open_tab("/")
+  tab.click(opener)
+  for (advice, texts) in [
+    (join_advice, "a = b ≡ 1 (mod 2); a ≡ b = 1 (mod 2)"),
+    (modulus_advice, "n ≡ 1 or n ≡ 2 (mod 3); a ≡ 0 and b ≡ 1 (mod 3)"),
+    (modulus_advice, "n ≢ 1 and n ≢ 2 (mod 3); a ≡ b"),
+  ] {
+    for text in texts.split(';') {
+      enter(tab, field, text)
+      expect tab.texts(css(".refused")) == [advice] and tab.is_disabled("Undo the last change")
+    }
+  }
+}
+
+test "an equation that's joined to a congruence by “and” leaves its gap" {
+  tab = open_tab("/")
+  tab.click("New proof")
+  for text in ["a = b and b ≡ 1 (mod 2)", "a = b and b ≡ 0 (mod 2)", "a + b is odd"] {
+    enter(tab, "New case", text)
+  }
+
+  for number in 1..=3 { tab.click("Mark case {number} proved") }
+  tab.type("Value of b", "2")
+  expect verdict(tab).first() == "Not yet."
+  expect tab.texts(css(".fate")) == ["a = 0, b = 2 is missed in the proof."]
+  expect missed(tab).has("a = 0, b = 2")
+}

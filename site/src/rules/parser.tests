@@ -113,6 +113,18 @@ test "a relation that's out of reach gets advice that fits" {
   expect read_back("a < " + "(".repeat(99)) == "That has too many parentheses."
 }
 
+test "a chain or a list of remainders shares one modulus" {
+  for (meant, spellings) in [
+    ("a ≡ b (mod 2) and b is odd", "a ≡ b ≡ 1 (mod 2); a = b = 1 (mod 2)"),
+    ("n ≡ 1, 2 (mod 3)", "n ≡ 1 or 2 (mod 3); n mod 3 ≡ 1, 2"),
+    ("n ≡ 1 (mod 3)", "n mod 3 ≡ 1; n ≡ 1 mod 3"),
+    ("n ≢ 1 (mod 3)", "n mod 3 ≢ 1; n % 3 !≡ 1"),
+    ("n = 1 or m ≡ 2 (mod 3)", "n = 1 or 2 ≡ m (mod 3); n = 1 or m = 2 (mod 3)"),
+  ] {
+    for text in spellings.split(';') { expect (text, read_back(text)) == (text, meant) }
+  }
+}
+
 // A letter in a typed relation, and where it stands.
 data Placed { is_left: Bool, is_taken: Bool }
 
