@@ -155,6 +155,69 @@ test "a relation means what arithmetic says, whichever side each part is on" (
   }
 }
 
+const signs: List<Text> = ["=", "≠", "<", "≡", "≢"]
+
+// What a sign says of two integers. With a modulus, = and ≠ stand in for ≡ and ≢.
+fn relates(sign: Str, one: Int, other: Int, modulus: Int?) -> Bool {
+  is_same = if modulus is some(divisor) { (one - other) % divisor == 0 } else { one == other }
+  match sign {
+    "=" | "≡" => is_same
+    "≠" | "≢" => not is_same
+    else => one < other
+  }
+}
+
+// The condition's other part has a modulus, which is never lent.
+fn expect_read(text: Str, is_clear: Bool, is_true: fn(Int, Int) -> Bool) {
+  for whole in ["{text}", "{text} or c ≡ 1 (mod 3)", "c ≡ 0 (mod 3) and ({text})"] {
+    expect (whole, meaning(whole) is not none) == (whole, is_clear)
+    typed = meaning(whole) else continue
+    for a in -4..=4 {
+      for b in -4..=4 {
+        expect (whole, typed.holds(conditions.Point {}.moved('a', a).moved('b', b)))
+          == (whole, is_true(a, b))
+      }
+    }
+  }
+}
+
+test "every sign in a chain keeps its own meaning, or else the chain is refused" {
+  modulus: Int? = each(none, some(3))
+  ending = modulus.map(it => " (mod {it})") else ""
+  chains = signs.flat_map(first => {
+    [[first].list()] + signs.flat_map(second => {
+      [[first, second].list()] + signs.map(third => [first, second, third].list())
+    })
+  })
+
+  for chain in chains {
+    sides = ["b", "1", "a"][..chain.size]
+    text = "a" + List.filled_by(chain.size, at => " {chain[at]} {sides[at]}").join("") + ending
+    is_clear = if modulus is none {
+      not chain.has("≡") and not chain.has("≢")
+    } else {
+      chain.all(it => it == "=") or chain.all(it => it == "≡") or chain is ["≠" | "≢"]
+    }
+
+    expect_read(text, is_clear, (a, b) => {
+      values = [a, b, 1, a]
+      List
+        .filled_by(chain.size, at => relates(chain[at], values[at], values[at + 1], modulus))
+        .all(it => it)
+    })
+  }
+}
+
+test "so does the sign before a list" {
+  (sign, list) = (each("=", "≠", "≡", "≢"), each("1, -1", "1 or -1", "±1"))
+  modulus: Int? = each(none, some(4))
+  text = "a {sign} {list}{modulus.map(it => " (mod {it})") else ""}"
+  expect_read(text, sign == "=" or modulus is not none, (a, _) => {
+    (one, other) = (relates(sign, a, 1, modulus), relates(sign, a, -1, modulus))
+    if sign is "=" | "≡" { one or other } else { one and other }
+  })
+}
+
 test "a mistake gets advice" {
   expect read_back("n = 2k + 1").contains("write n mod 3 = 1")
   expect read_back("n > 1.5") == "Use whole numbers only."
