@@ -9,6 +9,7 @@ An outline for proofs by cases. It finds gaps, overlaps and impossible branches,
 
 - **Split** the proof into cases, and split those again. Type conditions such as `n < 0`, `0 < n <= 9`, `n is odd`, `n mod 3 = 1` or `3 | n`, joined by `and` and `or`. Any single letter is an integer variable. Click a condition to change it.
 - **Relate** two variables by their sum or difference, as in `a < b`, `a ≥ b + 2`, `0 < a ≤ b ≤ c`, `a + b is even` or `a ≡ b (mod 3)`. Each comparison or remainder has one or two variables, each once, so `2a < b`, `ab > 0` and `a + b < c` are refused. With two or three variables, the ready-made splits also compare each pair.
+- **Congruences** aren't guessed at. A chain that mixes `=` with `≡`, such as `a = b ≡ 1 (mod 2)`, is refused, so write two facts joined by `and`. A `≡` or `≢` that has no modulus is refused, as in `n ≡ 1 or n ≡ 2 (mod 3)`, so give each its own. A chain or a list of remainders shares one modulus, as in `a ≡ b ≡ 1 (mod 2)` or `n ≡ 1 or 2 (mod 3)`.
 - **Write** your reasoning under each case, and mark it proved.
 - Where integers are missed, the page shows some, which vary over all the proof's variables, and drafts the remaining case. **Add it** takes the draft, and closes the form for a new case unless you've typed in it. **Trim** ends an overlap.
 - **Consider b first** rebuilds the splits with the facts about b alone on top, so a variable that has none isn't offered. A fact that ties b to another variable stays below, and goes only where it's impossible or says nothing new. If there's a choice, it's under **Reorder**.
@@ -89,7 +90,7 @@ These are only tested:
 - No saved proof is lost or hidden because another is damaged, even if the stored text is no longer JSON.
 - Sums, differences, comparisons and remainders have their usual meaning, which all the proofs take as their definition.
 - When a condition changes, the cases that gain no integers keep their marks. If that's too intricate to work out, they may lose them, and the notice says that the page couldn't tell. Saving a condition's text unchanged is no edit.
-- Typed conditions are read as they're meant, so `a < b`, `b > a` and `a + 1 ≤ b` have the same integers. Such a rewording doesn't change which cases are undecided either.
+- Typed conditions are read as they're meant, so `a < b`, `b > a` and `a + 1 ≤ b` have the same integers. Such a rewording doesn't change which cases are undecided either. `≡` is never read as "equals", and an `=` in a chain with `≡` is never read as a congruence.
 - Old proofs and links are read as they were, and conditions are written out with the same meaning, in a form that can be typed back in. Drafts are neatly worded.
 - Reordering puts the chosen variable's own facts first, keeps its ties below, and loses no reasoning that was written in a case that it drops.
 - Mirror offers the right pairs, and puts "Swap a and b in what follows." just where it should. The copy keeps each mark whose integers were already proved, unless that's too intricate to work out. In Chromium, mirroring a case with 149 below it takes under half a second.
@@ -103,6 +104,8 @@ These are only tested:
 - An overlap is pointed out, but doesn't keep a parent from being complete. An impossible case needs no mark.
 - A remainder is never negative, so −1 mod 3 is 2.
 - The page writes `a − b < 0` as `a < b`, `a + 1 ≤ b` as `b ≥ a + 1`, `a ≤ b and a ≥ b` as `a = b`, and `a − b is even` as `a ≡ b (mod 2)`. It reads `a + b mod 4` as `(a + b) mod 4`, and `a = b mod 3` as a congruence.
+- `%` is read as `mod` is, so `r = n % 3` is the congruence `r ≡ n (mod 3)`.
+- A comma before `and` or `or` groups nothing, and `and` binds more tightly. So `n < 0 or n > 0, and n is even` is `n < 0 or (n > 0 and n is even)`.
 - A gap shows up to three examples. The last varies what the first two haven't, as far as one example can, and variables that the split doesn't mention are 0, 1 and −1. There may be fewer once a value is past a billion.
 - Reordering may copy a case, with its reasoning and its mark, and folds a parent's reasoning into its cases when that parent goes. Impossible cases are dropped, and so is a parent whose cases all are. What was written in them moves up, unless another case has the same words. A case isn't kept just for the words on a way that ends in a gap. A tie that says nothing new stays if it's all that a case has left, and the case has siblings.
 - Reordering may close a gap, and its notice then says so, or that the page couldn't tell. Say that `a = 0` has a gap, and its sibling `a ≥ 0` has none. Once `b` comes first, those integers may be left in just the case that covers them. So "Not yet" can become "Yes, all covered", which is true of the new outline. A reordering is refused if it's too intricate to check, if it would tell over 1,000 sets of values apart, or if it would leave the parent with no cases.

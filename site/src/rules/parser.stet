@@ -16,6 +16,12 @@ const no_multiplying =
 const no_number = "A number is missing."
 const divisor_range = "Divide by a number from 2 to {conditions.max_divisor}."
 
+const no_modulus = "Give each ≡ or ≢ its own modulus, as in a ≡ 0 (mod 3) and b ≡ 1 (mod 3)."
+const mixed_chain = "A chain of congruences can have no sign but ≡. Write two facts joined by “and”, as in a = b and b ≡ 1 (mod 2)."
+
+// A comparison as it was typed. With a modulus = may stand for ≡, but ≡ never stands for =.
+data Sign { comparison: Comparison, is_congruence: Bool = false }
+
 type Reader { tokens: List<Token>, at: Size = 0 }
 
 pub fn parse(text: Str) -> Condition fails Mistake {
@@ -111,7 +117,7 @@ fn Reader.statement(edit self) -> List<Clause> {
     return [[@sum(no_variable).passing(if is_multiple { rule } else { rule.opposite() })]]
   }
 
-  if @comparison() is some(comparison) { return @comparisons(left, comparison) }
+  if @sign() is some(sign) { return @comparisons(left, sign) }
   if left.is_number() {
     refuse("After a number comes <, = or |, as in 0 < n or 3 | n.")
   }
@@ -120,35 +126,43 @@ fn Reader.statement(edit self) -> List<Clause> {
 }
 
 // Reads the rest of "a < b + 1", "0 < a ≤ b", "a ≡ b (mod 3)" or "n = 1, 2".
-fn Reader.comparisons(edit self, left: Sum, first: Comparison) -> List<Clause> {
-  may_list = (first is :equal | :unequal) and not left.is_number()
+fn Reader.comparisons(edit self, left: Sum, first: Sign) -> List<Clause> {
+  may_list = (first.comparison is :equal | :unequal) and not left.is_number()
   if may_list and @has_list() { return @listed(left, first) }
 
-  var links: List<(Sum, Comparison, Sum)> = [
+  var links: List<(Sum, Sign, Sum)> = [
     (left, first, @sum(if left.is_number() { no_variable } else { no_number })),
   ]
-  while @comparison() is some(next) {
+  while @sign() is some(next) {
     links.push((copy links[links.size - 1].2, next, @sum(no_number)))
   }
 
-  may_be_congruence = links.all(link => link.1 == :equal) or (first == :unequal and links.size == 1)
+  may_be_congruence = links.all(link => link.1 == first)
+    and (first.comparison == :equal or (first.comparison == :unequal and links.size == 1))
   if may_be_congruence and @modulus() is some(divisor) {
-    rule = if first == :equal { leaves(divisor, [0]) } else { leaves(divisor, [0]).opposite() }
-    return [links.map(((one, _, other)) => one.minus(other).passing(rule))]
+    rule = leaves(divisor, [0])
+    wanted = if first.comparison == :equal { rule } else { rule.opposite() }
+    return [links.map(((one, _, other)) => one.minus(other).passing(wanted))]
   }
 
-  [links.map(((one, comparison, other)) => sums.compared(one, comparison, other))]
+  if links.any(link => link.1.is_congruence) {
+    has_equals = links.any(link => link.1 == Sign { comparison: :equal })
+    refuse(if has_equals or @modulus() is not none { mixed_chain } else { no_modulus })
+  }
+
+  [links.map(((one, sign, other)) => sums.compared(one, sign.comparison, other))]
 }
 
 // Reads the rest of "n = 1, 2" or "n ≡ ±1 (mod 6)".
-fn Reader.listed(edit self, left: Sum, comparison: Comparison) -> List<Clause> {
+fn Reader.listed(edit self, left: Sum, sign: Sign) -> List<Clause> {
   values = @integers()
   if @modulus() is some(divisor) {
     rule = remainders_where(divisor, r => values.any(value => value.floor_mod(divisor) == r))
-    return [[left.passing(if comparison == :equal { rule } else { rule.opposite() })]]
+    return [[left.passing(if sign.comparison == :equal { rule } else { rule.opposite() })]]
   }
 
-  if comparison == :unequal {
+  if sign.is_congruence { refuse(no_modulus) }
+  if sign.comparison == :unequal {
     refuse("Rule out one number at a time, as in n ≠ 0 and n ≠ 1.")
   }
 
@@ -200,7 +214,8 @@ fn Reader.has_factor(self) -> Bool {
 // Reads the rest of "n mod 3 = 1" or "n mod 10 < 5".
 fn Reader.remainder_comparison(edit self) -> Rule {
   divisor = as_divisor(@integer())
-  comparison = @comparison() else refuse("Say what the remainder is, as in n mod {divisor} = 1.")
+  comparison =
+    @sign()?.comparison else refuse("Say what the remainder is, as in n mod {divisor} = 1.")
   if comparison is not :equal | :unequal {
     bound = Rule.compare(comparison, @integer())
     return remainders_where(divisor, r => bound.holds(r))
@@ -264,9 +279,11 @@ fn Reader.modulus(edit self) -> Divisor? {
 
 fn as_divisor(number: Int) -> Divisor { Divisor.of(number) else refuse(divisor_range) }
 
-fn Reader.comparison(edit self) -> Comparison? {
+fn Reader.sign(edit self) -> Sign? {
+  if @eat("≡") { return Sign { comparison: :equal, is_congruence: true } }
+  if @eat("≢") { return Sign { comparison: :unequal, is_congruence: true } }
   for comparison in Comparison.all {
-    if @eat(comparison.symbol) { return comparison }
+    if @eat(comparison.symbol) { return Sign { comparison } }
   }
 
   none
@@ -317,7 +334,7 @@ fn Reader.eat_list_separator(edit self) -> Bool {
   if ahead.peek() is not some(:number(_)) { return false }
   ahead.at += 1
   if ahead.peek() is some(:word("+" | "-" | "|" | "∤" | "divides" | "does")) { return false }
-  if ahead.comparison() is not none { return false }
+  if ahead.sign() is not none { return false }
 
   @at += after_separator
   true

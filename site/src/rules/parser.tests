@@ -42,7 +42,7 @@ test "every word and symbol has its usual meaning" {
     ("n ≥ 0", "n >= 0; n ⩾ 0; n ≥ 0; 0 <= n; n nonnegative; n is not negative"),
     ("n < 0", "0 > n; n negative; n not nonnegative"),
     ("n > 0", "0 < n; n positive"),
-    ("n = 0", "n == 0; n ≡ 0; 0 = n; n is zero"),
+    ("n = 0", "n == 0; 0 = n; n is zero"),
     ("n ≠ 0", "n != 0; n /= 0; n =/= 0; n <> 0; n ≠ 0; 0 != n; n nonzero"),
     ("n = −1", "n = -1; n = −1; n = –1"),
     ("n = 1 or n = −1", "n = +-1; n = 1 || n = -1; n = 1 ∨ n = -1; n = 1, or n = -1"),
@@ -57,6 +57,7 @@ test "every word and symbol has its usual meaning" {
 test "“and” binds more tightly than “or”" {
   expect read_back("a odd or b odd and c > 0") == "a is odd or (b is odd and c > 0)"
   expect read_back("(a odd or b odd) and c > 0") == "(a is odd and c > 0) or (b is odd and c > 0)"
+  expect read_back("n < 0 or n > 0, and n is even") == "n < 0 or (n > 0 and n is even)"
   expect read_back("n = 1 or 2 < m") == "n = 1 or m > 2"
   expect read_back("n = 1, or -2 < m") == "n = 1 or m > −2"
   expect read_back("n = 1 or 3 | m") == "n = 1 or m ≡ 0 (mod 3)"
@@ -70,7 +71,7 @@ test "relations can be typed in the usual ways" {
     ("a + b > 0", "a > −b; -a - b < 0; -(a + b) < 0; 0 < a + b; a - -b > +0"),
     ("n < 4", "n + 1 < 5; -n > -4; 4 - n is positive"),
     ("a + b is even", "a + b even; 2 | a + b; 2 | (a + b); a + b + 1 is odd; a ≡ -b (mod 2)"),
-    ("a ≡ b (mod 3)", "3 | a − b; a = b mod 3; (a - b) % 3 = 0; a - b a multiple of 3"),
+    ("a ≡ b (mod 3)", "3 | a − b; a = b mod 3; a = b % 3; (a - b) % 3 = 0; a - b a multiple of 3"),
     ("a ≢ b (mod 3)", "3 ∤ a − b; a != b (mod 3); (a - b) mod 3 != 0; a - b is not divisible by 3"),
     ("a + b ≡ 1 (mod 4)", "(a + b) mod 4 = 1; ((a + b) mod 4 = 1); (2 - a - b) mod 4 = 1"),
     ("a ≡ b (mod 3) and b ≡ c (mod 3)", "a ≡ b ≡ c (mod 3)"),
@@ -229,6 +230,14 @@ test "a mistake gets advice" {
   expect read_back("n is prime")
     == "After a variable, write something like > 0, is odd, or mod 3 = 1."
   expect read_back("n != 1, 2").starts_with("Rule out one number at a time")
+  for text in ["n ≡ 0", "n ≢ 1, 2", "0 < n ≡ 1", "(n ≡ 1 or n ≡ 2) (mod 3)"] {
+    expect read_back(text) == no_modulus
+  }
+
+  for text in ["a = b ≡ 1", "a == b !≡ 1 mod 2", "0 < n ≡ 1 (mod 2)"] {
+    expect read_back(text) == mixed_chain
+  }
+
   expect read_back("(n > 0") == "A parenthesis isn’t closed."
   expect read_back("(".repeat(99)) == "That has too many parentheses."
   expect read_back("n = " + "1, ".repeat(1000) + "1").contains("too many alternatives")

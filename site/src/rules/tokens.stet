@@ -11,7 +11,7 @@ pub fn refuse(advice: Str) -> never { fail Mistake { advice } }
 // Longer spellings come before the ones that they begin with.
 const spellings: List<(Text, Text)> = [
   ("<=", "≤"), ("⩽", "≤"), (">=", "≥"), ("⩾", "≥"), ("!=", "≠"), ("/=", "≠"), ("=/=", "≠"),
-  ("<>", "≠"), ("!≡", "≠"), ("≢", "≠"), ("==", "="), ("≡", "="), ("+-", "±"), ("−", "-"),
+  ("<>", "≠"), ("!≡", "≢"), ("==", "="), ("+-", "±"), ("−", "-"),
   ("–", "-"), ("%", "mod"), ("&&", "and"), ("&", "and"), ("∧", "and"), ("||", "or"), ("∨", "or"),
   ("∣", "|"), ("!|", "∤"),
 ]
