@@ -1,4 +1,4 @@
-import ./changes { Refusal }
+import ./changes { Change, Refusal }
 import ./proofs { Proof }
 import ./samples { Entry, Sketch, fate, outline }
 
@@ -113,4 +113,34 @@ test "the whole proof can't be mirrored, and nor can a case that has gone" {
 test "a case as deep as any can be is mirrored" {
   chain = List.filled_by(8, at => "\n{"  ".repeat(at + 1)}a > b + {at}").join("")
   expect mirrored("always{chain}", each(1, 8)).ends_with("\n{"  ".repeat(8)}b > a + 7")
+}
+
+type Edit = mirror(u8) | reword(u8) | reorder(is_b: Bool)
+
+test "however cases are mirrored and reordered, no words are lost, and no swap moves up" (
+  assumption: Sketch,
+  entries: List<Entry>,
+  edits: List<Edit>,
+) {
+  set_time_limit(120s)
+  var proof = Proof("", samples.generated(assumption, entries))
+  for at, edit_made in [Edit.mirror(0)] + edits[..min(edits.size, 4)] + [Edit.reorder(true)] {
+    below = proof.root.flattened()[1..].list()
+    if below.is_empty() { return }
+    change: Change = match edit_made {
+      :mirror(seed) => :mirror(below[seed % below.size].id, a_and_b)
+      :reword(seed) => {
+        case = below[seed % below.size]
+        :write(case.id, case.reasoning.replace("<", "<{at}."))
+      }
+      :reorder(is_b) => :split_first_on(0, if is_b { 'b' } else { 'a' })
+    }
+
+    proof = proof.after(change) catch _ { continue }
+    if edit_made is not :reorder(_) { continue }
+    expect not proof.root.reasoning.contains("Swap")
+    for words in below.flat_map(case => case.reasoning.words().list()) {
+      if words.starts_with("<") { expect samples.written(proof.root).contains(words) }
+    }
+  }
 }
