@@ -92,7 +92,7 @@ These are only tested:
 - When a condition changes, the cases that gain no integers keep their marks. If that's too intricate to work out, they may lose them, and the notice says that the page couldn't tell. Saving a condition's text unchanged is no edit.
 - Typed conditions are read as they're meant, so `a < b`, `b > a` and `a + 1 ≤ b` have the same integers. Such a rewording doesn't change which cases are undecided either. `≡` is never read as "equals", and an `=` in a chain with `≡` is never read as a congruence.
 - Old proofs and links are read as they were, and conditions are written out with the same meaning, in a form that can be typed back in. Drafts are neatly worded.
-- Reordering puts the chosen variable's own facts first, keeps its ties below, and loses no reasoning that was written in a case that it drops.
+- Reordering puts the chosen variable's own facts first, keeps its ties below, and loses no reasoning that was written in a case that it drops, apart from Mirror's sentence, which never moves up.
 - Mirror offers the right pairs, and puts "Swap a and b in what follows." just where it should. The copy keeps each mark whose integers were already proved, unless that's too intricate to work out. In Chromium, mirroring a case with 149 below it takes under half a second.
 - Each notice is worked out for the case that was changed, with all that it inherits, and is worded to match.
 - A gap does get a draft within the limit below.
@@ -107,7 +107,7 @@ These are only tested:
 - `%` is read as `mod` is, so `r = n % 3` is the congruence `r ≡ n (mod 3)`.
 - A comma before `and` or `or` groups nothing, and `and` binds more tightly. So `n < 0 or n > 0, and n is even` is `n < 0 or (n > 0 and n is even)`.
 - A gap shows up to three examples. The last varies what the first two haven't, as far as one example can, and variables that the split doesn't mention are 0, 1 and −1. There may be fewer once a value is past a billion.
-- Reordering may copy a case, with its reasoning and its mark, and folds a parent's reasoning into its cases when that parent goes. Impossible cases are dropped, and so is a parent whose cases all are. What was written in them moves up, unless another case has the same words. A case isn't kept just for the words on a way that ends in a gap. A tie that says nothing new stays if it's all that a case has left, and the case has siblings.
+- Reordering may copy a case, with its reasoning and its mark, and folds a parent's reasoning into its cases when that parent goes. Impossible cases are dropped, and so is a parent whose cases all are. What was written in them moves up, unless another case has the same words. But "Swap a and b in what follows." goes with its case, whatever the two letters, and wherever it stands in that case's reasoning. A case isn't kept just for the words on a way that ends in a gap. A tie that says nothing new stays if it's all that a case has left, and the case has siblings.
 - Reordering may close a gap, and its notice then says so, or that the page couldn't tell. Say that `a = 0` has a gap, and its sibling `a ≥ 0` has none. Once `b` comes first, those integers may be left in just the case that covers them. So "Not yet" can become "Yes, all covered", which is true of the new outline. A reordering is refused if it's too intricate to check, if it would tell over 1,000 sets of values apart, or if it would leave the parent with no cases.
 - A mirrored case would bring its marks with it, but only marking may make integers count as proved, and that rule comes first. So a case in the copy keeps its mark just if all the integers that reach it already reached a marked case, anywhere in the proof. The mirror of `a = b` stays marked, and that of `a < b` doesn't, unless `a > b` was proved too. A mark may also go if that's too intricate to work out. A notice says how many marks weren't copied.
 - In a mirrored case, a sum has its letters in alphabetical order, so `a + b ≥ 0` stays as it is. Reasoning that's only spaces doesn't count as any. The pair is named without regard to capitals, as in "Swap a and B".

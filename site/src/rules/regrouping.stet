@@ -5,6 +5,7 @@
 // becomes a case, and gets a copy of the old outline with all that the class decides taken out.
 import ./cases { Case }
 import ./conditions { Clause, Condition, Fact }
+import ./mirrors
 import ./notation
 import ./regions { Region }
 import ./search { TooHard }
@@ -114,15 +115,17 @@ fn without_settled_ties(condition: Condition, inherited: Region, variable: Char)
 }
 
 // An impossible case has no place in the new outline, so what was written in it moves up to the
-// parent.
+// parent. A mirror's preface doesn't, since there it would apply to every case.
 fn with_leftovers(parent: Case, new_cases: [Case]) -> Text {
-  kept = new_cases.flat_map(case => case.flattened())
-  leftovers = parent.cases
-    .flat_map(case => case.flattened())
-    .filter(case => not case.reasoning.is_blank())
-    .filter(case => not kept.any(it => has_paragraphs(it.reasoning, case.reasoning)))
-    .map(case => "From the case “{notation.condition(case.condition)}”: {case.reasoning}")
-  joined([parent.reasoning] + leftovers)
+  kept = new_cases.flat_map(case => case.flattened()).map(case => mirrors.without_prefaces(case.reasoning))
+  var paragraphs: List<Text> = [parent.reasoning]
+  for case in parent.cases.flat_map(child => child.flattened()) {
+    words = mirrors.without_prefaces(case.reasoning)
+    if words.is_blank() or kept.any(text => has_paragraphs(text, words)) { continue }
+    paragraphs.push("From the case “{notation.condition(case.condition)}”: {words}")
+  }
+
+  joined(paragraphs)
 }
 
 // Only whole paragraphs count, since "Lemma 12" is no copy of "Lemma 1".
