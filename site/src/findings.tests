@@ -148,6 +148,22 @@ test "a gap that would take hundreds of alternatives is shown in time, without a
   expect not fewer.is_visible(undrafted)
 }
 
+fn common_factors(primes_listed: [Int], letters: Str) -> test_tabs.BrowserTab {
+  lines = primes_listed.map(prime => {
+    "\n  " + letters.chars.list().map(letter => "{prime} | {letter}").join(" and ")
+  })
+
+  open_outline(outline("always{lines.join("")}"))
+}
+
+test "so is the gap that six common factors leave, though five of two variables get a draft" {
+  tab = common_factors([2, 3, 5, 7, 11, 13], "abc")
+  expect verdict(tab).first() == "Not yet." and missed(tab).size == 3 and tab.is_visible(undrafted)
+
+  fewer = common_factors([2, 3, 5, 7, 11], "ab")
+  expect fewer.texts(css(".draft b")).map(draft => draft.split_text(" or ").list().size) == [32]
+}
+
 fn tab_with_digits() -> test_tabs.BrowserTab {
   tab = open_tab("/")
   tab.click("New proof")

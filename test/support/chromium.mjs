@@ -82,7 +82,7 @@ async function openTab(send, address) {
 
   // A link leaves the address once its proof is open.
   async function loaded() {
-    const isLoaded = () => !location.hash && !!document.querySelector(".paper");
+    const isLoaded = () => !window.isLeaving && !location.hash && !!document.querySelector(".paper");
     while (!await run(isLoaded).catch(() => false));
     await drawn();
   }
@@ -91,6 +91,12 @@ async function openTab(send, address) {
     run,
     texts: (selector) => run((it) => [...document.querySelectorAll(it)].map((e) => e.textContent), selector),
     value: (label) => run((it) => document.querySelector(`[aria-label="${it}"]`).value, label),
+
+    async reload() {
+      await run(() => window.isLeaving = true);
+      await call("Page.reload");
+      await loaded();
+    },
 
     async click(label) {
       const place = await run((wanted) => {
