@@ -58,3 +58,35 @@ await withSite(home, async (open) => {
   const link = linkTo(caseOf([[]], bySign));
   await expectGaps(await within(5, "opening three such gaps", () => open(link)), 3);
 });
+
+// The same draws are made on each run.
+let seed = 1;
+const draw = (choices) => choices[(seed = seed * 48271 % 2147483647) % choices.length];
+
+const about = (variable) => (rule) => ({ variable, rule });
+const difference = (rule) => ({ variable: "c", minus: { variable: "d", rule } });
+const sum = (rule) => ({ variable: "b", plus: { variable: "c", rule } });
+
+const rules = [
+  multipleOf,
+  (divisor) => ({ avoids: { divisor, values: [0] } }),
+  (divisor) => ({ leaves: { divisor, values: [...Array(divisor >> 1).keys()] } }),
+  (constant) => ({ compare: ["greater", constant] }),
+];
+
+// Each case says the same of the same subjects, but with another prime. So the pieces multiply, and
+// so does the period that each is searched over. Trimming them all from "always" leaves the same.
+await withSite(home, async (open) => {
+  for (let count = 1; count <= 20; count++) {
+    const subjects = [about("a"), about("b"), draw([about("c"), about("c"), difference, sum])];
+    const parts = subjects.slice(0, draw([2, 3, 3, 3])).map((subject) => [subject, draw(rules)]);
+    const clauses = primes.map((prime) => parts.map(([subject, rule]) => subject(rule(prime))));
+    const isTrim = draw([false, false, true]);
+    const cases = isTrim ? [caseOf(clauses), caseOf([[]])] : clauses.map((it) => caseOf([it]));
+    const link = linkTo(caseOf([[]], cases));
+    const tab = await within(3, `opening drawn outline ${count}`, () => open(link));
+    assert.equal((await tab.texts(".paper > .cases > li")).length, cases.length);
+    assert.equal(await tab.value("Theorem"), "");
+    await tab.close();
+  }
+});

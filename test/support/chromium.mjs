@@ -89,6 +89,7 @@ async function openTab(send, address) {
 
   const tab = {
     run,
+    close: () => send("Target.disposeBrowserContext", { browserContextId }),
     texts: (selector) => run((it) => [...document.querySelectorAll(it)].map((e) => e.textContent), selector),
     value: (label) => run((it) => document.querySelector(`[aria-label="${it}"]`).value, label),
 
