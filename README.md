@@ -95,7 +95,7 @@ These are only tested:
 - Reordering puts the chosen variable's own facts first, keeps its ties below, and loses no reasoning that was written in a case that it drops, apart from Mirror's sentence, which never moves up.
 - Mirror offers the right pairs, and puts "Swap a and b in what follows." just where it should. The copy keeps each mark whose integers were already proved, unless that's too intricate to work out. In Chromium, mirroring a case with 149 below it takes under half a second.
 - Each notice is worked out for the case that was changed, with all that it inherits, and is worded to match.
-- A gap does get a draft within the limit below.
+- A gap does get a draft within the limits below, or is given up on in time. That's timed in Chromium, and the test allows three times as long, for a busy machine.
 - Each control asks for the right edit, and each draft or trim is given all that its case inherits. All that's drawn, including the map, is right. So are Undo, saving, links and the rest of the copied text. A copied link has the page's whole address, and is opened in a new browser for a site in a folder, at the top of its host and on a port.
 
 ## Where the brief was silent
@@ -117,11 +117,12 @@ These are only tested:
 - An outline has up to 300 cases, nested 8 deep. A condition has up to 1,000 alternatives, or 32 where brackets have to be multiplied out.
 - A case is undecided, and never complete, if it needs one variable's divisors to have a common multiple over 50,000, or a set of integers in over 1,000 pieces. But first the page tries small integers, and any that are missed make a gap. Counting inherited variables, it tries −100 to 100 for one, and every combination from −20 to 20 for two, −6 to 6 for three, −3 to 3 for four, and −1 to 1 for five to seven. Any after the seventh, in alphabetical order, stay at 0.
 - Within those limits, an outline gets a verdict whatever its constants, if it relates up to five variables and has no remainders, or up to three with divisors whose common multiple is at most 12. That counts just the variables that a chain of relations ties together, in a case and all that it inherits. Past that, a search is given up after 3,000 tries, each of one remainder or one side of a `≠`. It's given up at once with over 12 such variables, or a common multiple over 50,000. The case is then undecided, unless small integers show a gap. So `a ≡ b (mod 50) and a + b is odd` is found impossible, but with 100 it's undecided.
-- A gap has no draft if the page can't word it in 50 alternatives, or if it was found only by trying small integers. It still shows missed integers, and says that the remaining case is too intricate to draft. An overlap has no **Trim** past the same limit. Giving up on a gap in hundreds of pieces should take about a second, and three at worst, but REVIEWS.md has one that takes 30.
+- A gap has no draft if the page can't word it in 50 alternatives, if it's in over 500 pieces, or if it was found only by trying small integers. It still shows missed integers, and says that the remaining case is too intricate to draft.
+- Work on a draft also stops after 100 million steps, each about as much as one comparison. A gap that's been found to be in 50 pieces or fewer is then drafted piece by piece, less neatly, and any other has no draft. So giving up on a draft takes about a second, and three at worst. That's for each gap, and doesn't count finding the verdict. An overlap has no **Trim** past the same limits.
 
 ## The code
 
-site/src/rules/ has no vars or views. Read conditions, search, regions, reports and answers there, in that order, and then changes, proofs and notices for the edits. swaps and mirrors make a mirrored case, and marks decides which marks an edit leaves. relations, bounds and grids are the search among related variables. shelves and salvage keep the saved proofs. site/src/state/ has the open proof and the map's state, and site/src/views/ draws them. `stet prove --thorough` and `stet test --thorough --scripts` check it all.
+site/src/rules/ has no vars or views. Read conditions, search, regions, reports and answers there, in that order, and then changes, proofs and notices for the edits. swaps and mirrors make a mirrored case, and marks decides which marks an edit leaves. relations, bounds and grids are the search among related variables. budgets counts the steps that a draft takes. shelves and salvage keep the saved proofs. site/src/state/ has the open proof and the map's state, and site/src/views/ draws them. `stet prove --thorough` and `stet test --thorough --scripts` check it all.
 
 The page uses Stet's look, icons, menus, dialogs, toasts, tooltips, shortcuts, extra/sortable and extra/undo. It leaves out these:
 

@@ -8,7 +8,8 @@ pub fn open_outline(root: Case) -> BrowserTab {
   open_tab("/#{sharing.to_fragment(Proof("", root))}")
 }
 
-// Opens the link that was copied, in another browser. A test's tab takes only what follows the host.
+// Opens the link that was copied, in another browser. A test's tab takes only what follows the
+// host.
 pub fn open_copied_link(tab: BrowserTab) -> BrowserTab {
   link = tab.copied() else panic("nothing was copied")
   after_scheme = link.cut_text("://").1 else panic("the link doesn't say what site it's on")

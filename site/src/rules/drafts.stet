@@ -1,21 +1,32 @@
 // The conditions that the page offers to write for its user.
+import ./budgets { Budget }
 import ./conditions { Condition, Point }
 import ./regions { Region }
 import ./reports { admits }
 import ./search { TooHard }
-import ./splits
 import ./wording
 
 // A longer draft is no use to a reader, and freezes the page while it's worded.
 const max_alternatives = 50
 
+// The page is frozen until a draft is found or given up on. This many steps take about a second.
+const max_steps = 100_000_000
+
+// More pieces seldom come down to so few alternatives, so they aren't worth that wait.
+const max_pieces = 500
+
 pub fn admitted(assumptions: [Condition]) -> Region {
+  var budget = budgets.unlimited()
+  metered_admitted(assumptions, edit budget)
+}
+
+fn metered_admitted(assumptions: [Condition], edit budget: Budget) -> Region {
   claim if succeeds {
     every point: Point { result.has(point) == admits(assumptions, point) }
   }
 
   var region = regions.everything()
-  for condition in assumptions { region = region.within(condition) }
+  for condition in assumptions { region = region.metered_within(condition, edit budget) }
 
   region
 }
@@ -32,11 +43,14 @@ pub fn remaining_case(assumptions: [Condition], branches: [Condition]) -> Condit
   }
 
   claim if succeeds and result is some(draft) { draft.clauses.size <= max_alternatives }
+  claim never uses budgets.unlimited
 
-  allowed = admitted(assumptions)
-  gap = splits.gap(allowed, branches)
+  var budget = budgets.of(max_steps)
+  allowed = metered_admitted(assumptions, edit budget)
+  covered = Condition { clauses: branches.flat_map(branch => branch.clauses) }
+  gap = allowed.metered_outside(covered, edit budget)
   if gap.is_empty() { return none }
-  wording.describe(gap, allowed, max_alternatives)
+  worded(gap, allowed, edit budget)
 }
 
 // What's left of a case once another's integers are taken out of it, or none if nothing is.
@@ -51,11 +65,18 @@ pub fn trimmed(assumptions: [Condition], case: Condition, other: Condition) -> C
   }
 
   claim if succeeds and result is some(draft) { draft.clauses.size <= max_alternatives }
+  claim never uses budgets.unlimited
 
-  allowed = admitted(assumptions)
-  rest = allowed.within(case).outside(other)
+  var budget = budgets.of(max_steps)
+  allowed = metered_admitted(assumptions, edit budget)
+  rest = allowed.metered_within(case, edit budget).metered_outside(other, edit budget)
   if rest.is_empty() { return none }
-  wording.describe(rest, allowed, max_alternatives)
+  worded(rest, allowed, edit budget)
+}
+
+fn worded(target: Region, allowed: Region, edit budget: Budget) -> Condition {
+  if target.blocks.size > max_pieces { fail TooHard {} }
+  wording.describe(target, allowed, max_alternatives, edit budget)
 }
 
 // Given assumptions that no integers satisfy, leaves out those that aren't to blame.

@@ -111,7 +111,16 @@ fn landing(case: Case, inherited: Region) -> Region {
   allowed = inherited.within(case.condition)
   if case.cases.is_empty() { return allowed }
   var found = regions.nothing()
-  for child in case.cases { found.add_all(landing(child, allowed)) }
+  for at, child in case.cases {
+    invariant every point: Point {
+      found.has(point)
+        == (allowed.has(point) and any done in case.cases[..at] {
+          lands(done, point, true) or lands(done, point, false)
+        })
+    }
+
+    found.add_all(landing(child, allowed))
+  }
 
   found
 }

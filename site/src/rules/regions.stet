@@ -2,6 +2,10 @@
 //
 // A region is a union of blocks, and a block is the set where some facts all hold. Each block
 // carries one of its own points, so a region that isn't empty can always show why.
+//
+// A method whose name begins with `metered` pays for its work from a budget, and fails if that runs
+// out. The end of this file has the same methods with no limit.
+import ./budgets { Budget }
 import ./conditions { Clause, Condition, Fact, Point, Term, all_hold }
 import ./relations
 import ./search { TooHard }
@@ -22,20 +26,25 @@ fn Block.is_plainly_inside(self, other: Block) -> Bool {
 }
 
 // The part of this block where the fact holds, or none if there's no such part.
-fn Block.narrowed(self, fact: Fact) -> Block? {
+fn Block.narrowed(self, fact: Fact, edit budget: Budget) -> Block? {
   claim if succeeds {
     every point: Point { is_in(result, point) == (@has(point) and fact.holds(point)) }
   }
 
   // A block has its relations one way round, so that it's plain when two are about the same term.
-  if fact.is_backward() { @narrowed_by(fact.swapped()) } else { @narrowed_by(fact) }
+  if fact.is_backward() {
+    @narrowed_by(fact.swapped(), edit budget)
+  } else {
+    @narrowed_by(fact, edit budget)
+  }
 }
 
-fn Block.narrowed_by(self, fact: Fact) -> Block? {
+fn Block.narrowed_by(self, fact: Fact, edit budget: Budget) -> Block? {
   claim if succeeds {
     every point: Point { is_in(result, point) == (@has(point) and fact.holds(point)) }
   }
 
+  budget.spend_on(@facts, times: 2 * budgets.steps_for(fact.rule))
   if @facts.any(known => known.plainly_implies(fact)) { return self }
   opposite = fact.opposite()
   if @facts.any(known => known.plainly_implies(opposite)) { return none }
@@ -49,12 +58,12 @@ fn Block.narrowed_by(self, fact: Fact) -> Block? {
 
   if fact.holds(@example) { return Block { facts, example: copy @example } }
 
-  example = try mended(@example, fact.term, facts)
+  example = try mended(@example, fact.term, facts, edit budget)
   Block { facts, example }
 }
 
 // A point where all the facts hold. Those that aren't about the term already hold at `start`.
-fn mended(start: Point, term: Term, facts: [Fact]) -> Point? {
+fn mended(start: Point, term: Term, facts: [Fact], edit budget: Budget) -> Point? {
   proved require every fact in facts { fact.term == term or fact.holds(start) }
   claim if succeeds and result is some(point) { all_hold(facts, point) }
   claim if succeeds and result is none {
@@ -66,19 +75,19 @@ fn mended(start: Point, term: Term, facts: [Fact]) -> Point? {
     if all_hold(facts, point) { conditions.passes(rules, term.at(point)) }
   }
 
-  value = try search.solve(rules)
+  value = try search.solve(rules, edit budget)
 
   // If no other variable is tied to this one, the rest of the point can stay as it is.
   if term is :alone(variable) and not facts.any(fact => fact.term.ties(variable)) {
     return start.moved(variable, value)
   }
 
-  relations.solve(facts, term.first(), start)
+  relations.solve(facts, term.first(), start, edit budget)
 }
 
 spec fn is_in(block: Block?, point: Point) -> Bool { block is some(found) and found.has(point) }
 
-fn Block.within(self, clause: Clause) -> Block? {
+fn Block.within(self, clause: Clause, edit budget: Budget) -> Block? {
   claim if succeeds {
     every point: Point {
       is_in(result, point) == (@has(point) and all_hold(clause, point))
@@ -86,13 +95,13 @@ fn Block.within(self, clause: Clause) -> Block? {
   }
 
   // The first fact often leaves nothing, and then the block is never copied.
-  var block = try @narrowed(clause.first() else return self)
+  var block = try @narrowed(clause.first() else return self, edit budget)
   for at in 1..clause.size {
     invariant every point: Point {
       block.has(point) == (@has(point) and all_hold(clause[..at], point))
     }
 
-    block = try block.narrowed(clause[at])
+    block = try block.narrowed(clause[at], edit budget)
   }
 
   block
@@ -100,14 +109,14 @@ fn Block.within(self, clause: Clause) -> Block? {
 
 // A point is outside a clause if it fails the first fact, or passes that and fails the second, and
 // so on.
-fn Block.outside(self, clause: Clause) -> Region {
+fn Block.outside(self, clause: Clause, edit budget: Budget) -> Region {
   claim if succeeds {
     every point: Point {
       result.has(point) == (@has(point) and not all_hold(clause, point))
     }
   }
 
-  if @within(clause) is none { return Region { blocks: [self] } }
+  if @within(clause, edit budget) is none { return Region { blocks: [self] } }
   var pieces = nothing(), rest = self
   for at, fact in clause {
     invariant every point: Point {
@@ -115,9 +124,9 @@ fn Block.outside(self, clause: Clause) -> Region {
         and pieces.has(point) == (@has(point) and not all_hold(clause[..at], point))
     }
 
-    piece = rest.narrowed(fact.opposite()) else continue
+    piece = rest.narrowed(fact.opposite(), edit budget) else continue
     pieces.add(piece)
-    rest = rest.narrowed(fact) else return pieces
+    rest = rest.narrowed(fact, edit budget) else return pieces
   }
 
   pieces
@@ -151,12 +160,13 @@ fn Region.add(edit self, take block: Block) {
 }
 
 // A block that's plainly here already is left out, or overlapping alternatives would multiply.
-pub fn Region.add_all(edit self, other: Region) {
+fn Region.metered_add_all(edit self, other: Region, edit budget: Budget) {
   claim if succeeds {
     every point: Point { @has(point) == ((old self).has(point) or other.has(point)) }
   }
 
   for block in other.blocks {
+    budget.spend_on(block.facts, times: 10 * @blocks.size)
     if not @blocks.any(known => block.is_plainly_inside(known)) { @add(block) }
   }
 }
@@ -187,7 +197,7 @@ pub fn Region.is_empty(self) -> Bool {
   @example() is none
 }
 
-pub fn Region.within(self, condition: Condition) -> Region {
+pub fn Region.metered_within(self, condition: Condition, edit budget: Budget) -> Region {
   claim if succeeds {
     every point: Point {
       result.has(point) == (@has(point) and condition.holds(point))
@@ -195,12 +205,14 @@ pub fn Region.within(self, condition: Condition) -> Region {
   }
 
   var kept = nothing()
-  for clause in condition.clauses { kept.add_all(@within_clause(clause)) }
+  for clause in condition.clauses {
+    kept.metered_add_all(@metered_within_clause(clause, edit budget), edit budget)
+  }
 
   kept
 }
 
-pub fn Region.within_clause(self, clause: Clause) -> Region {
+pub fn Region.metered_within_clause(self, clause: Clause, edit budget: Budget) -> Region {
   claim if succeeds {
     every point: Point {
       result.has(point) == (@has(point) and all_hold(clause, point))
@@ -209,14 +221,14 @@ pub fn Region.within_clause(self, clause: Clause) -> Region {
 
   var kept = nothing()
   for block in @blocks {
-    if block.within(clause) is some(part) { kept.add(part) }
+    if block.within(clause, edit budget) is some(part) { kept.add(part) }
   }
 
   kept
 }
 
 // Whether the clause holds anywhere in the region. This is much quicker than working out where.
-pub fn Region.meets(self, clause: Clause) -> Bool {
+pub fn Region.metered_meets(self, clause: Clause, edit budget: Budget) -> Bool {
   claim if succeeds {
     result == any point: Point { @has(point) and all_hold(clause, point) }
   }
@@ -225,30 +237,33 @@ pub fn Region.meets(self, clause: Clause) -> Bool {
   for block in @blocks {
     // Trying the example is quick, and spares most of the comparing.
     is_plainly_apart = opposites.any(fact => {
-      fact.holds(block.example) and block.facts.any(known => known.plainly_implies(fact))
+      budget.spend(10 * budgets.steps_for(fact.rule))
+      if not fact.holds(block.example) { return false }
+      budget.spend_on(block.facts, times: budgets.steps_for(fact.rule))
+      block.facts.any(known => known.plainly_implies(fact))
     })
 
     if is_plainly_apart { continue }
-    if block.within(clause) is not none { return true }
+    if block.within(clause, edit budget) is not none { return true }
   }
 
   false
 }
 
-pub fn Region.outside(self, condition: Condition) -> Region {
+pub fn Region.metered_outside(self, condition: Condition, edit budget: Budget) -> Region {
   claim if succeeds {
     every point: Point {
       result.has(point) == (@has(point) and not condition.holds(point))
     }
   }
 
-  var rest = @outside_clause(condition.clauses.first() else return self)
-  for clause in condition.clauses[1..] { rest = rest.outside_clause(clause) }
+  var rest = @outside_clause(condition.clauses.first() else return self, edit budget)
+  for clause in condition.clauses[1..] { rest = rest.outside_clause(clause, edit budget) }
 
   rest
 }
 
-fn Region.outside_clause(self, clause: Clause) -> Region {
+fn Region.outside_clause(self, clause: Clause, edit budget: Budget) -> Region {
   claim if succeeds {
     every point: Point {
       result.has(point) == (@has(point) and not all_hold(clause, point))
@@ -256,7 +271,7 @@ fn Region.outside_clause(self, clause: Clause) -> Region {
   }
 
   var kept = nothing()
-  for block in @blocks { kept.append(block.outside(clause)) }
+  for block in @blocks { kept.append(block.outside(clause, edit budget)) }
 
   kept
 }
@@ -277,7 +292,7 @@ pub fn Region.is_inside(self, other: Region) -> Bool {
 }
 
 // One of this region's points that the other lacks.
-pub fn Region.example_outside(self, other: Region) -> Point? {
+fn Region.metered_example_outside(self, other: Region, edit budget: Budget) -> Point? {
   claim if succeeds and result is some(point) { @has(point) and not other.has(point) }
   claim if succeeds and result is none {
     every point: Point { not @has(point) or other.has(point) }
@@ -286,18 +301,20 @@ pub fn Region.example_outside(self, other: Region) -> Point? {
   // Taking one block at a time keeps the pieces few.
   condition = other.condition()
   for block in @blocks {
-    if Region { blocks: [block] }.outside(condition).example() is some(point) { return point }
+    rest = Region { blocks: [block] }.metered_outside(condition, edit budget)
+    if rest.example() is some(point) { return point }
   }
 
   none
 }
 
-pub fn Region.equals(self, other: Region) -> Bool {
+pub fn Region.metered_equals(self, other: Region, edit budget: Budget) -> Bool {
   claim if succeeds {
     result == every point: Point { @has(point) == other.has(point) }
   }
 
-  @is_inside(other) and other.is_inside(self)
+  @metered_example_outside(other, edit budget) is none
+    and other.metered_example_outside(self, edit budget) is none
 }
 
 // Up to `count` of the region's points, which differ in at least one of these variables. The last
@@ -308,12 +325,12 @@ pub fn Region.examples(self, variables: [Char], count: Int) -> List<Point> {
   claim result.is_empty() == every point: Point { not @has(point) }
 
   first = @example() else return []
-  var found: List<Point> = [first], rest = self
+  var found: List<Point> = [first], rest = self, budget = budgets.unlimited()
   while found.size < count {
     invariant every point: Point { not rest.has(point) or @has(point) }
 
     latest = found[found.size - 1].as_clause(variables) else break
-    rest = rest.outside_clause(latest) catch TooHard {} { break }
+    rest = rest.outside_clause(latest, edit budget) catch TooHard {} { break }
     if found.size == count - 1 {
       rest = rest.away_from(first, conditions.unvaried(variables, found))
     }
@@ -340,4 +357,34 @@ fn Region.away_from(self, start: Point, variables: [Char]) -> Region {
   }
 
   rest
+}
+
+pub fn Region.add_all(edit self, other: Region) {
+  var budget = budgets.unlimited()
+  @metered_add_all(other, edit budget)
+}
+
+pub fn Region.within(self, condition: Condition) -> Region {
+  var budget = budgets.unlimited()
+  @metered_within(condition, edit budget)
+}
+
+pub fn Region.within_clause(self, clause: Clause) -> Region {
+  var budget = budgets.unlimited()
+  @metered_within_clause(clause, edit budget)
+}
+
+pub fn Region.meets(self, clause: Clause) -> Bool {
+  var budget = budgets.unlimited()
+  @metered_meets(clause, edit budget)
+}
+
+pub fn Region.outside(self, condition: Condition) -> Region {
+  var budget = budgets.unlimited()
+  @metered_outside(condition, edit budget)
+}
+
+pub fn Region.example_outside(self, other: Region) -> Point? {
+  var budget = budgets.unlimited()
+  @metered_example_outside(other, edit budget)
 }

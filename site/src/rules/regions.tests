@@ -16,9 +16,10 @@ test "examples are small, and all different" {
 }
 
 test "regions are compared by their points, and not by how they're written" {
-  expect region("2 | n and 3 | n").equals(region("6 | n"))
+  var budget = budgets.unlimited()
+  expect region("2 | n and 3 | n").metered_equals(region("6 | n"), edit budget)
   expect region("4 | n").is_inside(region("n even"))
-  expect not region("n even").equals(region("4 | n"))
+  expect not region("n even").metered_equals(region("4 | n"), edit budget)
 }
 
 test "a region with too many pieces is given up on" {

@@ -3,6 +3,7 @@
 //
 // The variable's values are sorted into classes that no fact about it alone tells apart. Each class
 // becomes a case, and gets a copy of the old outline with all that the class decides taken out.
+import ./budgets
 import ./cases { Case }
 import ./conditions { Clause, Condition, Fact }
 import ./mirrors
@@ -35,9 +36,10 @@ pub fn regroup(parent: Case, allowed: Region, variable: Char) -> Case {
     }
   }
 
+  var budget = budgets.unlimited()
   cases = groups.map(it => Case {
     ..it.outline,
-    condition: wording.describe(it.values, line, regions.max_blocks),
+    condition: wording.describe(it.values, line, regions.max_blocks, edit budget),
   })
 
   Case { ..parent, reasoning: with_leftovers(parent, cases), cases }
@@ -117,7 +119,9 @@ fn without_settled_ties(condition: Condition, inherited: Region, variable: Char)
 // An impossible case has no place in the new outline, so what was written in it moves up to the
 // parent. A mirror's preface doesn't, since there it would apply to every case.
 fn with_leftovers(parent: Case, new_cases: [Case]) -> Text {
-  kept = new_cases.flat_map(case => case.flattened()).map(case => mirrors.without_prefaces(case.reasoning))
+  kept = new_cases
+    .flat_map(case => case.flattened())
+    .map(case => mirrors.without_prefaces(case.reasoning))
   var paragraphs: List<Text> = [parent.reasoning]
   for case in parent.cases.flat_map(child => child.flattened()) {
     words = mirrors.without_prefaces(case.reasoning)

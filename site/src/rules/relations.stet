@@ -4,6 +4,7 @@
 // looks on each side of that value. If it has a wrong remainder, it tries each remainder that one
 // of the variables can have.
 import ./bounds { Bound, are_met }
+import ./budgets { Budget }
 import ./conditions { Fact, Point, Term, all_hold }
 import ./grids { Grid, is_on }
 import ./search { TooHard }
@@ -23,7 +24,7 @@ data Puzzle { facts: [Fact], variables: List<Char>, start: Point }
 
 // `start` already satisfies any facts that aren't tied to this variable, and keeps its values for
 // them.
-pub fn solve(facts: [Fact], variable: Char, start: Point) -> Point? {
+pub fn solve(facts: [Fact], variable: Char, start: Point, edit budget: Budget) -> Point? {
   claim if succeeds and result is some(point) { all_hold(facts, point) }
   claim if succeeds and result is none {
     every point: Point { not all_hold(facts, point) }
@@ -35,7 +36,7 @@ pub fn solve(facts: [Fact], variable: Char, start: Point) -> Point? {
   period = search.period_of(tied.map(fact => fact.rule))
   var tries_left: Int? = if is_always_solved(variables.size, period) { none } else { max_tries }
   puzzle = Puzzle { facts, variables, start: copy start }
-  puzzle.explore(tied.flat_map(bounds.set_by), Grid { period }, edit tries_left)
+  puzzle.explore(tied.flat_map(bounds.set_by), Grid { period }, edit tries_left, edit budget)
 }
 
 // The variable, and all that a chain of relations leads to from it.
@@ -61,14 +62,22 @@ fn spend(edit tries_left: Int?) {
 }
 
 // Looks only among the points of the grid that meet these bounds.
-fn Puzzle.explore(self, limits: [Bound], grid: Grid, edit tries_left: Int?) -> Point? {
+fn Puzzle.explore(
+  self,
+  limits: [Bound],
+  grid: Grid,
+  edit tries_left: Int?,
+  edit budget: Budget,
+) -> Point? {
   claim if succeeds and result is some(point) { all_hold(@facts, point) }
   claim if succeeds and result is none {
     every point: Point { not is_solution(@facts, limits, grid, point) }
   }
 
   spend(edit tries_left)
+  budget.spend_on(@facts, times: 4)
   if @facts.any(fact => grid.rules_out(fact)) { return none }
+  budget.spend(3 * @variables.size * (budgets.overhead + limits.size * limits.size))
   var found = copy @start
   order = copy grid.pinned + @variables.filter(variable => not grid.pinned.has(variable))
   if not bounds.solve(limits, grid, order, edit found) { return none }
@@ -77,11 +86,12 @@ fn Puzzle.explore(self, limits: [Bound], grid: Grid, edit tries_left: Int?) -> P
   broken = @facts.last_where(fact => not fact.holds(found)) else return found
   if broken.rule is :compare(:unequal, hole) {
     (nearer, further) = sides_of(@facts, broken.term, hole)
-    if @explore(bounds.tightened(limits, nearer), grid, edit tries_left) is some(point) {
+    if @explore(bounds.tightened(limits, nearer), grid, edit tries_left, edit budget)
+        is some(point) {
       return point
     }
 
-    return @explore(bounds.tightened(limits, further), grid, edit tries_left)
+    return @explore(bounds.tightened(limits, further), grid, edit tries_left, edit budget)
   }
 
   // The point meets every bound and has the grid's remainders, so there's always a variable to pin.
@@ -98,7 +108,7 @@ fn Puzzle.explore(self, limits: [Bound], grid: Grid, edit tries_left: Int?) -> P
     }
 
     finer = grid.pinning(variable, from, step)
-    if @explore(limits, finer, edit tries_left) is some(point) { return point }
+    if @explore(limits, finer, edit tries_left, edit budget) is some(point) { return point }
   }
 
   none

@@ -3,6 +3,7 @@
 // Remainders repeat with a period, and a comparison only changes its answer at its constant. So a
 // solution can be slid toward zero, a period at a time, until it's within one period of zero or of
 // a constant. Only those stretches of the number line have to be searched.
+import ./budgets { Budget }
 import ./conditions { Rule, passes }
 import ./leaps { leap }
 
@@ -56,7 +57,7 @@ spec fn has_none_within(rules: [Rule], distance: Int) -> Bool {
 }
 
 // Returns the solution that's nearest to zero, and the positive one if two are as near.
-pub fn solve(rules: [Rule]) -> Int? {
+pub fn solve(rules: [Rule], edit budget: Budget) -> Int? {
   claim if succeeds and result is some(value) {
     passes(rules, value) and has_none_within(rules, max(value, -value))
   }
@@ -66,6 +67,7 @@ pub fn solve(rules: [Rule]) -> Int? {
   }
 
   period = period_of(rules)
+  steps_per_try = budgets.overhead + rules.sum(budgets.steps_for)
   var start = 0, distance = 0
   loop {
     // The search has got at least as far as the latest landmark.
@@ -75,6 +77,7 @@ pub fn solve(rules: [Rule]) -> Int? {
     invariant has_none_within(rules, distance)
 
     while distance <= start + period {
+      budget.spend(steps_per_try)
       if passes(rules, distance) { return distance }
       if passes(rules, -distance) { return -distance }
       distance += max(1, min(leap(rules, distance, :up), leap(rules, -distance, :down)))

@@ -1,5 +1,6 @@
 // Rewrites a clause the way that a person would put it. Nothing here is trusted, since wording.stet
 // checks whatever it proposes.
+import ./budgets { Budget }
 import ./conditions { Clause, Comparison, Constant, Divisor, Fact, Rule, Term, leaves }
 import ./notation
 import ./regions
@@ -12,13 +13,13 @@ const shortest_run = 3
 const most_clauses = 9
 
 // Returns clauses that together mean the same as this one. There's at most one unless `may_spread`.
-pub fn tidy(clause: Clause, may_spread: Bool) -> List<Clause> {
+pub fn tidy(clause: Clause, may_spread: Bool, edit budget: Budget) -> List<Clause> {
   most = if may_spread { most_clauses } else { 1 }
   var clauses: List<Clause> = [[]]
-  facts = with_equations(clause)
+  facts = with_equations(clause, edit budget)
   for term in terms_of(facts) {
     rules = conditions.rules_about(facts, term)
-    choices = tidy_rules(rules, min(most_listed_values, most / clauses.size))
+    choices = tidy_rules(rules, min(most_listed_values, most / clauses.size), edit budget)
     clauses = clauses.flat_map(start => {
       choices.map(choice => start + choice.map(rule => Fact { term, rule }))
     })
@@ -29,20 +30,20 @@ pub fn tidy(clause: Clause, may_spread: Bool) -> List<Clause> {
 
 // A bound that other relations hold to its limit is an equation, so a ≤ b ≤ c ≤ a is a = b = c.
 // If that leaves both its variables with just one value, those are given in its place.
-fn with_equations(clause: Clause) -> Clause {
+fn with_equations(clause: Clause, edit budget: Budget) -> Clause {
   if not clause.any(fact => fact.term.is_relation()) { return clause }
-  region = regions.everything().within_clause(clause)
+  region = regions.everything().metered_within_clause(clause, edit budget)
   example = region.example() else return clause
   clause.flat_map(fact => {
     if fact.term.is_relation()
         and example.as_clause(conditions.variables_of([copy fact])) is some(values)
-        and values.all(value => not region.meets([value.opposite()])) {
+        and values.all(value => not region.metered_meets([value.opposite()], edit budget)) {
       return values
     }
 
     limit = limit_of(fact.rule) else return [fact]
     equation = Fact { term: fact.term, rule: :compare(:equal, limit) }
-    [if region.meets([equation.opposite()]) { fact } else { equation }]
+    [if region.metered_meets([equation.opposite()], edit budget) { fact } else { equation }]
   })
 }
 
@@ -70,20 +71,20 @@ fn terms_of(clause: Clause) -> List<Term> {
   terms.sorted_by(place_of)
 }
 
-fn tidy_rules(rules: [Rule], most_values: Int) -> List<List<Rule>> {
-  if few_values(rules, most_values) is some(values) {
+fn tidy_rules(rules: [Rule], most_values: Int, edit budget: Budget) -> List<List<Rule>> {
+  if few_values(rules, most_values, edit budget) is some(values) {
     return values.map(value => [Rule.compare(:equal, value)].list())
   }
 
   comparisons = rules.filter(rule => rule is :compare(_, _))
   remainders = rules.filter(rule => rule is not :compare(_, _))
-  [tightened(comparisons) + merged(remainders)]
+  [tightened(comparisons) + merged(remainders, edit budget)]
 }
 
 // All the values that pass, if there are few enough to list.
-fn few_values(rules: [Rule], most_values: Int) -> List<Constant>? {
+fn few_values(rules: [Rule], most_values: Int, edit budget: Budget) -> List<Constant>? {
   var values = List<Constant>(), remaining = rules.list()
-  while search.solve(remaining) is some(found) {
+  while search.solve(remaining, edit budget) is some(found) {
     if values.size == most_values { return none }
     value = try Constant.of(found)
     values.push(value)
@@ -124,12 +125,12 @@ fn holes_in(rules: [Rule]) -> List<Constant> {
 
 // Turns n ≠ 0 and n ≠ 1 and n ≠ 2 into n < 0 or n > 2, where that's lighter and fits in `most`
 // clauses. They mean the same as this one wherever the `known` facts hold.
-pub fn around_runs(clause: Clause, known: Clause, most: Int) -> List<Clause> {
+pub fn around_runs(clause: Clause, known: Clause, most: Int, edit budget: Budget) -> List<Clause> {
   var clauses: List<Clause> = [clause]
   for term in terms_of(clause) {
     holes = holes_in(conditions.rules_about(clause, term))
     var stretches: List<Clause> = [[]]
-    for (first, last) in runs_of(holes, conditions.rules_about(known, term)) {
+    for (first, last) in runs_of(holes, conditions.rules_about(known, term), edit budget) {
       stretches[stretches.size - 1].push(Fact { term, rule: :compare(:less, first) })
       stretches.push([Fact { term, rule: :compare(:greater, last) }])
     }
@@ -147,11 +148,14 @@ fn bounded(facts: Clause, bounds: Clause) -> Clause {
 }
 
 // The first and last of each run of holes. If n is known to be even, then 0, 2 and 4 are a run.
-fn runs_of(holes: [Constant], known: [Rule]) -> List<(Constant, Constant)> {
+fn runs_of(holes: [Constant], known: [Rule], edit budget: Budget) -> List<(Constant, Constant)> {
   remainders = known.filter(rule => rule is not :compare(_, _))
   var runs = List<(Constant, Constant)>(), start = 0
   for at, hole in holes {
-    if holes.get(at + 1) is some(next) and not passes_between(remainders, hole, next) { continue }
+    if holes.get(at + 1) is some(next) and not passes_between(remainders, hole, next, edit budget) {
+      continue
+    }
+
     if at + 1 - start >= shortest_run { runs.push((holes[start], hole)) }
     start = at + 1
   }
@@ -159,8 +163,9 @@ fn runs_of(holes: [Constant], known: [Rule]) -> List<(Constant, Constant)> {
   runs
 }
 
-fn passes_between(rules: [Rule], low: Int, high: Int) -> Bool {
+fn passes_between(rules: [Rule], low: Int, high: Int, edit budget: Budget) -> Bool {
   for value in low + 1..high {
+    budget.spend(rules.sum(budgets.steps_for))
     if conditions.passes(rules, value) { return true }
   }
 
@@ -171,8 +176,9 @@ fn is_lower_bound(rule: Rule) -> Bool { rule is :compare(:greater | :at_least, _
 fn is_upper_bound(rule: Rule) -> Bool { rule is :compare(:less | :at_most, _) }
 
 // Joins rules about remainders into one, which has the smallest divisor that will do.
-fn merged(rules: [Rule]) -> List<Rule> {
+fn merged(rules: [Rule], edit budget: Budget) -> List<Rule> {
   period = search.period_of(rules)
+  budget.spend(2 * period * rules.sum(budgets.steps_for))
   passing = List.filled_by(period, value => conditions.passes(rules, value))
   if passing.all(passes => passes) { return [] }
   divisor = Divisor.of(shortest_repeat(passing)) else return rules.list()

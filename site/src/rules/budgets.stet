@@ -1,0 +1,35 @@
+// Counts the steps that some work takes, so that it can be given up at the same point on any
+// machine. A step is about as much work as trying one comparison on one integer. Each caller weighs
+// its own work, by what it was measured to take in a browser.
+import ./conditions { Fact, Rule }
+import ./search { TooHard }
+
+// What it costs to start on a list of rules, however short it is.
+pub const overhead = 50
+
+pub type Budget { steps_left: Int? }
+
+pub fn of(steps: Size) -> Budget { Budget { steps_left: steps } }
+
+pub fn unlimited() -> Budget { Budget { steps_left: none } }
+
+pub fn Budget.spend(edit self, steps: Int) {
+  left = @steps_left else return
+  if steps > left { fail TooHard {} }
+  @steps_left = left - steps
+}
+
+// Pays for going through these facts some number of times.
+pub fn Budget.spend_on(edit self, facts: [Fact], times: Int = 1) {
+  if @steps_left is not none {
+    @spend(overhead + times * facts.sum(fact => steps_for(fact.rule)))
+  }
+}
+
+// A remainder takes a division, and a look through its list.
+pub fn steps_for(rule: Rule) -> Int {
+  match rule {
+    :compare(_, _) => 1
+    :leaves(listed) | :avoids(listed) => 2 + listed.values.size / 8
+  }
+}
