@@ -122,7 +122,7 @@ These are only tested:
 
 ## The code
 
-site/src/rules/ has no vars or views. Read conditions, search, regions, reports and answers there, in that order, and then changes, proofs and notices for the edits. swaps and mirrors make a mirrored case, and marks decides which marks an edit leaves. relations, bounds and grids are the search among related variables. budgets counts the steps that a draft takes. shelves and salvage keep the saved proofs. site/src/state/ has the open proof and the map's state, and site/src/views/ draws them. `stet prove --thorough` and `stet test --thorough --scripts` check it all.
+site/src/rules/ has no vars or views. Read conditions, search, regions, reports and answers there, in that order, and then changes, proofs and notices for the edits. swaps and mirrors make a mirrored case, and marks decides which marks an edit leaves. relations, bounds and grids are the search among related variables. budgets counts the steps that a draft takes. shelves and salvage keep the saved proofs. site/src/state/ has the open proof and the map's state, and site/src/views/ draws them. `stet prove --thorough` and `stet test --thorough --scripts` check it all. The scripts in test/ need `chromium` on the PATH, or in CHROME_PATH.
 
 The page uses Stet's look, icons, menus, dialogs, toasts, tooltips, shortcuts, extra/sortable and extra/undo. It leaves out these:
 

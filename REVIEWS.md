@@ -1,5 +1,7 @@
 # Reviews
 
+The five bugs in the two reviews below have been fixed, and a reordering no longer moves Mirror's sentence up. The owner has settled that the other points stay as they are.
+
 ## 2027-01-09, at 6ca81ad
 
 **What I tried,** on the built site in Chromium:
