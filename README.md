@@ -16,7 +16,7 @@ An outline for proofs by cases. It finds gaps, overlaps and impossible branches,
 - **Mirror** adds a copy of a case directly after it, with two of the proof's variables swapped in its condition and in all those below it, but not in what it inherits. At least one of the two is in the case's own condition, and if several pairs qualify, you choose. Reasoning is copied word for word, and if there's any, the copy begins with "Swap a and b in what follows." A mark is copied only where the integers already count as proved, so you mark any new ones yourself. From then on the copy is an ordinary case.
 - The **map** colors each integer by its case. Pick a square to follow it through the outline.
 
-Proofs are saved in the browser. You can share one as a link, copy it as text or print it. **Undo** takes back a run of typing as one step, and a new step begins when you start to erase. Opening another proof ends Undo.
+Proofs are saved in the browser. You can share one as a link, copy it as text or print it. **Undo** takes back a run of typing as one step, and a new step begins when you start to erase. It goes back up to 200 steps. Opening another proof ends Undo.
 
 Ctrl+Z does what the Undo button does, and Ctrl+Shift+Z what Redo does, wherever the focus is. So do Cmd on a Mac, and the Undo and Redo in the browser's own menus. But in a condition that you've typed and not yet submitted, Ctrl+Z first takes back just that typing, and Ctrl+Shift+Z straight afterward brings it back.
 

@@ -164,6 +164,29 @@ test "so is the gap that six common factors leave, though five of two variables 
   expect fewer.texts(css(".draft b")).map(draft => draft.split_text(" or ").list().size) == [32]
 }
 
+test "a case can be trimmed even where the gap beside it is too intricate to draft" {
+  tab = common_factors([2, 3, 5, 7, 11, 13], "ab")
+  expect missed(tab).first() == "a = 1, b = 0" and tab.is_visible(undrafted)
+  tab.click("Trim case 2 away from case 1")
+  expect conditions(tab)[1]
+    == "(a ≡ 0 (mod 6) and b ≡ 3 (mod 6)) or (a ≡ 3 (mod 6) and b ≡ 0 (mod 3))"
+}
+
+test "what several divisors miss is drafted as one list of remainders" {
+  tab = open_outline(outline("""
+    n ≥ 2
+      n is even
+      n ≡ 0, 2 (mod 3)
+      n ≡ 3 (mod 4)
+      n ≡ 0, 2, 3 (mod 5)
+      n ≡ 0, 3, 5, 6 (mod 7)
+      n ≡ 5 (mod 8)
+    """))
+
+  expect missed(tab) == ["n = 121", "n = 169", "n = 289"]
+  expect tab.texts(css(".draft b")) == ["n ≡ 1, 121, 169, 289, 361, 529 (mod 840)"]
+}
+
 fn tab_with_digits() -> test_tabs.BrowserTab {
   tab = open_tab("/")
   tab.click("New proof")

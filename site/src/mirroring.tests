@@ -83,6 +83,19 @@ test "with three variables, the student chooses the pair" {
   expect examples.all(values => values.size == 3 and Set.of(values).size < 3)
 }
 
+test "a copy of a copy asks for both swaps, the latest first" {
+  tab = open_outline(outline("always\n  a < b < c: Words."))
+  for (number, swap) in [(1, "Swap a and b"), (2, "Swap a and c")] {
+    tab.click("Mirror case {number}")
+    tab.click(swap)
+  }
+
+  expect conditions(tab) == ["a < b < c", "b < a < c", "b < c < a"]
+  expect reasonings(tab).last()
+    == "Swap a and c in what follows.\n\nSwap a and b in what follows.\n\nWords."
+  expect tab.texts(css(".draft b")) == ["a = b or a = c or b ≥ c"]
+}
+
 test "a pair needs a variable from the case's own condition" {
   tab = open_outline(outline("always\n  a > 0\n    b < c\n  b < c"))
   tab.click("Mirror case 1")

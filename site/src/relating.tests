@@ -43,6 +43,12 @@ test "a tie for the smallest of three is found, and drafted in one chain" {
   expect drafts(tab) == ["a > b = c"]
 }
 
+test "the way that two intervals can meet, and that the cases forgot, is drafted in one chain" {
+  tab = open_outline(outline("a ≤ b and c ≤ d\n  b < c\n  d < a\n  a ≤ c ≤ b"))
+  expect verdict(tab).first() == "Not yet." and drafts(tab) == ["c < a ≤ d"]
+  expect missed(tab).first() == "a = 0, b = 0, c = −1, d = 0"
+}
+
 test "the orderings of four variables cover everything, unless they're strict" {
   set_time_limit(30s)
   tab = open_outline(samples.orderings("abcd", "≤"))

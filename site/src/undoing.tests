@@ -154,3 +154,35 @@ test "in a condition that's being typed, the keys act on that typing first, and 
     expect tab.value(field) == condition and tab.value("Reasoning for case 1") == reasoning
   }
 }
+
+test "a condition's typing can't be redone once the keys have gone on to the proof" {
+  tab = open_tab("/")
+  tab.click("New proof")
+  tab.type("Theorem", "T")
+  tab.click("Add an assumption")
+  tab.type("Assumption", "n > 0")
+  for (keys, theorem) in [
+    ("ctrl+z", "T"),
+    ("ctrl+z", ""),
+    ("ctrl+shift+z", "T"),
+    ("ctrl+shift+z", "T"),
+  ] {
+    tab.press(keys)
+    expect tab.value("Assumption") == "" and tab.value("Theorem") == theorem
+  }
+}
+
+test "Undo goes back 200 steps, and no further" {
+  set_time_limit(120s)
+  tab = open_tab("/")
+  tab.click("New proof")
+  enter(tab, "New case", "n < 0")
+  for _ in 0..201 { tab.click("Mark case 1 proved") }
+  for _ in 0..200 {
+    expect not tab.is_disabled("Undo the last change")
+    tab.click("Undo the last change")
+  }
+
+  expect tab.is_disabled("Undo the last change")
+  expect conditions(tab) == ["n < 0"] and tab.is_checked("Mark case 1 proved")
+}

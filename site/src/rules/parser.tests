@@ -63,6 +63,14 @@ test "“and” binds more tightly than “or”" {
   expect read_back("n = 1 or 3 | m") == "n = 1 or m ≡ 0 (mod 3)"
 }
 
+test "a list goes on past “or”, unless another statement begins there" {
+  expect read_back("n = -1, or -2") == "n = −1 or n = −2"
+  expect read_back("n = -1, or -2 < m") == "n = −1 or m > −2"
+  expect read_back("n = -1, or -2 + m > 0") == "n = −1 or m > 2"
+  expect read_back("n = 1 or 3 does not divide m") == "n = 1 or m ≢ 0 (mod 3)"
+  expect read_back("n ≡ -1, or -2 (mod 5)") == "n ≡ 3, 4 (mod 5)"
+}
+
 test "relations can be typed in the usual ways" {
   for (meant, spellings) in [
     ("a < b", "a<b; a - b < 0; -b < -a; 0 < b - a and always; a - b is negative; (a) < (b)"),
@@ -124,6 +132,15 @@ test "a chain or a list of remainders shares one modulus" {
   ] {
     for text in spellings.split(';') { expect (text, read_back(text)) == (text, meant) }
   }
+}
+
+test "a sum can have a list of remainders" {
+  expect read_back("a + 1 ≡ 0, 1 (mod 5)") == "a ≡ 0, 4 (mod 5)"
+}
+
+test "≠ can be chained, but ≢ can't" {
+  expect read_back("a ≠ b ≠ c") == "a ≠ b and b ≠ c"
+  expect read_back("a ≢ b ≢ c (mod 3)") == mixed_chain
 }
 
 // A letter in a typed relation, and where it stands.
@@ -238,7 +255,10 @@ test "a mistake gets advice" {
     expect read_back(text) == mixed_chain
   }
 
-  expect read_back("(n > 0") == "A parenthesis isn’t closed."
+  for text in ["(n > 0", "n ≡ 1 (mod 3", "a < (b + 1"] {
+    expect read_back(text) == "A parenthesis isn’t closed."
+  }
+
   expect read_back("(".repeat(99)) == "That has too many parentheses."
   expect read_back("n = " + "1, ".repeat(1000) + "1").contains("too many alternatives")
   expect read_back("(n = 1, 2, 3) and ".repeat(9) + "n > 0").contains("too many alternatives")
