@@ -1,8 +1,13 @@
-// Counts the steps that some work takes, so that it can be given up at the same point on any
-// machine. A step is about as much work as trying one comparison on one integer. Each caller weighs
-// its own work, by what it was measured to take in a browser.
+// The one way that work is limited. A function that may take long has an `edit budget` parameter,
+// and pays from that as it goes, so that it's given up at the same point on any machine. A draft or
+// a trim passes `of(steps)`. A verdict or an edit passes `unlimited()`.
+//
+// A step is about as much work as trying one comparison on one integer. Each caller sets its own
+// price, by what its work was measured to take in a browser.
 import ./conditions { Fact, Rule }
-import ./search { TooHard }
+
+// The question is too large to answer while someone waits. It's never taken for a yes or a no.
+pub data TooHard {}
 
 // What it costs to start on a list of rules, however short it is.
 pub const overhead = 50

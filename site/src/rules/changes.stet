@@ -6,8 +6,8 @@ import ./mirrors
 import ./reorder
 import ./reports { admits }
 import ./routes { Route, follows }
-import ./search { TooHard }
 import ./swaps { Swap }
+import ./budgets { TooHard }
 
 pub type Change =
   | restate(Text)
@@ -165,6 +165,7 @@ fn reordered(parent: Case, above: [Condition], variable: Char, first_id: Int) ->
   }
 
   found = reorder.split_first_on(parent, above, variable) catch TooHard {} { fail Refusal.too_hard }
+
   var case = found else fail Refusal.cannot_reorder
   var next_id = first_id
   spec unnumbered = case

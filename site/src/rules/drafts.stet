@@ -1,9 +1,8 @@
 // The conditions that the page offers to write for its user.
-import ./budgets { Budget }
+import ./budgets { Budget, TooHard }
 import ./conditions { Condition, Point }
 import ./regions { Region }
 import ./reports { admits }
-import ./search { TooHard }
 import ./wording
 
 // A longer draft is no use to a reader, and freezes the page while it's worded.
@@ -15,18 +14,13 @@ const max_steps = 100_000_000
 // More pieces seldom come down to so few alternatives, so they aren't worth that wait.
 const max_pieces = 500
 
-pub fn admitted(assumptions: [Condition]) -> Region {
-  var budget = budgets.unlimited()
-  metered_admitted(assumptions, edit budget)
-}
-
-fn metered_admitted(assumptions: [Condition], edit budget: Budget) -> Region {
+pub fn admitted(assumptions: [Condition], edit budget: Budget) -> Region {
   claim if succeeds {
     every point: Point { result.has(point) == admits(assumptions, point) }
   }
 
   var region = regions.everything()
-  for condition in assumptions { region = region.metered_within(condition, edit budget) }
+  for condition in assumptions { region = region.within(condition, edit budget) }
 
   region
 }
@@ -46,9 +40,9 @@ pub fn remaining_case(assumptions: [Condition], branches: [Condition]) -> Condit
   claim never uses budgets.unlimited
 
   var budget = budgets.of(max_steps)
-  allowed = metered_admitted(assumptions, edit budget)
+  allowed = admitted(assumptions, edit budget)
   covered = Condition { clauses: branches.flat_map(branch => branch.clauses) }
-  gap = allowed.metered_outside(covered, edit budget)
+  gap = allowed.outside(covered, edit budget)
   if gap.is_empty() { return none }
   worded(gap, allowed, edit budget)
 }
@@ -68,8 +62,8 @@ pub fn trimmed(assumptions: [Condition], case: Condition, other: Condition) -> C
   claim never uses budgets.unlimited
 
   var budget = budgets.of(max_steps)
-  allowed = metered_admitted(assumptions, edit budget)
-  rest = allowed.metered_within(case, edit budget).metered_outside(other, edit budget)
+  allowed = admitted(assumptions, edit budget)
+  rest = allowed.within(case, edit budget).outside(other, edit budget)
   if rest.is_empty() { return none }
   worded(rest, allowed, edit budget)
 }
@@ -83,11 +77,12 @@ fn worded(target: Region, allowed: Region, edit budget: Budget) -> Condition {
 pub fn conflict(assumptions: [Condition]) -> List<Condition> {
   claim every point: Point { admits(assumptions, point) or not admits(result, point) }
 
+  var budget = budgets.unlimited()
   var blamed = assumptions.list()
   for at in reverse 0..assumptions.size {
     var fewer = copy blamed
     _ = fewer.remove(at)
-    is_still_impossible = admitted(fewer).is_empty() catch TooHard {} { false }
+    is_still_impossible = admitted(fewer, edit budget).is_empty() catch TooHard {} { false }
     if is_still_impossible { blamed = fewer }
   }
 

@@ -1,13 +1,13 @@
 // A mark vouches for the integers that its case had when the mark was made. So when a condition
 // changes, any case that gains integers loses its mark, and a copy isn't marked where it has
 // integers that weren't proved.
+import ./budgets { TooHard }
 import ./cases { Case, lands }
 import ./conditions { Condition, Point }
 import ./drafts
 import ./regions { Region }
 import ./reports { admits }
 import ./review
-import ./search { TooHard }
 
 // Apart from the top condition, the outlines are the same, except that some marks may have gone.
 pub spec fn only_unmarks(before: Case, after: Case) -> Bool {
@@ -65,7 +65,8 @@ pub fn with_condition(case: Case, above: [Condition], condition: Condition) -> C
 
 // The inherited points that the condition turns away, or none if that's too hard to work out.
 fn kept_out(above: [Condition], condition: Condition) -> Region? {
-  drafts.admitted(above).outside(condition) catch TooHard {} { none }
+  var budget = budgets.unlimited()
+  drafts.admitted(above, edit budget).outside(condition, edit budget) catch TooHard {} { none }
 }
 
 // Takes the marks from a case that's about to join the outline `root`, wherever they would make
@@ -81,7 +82,11 @@ pub fn unmarked_where_new(case: Case, above: [Condition], root: Case) -> Case {
     return case
   }
 
-  reaching = drafts.admitted(above + [case.condition]) catch TooHard {} { regions.everything() }
+  var budget = budgets.unlimited()
+  reaching = drafts.admitted(above + [case.condition], edit budget) catch TooHard {} {
+    regions.everything()
+  }
+
   unmarked_within(case, unproved(root, reaching))
 }
 
@@ -99,10 +104,11 @@ fn unproved(case: Case, region: Region) -> Region {
   }
 
   if not has_mark(case) { return region }
+  var budget = budgets.unlimited()
   {
-    var rest = region.outside(case.condition)
+    var rest = region.outside(case.condition, edit budget)
     if case.cases.is_empty() { return rest }
-    var inside = region.within(case.condition)
+    var inside = region.within(case.condition, edit budget)
     for child in case.cases {
       invariant every point: Point {
         if region.has(point) and case.condition.holds(point) and not lands(case, point, true) {
@@ -113,7 +119,7 @@ fn unproved(case: Case, region: Region) -> Region {
       inside = unproved(child, inside)
     }
 
-    rest.add_all(inside)
+    rest.add_all(inside, edit budget)
     rest
   } catch TooHard {} {
     region
@@ -126,7 +132,8 @@ fn unmarked_within(case: Case, gained: Region) -> Case {
     if lands(result, point, true) { lands(case, point, true) and not gained.has(point) }
   }
 
-  reaching = gained.within(case.condition) catch TooHard {} { gained }
+  var budget = budgets.unlimited()
+  reaching = gained.within(case.condition, edit budget) catch TooHard {} { gained }
   var cases = List<Case>()
   for child in case.cases { cases.push(unmarked_within(child, reaching)) }
 

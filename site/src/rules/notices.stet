@@ -1,4 +1,5 @@
 // What the page says, beside its offer of an Undo, about a change that takes something away.
+import ./budgets { TooHard }
 import ./cases { Case, lands, slips }
 import ./changes { Change }
 import ./conditions { Condition, Point }
@@ -9,7 +10,6 @@ import ./paths
 import ./regions { Region }
 import ./reorder
 import ./reports { admits }
-import ./search { TooHard }
 
 pub type Notice =
   | removed
@@ -78,13 +78,14 @@ fn closing_of(was: Case, above: [Condition], now: Case) -> Closing {
       and if reorder.keeps(was, now, point) { lands(was, point, true) or lands(was, point, false) }
   }
 
+  var budget = budgets.unlimited()
   closed = {
-    inherited = drafts.admitted(above)
+    inherited = drafts.admitted(above, edit budget)
     gaps = reorder.slipping(was, inherited)
 
     // Only integers that another case has can leave a gap, and there are seldom many of those.
     shared = landing(was, gaps) catch TooHard {} { gaps }
-    shared.example_outside(reorder.slipping(now, inherited))
+    shared.example_outside(reorder.slipping(now, inherited), edit budget)
   } catch TooHard {} {
     return :unknown
   }
@@ -108,7 +109,8 @@ fn landing(case: Case, inherited: Region) -> Region {
     }
   }
 
-  allowed = inherited.within(case.condition)
+  var budget = budgets.unlimited()
+  allowed = inherited.within(case.condition, edit budget)
   if case.cases.is_empty() { return allowed }
   var found = regions.nothing()
   for at, child in case.cases {
@@ -119,7 +121,7 @@ fn landing(case: Case, inherited: Region) -> Region {
         })
     }
 
-    found.add_all(landing(child, allowed))
+    found.add_all(landing(child, allowed), edit budget)
   }
 
   found

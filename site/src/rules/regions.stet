@@ -3,12 +3,12 @@
 // A region is a union of blocks, and a block is the set where some facts all hold. Each block
 // carries one of its own points, so a region that isn't empty can always show why.
 //
-// A method whose name begins with `metered` pays for its work from a budget, and fails if that runs
-// out. The end of this file has the same methods with no limit.
-import ./budgets { Budget }
+// Whatever has to search or compare pays from its caller's budget. It fails with TooHard if that
+// runs out, or if a region would have more than `max_blocks`.
+import ./budgets { Budget, TooHard }
 import ./conditions { Clause, Condition, Fact, Point, Term, all_hold }
 import ./relations
-import ./search { TooHard }
+import ./search
 
 pub const max_blocks = 1000
 
@@ -160,7 +160,7 @@ fn Region.add(edit self, take block: Block) {
 }
 
 // A block that's plainly here already is left out, or overlapping alternatives would multiply.
-fn Region.metered_add_all(edit self, other: Region, edit budget: Budget) {
+pub fn Region.add_all(edit self, other: Region, edit budget: Budget) {
   claim if succeeds {
     every point: Point { @has(point) == ((old self).has(point) or other.has(point)) }
   }
@@ -197,7 +197,7 @@ pub fn Region.is_empty(self) -> Bool {
   @example() is none
 }
 
-pub fn Region.metered_within(self, condition: Condition, edit budget: Budget) -> Region {
+pub fn Region.within(self, condition: Condition, edit budget: Budget) -> Region {
   claim if succeeds {
     every point: Point {
       result.has(point) == (@has(point) and condition.holds(point))
@@ -206,13 +206,13 @@ pub fn Region.metered_within(self, condition: Condition, edit budget: Budget) ->
 
   var kept = nothing()
   for clause in condition.clauses {
-    kept.metered_add_all(@metered_within_clause(clause, edit budget), edit budget)
+    kept.add_all(@within_clause(clause, edit budget), edit budget)
   }
 
   kept
 }
 
-pub fn Region.metered_within_clause(self, clause: Clause, edit budget: Budget) -> Region {
+pub fn Region.within_clause(self, clause: Clause, edit budget: Budget) -> Region {
   claim if succeeds {
     every point: Point {
       result.has(point) == (@has(point) and all_hold(clause, point))
@@ -228,7 +228,7 @@ pub fn Region.metered_within_clause(self, clause: Clause, edit budget: Budget) -
 }
 
 // Whether the clause holds anywhere in the region. This is much quicker than working out where.
-pub fn Region.metered_meets(self, clause: Clause, edit budget: Budget) -> Bool {
+pub fn Region.meets(self, clause: Clause, edit budget: Budget) -> Bool {
   claim if succeeds {
     result == any point: Point { @has(point) and all_hold(clause, point) }
   }
@@ -250,7 +250,7 @@ pub fn Region.metered_meets(self, clause: Clause, edit budget: Budget) -> Bool {
   false
 }
 
-pub fn Region.metered_outside(self, condition: Condition, edit budget: Budget) -> Region {
+pub fn Region.outside(self, condition: Condition, edit budget: Budget) -> Region {
   claim if succeeds {
     every point: Point {
       result.has(point) == (@has(point) and not condition.holds(point))
@@ -283,16 +283,16 @@ pub fn Region.condition(self) -> Condition {
   Condition { clauses: @blocks.map(block => block.facts) }
 }
 
-pub fn Region.is_inside(self, other: Region) -> Bool {
+pub fn Region.is_inside(self, other: Region, edit budget: Budget) -> Bool {
   claim if succeeds {
     result == every point: Point { not @has(point) or other.has(point) }
   }
 
-  @example_outside(other) is none
+  @example_outside(other, edit budget) is none
 }
 
 // One of this region's points that the other lacks.
-fn Region.metered_example_outside(self, other: Region, edit budget: Budget) -> Point? {
+pub fn Region.example_outside(self, other: Region, edit budget: Budget) -> Point? {
   claim if succeeds and result is some(point) { @has(point) and not other.has(point) }
   claim if succeeds and result is none {
     every point: Point { not @has(point) or other.has(point) }
@@ -301,38 +301,37 @@ fn Region.metered_example_outside(self, other: Region, edit budget: Budget) -> P
   // Taking one block at a time keeps the pieces few.
   condition = other.condition()
   for block in @blocks {
-    rest = Region { blocks: [block] }.metered_outside(condition, edit budget)
+    rest = Region { blocks: [block] }.outside(condition, edit budget)
     if rest.example() is some(point) { return point }
   }
 
   none
 }
 
-pub fn Region.metered_equals(self, other: Region, edit budget: Budget) -> Bool {
+pub fn Region.equals(self, other: Region, edit budget: Budget) -> Bool {
   claim if succeeds {
     result == every point: Point { @has(point) == other.has(point) }
   }
 
-  @metered_example_outside(other, edit budget) is none
-    and other.metered_example_outside(self, edit budget) is none
+  @example_outside(other, edit budget) is none and other.example_outside(self, edit budget) is none
 }
 
 // Up to `count` of the region's points, which differ in at least one of these variables. The last
 // one varies what the others haven't, so that a free variable doesn't look fixed.
-pub fn Region.examples(self, variables: [Char], count: Int) -> List<Point> {
+pub fn Region.examples(self, variables: [Char], count: Int, edit budget: Budget) -> List<Point> {
   require count >= 1
   claim every point in result { @has(point) }
   claim result.is_empty() == every point: Point { not @has(point) }
 
   first = @example() else return []
-  var found: List<Point> = [first], rest = self, budget = budgets.unlimited()
+  var found: List<Point> = [first], rest = self
   while found.size < count {
     invariant every point: Point { not rest.has(point) or @has(point) }
 
     latest = found[found.size - 1].as_clause(variables) else break
     rest = rest.outside_clause(latest, edit budget) catch TooHard {} { break }
     if found.size == count - 1 {
-      rest = rest.away_from(first, conditions.unvaried(variables, found))
+      rest = rest.away_from(first, conditions.unvaried(variables, found), edit budget)
     }
 
     found.push(rest.example() else break)
@@ -343,12 +342,12 @@ pub fn Region.examples(self, variables: [Char], count: Int) -> List<Point> {
 
 // A part of the region, in which as many of these variables as it can find have left their values
 // at `start`.
-fn Region.away_from(self, start: Point, variables: [Char]) -> Region {
+fn Region.away_from(self, start: Point, variables: [Char], edit budget: Budget) -> Region {
   claim every point: Point { not result.has(point) or @has(point) }
 
   var rest = copy self
   for fact in start.as_clause(variables) else [] {
-    moved = rest.within_clause([fact.opposite()]) catch TooHard {} { continue }
+    moved = rest.within_clause([fact.opposite()], edit budget) catch TooHard {} { continue }
 
     // Going on with just one block keeps this quick.
     if moved.blocks.min_by(block => block.example.bulk()) is some(best) {
@@ -357,34 +356,4 @@ fn Region.away_from(self, start: Point, variables: [Char]) -> Region {
   }
 
   rest
-}
-
-pub fn Region.add_all(edit self, other: Region) {
-  var budget = budgets.unlimited()
-  @metered_add_all(other, edit budget)
-}
-
-pub fn Region.within(self, condition: Condition) -> Region {
-  var budget = budgets.unlimited()
-  @metered_within(condition, edit budget)
-}
-
-pub fn Region.within_clause(self, clause: Clause) -> Region {
-  var budget = budgets.unlimited()
-  @metered_within_clause(clause, edit budget)
-}
-
-pub fn Region.meets(self, clause: Clause) -> Bool {
-  var budget = budgets.unlimited()
-  @metered_meets(clause, edit budget)
-}
-
-pub fn Region.outside(self, condition: Condition) -> Region {
-  var budget = budgets.unlimited()
-  @metered_outside(condition, edit budget)
-}
-
-pub fn Region.example_outside(self, other: Region) -> Point? {
-  var budget = budgets.unlimited()
-  @metered_example_outside(other, edit budget)
 }

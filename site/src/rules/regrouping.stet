@@ -3,13 +3,12 @@
 //
 // The variable's values are sorted into classes that no fact about it alone tells apart. Each class
 // becomes a case, and gets a copy of the old outline with all that the class decides taken out.
-import ./budgets
+import ./budgets { Budget, TooHard }
 import ./cases { Case }
 import ./conditions { Clause, Condition, Fact }
 import ./mirrors
 import ./notation
 import ./regions { Region }
-import ./search { TooHard }
 import ./wording
 
 const max_classes = 1000
@@ -19,24 +18,25 @@ data Group { values: Region, outline: Case }
 
 // `allowed` is the region that the parent admits. The new cases' ids aren't unique.
 pub fn regroup(parent: Case, allowed: Region, variable: Char) -> Case {
-  var line = values_in(allowed, variable)
+  var budget = budgets.unlimited()
+  var line = values_in(allowed, variable, edit budget)
   stem = Case { condition: conditions.always(), cases: parent.cases }
   var groups = List<Group>()
-  for values in classes(line, parent.facts_below().filter(fact => fact.term == :alone(variable))) {
+  own_facts = parent.facts_below().filter(fact => fact.term == :alone(variable))
+  for values in classes(line, own_facts, edit budget) {
     value = values.example()?.at(variable) else continue
-    reached = allowed.within(values.condition())
+    reached = allowed.within(values.condition(), edit budget)
 
     // A relation may rule a class out, and then the others' wording needn't.
-    if reached.is_empty() { line = line.outside(values.condition()) }
-    outline = restricted(stem, reached, variable, value) else continue
+    if reached.is_empty() { line = line.outside(values.condition(), edit budget) }
+    outline = restricted(stem, reached, variable, value, edit budget) else continue
     if edit groups.first_where(group => group.outline == outline) is some(group) {
-      group.values.add_all(values)
+      group.values.add_all(values, edit budget)
     } else {
       groups.push(Group { values, outline })
     }
   }
 
-  var budget = budgets.unlimited()
   cases = groups.map(it => Case {
     ..it.outline,
     condition: wording.describe(it.values, line, regions.max_blocks, edit budget),
@@ -46,16 +46,19 @@ pub fn regroup(parent: Case, allowed: Region, variable: Char) -> Case {
 }
 
 // The values that the region's facts about this variable alone leave it.
-fn values_in(region: Region, variable: Char) -> Region {
+fn values_in(region: Region, variable: Char, edit budget: Budget) -> Region {
   clauses = region.blocks.map(block => block.facts.filter(fact => fact.term == :alone(variable)))
-  regions.everything().within(Condition { clauses })
+  regions.everything().within(Condition { clauses }, edit budget)
 }
 
-fn classes(line: Region, facts: [Fact]) -> List<Region> {
+fn classes(line: Region, facts: [Fact], edit budget: Budget) -> List<Region> {
   var found: List<Region> = [line]
   for fact in facts {
     found = found.flat_map(class => {
-      halves = [class.within_clause([copy fact]), class.within_clause([fact.opposite()])]
+      halves = [
+        class.within_clause([copy fact], edit budget),
+        class.within_clause([fact.opposite()], edit budget),
+      ]
       if halves.any(half => half.is_empty()) { [class].list() } else { halves.list() }
     })
 
@@ -67,11 +70,17 @@ fn classes(line: Region, facts: [Fact]) -> List<Region> {
 
 // What's left of a case when the variable has this value. It's none if no integers get from here to
 // the bottom of the outline, so what was a gap stays one.
-fn restricted(case: Case, inherited: Region, variable: Char, value: Int) -> Case? {
-  allowed = inherited.within(case.condition)
+fn restricted(
+  case: Case,
+  inherited: Region,
+  variable: Char,
+  value: Int,
+  edit budget: Budget,
+) -> Case? {
+  allowed = inherited.within(case.condition, edit budget)
   if allowed.is_empty() { return none }
   rest = substituted(case.condition, variable, value)
-  untied = without_settled_ties(rest, inherited, variable)
+  untied = without_settled_ties(rest, inherited, variable, edit budget)
 
   // A case that stays has to say something, even if that's nothing new.
   condition = if rest.is_always() {
@@ -84,11 +93,11 @@ fn restricted(case: Case, inherited: Region, variable: Char, value: Int) -> Case
 
   if case.cases.is_empty() { return Case { ..case, condition } }
 
-  cases = case.cases.filter_map(child => restricted(child, allowed, variable, value))
+  cases = case.cases.filter_map(child => restricted(child, allowed, variable, value, edit budget))
   if cases.is_empty() { return none }
 
   // A split into one case that covers everything is no split, so that case is folded in.
-  if cases is [only] and allowed.outside(only.condition).is_empty() {
+  if cases is [only] and allowed.outside(only.condition, edit budget).is_empty() {
     return Case { ..only, condition, reasoning: joined([case.reasoning, only.reasoning]) }
   }
 
@@ -104,13 +113,21 @@ fn substituted(condition: Condition, variable: Char, value: Int) -> Condition {
 
 // Leaves out each fact that ties the variable to another but says nothing new in this region, and
 // each alternative that has such a tie and is impossible.
-fn without_settled_ties(condition: Condition, inherited: Region, variable: Char) -> Condition {
+fn without_settled_ties(
+  condition: Condition,
+  inherited: Region,
+  variable: Char,
+  edit budget: Budget,
+) -> Condition {
   var clauses = List<Clause>()
   for clause in condition.clauses {
-    if clause.any(fact => fact.term.ties(variable)) and not inherited.meets(clause) { continue }
-    clauses.push(
-      clause.filter(fact => not fact.term.ties(variable) or inherited.meets([fact.opposite()]))
-    )
+    if clause.any(fact => fact.term.ties(variable)) and not inherited.meets(clause, edit budget) {
+      continue
+    }
+
+    clauses.push(clause.filter(fact => {
+      not fact.term.ties(variable) or inherited.meets([fact.opposite()], edit budget)
+    }))
   }
 
   Condition { clauses }

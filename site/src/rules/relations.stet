@@ -4,10 +4,10 @@
 // looks on each side of that value. If it has a wrong remainder, it tries each remainder that one
 // of the variables can have.
 import ./bounds { Bound, are_met }
-import ./budgets { Budget }
+import ./budgets { Budget, TooHard }
 import ./conditions { Fact, Point, Term, all_hold }
 import ./grids { Grid, is_on }
-import ./search { TooHard }
+import ./search
 
 // These searches always go on to the end. The period is 1 if there are no remainders.
 fn is_always_solved(variable_count: Int, period: Int) -> Bool {

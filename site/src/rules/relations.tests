@@ -5,8 +5,9 @@ import ./regions
 
 // Regions put a clause's facts to the search one at a time.
 fn example(text: Str) -> Text {
+  var budget = budgets.unlimited()
   condition = parse(text)
-  point = regions.everything().within(condition).example() else return "none"
+  point = regions.everything().within(condition, edit budget).example() else return "none"
   notation.point(point, conditions.variables_of(condition.facts()))
 }
 
@@ -84,13 +85,14 @@ fn Pick.term(self, letters: [Char]) -> Term {
 // Adds the facts one by one, and skips each that would leave no point of the box. It's shifted to
 // be around `center`.
 fn expect_to_agree(letters: [Char], reach: Int, center: Int, wanted: [(Term, Rule)]) {
+  var budget = budgets.unlimited()
   var points: List<Point> = [Point {}], region = regions.everything()
   for letter in letters {
     points = points.flat_map(point => {
       List.filled_by(2 * reach + 1, at => point.moved(letter, center + at - reach))
     })
 
-    region = region.within(parse("{center - reach} <= {letter} <= {center + reach}"))
+    region = region.within(parse("{center - reach} <= {letter} <= {center + reach}"), edit budget)
   }
 
   middle = points[points.size / 2]
@@ -101,7 +103,7 @@ fn expect_to_agree(letters: [Char], reach: Int, center: Int, wanted: [(Term, Rul
     }
 
     (fewer, narrower) =
-      (points.filter(point => fact.holds(point)), region.within_clause([copy fact]))
+      (points.filter(point => fact.holds(point)), region.within_clause([copy fact], edit budget))
     expect narrower.is_empty() == fewer.is_empty()
     if not fewer.is_empty() { (points, region) = (fewer, narrower) }
   }

@@ -1,5 +1,6 @@
 // Reorders a parent's splits so that another variable is considered first.
 import ./answers { Answer, is_true_of }
+import ./budgets
 import ./cases { Case, lands, slips }
 import ./conditions { Condition, Point }
 import ./drafts
@@ -80,8 +81,9 @@ pub fn split_first_on(parent: Case, above: [Condition], variable: Char) -> Case?
     }
   }
 
-  inherited = drafts.admitted(above)
-  reordered = regrouping.regroup(parent, inherited.within(parent.condition), variable)
+  var budget = budgets.unlimited()
+  inherited = drafts.admitted(above, edit budget)
+  reordered = regrouping.regroup(parent, inherited.within(parent.condition, edit budget), variable)
   if is_faithful(parent, reordered, inherited) { reordered } else { none }
 }
 
@@ -94,11 +96,12 @@ fn is_faithful(before: Case, after: Case, inherited: Region) -> Bool {
     }
   }
 
+  var budget = budgets.unlimited()
   after.condition == before.condition
     and after.cases.is_empty() == before.cases.is_empty()
     and (before.reasoning.is_blank() or after.reasoning.starts_with(before.reasoning))
     and routes.are_same(before, after, inherited)
-    and slipping(after, inherited).is_inside(slipping(before, inherited))
+    and slipping(after, inherited).is_inside(slipping(before, inherited), edit budget)
 }
 
 // The inherited points that end up in a gap.
@@ -110,7 +113,8 @@ pub fn slipping(case: Case, inherited: Region) -> Region {
   }
 
   if case.cases.is_empty() { return regions.nothing() }
-  allowed = inherited.within(case.condition)
+  var budget = budgets.unlimited()
+  allowed = inherited.within(case.condition, edit budget)
   var found = splits.gap(allowed, case.cases.map(child => child.condition))
   spec own = found
   for at, child in case.cases {
@@ -120,7 +124,7 @@ pub fn slipping(case: Case, inherited: Region) -> Region {
           or (allowed.has(point) and any done in 0..at { slips(case.cases[done], point) }))
     }
 
-    found.add_all(slipping(child, allowed))
+    found.add_all(slipping(child, allowed), edit budget)
   }
 
   found

@@ -1,9 +1,9 @@
 // What the page says about one case. The claims on Report are the page's promises, and hold at
 // every depth.
+import ./budgets { TooHard }
 import ./cases { Case }
 import ./conditions { Condition, Point }
 import ./regions { Region }
-import ./search { TooHard }
 import ./splits { Overlap }
 import ./trials
 
@@ -140,8 +140,9 @@ fn judge_split(
     assumptions.flat_map(it => it.facts()) + branches.flat_map(it => it.facts())
   )
   gap = gap_in(allowed, branches)
+  var budget = budgets.unlimited()
   found = match gap {
-    some(region) => region.examples(mentioned, examples_per_gap)
+    some(region) => region.examples(mentioned, examples_per_gap, edit budget)
     none => trials.missed(assumptions, branches, mentioned, examples_per_gap)
   }
 

@@ -1,9 +1,9 @@
 // Judges a whole outline, from the top down.
+import ./budgets { TooHard }
 import ./cases { Case, lands }
 import ./conditions { Condition, Point }
 import ./regions { Region }
 import ./reports { Report, admits, describes }
-import ./search { TooHard }
 
 // The report has the outline's own cases, conditions and marks, in the same order.
 pub spec fn mirrors(report: Report, case: Case) -> Bool {
@@ -70,5 +70,6 @@ fn review_case(case: Case, above: [Condition], inherited: Region?, variables: [C
 }
 
 pub fn narrow(inherited: Region?, condition: Condition) -> Region? {
-  (try inherited).within(condition) catch TooHard {} { none }
+  var budget = budgets.unlimited()
+  (try inherited).within(condition, edit budget) catch TooHard {} { none }
 }

@@ -1,4 +1,5 @@
 // The ways that integers have down an outline, to the cases that aren't split.
+import ./budgets
 import ./cases { Case, are_alike, lands, share_reasoning }
 import ./conditions { Point }
 import ./regions { Region }
@@ -94,10 +95,11 @@ fn collect(edit found: Routes, case: Case, inherited: Region, so_far: Str) {
     }
   }
 
-  allowed = inherited.within(case.condition)
+  var budget = budgets.unlimited()
+  allowed = inherited.within(case.condition, edit budget)
   if case.cases.is_empty() {
     route = Route { words: so_far, is_marked: case.is_marked }
-    found.get_or_insert(route, regions.nothing()).add_all(allowed)
+    found.get_or_insert(route, regions.nothing()).add_all(allowed, edit budget)
   }
 
   spec own = found
@@ -135,8 +137,9 @@ fn is_inside(some_routes: Routes, others: Routes) -> Bool {
     }
   }
 
+  var budget = budgets.unlimited()
   for route, region in some_routes {
-    if not region.is_inside(others.get(route) else regions.nothing()) { return false }
+    if not region.is_inside(others.get(route) else regions.nothing(), edit budget) { return false }
   }
 
   true

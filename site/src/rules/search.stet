@@ -3,14 +3,11 @@
 // Remainders repeat with a period, and a comparison only changes its answer at its constant. So a
 // solution can be slid toward zero, a period at a time, until it's within one period of zero or of
 // a constant. Only those stretches of the number line have to be searched.
-import ./budgets { Budget }
+import ./budgets { Budget, TooHard }
 import ./conditions { Rule, passes }
 import ./leaps { leap }
 
 pub const max_period = 50_000
-
-// The question is too large to answer while someone waits. It's never taken for a yes or a no.
-pub data TooHard {}
 
 // The least common multiple of the rules' divisors.
 pub fn period_of(rules: [Rule]) -> Int {

@@ -1,5 +1,6 @@
 // No claim says how long a call takes, and the page is frozen until it returns. So these give the
 // rules long outlines, of the kinds that a student might write out.
+import ./budgets { TooHard }
 import ./cases { Case }
 import ./changes { Refusal }
 import ./conditions { Condition, Point }
@@ -10,7 +11,6 @@ import ./proofs { Proof }
 import ./reorder
 import ./review
 import ./samples
-import ./search { TooHard }
 import ./swaps { Swap }
 
 type Listing = values | ranges | remainders | pairs | squares

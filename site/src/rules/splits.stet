@@ -1,4 +1,5 @@
 // What one level of cases leaves out, and what it covers twice.
+import ./budgets
 import ./conditions { Condition, Point }
 import ./regions { Region }
 
@@ -10,8 +11,9 @@ pub fn gap(allowed: Region, branches: [Condition]) -> Region {
     }
   }
 
+  var budget = budgets.unlimited()
   var rest = allowed
-  for branch in branches { rest = rest.outside(branch) }
+  for branch in branches { rest = rest.outside(branch, edit budget) }
 
   rest
 }
@@ -62,14 +64,15 @@ pub fn overlaps(allowed: Region, branches: [Condition]) -> List<Overlap> {
     every later in 0..branches.size { lists_all(result, allowed, branches, later, later) }
   }
 
+  var budget = budgets.unlimited()
   var found = List<Overlap>()
   for later, branch in branches {
-    region = allowed.within(branch)
+    region = allowed.within(branch, edit budget)
     for earlier in 0..later {
       invariant every done in 0..later { lists_all(found, allowed, branches, done, done) }
       invariant lists_all(found, allowed, branches, later, earlier)
 
-      if region.within(branches[earlier]).example() is some(example) {
+      if region.within(branches[earlier], edit budget).example() is some(example) {
         found.push(Overlap { earlier, later, example })
       }
     }

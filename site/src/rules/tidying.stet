@@ -32,18 +32,18 @@ pub fn tidy(clause: Clause, may_spread: Bool, edit budget: Budget) -> List<Claus
 // If that leaves both its variables with just one value, those are given in its place.
 fn with_equations(clause: Clause, edit budget: Budget) -> Clause {
   if not clause.any(fact => fact.term.is_relation()) { return clause }
-  region = regions.everything().metered_within_clause(clause, edit budget)
+  region = regions.everything().within_clause(clause, edit budget)
   example = region.example() else return clause
   clause.flat_map(fact => {
     if fact.term.is_relation()
         and example.as_clause(conditions.variables_of([copy fact])) is some(values)
-        and values.all(value => not region.metered_meets([value.opposite()], edit budget)) {
+        and values.all(value => not region.meets([value.opposite()], edit budget)) {
       return values
     }
 
     limit = limit_of(fact.rule) else return [fact]
     equation = Fact { term: fact.term, rule: :compare(:equal, limit) }
-    [if region.metered_meets([equation.opposite()], edit budget) { fact } else { equation }]
+    [if region.meets([equation.opposite()], edit budget) { fact } else { equation }]
   })
 }
 

@@ -1,8 +1,7 @@
 // Finds a short condition that picks out part of a region.
-import ./budgets { Budget }
+import ./budgets { Budget, TooHard }
 import ./conditions { Clause, Condition, Point, Term }
 import ./regions { Region }
-import ./search { TooHard }
 import ./tidying
 
 // Within `context`, the result holds on `target` and nowhere else. A neat wording is used only if
@@ -20,8 +19,7 @@ pub fn describe(target: Region, context: Region, most: Size, edit budget: Budget
 
     // Spreading a block over several clauses often reads better, but there may not be room.
     if neat.clauses.size > most { neat = propose(target, context, most, false, edit budget) }
-    if neat.clauses.size <= most
-        and context.metered_within(neat, edit budget).metered_equals(target, edit budget) {
+    if neat.clauses.size <= most and context.within(neat, edit budget).equals(target, edit budget) {
       return neat
     }
   } catch TooHard {} {}
@@ -37,7 +35,7 @@ fn propose(
   may_spread: Bool,
   edit budget: Budget,
 ) -> Condition {
-  forbidden = context.metered_outside(target.condition(), edit budget)
+  forbidden = context.outside(target.condition(), edit budget)
   var clauses = List<Clause>(), blocks_worded = 0
   for block in target.blocks {
     if is_covered(block.facts, clauses, context, edit budget) { continue }
@@ -69,18 +67,18 @@ fn propose(
 // Clauses are read in the order of their first terms, and then along the number line.
 fn place(clause: Clause, edit budget: Budget) -> ((Bool, Char, Char, Bool), i128) {
   term = clause.first()?.term else Term.alone(' ')
-  example = regions.everything().metered_within_clause(clause, edit budget).example() else Point {}
+  example = regions.everything().within_clause(clause, edit budget).example() else Point {}
   (tidying.place_of(term), term.at(example))
 }
 
 fn is_covered(clause: Clause, others: List<Clause>, context: Region, edit budget: Budget) -> Bool {
-  region = context.metered_within_clause(clause, edit budget)
+  region = context.within_clause(clause, edit budget)
   cover = Condition { clauses: others }
   for other in others { budget.spend_on(other, times: 10 * region.blocks.size) }
 
   // Trying the examples is quick, and usually settles it.
   region.blocks.all(block => cover.holds(block.example))
-    and region.metered_outside(cover, edit budget).is_empty()
+    and region.outside(cover, edit budget).is_empty()
 }
 
 // Tidying first uses what's inherited, and turns "odd, and not 1 mod 4" into "3 mod 4". Pruning
@@ -111,7 +109,7 @@ fn pruned(clause: Clause, forbidden: Region, edit budget: Budget) -> Clause {
     fact = facts.remove(at)
 
     // Any forbidden point that gets in must fail this fact, and asking that first saves work.
-    if forbidden.metered_meets([fact.opposite()] + copy facts, edit budget) {
+    if forbidden.meets([fact.opposite()] + copy facts, edit budget) {
       facts.insert(at, fact)
       at += 1
     }

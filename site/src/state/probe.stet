@@ -1,7 +1,7 @@
 // The integers that are being tried, and the part of the map that's in view.
-import ../rules/conditions { Point }
+import ../rules/budgets { TooHard }
+import ../rules/conditions { Condition, Point }
 import ../rules/regions
-import ../rules/search { TooHard }
 import ../rules/tracing { Trace }
 import ../rules/viewport { Viewport }
 import ./desk
@@ -16,12 +16,7 @@ var anchor: Point? = none
 var wanted_across: Char? = none
 var wanted_up: Char? = none
 
-live smallest_allowed: Point? = regions.everything()
-    .within(desk.skeleton.condition)
-    .example() catch TooHard {} {
-  none
-}
-
+live smallest_allowed = smallest_satisfying(desk.skeleton.condition)
 live center = @anchor else @smallest_allowed else Point {}
 
 pub live current = @picked else @center
@@ -36,6 +31,11 @@ task start_afresh {
 
   clear()
   @pointed_at = none
+}
+
+fn smallest_satisfying(condition: Condition) -> Point? {
+  var budget = budgets.unlimited()
+  regions.everything().within(condition, edit budget).example() catch TooHard {} { none }
 }
 
 fn choose(wanted: Char?, variables: [Char]) -> Char? {

@@ -5,12 +5,12 @@ import ../rules/contents { Entry }
 import ../rules/drafts
 import ../rules/notation
 import ../rules/reports { Report }
-import ../rules/search { TooHard }
 import ../rules/splits { Overlap }
 import ../state/desk
 import ../state/probe
 import ./explorer { Example }
 import ./math { Formula, Formulas }
+import ../rules/budgets { TooHard }
 
 const overlaps_at_first = 3
 
