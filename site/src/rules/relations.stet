@@ -20,7 +20,9 @@ const max_tries = 3000
 // Each try gets slower with more variables, and one edit may need thousands of searches.
 const max_tied = 12
 
-data Puzzle { facts: [Fact], variables: List<Char>, start: Point }
+// The search has a budget of its own, in `tries`, unless it's always solved. So a search that's too
+// long is given up at the same try, even if its caller's budget has no limit.
+data Puzzle { facts: [Fact], variables: List<Char>, start: Point, tries: Budget? }
 
 // `start` already satisfies any facts that aren't tied to this variable, and keeps its values for
 // them.
@@ -34,9 +36,14 @@ pub fn solve(facts: [Fact], variable: Char, start: Point, edit budget: Budget) -
   if variables.size > max_tied { fail TooHard {} }
   tied = facts.filter(fact => variables.has(fact.term.first()))
   period = search.period_of(tied.map(fact => fact.rule))
-  var tries_left: Int? = if is_always_solved(variables.size, period) { none } else { max_tries }
-  puzzle = Puzzle { facts, variables, start: copy start }
-  puzzle.explore(tied.flat_map(bounds.set_by), Grid { period }, edit tries_left, edit budget)
+  tries: Budget? = if is_always_solved(variables.size, period) {
+    none
+  } else {
+    budgets.of(max_tries)
+  }
+
+  var puzzle = Puzzle { facts, variables, start: copy start, tries }
+  puzzle.explore(tied.flat_map(bounds.set_by), Grid { period }, edit budget)
 }
 
 // The variable, and all that a chain of relations leads to from it.
@@ -55,26 +62,15 @@ fn tied_to(facts: [Fact], variable: Char) -> List<Char> {
   found.sorted()
 }
 
-fn spend(edit tries_left: Int?) {
-  left = tries_left else return
-  if left == 0 { fail TooHard {} }
-  tries_left = left - 1
-}
-
 // Looks only among the points of the grid that meet these bounds.
-fn Puzzle.explore(
-  self,
-  limits: [Bound],
-  grid: Grid,
-  edit tries_left: Int?,
-  edit budget: Budget,
-) -> Point? {
+fn Puzzle.explore(edit self, limits: [Bound], grid: Grid, edit budget: Budget) -> Point? {
+  claim identical(@facts, old @facts)
   claim if succeeds and result is some(point) { all_hold(@facts, point) }
   claim if succeeds and result is none {
     every point: Point { not is_solution(@facts, limits, grid, point) }
   }
 
-  spend(edit tries_left)
+  if edit @tries is some(tries) { tries.spend(1) }
   budget.spend_on(@facts, times: 4)
   if @facts.any(fact => grid.rules_out(fact)) { return none }
   budget.spend(3 * @variables.size * (budgets.overhead + limits.size * limits.size))
@@ -86,12 +82,9 @@ fn Puzzle.explore(
   broken = @facts.last_where(fact => not fact.holds(found)) else return found
   if broken.rule is :compare(:unequal, hole) {
     (nearer, further) = sides_of(@facts, broken.term, hole)
-    if @explore(bounds.tightened(limits, nearer), grid, edit tries_left, edit budget)
-        is some(point) {
-      return point
-    }
+    if @explore(bounds.tightened(limits, nearer), grid, edit budget) is some(point) { return point }
 
-    return @explore(bounds.tightened(limits, further), grid, edit tries_left, edit budget)
+    return @explore(bounds.tightened(limits, further), grid, edit budget)
   }
 
   // The point meets every bound and has the grid's remainders, so there's always a variable to pin.
@@ -108,7 +101,7 @@ fn Puzzle.explore(
     }
 
     finer = grid.pinning(variable, from, step)
-    if @explore(limits, finer, edit tries_left, edit budget) is some(point) { return point }
+    if @explore(limits, finer, edit budget) is some(point) { return point }
   }
 
   none

@@ -139,6 +139,12 @@ fn is_inside(some_routes: Routes, others: Routes) -> Bool {
 
   var budget = budgets.unlimited()
   for route, region in some_routes {
+    invariant every point: Point {
+      every done: Route {
+        if not _rest.has(done) and has(some_routes, done, point) { has(others, done, point) }
+      }
+    }
+
     if not region.is_inside(others.get(route) else regions.nothing(), edit budget) { return false }
   }
 
