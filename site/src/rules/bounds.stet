@@ -3,8 +3,12 @@
 // Variables are taken out one at a time, by adding each upper bound on one to each lower bound.
 // No variable has a multiplier, so what's left has a solution in integers just when the whole has.
 // That's still so on a grid, if its pinned variables go last and their bounds are rounded to it.
+import ./budgets
 import ./conditions { Fact, Point, Term }
 import ./grids { Grid, is_on }
+
+// What it costs to look at two bounds, and perhaps add them.
+const steps_per_pair = 3
 
 type Part = nothing | plus(Char) | minus(Char)
 
@@ -80,6 +84,11 @@ pub fn solve(bounds: [Bound], grid: Grid, variables: [Char], edit found: Point) 
   value = nearest_to_zero(bounds, grid, last, found)
   found.values[last] = value
   true
+}
+
+// What `solve` costs. It takes out each variable by going through every pair of bounds.
+pub fn steps_to_solve(bounds: [Bound], variables: [Char]) -> Int {
+  steps_per_pair * variables.size * (budgets.overhead + bounds.size * bounds.size)
 }
 
 // What the bounds say about the other variables, or none if they plainly can't be met.

@@ -44,7 +44,8 @@ fn Block.narrowed_by(self, fact: Fact, edit budget: Budget) -> Block? {
     every point: Point { is_in(result, point) == (@has(point) and fact.holds(point)) }
   }
 
-  budget.spend_on(@facts, times: 2 * budgets.steps_for(fact.rule))
+  // The known facts are compared with this one, and with its opposite.
+  budget.spend_on_comparing(@facts, fact.rule, times: 2)
   if @facts.any(known => known.plainly_implies(fact)) { return self }
   opposite = fact.opposite()
   if @facts.any(known => known.plainly_implies(opposite)) { return none }
@@ -166,7 +167,8 @@ pub fn Region.add_all(edit self, other: Region, edit budget: Budget) {
   }
 
   for block in other.blocks {
-    budget.spend_on(block.facts, times: 10 * @blocks.size)
+    // Comparing two blocks is mostly trying one's facts at the other's example.
+    budget.spend_on_trying(block.facts, points: @blocks.size)
     if not @blocks.any(known => block.is_plainly_inside(known)) { @add(block) }
   }
 }
@@ -237,9 +239,9 @@ pub fn Region.meets(self, clause: Clause, edit budget: Budget) -> Bool {
   for block in @blocks {
     // Trying the example is quick, and spares most of the comparing.
     is_plainly_apart = opposites.any(fact => {
-      budget.spend(10 * budgets.steps_for(fact.rule))
+      budget.spend(budgets.lookup_factor * budgets.steps_for(fact.rule))
       if not fact.holds(block.example) { return false }
-      budget.spend_on(block.facts, times: budgets.steps_for(fact.rule))
+      budget.spend_on_comparing(block.facts, fact.rule)
       block.facts.any(known => known.plainly_implies(fact))
     })
 

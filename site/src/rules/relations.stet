@@ -20,6 +20,9 @@ const max_tries = 3000
 // Each try gets slower with more variables, and one edit may need thousands of searches.
 const max_tied = 12
 
+// A try goes through the facts about this often, to check them against the grid and then the point.
+const passes_per_try = 4
+
 // The search has a budget of its own, in `tries`, unless it's always solved. So a search that's too
 // long is given up at the same try, even if its caller's budget has no limit.
 data Puzzle { facts: [Fact], variables: List<Char>, start: Point, tries: Budget? }
@@ -71,9 +74,9 @@ fn Puzzle.explore(edit self, limits: [Bound], grid: Grid, edit budget: Budget) -
   }
 
   if edit @tries is some(tries) { tries.spend(1) }
-  budget.spend_on(@facts, times: 4)
+  budget.spend_on(@facts, times: passes_per_try)
   if @facts.any(fact => grid.rules_out(fact)) { return none }
-  budget.spend(3 * @variables.size * (budgets.overhead + limits.size * limits.size))
+  budget.spend(bounds.steps_to_solve(limits, @variables))
   var found = copy @start
   order = copy grid.pinned + @variables.filter(variable => not grid.pinned.has(variable))
   if not bounds.solve(limits, grid, order, edit found) { return none }

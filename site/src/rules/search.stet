@@ -64,7 +64,7 @@ pub fn solve(rules: [Rule], edit budget: Budget) -> Int? {
   }
 
   period = period_of(rules)
-  steps_per_try = budgets.overhead + rules.sum(budgets.steps_for)
+  steps_per_distance = budgets.overhead + rules.sum(budgets.steps_for)
   var start = 0, distance = 0
   loop {
     // The search has got at least as far as the latest landmark.
@@ -74,7 +74,7 @@ pub fn solve(rules: [Rule], edit budget: Budget) -> Int? {
     invariant has_none_within(rules, distance)
 
     while distance <= start + period {
-      budget.spend(steps_per_try)
+      budget.spend(steps_per_distance)
       if passes(rules, distance) { return distance }
       if passes(rules, -distance) { return -distance }
       distance += max(1, min(leap(rules, distance, :up), leap(rules, -distance, :down)))

@@ -178,6 +178,8 @@ fn is_upper_bound(rule: Rule) -> Bool { rule is :compare(:less | :at_most, _) }
 // Joins rules about remainders into one, which has the smallest divisor that will do.
 fn merged(rules: [Rule], edit budget: Budget) -> List<Rule> {
   period = search.period_of(rules)
+
+  // One pass over the period finds what passes, and about one more finds where that repeats.
   budget.spend(2 * period * rules.sum(budgets.steps_for))
   passing = List.filled_by(period, value => conditions.passes(rules, value))
   if passing.all(passes => passes) { return [] }

@@ -74,7 +74,7 @@ fn place(clause: Clause, edit budget: Budget) -> ((Bool, Char, Char, Bool), i128
 fn is_covered(clause: Clause, others: List<Clause>, context: Region, edit budget: Budget) -> Bool {
   region = context.within_clause(clause, edit budget)
   cover = Condition { clauses: others }
-  for other in others { budget.spend_on(other, times: 10 * region.blocks.size) }
+  for other in others { budget.spend_on_trying(other, points: region.blocks.size) }
 
   // Trying the examples is quick, and usually settles it.
   region.blocks.all(block => cover.holds(block.example))
