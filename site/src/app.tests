@@ -1,15 +1,16 @@
 import test_tabs { css, open_tab, role }
-import ./reading { enter, open_from_menu, verdict }
+import ./helpers { conditions, enter, missed, new_proof, open_from_menu, verdict }
+import ./rules/samples { undecidable }
 
 with test_tabs
 
 test "the first visit shows a proof that has lost some cases" {
   tab = open_tab("/")
   expect tab.texts(css(".hypothesis p")) == ["Let a and b be integers."]
-  expect tab.texts(css(".case h3")) == ["a > 0", "b ≥ 0", "b < 0", "a < 0", "b > 0", "b < 0"]
+  expect conditions(tab) == ["a > 0", "b ≥ 0", "b < 0", "a < 0", "b > 0", "b < 0"]
   expect tab.texts(css(".case .case-number")) == ["1", "1.1", "1.2", "2", "2.1", "2.2"]
   expect tab.texts(css(".given")) == ["given a > 0", "given a > 0", "given a < 0", "given a < 0"]
-  expect tab.texts(css(".missed .math")) == [
+  expect missed(tab) == [
     "a = −1, b = 0", "a = −2, b = 0", "a = −3, b = 0", "a = 0, b = 0", "a = 0, b = 1",
     "a = 0, b = −1",
   ]
@@ -48,7 +49,7 @@ test "each verdict explains itself, and none vouches for the reasoning" {
   tab.click("Mark case 1 proved")
   seen.push(tab.texts(sentences))
   tab.click("Add an assumption")
-  enter(tab, "Assumption", "n mod 997 = 5 and n mod 991 = 7")
+  enter(tab, "Assumption", undecidable('n'))
   seen.push(tab.texts(sentences))
   tab.click("Change the assumption")
   enter(tab, "Assumption", "0 < n < 1")
@@ -89,9 +90,7 @@ test "clicking and typing at random never breaks the page" {
 }
 
 test "the verdict doesn't call a proof covered when it can't tell" {
-  tab = open_tab("/")
-  tab.click("New proof")
-  enter(tab, "New case", "n mod 997 = 5 and n mod 991 = 7 or -100 <= n <= 100")
+  tab = new_proof(["{undecidable('n')} or -100 <= n <= 100"])
   expect verdict(tab).first() == "Can’t tell." and not tab.is_visible(role(:img, "End of proof"))
   expect tab.texts(css(".note")).last()
     == "These conditions are too intricate to check, so this can’t count as complete. Try fewer divisors or alternatives."

@@ -1,6 +1,6 @@
 import test_tabs { css, open_tab }
-import ./reading { conditions, enter, missed, notices, open_outline }
-import ./rules/samples { Sketch, outline }
+import ./helpers { conditions, enter, missed, new_proof, notices, open_outline }
+import ./rules/samples { Sketch, outline, undecidable }
 
 with test_tabs
 
@@ -123,8 +123,7 @@ test "whatever was once in a field, Undo passes through a text that has it" (
   strokes: List<Stroke>,
 ) {
   set_time_limit(120s)
-  tab = open_tab("/")
-  tab.click("New proof")
+  tab = new_proof([])
   field = if is_theorem { "Theorem" } else { "Reasoning for the proof" }
 
   // No letter is typed twice, and each goes at the end.
@@ -177,7 +176,7 @@ test "a removal can be undone, but the offer goes once something else has change
 test "a case that's too intricate to check says so, and isn't complete" {
   tab = open_tab("/")
   tab.click("Split case 1.1")
-  enter(tab, "New case", "a mod 997 = 5 and a mod 991 = 7 or a <= 100")
+  enter(tab, "New case", "{undecidable('a')} or a <= 100")
   expect tab.texts(css(".standing"))
     == ["Has a gap", "In progress", "Undecided", "Undecided", "Has a gap"]
 }
@@ -194,9 +193,7 @@ test "a case can be moved among its siblings, by the keys or by dragging" {
 }
 
 test "a condition that the page wrote can be opened and saved again" {
-  tab = open_tab("/")
-  tab.click("New proof")
-  enter(tab, "New case", each("n mod 1000 < 500", "always"))
+  tab = new_proof([each("n mod 1000 < 500", "always")])
   written = conditions(tab)
   tab.click(css(".condition"))
   expect [tab.value("Condition of case 1")] == written
@@ -250,7 +247,7 @@ test "any condition that's saved unchanged leaves the proof as it was" (
   id: Opened,
 ) {
   set_time_limit(120s)
-  var root = outline("always\n  always\n    a mod 997 = 5 and a mod 991 = 7 ✓\n    always ✓")
+  var root = outline("always\n  always\n    {undecidable('a')} ✓\n    always ✓")
   if id == :assumption {
     root.condition = sketch.condition()
   } else {

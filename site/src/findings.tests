@@ -1,12 +1,15 @@
 import test_tabs { css, open_tab }
-import ./reading { conditions, enter, missed, notices, open_from_menu, open_outline, verdict }
+import ./helpers {
+  add_cases, conditions, drafts, enter, missed, new_proof, notices, open_from_menu, open_outline,
+  undrafted, verdict,
+}
 import ./rules/samples { outline }
 
 with test_tabs
 
 test "each gap drafts its remaining case, which is added unmarked and ready to write in" {
   tab = open_tab("/")
-  expect tab.texts(css(".draft b")) == ["b = 0", "a = 0"]
+  expect drafts(tab) == ["b = 0", "a = 0"]
   tab.click("Add the remaining case to case 2")
   expect tab.is_focused("Reasoning for case 2.3") and not tab.is_checked("Mark case 2.3 proved")
   tab.click("Add the remaining case to the proof")
@@ -36,7 +39,7 @@ test "another variable can be considered first, and the same integers are still 
   tab = open_tab("/")
   tab.click("Consider b first in the proof")
   expect conditions(tab) == ["b > 0", "a > 0", "a < 0", "b = 0", "a > 0", "b < 0", "a > 0", "a < 0"]
-  expect tab.texts(css(".draft b")) == ["a = 0", "a ≤ 0", "a = 0"]
+  expect drafts(tab) == ["a = 0", "a ≤ 0", "a = 0"]
   expect tab.value("Reasoning for case 1.2")
     == "Here |a| = −a.\n\nThen ab < 0, so |ab| = (−a)b = |a| · |b|."
   expect tab.is_checked("Mark case 1.2 proved") and not tab.is_checked("Mark case 3.2 proved")
@@ -47,11 +50,9 @@ test "another variable can be considered first, and the same integers are still 
 }
 
 test "reordering closes a gap whose integers another case has, and Undo opens it again" {
-  tab = open_tab("/")
-  tab.click("New proof")
-  for condition in ["a >= 0", "a = 0", "a < 0"] { enter(tab, "New case", condition) }
+  tab = new_proof(["a >= 0", "a = 0", "a < 0"])
   tab.click("Split case 1")
-  for condition in ["b >= 0", "b < 0"] { enter(tab, "New case", condition) }
+  add_cases(tab, ["b >= 0", "b < 0"])
   tab.click("Split case 2")
   enter(tab, "New case", "b > 0")
   for number in ["1.1", "1.2", "2.1", "3"] { tab.click("Mark case {number} proved") }
@@ -100,8 +101,6 @@ test "when several variables could come first, they're offered in a menu" {
   expect tab.texts(css(".paper > .cases > li > .case > header h3")) == ["c is odd", "c is even"]
 }
 
-const undrafted = "The remaining case is too intricate to draft."
-
 const primes = """
   n > 1
     2 | n ✓
@@ -143,7 +142,7 @@ test "a gap that would take hundreds of alternatives is shown in time, without a
   expect tab.count(css(".draft b")) == 0 and tab.is_visible(undrafted)
 
   fewer = open_outline(samples.positive_pairs(2))
-  expect fewer.texts(css(".draft b"))
+  expect drafts(fewer)
     == ["(a ≤ 0 and c ≤ 0) or (a ≤ 0 and d ≤ 0) or (b ≤ 0 and c ≤ 0) or (b ≤ 0 and d ≤ 0)"]
   expect not fewer.is_visible(undrafted)
 }
@@ -161,7 +160,7 @@ test "so is the gap that six common factors leave, though five of two variables 
   expect verdict(tab).first() == "Not yet." and missed(tab).size == 3 and tab.is_visible(undrafted)
 
   fewer = common_factors([2, 3, 5, 7, 11], "ab")
-  expect fewer.texts(css(".draft b")).map(draft => draft.split_text(" or ").list().size) == [32]
+  expect drafts(fewer).map(draft => draft.split_text(" or ").list().size) == [32]
 }
 
 test "a case can be trimmed even where the gap beside it is too intricate to draft" {
@@ -184,22 +183,17 @@ test "what several divisors miss is drafted as one list of remainders" {
     """))
 
   expect missed(tab) == ["n = 121", "n = 169", "n = 289"]
-  expect tab.texts(css(".draft b")) == ["n ≡ 1, 121, 169, 289, 361, 529 (mod 840)"]
+  expect drafts(tab) == ["n ≡ 1, 121, 169, 289, 361, 529 (mod 840)"]
 }
 
-fn tab_with_digits() -> test_tabs.BrowserTab {
-  tab = open_tab("/")
-  tab.click("New proof")
-  for digit in 0..=9 { enter(tab, "New case", "n = {digit}") }
-  tab
-}
+fn digits() -> List<Text> { List.filled_by(10, digit => "n = {digit}") }
 
 test "what ten values in a row miss is drafted as what's below and above them" {
-  expect tab_with_digits().texts(css(".draft b")) == ["n < 0 or n > 9"]
+  expect drafts(new_proof(digits())) == ["n < 0 or n > 9"]
 }
 
 test "adding the draft closes the form, and leaves the focus in the new case" {
-  tab = tab_with_digits()
+  tab = new_proof(digits())
   expect tab.is_visible("New case")
   tab.click("Add the remaining case to the proof")
   expect verdict(tab).first() == "Covered, but not finished." and not tab.is_visible("New case")

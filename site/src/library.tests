@@ -1,5 +1,5 @@
 import test_tabs { css, open_tab, wait }
-import ./reading { conditions, enter, missed, open_from_menu, verdict }
+import ./helpers { conditions, drafts, enter, missed, new_proof, open_from_menu, verdict }
 
 with test_tabs
 
@@ -11,8 +11,7 @@ fn saved_titles(tab: test_tabs.BrowserTab) -> List<Text> {
 }
 
 test "a proof can be written from nothing, and is still there after a reload" {
-  tab = open_tab("/")
-  tab.click("New proof")
+  tab = new_proof([])
   expect verdict(tab) == ["No cases yet."] and tab.is_focused("Theorem")
   tab.type("Theorem", "n² + n is even.")
   enter(tab, "New case", "n even")
@@ -33,13 +32,13 @@ test "each example shows what it's there to show" {
   expect missed(tab) == ["n = −1", "n = 2", "n = −4"]
   expect tab.texts(css(".squares .hole"))[..3] == ["−46", "−43", "−40"]
   open_from_menu(tab, "Why 24 divides n² − 1")
-  expect tab.texts(css(".draft b")) == ["n ≡ 11 (mod 12)"] and tab.count(css(".impossible")) == 1
+  expect drafts(tab) == ["n ≡ 11 (mod 12)"] and tab.count(css(".impossible")) == 1
   open_from_menu(tab, "Sierpiński’s number, 78557")
   expect missed(tab) == ["n = 3", "n = 39", "n = 75"]
-  expect tab.texts(css(".draft b")) == ["n ≡ 3 (mod 36)"]
+  expect drafts(tab) == ["n ≡ 3 (mod 36)"]
   open_from_menu(tab, "The larger and the smaller")
   expect tab.value("Theorem").contains("max(a, b) + min(a, b) = a + b")
-  expect tab.texts(css(".draft b")) == ["a = b"]
+  expect drafts(tab) == ["a = b"]
   open_from_menu(tab, "Sums of two squares")
   tab.click("Consider b first in the proof")
   expect verdict(tab) == ["Yes, all covered."]

@@ -1,5 +1,5 @@
 import test_tabs { css, open_tab }
-import ./reading { enter, open_from_menu }
+import ./helpers { enter, open_from_menu }
 
 with test_tabs
 

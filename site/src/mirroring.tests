@@ -1,27 +1,19 @@
 // Mirroring a case, from the control to the verdict.
-import test_tabs { BrowserTab, css, open_tab, role }
-import ./reading { conditions, enter, missed, missed_values, notices, open_outline, verdict }
+import test_tabs { css, open_tab, role }
+import ./helpers {
+  add_cases, conditions, drafts, missed, missed_values, new_proof, notices, open_outline,
+  reasonings, share_with_friend, values_in, verdict,
+}
 import ./rules/samples { outline }
 
 with test_tabs
 
-fn typed_in(cases: [Str]) -> BrowserTab {
-  tab = open_tab("/")
-  tab.click("New proof")
-  for condition in cases { enter(tab, "New case", condition) }
-  tab
-}
-
-fn reasonings(tab: BrowserTab) -> List<Text> {
-  tab.texts(css(".case .case-number")).map(number => tab.value("Reasoning for case {number}"))
-}
-
 test "a branch of the triangle inequality is mirrored, and one Undo takes it back" {
-  tab = typed_in(["a ≥ 0 and b ≥ 0", "a < 0 and b < 0", "a ≥ 0 and b < 0"])
+  tab = new_proof(["a ≥ 0 and b ≥ 0", "a < 0 and b < 0", "a ≥ 0 and b < 0"])
   tab.click("Close")
   tab.type("Reasoning for case 3", "Here |a| + |b| = a − b.")
   tab.click("Split case 3")
-  for condition in ["a + b ≥ 0", "a + b < 0"] { enter(tab, "New case", condition) }
+  add_cases(tab, ["a + b ≥ 0", "a + b < 0"])
   tab.type("Reasoning for case 3.1", "One.")
   tab.type("Reasoning for case 3.2", "Two.")
   (before, written) = (conditions(tab), reasonings(tab))
@@ -41,44 +33,42 @@ test "a branch of the triangle inequality is mirrored, and one Undo takes it bac
 }
 
 test "a copy is an ordinary case, which is saved and shared" {
-  tab = typed_in(["a < b", "a = b"])
+  tab = new_proof(["a < b", "a = b"])
   tab.click("Mirror case 1")
   expect conditions(tab) == ["a < b", "b < a", "a = b"] and reasonings(tab) == ["", "", ""]
   tab.type("Reasoning for case 2", "Likewise.")
   expect reasonings(tab) == ["", "Likewise.", ""]
 
   tab.reload()
-  tab.click("Share")
-  tab.click("Copy a link")
-  friend = reading.open_copied_link(tab)
+  friend = share_with_friend(tab)
   for it in [tab, friend] {
     expect conditions(it) == ["a < b", "b < a", "a = b"] and reasonings(it) == ["", "Likewise.", ""]
   }
 }
 
 test "a mirrored remainder covers the third class" {
-  tab = typed_in(["a ≡ b + 1 (mod 3)", "a ≡ b (mod 3)"])
+  tab = new_proof(["a ≡ b + 1 (mod 3)", "a ≡ b (mod 3)"])
   tab.click("Mirror case 1")
   expect conditions(tab) == ["a ≡ b + 1 (mod 3)", "b ≡ a + 1 (mod 3)", "a ≡ b (mod 3)"]
   expect missed(tab) == [] and tab.count(css(".overlap")) == 0
 }
 
 test "a mirrored difference leaves the near pairs" {
-  tab = typed_in(["a ≥ b + 2"])
+  tab = new_proof(["a ≥ b + 2"])
   tab.click("Mirror case 1")
   expect conditions(tab) == ["a ≥ b + 2", "b ≥ a + 2"] and missed_values(tab).size == 3
   expect missed_values(tab).all(it => (it[0] - it[1]).abs() <= 1)
 }
 
 test "with three variables, the student chooses the pair" {
-  tab = typed_in(["a ≤ b and a ≤ c"])
+  tab = new_proof(["a ≤ b and a ≤ c"])
   tab.click("Mirror case 1")
   expect tab.texts(role(:menuitem)) == ["Swap a and b", "Swap a and c", "Swap b and c"]
   tab.click("Swap a and b")
   tab.click("Mirror case 1")
   tab.click("Swap a and c")
   expect conditions(tab) == ["a ≤ b and a ≤ c", "c ≤ b and c ≤ a", "b ≤ a and b ≤ c"]
-  examples = tab.texts(css(".overlap .math")).map(text => reading.values_in(text))
+  examples = tab.texts(css(".overlap .math")).map(text => values_in(text))
   expect missed(tab) == [] and examples.size == 3
   expect examples.all(values => values.size == 3 and Set.of(values).size < 3)
 }
@@ -93,7 +83,7 @@ test "a copy of a copy asks for both swaps, the latest first" {
   expect conditions(tab) == ["a < b < c", "b < a < c", "b < c < a"]
   expect reasonings(tab).last()
     == "Swap a and c in what follows.\n\nSwap a and b in what follows.\n\nWords."
-  expect tab.texts(css(".draft b")) == ["a = b or a = c or b ≥ c"]
+  expect drafts(tab) == ["a = b or a = c or b ≥ c"]
 }
 
 test "a pair needs a variable from the case's own condition" {
@@ -111,7 +101,7 @@ test "the assumption isn't swapped, so a copy may be impossible" {
 }
 
 test "Mirror isn't offered without a pair, or for the whole proof" {
-  expect typed_in(["n < 0", "n ≥ 0"]).count(css(".mirror")) == 0
+  expect new_proof(["n < 0", "n ≥ 0"]).count(css(".mirror")) == 0
   tab = open_outline(outline("a < b\n  always\n  a > 0"))
   expect tab.count(css(".mirror")) == 1 and tab.is_visible("Mirror case 2")
 }

@@ -1,6 +1,6 @@
 // The views choose what to pass to the rules, so these read the page back where cases are nested.
 import test_tabs { BrowserTab, css, role }
-import ./reading { open_outline, verdict }
+import ./helpers { drafts, missed, open_outline, verdict }
 import ./rules/cases { Case }
 import ./rules/conditions { Condition, Point }
 import ./rules/parser
@@ -20,18 +20,18 @@ test "drafts, trims and clashes use all that a case inherits" {
     """))
 
   expect tab.texts(css(".given")).last() == "given n > 0; n is odd; n < 99"
-  expect tab.texts(css(".draft b")).first() == "n ≥ 6 and n ≡ 3 (mod 4)"
+  expect drafts(tab).first() == "n ≥ 6 and n ≡ 3 (mod 4)"
   expect tab.texts(css(".impossible"))
     == ["No integers satisfy all of these: n > 0; n < 0. There’s nothing to prove here."]
   expect tab.count(css(".covered")) == 0
   tab.click("Trim case 1.1.2 away from case 1.1.1")
-  expect reading.conditions(tab)[3] == "n = 3"
+  expect helpers.conditions(tab)[3] == "n = 3"
 }
 
 test "a nested case is reordered by itself" {
   tab = open_outline(outline("always\n  c > 0\n    a > 0\n      b > 0 ✓\n  c <= 0"))
   tab.click("Consider b first in case 1")
-  expect reading.conditions(tab) == ["c > 0", "b > 0", "a > 0", "c ≤ 0"]
+  expect helpers.conditions(tab) == ["c > 0", "b > 0", "a > 0", "c ≤ 0"]
 }
 
 test "a case as deep as any can be is drawn, and its gap is counted" {
@@ -43,12 +43,12 @@ test "a case as deep as any can be is drawn, and its gap is counted" {
   tab.click("Split case 1.1.1.1.1.1.1.1")
   tab.click("Split n by parity")
   expect tab.is_visible("An outline can have up to 300 cases, nested up to 8 deep.")
-  expect reading.conditions(tab).size == 8
+  expect helpers.conditions(tab).size == 8
 }
 
 test "a gap's integers include those that only the theorem's assumption mentions" {
   tab = open_outline(outline("m > 4\n  n != 0"))
-  expect tab.texts(css(".missed .math")).first() == "m = 5, n = 0"
+  expect missed(tab).first() == "m = 5, n = 0"
 }
 
 fn read_point(text: Str) -> Point {

@@ -1,6 +1,6 @@
 import test_tabs { BrowserTab, css, open_tab }
-import ./reading { missed, open_from_menu, open_outline, verdict }
-import ./rules/samples { outline }
+import ./helpers { missed, open_from_menu, open_outline, verdict }
+import ./rules/samples { outline, undecidable }
 
 with test_tabs
 
@@ -64,7 +64,7 @@ test "printing takes away only controls, and every finding still shows" {
         n < 8
         n < 0
       n > 8
-        n mod 997 = 5 and n mod 991 = 7
+        {undecidable('n')}
           n <= 100
       n = 1
         n odd

@@ -1,16 +1,15 @@
 // Proofs that relate variables, from the typing to the verdict.
 import test_tabs { BrowserTab, css, open_tab }
-import ./reading { conditions, enter, missed, missed_values, notices, open_outline, verdict }
+import ./helpers {
+  conditions, drafts, enter, missed, missed_values, new_proof, notices, open_outline,
+  share_with_friend, verdict,
+}
 import ./rules/samples { outline }
 
 with test_tabs
 
-fn drafts(tab: BrowserTab) -> List<Text> { tab.texts(css(".draft b")) }
-
 test "less and greater miss the diagonal, and the finished proof is saved, shared and copied" {
-  tab = open_tab("/")
-  tab.click("New proof")
-  for condition in ["a < b", "a > b"] { enter(tab, "New case", condition) }
+  tab = new_proof(["a < b", "a > b"])
   for number in [1, 2] { tab.click("Mark case {number} proved") }
   expect verdict(tab).first() == "Not yet." and drafts(tab) == ["a = b"]
   expect missed(tab) == ["a = 0, b = 0", "a = 1, b = 1", "a = −1, b = −1"]
@@ -23,9 +22,7 @@ test "less and greater miss the diagonal, and the finished proof is saved, share
   tab.click("Mark case 3 proved")
   expect verdict(tab) == ["Yes, all covered."]
   tab.reload()
-  tab.click("Share")
-  tab.click("Copy a link")
-  friend = reading.open_copied_link(tab)
+  friend = share_with_friend(tab)
   for it in [tab, friend] {
     expect verdict(it) == ["Yes, all covered."] and conditions(it) == ["a < b", "a > b", "a = b"]
   }
@@ -170,12 +167,7 @@ test "= and ≡ aren't taken for each other, wherever a condition is typed" {
 }
 
 test "an equation that's joined to a congruence by “and” leaves its gap" {
-  tab = open_tab("/")
-  tab.click("New proof")
-  for text in ["a = b and b ≡ 1 (mod 2)", "a = b and b ≡ 0 (mod 2)", "a + b is odd"] {
-    enter(tab, "New case", text)
-  }
-
+  tab = new_proof(["a = b and b ≡ 1 (mod 2)", "a = b and b ≡ 0 (mod 2)", "a + b is odd"])
   for number in 1..=3 { tab.click("Mark case {number} proved") }
   tab.type("Value of b", "2")
   expect verdict(tab).first() == "Not yet."

@@ -1,6 +1,6 @@
 import test_tabs { css, open_tab }
 import ./examples { Example }
-import ./reading { conditions, open_from_menu }
+import ./helpers { conditions, open_from_menu, share_with_friend }
 import ./rules/sharing
 
 with test_tabs
@@ -8,10 +8,7 @@ with test_tabs
 test "a link opens the same proof in another browser, and a reload keeps later work" {
   tab = open_tab("/")
   tab.type("Reasoning for case 2.2", "Then ab > 0 & so on: 100% ∎")
-  tab.click("Share")
-  tab.click("Copy a link")
-
-  friend = reading.open_copied_link(tab)
+  friend = share_with_friend(tab)
   expect conditions(friend) == conditions(tab) and friend.is_checked("Mark case 2.1 proved")
   expect friend.value("Reasoning for case 2.2") == "Then ab > 0 & so on: 100% ∎"
   friend.visit("/#{tab.copied()?.cut('#').1 else ""}")
@@ -55,9 +52,7 @@ test "the copied text admits to its gaps" {
 test "a proof that came in a link is kept, even if it's never changed" {
   tab = open_tab("/")
   open_from_menu(tab, "Squares and threes")
-  tab.click("Share")
-  tab.click("Copy a link")
-  friend = reading.open_copied_link(tab)
+  friend = share_with_friend(tab)
   friend.reload()
   expect conditions(friend) == ["n ≡ 0 (mod 3)", "n ≡ 1 (mod 3)"]
 }

@@ -1,21 +1,13 @@
 // Undo and Redo, by their keys and by their buttons.
-import test_tabs { BrowserTab, css, open_tab }
-import ./reading { conditions, enter, open_outline, verdict }
+import test_tabs { BrowserTab, css }
+import ./helpers { conditions, new_proof, open_from_menu, open_outline, verdict }
 import ./rules/samples { outline }
 
 with test_tabs
 
-fn with_one_case() -> BrowserTab {
-  tab = open_tab("/")
-  tab.click("New proof")
-  tab.type("Theorem", "T")
-  enter(tab, "New case", "n < 0")
-  tab
-}
-
 test "after “Add it”, the keys take back that case and then the mark, and leave the writing" {
   mod = each("ctrl", "meta")
-  tab = with_one_case()
+  tab = new_proof(["n < 0"], theorem: "T")
   tab.type("Reasoning for case 1", "Then -n is positive.")
   tab.click("Mark case 1 proved")
   tab.click("Add the remaining case to the proof")
@@ -33,7 +25,7 @@ test "after “Add it”, the keys take back that case and then the mark, and le
 }
 
 test "the keys take back a case that was typed, and share their steps with the buttons" {
-  tab = with_one_case()
+  tab = new_proof(["n < 0"], theorem: "T")
   tab.press("ctrl+z")
   expect conditions(tab) == [] and tab.value("Theorem") == "T"
 
@@ -74,7 +66,7 @@ fn Place.enter(self, tab: BrowserTab) {
     :handle => tab.focus("Move a < b")
     :menu => tab.click("Share")
     :help => tab.click("How it works")
-    :question => reading.open_from_menu(tab, "Delete this proof…")
+    :question => open_from_menu(tab, "Delete this proof…")
   }
 }
 
@@ -138,7 +130,7 @@ test "any mix of keys and buttons brings back only the versions that there were"
 test "in a condition that's being typed, the keys act on that typing first, and on nothing else" {
   (opener, field, start) =
     each(("Split case 1", "New case", ""), ("n < 0", "Condition of case 1", "n < 0"))
-  tab = with_one_case()
+  tab = new_proof(["n < 0"], theorem: "T")
   tab.click("Close")
   tab.type("Reasoning for case 1", "Words.")
   tab.click(opener)
@@ -156,9 +148,7 @@ test "in a condition that's being typed, the keys act on that typing first, and 
 }
 
 test "a condition's typing can't be redone once the keys have gone on to the proof" {
-  tab = open_tab("/")
-  tab.click("New proof")
-  tab.type("Theorem", "T")
+  tab = new_proof([], theorem: "T")
   tab.click("Add an assumption")
   tab.type("Assumption", "n > 0")
   for (keys, theorem) in [
@@ -174,9 +164,7 @@ test "a condition's typing can't be redone once the keys have gone on to the pro
 
 test "Undo goes back 200 steps, and no further" {
   set_time_limit(120s)
-  tab = open_tab("/")
-  tab.click("New proof")
-  enter(tab, "New case", "n < 0")
+  tab = new_proof(["n < 0"])
   for _ in 0..201 { tab.click("Mark case 1 proved") }
   for _ in 0..200 {
     expect not tab.is_disabled("Undo the last change")

@@ -1,4 +1,4 @@
-import ./samples { Entry, Fate, Sketch, outline }
+import ./samples { Entry, Fate, Sketch, outline, undecidable }
 
 fn answer(root: Case) -> Answer { answer_for(review.review(root.without_reasoning())) }
 
@@ -8,7 +8,7 @@ test "each answer is given where it should be" {
   expect answer(outline("n > 0\n  n odd ✓")) == :missed
   expect answer(outline("n > 0\n  n odd ✓\n  n even")) == :covered
   expect answer(outline("n > 0\n  n odd ✓\n  n even ✓\n  n < 0")) == :complete
-  expect answer(outline("n > 100\n  n mod 997 = 5 and n mod 991 = 7 ✓")) == :undecided
+  expect answer(outline("n > 100\n  {undecidable('n')} ✓")) == :undecided
 }
 
 test "a gap counts however deep it is, and even if another case has its integers" {
@@ -16,7 +16,7 @@ test "a gap counts however deep it is, and even if another case has its integers
 }
 
 test "a case that's undecided spoils the answer however deep it is, but doesn't hide a gap" {
-  hard = "  n > 0\n    n > 0\n      n mod 997 = 5 and n mod 991 = 7 or n <= 100 ✓"
+  hard = "  n > 0\n    n > 0\n      {undecidable('n')} or n <= 100 ✓"
   expect answer(outline("n > 0\n{hard}")) == :undecided
   expect answer(outline("always\n{hard}")) == :missed
 }

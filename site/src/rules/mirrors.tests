@@ -1,6 +1,6 @@
 import ./changes { Change, Refusal }
 import ./proofs { Proof }
-import ./samples { Entry, Sketch, fate, outline }
+import ./samples { Entry, Sketch, fate, outline, undecidable }
 
 const a_and_b = Swap { one: 'a', other: 'b' }
 
@@ -65,7 +65,7 @@ test "a mark is copied if its integers were proved, wherever that was" {
 }
 
 test "an intricate case loses its own mark in the copy, and costs no other case its mark" {
-  hard = "a mod 997 = 5 and a mod 991 = 7"
+  hard = undecidable('a')
   expect mirrored("always\n  {hard} and b > 0 ✓", 1).lines().map(line => line.ends_with("✓"))
     == [false, true, false]
   expect mirrored("always\n  {hard} ✓\n  {hard}\n    b > 0 ✓\n  a = b ✓", 4).ends_with("b = a ✓")

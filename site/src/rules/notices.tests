@@ -1,6 +1,6 @@
 import ./parser { parse }
 import ./proofs { Proof }
-import ./samples { Entry, Sketch, outline }
+import ./samples { Entry, Sketch, outline, undecidable }
 import ./swaps { Swap }
 
 fn notice(root: Case, change: Change) -> Notice? {
@@ -22,7 +22,7 @@ test "an ordinary change that takes marks is known to have brought integers" (
 }
 
 test "an intricate case casts doubt on a gain only if it lost its own mark" {
-  text = "n > 0\n  n = 0 ✓\n  n mod 997 = 5 and n mod 991 = 7"
+  text = "n > 0\n  n = 0 ✓\n  {undecidable('n')}"
   widen = Change.recondition(0, parse("always"))
   expect notice(outline(text), widen) == Notice.gained(1)
   expect notice(outline("{text} ✓"), widen) == Notice.may_have_gained(2)

@@ -1,5 +1,5 @@
 import ./parser { parse }
-import ./samples { Entry, Sketch, outline }
+import ./samples { Entry, Sketch, outline, undecidable }
 
 fn after(text: Str, changes: [Change]) -> Text {
   var it = Proof("", outline(text))
@@ -89,7 +89,7 @@ test "a new condition takes the marks from just the cases that gain integers" (
 }
 
 test "a condition that's too intricate to compare takes the marks away" {
-  hard = "n mod 997 = 5 and n mod 991 = 7"
+  hard = undecidable('n')
   expect not after("always\n  {hard} ✓", [:recondition(1, parse("n > 0"))]).contains("✓")
   expect not after("always\n  n > 0\n    {hard} ✓", [:recondition(1, parse("always"))])
     .contains("✓")

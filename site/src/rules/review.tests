@@ -1,11 +1,7 @@
 import ./drafts
 import ./notation
 import ./reports { Status }
-import ./samples { Entry, Sketch, outline }
-
-fn statuses(report: Report) -> List<Status> {
-  [report.status] + report.cases.flat_map(child => statuses(child))
-}
+import ./samples { Entry, Sketch, outline, statuses }
 
 fn missed(report: Report, variables: [Char]) -> List<Text> {
   report.missed.map(point => notation.point(point, variables))

@@ -4,6 +4,7 @@ import ./cases { Case }
 import ./conditions { Comparison, Condition, Fact, Point, Rule, leaves }
 import ./notation
 import ./parser { parse }
+import ./reports { Report, Status }
 
 pub type Near = Int where -2 <= it <= 2
 pub type Few = Int where 2 <= it <= 4
@@ -128,6 +129,15 @@ pub fn written(case: Case, indent: Str = "") -> Text {
 
   line = "{indent}{notation.condition(case.condition)}{reasoning}{if case.is_marked { " ✓" } else { "" }}"
   ([line] + case.cases.map(child => written(child, indent: "{indent}  "))).join("\n")
+}
+
+// A condition that some integers satisfy, but whose divisors have too large a common multiple for
+// the page to find them.
+pub fn undecidable(variable: Char) -> Text { "{variable} mod 997 = 5 and {variable} mod 991 = 7" }
+
+// The status of each case, in the order that they're read.
+pub fn statuses(report: Report) -> List<Status> {
+  [report.status] + report.cases.flat_map(child => statuses(child))
 }
 
 // The cases "a > 0 and b > 0", "c > 0 and d > 0" and so on. Each one doubles the gap's

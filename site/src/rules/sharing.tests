@@ -1,5 +1,5 @@
 import ./review
-import ./samples { Entry, Sketch, outline }
+import ./samples { Entry, Sketch, outline, undecidable }
 
 test "the copied text numbers nested cases, and shows each one's status and gap" {
   proof = Proof("It holds.", outline("""
@@ -9,7 +9,7 @@ test "the copied text numbers nested cases, and shows each one's status and gap"
           b > 0: Done. ✓
         b even
       a < 0
-        a mod 997 = 5 and a mod 991 = 7 or a >= -100 ✓
+        {undecidable('a')} or a >= -100 ✓
     """))
 
   expect to_text(proof, review.review(proof.root)) == """

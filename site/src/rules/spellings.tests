@@ -1,6 +1,6 @@
 import ./conditions { Condition, Fact, Rule }
 import ./parser { parse }
-import ./samples { Entry, Sketch }
+import ./samples { Entry, Sketch, statuses }
 import ./notation
 
 type Rewording = keep | swap | shift | both
@@ -26,10 +26,6 @@ fn retyped(case: Case, seed: Int) -> Case {
   clauses = case.condition.clauses.map(clause => clause.map(fact => reworded(fact, rewording)))
   condition = parse(notation.condition(Condition { clauses })) catch it { panic("{it.advice}") }
   Case { ..case, condition, cases: case.cases.map(child => retyped(child, seed)) }
-}
-
-fn statuses(report: Report) -> List<reports.Status> {
-  [report.status] + report.cases.flat_map(child => statuses(child))
 }
 
 test "rewording an outline changes no status, even beside a case that's undecided" (
