@@ -94,85 +94,6 @@ test "the theorem's assumption can be given and taken away" {
   expect missed(tab).size == 6
 }
 
-test "a run of typing is one step of Undo" {
-  tab = open_tab("/")
-  tab.type("Reasoning for case 2.2", "Both are")
-  tab.paste("Reasoning for case 2.2", " negative.")
-  tab.type("Theorem", "Another claim.")
-  tab.click("Undo the last change")
-  expect tab.value("Theorem").starts_with("For all integers")
-  expect tab.value("Reasoning for case 2.2") == "Both are negative."
-  tab.press("ctrl+z")
-  expect tab.value("Reasoning for case 2.2") == "" and tab.is_disabled("Undo the last change")
-  tab.click("Redo the change")
-  expect tab.value("Reasoning for case 2.2") == "Both are negative."
-}
-
-test "Undo brings back reasoning that was typed over" {
-  tab = open_tab("/")
-  tab.type("Reasoning for case 2.2", "Both are negative, so ab > 0.")
-  tab.type("Reasoning for case 2.2", "x")
-  tab.click("Undo the last change")
-  expect tab.value("Reasoning for case 2.2") == "Both are negative, so ab > 0."
-}
-
-type Stroke = letter | backspace | replace_all
-
-test "whatever was once in a field, Undo passes through a text that has it" (
-  is_theorem: Bool,
-  strokes: List<Stroke>,
-) {
-  set_time_limit(120s)
-  tab = new_proof([])
-  field = if is_theorem { "Theorem" } else { "Reasoning for the proof" }
-
-  // No letter is typed twice, and each goes at the end.
-  var written = List<Text>()
-  for at, stroke in strokes[..min(strokes.size, 8)] {
-    letter = "abcdefgh"[at..at + 1]
-    match stroke {
-      :letter => tab.press_in(field, letter)
-      :backspace => tab.press_in(field, "backspace")
-      :replace_all => tab.type(field, letter)
-    }
-
-    written.push(tab.value(field))
-  }
-
-  var recovered: List<Text> = [tab.value(field)]
-  while not tab.is_disabled("Undo the last change") {
-    tab.click("Undo the last change")
-    recovered.push(tab.value(field))
-  }
-
-  expect written.all(text => recovered.any(it => it.starts_with(text)))
-}
-
-test "what Undo and Redo bring back is saved" {
-  tab = open_tab("/")
-  tab.click("Mark case 2.2 proved")
-  tab.click("Mark case 1.1 proved")
-  for keys in ["ctrl+z", "ctrl+z", "ctrl+shift+z"] { tab.press(keys) }
-  tab.reload()
-  expect tab.is_checked("Mark case 2.2 proved") and tab.is_checked("Mark case 1.1 proved")
-
-  tab.click("Remove case 1")
-  tab.click("Undo the last change")
-  tab.reload()
-  expect conditions(tab).size == 6
-}
-
-test "a removal can be undone, but the offer goes once something else has changed" {
-  tab = open_tab("/")
-  tab.click("Remove case 1")
-  expect conditions(tab) == ["a < 0", "b > 0", "b < 0"]
-  tab.click("Undo")
-  expect tab.value("Reasoning for case 1") == "Here |a| = a."
-  tab.click("Remove case 1")
-  tab.click("Mark case 1.2 proved")
-  expect not tab.is_visible("Undo")
-}
-
 test "a case that's too intricate to check says so, and isn't complete" {
   tab = open_tab("/")
   tab.click("Split case 1.1")

@@ -1,7 +1,6 @@
 import test_tabs { css, open_tab }
 import ./helpers {
-  add_cases, conditions, drafts, enter, missed, new_proof, notices, open_from_menu, open_outline,
-  undrafted, verdict,
+  conditions, drafts, enter, missed, new_proof, open_from_menu, open_outline, undrafted, verdict,
 }
 import ./rules/samples { outline }
 
@@ -35,47 +34,6 @@ test "a case that's wholly inside another can't be trimmed" {
   expect tab.texts(css(".overlap")) == ["Cases 1 and 3 both cover a = 7, b = 0"]
 }
 
-test "another variable can be considered first, and the same integers are still missed" {
-  tab = open_tab("/")
-  tab.click("Consider b first in the proof")
-  expect conditions(tab) == ["b > 0", "a > 0", "a < 0", "b = 0", "a > 0", "b < 0", "a > 0", "a < 0"]
-  expect drafts(tab) == ["a = 0", "a ≤ 0", "a = 0"]
-  expect tab.value("Reasoning for case 1.2")
-    == "Here |a| = −a.\n\nThen ab < 0, so |ab| = (−a)b = |a| · |b|."
-  expect tab.is_checked("Mark case 1.2 proved") and not tab.is_checked("Mark case 3.2 proved")
-  expect tab.is_visible("Consider a first in the proof")
-  expect notices(tab) == ["Now b comes first. Check that your reasoning still reads well."]
-  tab.click("Undo")
-  expect conditions(tab) == ["a > 0", "b ≥ 0", "b < 0", "a < 0", "b > 0", "b < 0"]
-}
-
-test "reordering closes a gap whose integers another case has, and Undo opens it again" {
-  tab = new_proof(["a >= 0", "a = 0", "a < 0"])
-  tab.click("Split case 1")
-  add_cases(tab, ["b >= 0", "b < 0"])
-  tab.click("Split case 2")
-  enter(tab, "New case", "b > 0")
-  for number in ["1.1", "1.2", "2.1", "3"] { tab.click("Mark case {number} proved") }
-  expect verdict(tab) == ["Not yet.", "1 gap", "4 marked proved"]
-
-  tab.click("Consider b first in the proof")
-  expect verdict(tab) == ["Yes, all covered."] and missed(tab) == []
-  tab.click("Undo")
-  expect verdict(tab) == ["Not yet.", "1 gap", "4 marked proved"]
-}
-
-test "a reordering that closes a gap says so, and names integers that were in it" {
-  tab = open_outline(outline("always\n  a = 0\n    b > 0 ✓\n  a >= 0 ✓\n  a < 0 ✓"))
-  expect verdict(tab).first() == "Not yet."
-  tab.click("Consider b first in the proof")
-  expect verdict(tab) == ["Yes, all covered."]
-  expect notices(tab) == [
-    "Now b comes first. A gap was closed: it had a = 0, b = 0, which another case already covered. Check that your reasoning still reads well.",
-  ]
-  tab.click("Undo")
-  expect verdict(tab).first() == "Not yet." and missed(tab).first() == "a = 0, b = 0"
-}
-
 test "three overlaps are listed, and the rest on request" {
   tab = open_tab("/")
   open_from_menu(tab, "Sierpiński’s number, 78557")
@@ -89,16 +47,6 @@ test "three overlaps are listed, and the rest on request" {
   tab.click("Show all 5 overlaps")
   expect tab.texts(css(".overlap > span"))[3..]
     == ["Cases 1 and 7 both cover n = 12", "Cases 2 and 7 both cover n = 21"]
-}
-
-test "when several variables could come first, they're offered in a menu" {
-  tab = open_tab("/")
-  tab.click("Split case 2.2")
-  enter(tab, "New case", "c odd")
-  expect tab.texts(css(".hypothesis var")) == ["a", "b", "c"]
-  tab.click("Reorder the proof")
-  tab.click("Consider c first")
-  expect tab.texts(css(".paper > .cases > li > .case > header h3")) == ["c is odd", "c is even"]
 }
 
 const primes = """

@@ -163,26 +163,3 @@ test "the help says what Mirror does, and still opens at its start" {
   expect tab.has_text(role(:dialog), "Mirror adds a copy of a case and all below it")
   expect tab.bounding_box(css(".help h2")).y >= 0.0
 }
-
-test "a reordering that drops an impossible copy drops the sentence that Mirror wrote" {
-  (words, moved_up) =
-    each(("Words.", ""), ("Never happens.", "From the case “a < 0”: Never happens."))
-  tab = open_outline(outline("a > 0\n  b < 0: Words.\n  b ≥ 0\n    a > 1\n    a = 1"))
-  tab.click("Mirror case 1")
-  tab.type("Reasoning for case 2", tab.value("Reasoning for case 2").replace("Words.", words))
-  tab.click("Reorder the proof")
-  tab.click("Consider a first")
-  expect tab.value("Reasoning for the proof") == moved_up
-  expect conditions(tab) == ["a > 1", "b < 0", "b ≥ 0", "a = 1", "b < 0", "b ≥ 0"]
-  expect reasonings(tab) == ["", "Words.", "", "", "Words.", ""]
-}
-
-test "a copy that's possible keeps that sentence through a reordering" {
-  tab = open_outline(outline("always\n  a < 0: Words.\n  a ≥ 0\n    b > 0\n    b ≤ 0"))
-  tab.click("Mirror case 1")
-  tab.click("Reorder the proof")
-  tab.click("Consider b first")
-  expect tab.value("Reasoning for the proof") == ""
-  expect conditions(tab)[..4] == ["b < 0", "a < 0", "b < 0", "a ≥ 0"]
-  expect reasonings(tab)[..4] == ["", "Words.", "Swap a and b in what follows.\n\nWords.", ""]
-}

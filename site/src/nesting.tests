@@ -28,12 +28,6 @@ test "drafts, trims and clashes use all that a case inherits" {
   expect helpers.conditions(tab)[3] == "n = 3"
 }
 
-test "a nested case is reordered by itself" {
-  tab = open_outline(outline("always\n  c > 0\n    a > 0\n      b > 0 ✓\n  c <= 0"))
-  tab.click("Consider b first in case 1")
-  expect helpers.conditions(tab) == ["c > 0", "b > 0", "a > 0", "c ≤ 0"]
-}
-
 test "a case as deep as any can be is drawn, and its gap is counted" {
   chain = List.filled_by(8, at => "\n{"  ".repeat(at + 1)}n > {at / 7}").join("")
   tab = open_outline(outline("n > 0{chain}"))

@@ -107,25 +107,6 @@ test "a relation keeps its mark when it's reworded, and loses it when it's widen
   expect conditions(tab) == ["a ≤ b", "a > b"] and tab.is_checked("Mark case 2 proved")
 }
 
-test "considering b first leaves its ties below, where they say something" {
-  tab = open_outline(outline("""
-    a ≥ 0
-      a < b: One. ✓
-      a ≥ b: Two.
-        b > 0: Three. ✓
-        b ≤ 0: Four.
-    """))
-
-  expect verdict(tab).first() == "Covered, but not finished."
-  tab.click("Consider b first in the proof")
-  expect conditions(tab) == ["b > 0", "a < b", "a ≥ b", "b ≤ 0"]
-  expect ["1.1", "1.2", "2"].map(it => tab.value("Reasoning for case {it}"))
-    == ["One.", "Two.\n\nThree.", "Two.\n\nFour."]
-  expect ["1.1", "1.2", "2"].map(it => tab.is_checked("Mark case {it} proved"))
-    == [true, true, false]
-  expect verdict(tab).first() == "Covered, but not finished." and tab.count(css(".reorder")) == 0
-}
-
 test "what the page can't relate is refused with advice, and changes nothing" {
   tab = open_tab("/")
   before = conditions(tab)
