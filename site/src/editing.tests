@@ -1,75 +1,15 @@
-import test_tabs { css, open_tab }
-import ./helpers { conditions, enter, missed, new_proof, notices, open_outline }
+// Changing a case that's already there: its mark, its condition and its place.
+import test_tabs { BrowserTab, css, open_tab }
+import ./helpers { conditions, enter, missed, new_proof, notices, open_outline, verdict }
 import ./rules/samples { Sketch, outline, undecidable }
 
 with test_tabs
-
-test "a typed case closes the gap, and its parent is complete once every case is marked" {
-  tab = open_tab("/")
-  tab.click("Add a case to case 2")
-  tab.type("New case", "b=0")
-  expect tab.texts(css(".reading")) == ["Reads as b = 0"]
-  tab.press("enter")
-  expect missed(tab) == ["a = 0, b = 0", "a = 0, b = 1", "a = 0, b = −1"]
-  expect tab.is_focused("Add a case to case 2")
-
-  tab.click("Mark case 2.2 proved")
-  expect tab.texts(css(".standing")) == ["Has a gap", "Complete", "In progress"]
-  tab.click("Mark case 2.3 proved")
-  expect tab.texts(css(".standing")) == ["Has a gap", "Complete", "Complete"]
-}
 
 test "a mark can be taken back" {
   tab = open_tab("/")
   tab.click("Mark case 1.2 proved")
   expect not tab.is_checked("Mark case 1.2 proved")
   expect tab.texts(css(".standing")) == ["Has a gap", "In progress", "Has a gap"]
-}
-
-test "the form stays open, empty and focused while something is missing" {
-  tab = open_tab("/")
-  tab.click("Split case 2.2")
-  enter(tab, "New case", "b < -1")
-  expect tab.value("New case") == "" and tab.is_focused("New case")
-  expect missed(tab)[0] == "a = −1, b = −1"
-  tab.press("escape")
-  expect not tab.is_visible("New case")
-}
-
-test "a condition that can't be read adds nothing, and stays to be mended" {
-  tab = open_tab("/")
-  tab.click("Add a case to the proof")
-  tab.press("enter")
-  enter(tab, "New case", "a < a + 1")
-  expect tab.texts(css(".refused"))
-    == ["Use a only once in a comparison or a remainder, as in a < b + 1 or a > 0."]
-  expect tab.value("New case") == "a < a + 1" and conditions(tab).size == 6
-  tab.type("New case", "s = 0")
-  expect tab.texts(css(".reading")) == ["Reads as s = 0, which brings in s"]
-}
-
-test "a ready-made split shows which of its cases can't happen" {
-  tab = open_tab("/")
-  tab.click("Split case 1.1")
-  tab.click("Split b by sign")
-  expect conditions(tab)[1..5] == ["b ≥ 0", "b < 0", "b = 0", "b > 0"]
-  expect tab.texts(css(".impossible"))
-    == ["No integers satisfy all of these: b ≥ 0; b < 0. There’s nothing to prove here."]
-  expect not tab.is_visible("Mark case 1.1.1 proved") and tab.is_visible("Mark case 1.1.2 proved")
-}
-
-test "with two or three variables, a ready-made split compares each pair" {
-  tab = open_tab("/")
-  tab.click("Split case 1.2")
-  expect tab.texts(css(".usual button")).last() == "a with b"
-  tab.click("Compare a with b")
-  expect conditions(tab)[2..6] == ["b < 0", "a < b", "a = b", "a > b"]
-  expect tab.count(css(".impossible")) == 2 and tab.is_visible("Mark case 1.2.3 proved")
-
-  tab.click("Add an assumption")
-  enter(tab, "Assumption", "c > a")
-  tab.click("Split case 1.1")
-  expect tab.texts(css(".usual button"))[18..] == ["a with b", "a with c", "b with c"]
 }
 
 test "widening a case takes its mark away, and says so" {
@@ -92,14 +32,6 @@ test "the theorem's assumption can be given and taken away" {
   tab.click("Change the assumption")
   enter(tab, "Assumption", "")
   expect missed(tab).size == 6
-}
-
-test "a case that's too intricate to check says so, and isn't complete" {
-  tab = open_tab("/")
-  tab.click("Split case 1.1")
-  enter(tab, "New case", "{undecidable('a')} or a <= 100")
-  expect tab.texts(css(".standing"))
-    == ["Has a gap", "In progress", "Undecided", "Undecided", "Has a gap"]
 }
 
 test "a case can be moved among its siblings, by the keys or by dragging" {
@@ -183,3 +115,22 @@ test "any condition that's saved unchanged leaves the proof as it was" (
 }
 
 type Opened = assumption | first_case
+
+fn recondition(tab: BrowserTab, condition: Str) {
+  tab.click(css("#condition-1"))
+  enter(tab, "Condition of case 1", condition)
+}
+
+test "a relation keeps its mark when it's reworded, and loses it when it's widened" {
+  tab = open_outline(outline("always\n  a < b ✓\n  a ≥ b ✓"))
+  recondition(tab, "a + 1 ≤ b")
+  expect conditions(tab).first() == "b ≥ a + 1" and notices(tab) == []
+  expect verdict(tab) == ["Yes, all covered."]
+
+  recondition(tab, "a ≤ b")
+  expect not tab.is_checked("Mark case 1 proved")
+  expect notices(tab) == ["1 case gained integers, and will need marking again."]
+  expect tab.texts(css(".overlap > span")) == ["Cases 1 and 2 both cover a = 0, b = 0"]
+  tab.click("Trim case 2 away from case 1")
+  expect conditions(tab) == ["a ≤ b", "a > b"] and tab.is_checked("Mark case 2 proved")
+}

@@ -1,3 +1,4 @@
+// Saving proofs in the browser, the examples, and stored text that's damaged.
 import test_tabs { css, open_tab, wait }
 import ./helpers { conditions, drafts, enter, missed, new_proof, open_from_menu, verdict }
 

@@ -1,3 +1,4 @@
+// The map, and following integers through the outline.
 import test_tabs { css, open_tab }
 import ./helpers { enter, open_from_menu }
 

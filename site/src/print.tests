@@ -1,3 +1,4 @@
+// What a printed proof shows.
 import test_tabs { BrowserTab, css, open_tab }
 import ./helpers { missed, open_from_menu, open_outline, verdict }
 import ./rules/samples { outline, undecidable }

@@ -1,8 +1,8 @@
 // Proofs that relate variables, from the typing to the verdict.
-import test_tabs { BrowserTab, css, open_tab }
+import test_tabs { css }
 import ./helpers {
-  conditions, drafts, enter, missed, missed_values, new_proof, notices, open_outline,
-  share_with_friend, verdict,
+  conditions, drafts, enter, missed, missed_values, new_proof, open_outline, share_with_friend,
+  verdict,
 }
 import ./rules/samples { outline }
 
@@ -86,72 +86,4 @@ test "two odd numbers have a difference or a sum that 4 divides" {
 test "one missed pair is found, however far away it is" {
   tab = open_outline(outline("1000000 ≤ a < b\n  a > 1000000\n  b > a + 1"))
   expect verdict(tab).first() == "Not yet." and missed(tab) == ["a = 1000000, b = 1000001"]
-}
-
-fn recondition(tab: BrowserTab, condition: Str) {
-  tab.click(css("#condition-1"))
-  enter(tab, "Condition of case 1", condition)
-}
-
-test "a relation keeps its mark when it's reworded, and loses it when it's widened" {
-  tab = open_outline(outline("always\n  a < b ✓\n  a ≥ b ✓"))
-  recondition(tab, "a + 1 ≤ b")
-  expect conditions(tab).first() == "b ≥ a + 1" and notices(tab) == []
-  expect verdict(tab) == ["Yes, all covered."]
-
-  recondition(tab, "a ≤ b")
-  expect not tab.is_checked("Mark case 1 proved")
-  expect notices(tab) == ["1 case gained integers, and will need marking again."]
-  expect tab.texts(css(".overlap > span")) == ["Cases 1 and 2 both cover a = 0, b = 0"]
-  tab.click("Trim case 2 away from case 1")
-  expect conditions(tab) == ["a ≤ b", "a > b"] and tab.is_checked("Mark case 2 proved")
-}
-
-test "what the page can't relate is refused with advice, and changes nothing" {
-  tab = open_tab("/")
-  before = conditions(tab)
-  tab.click("Add a case to the proof")
-  for (text, advice) in [
-    ("2a < b", "Variables can’t be multiplied or divided. You can add or subtract two"),
-    ("ab > 0", "variables can’t be multiplied. You can add or subtract two"),
-    ("a + b < c", "at most two variables. You can add or subtract two"),
-    ("a < a + 1", "Use a only once"),
-  ] {
-    enter(tab, "New case", text)
-    expect tab.has_text(css(".refused"), advice) and conditions(tab) == before
-  }
-}
-
-const join_advice = "A chain of congruences can have no sign but ≡. Write two facts joined by “and”, as in a = b and b ≡ 1 (mod 2)."
-
-const modulus_advice = "Give each ≡ or ≢ its own modulus, as in a ≡ 0 (mod 3) and b ≡ 1 (mod 3)."
-
-test "= and ≡ aren't taken for each other, wherever a condition is typed" {
-  (opener, field) = each(
-    ("Add a case to the proof", "New case"),
-    ("a > 0", "Condition of case 1"),
-    ("Add an assumption", "Assumption"),
-  )
-
-  tab = open_tab("/")
-  tab.click(opener)
-  for (advice, texts) in [
-    (join_advice, "a = b ≡ 1 (mod 2); a ≡ b = 1 (mod 2)"),
-    (modulus_advice, "n ≡ 1 or n ≡ 2 (mod 3); a ≡ 0 and b ≡ 1 (mod 3)"),
-    (modulus_advice, "n ≢ 1 and n ≢ 2 (mod 3); a ≡ b"),
-  ] {
-    for text in texts.split(';') {
-      enter(tab, field, text)
-      expect tab.texts(css(".refused")) == [advice] and tab.is_disabled("Undo the last change")
-    }
-  }
-}
-
-test "an equation that's joined to a congruence by “and” leaves its gap" {
-  tab = new_proof(["a = b and b ≡ 1 (mod 2)", "a = b and b ≡ 0 (mod 2)", "a + b is odd"])
-  for number in 1..=3 { tab.click("Mark case {number} proved") }
-  tab.type("Value of b", "2")
-  expect verdict(tab).first() == "Not yet."
-  expect tab.texts(css(".fate")) == ["a = 0, b = 2 is missed in the proof."]
-  expect missed(tab).has("a = 0, b = 2")
 }

@@ -1,3 +1,4 @@
+// Sharing a proof as a link, or as text.
 import test_tabs { css, open_tab }
 import ./examples { Example }
 import ./helpers { conditions, open_from_menu, share_with_friend }
