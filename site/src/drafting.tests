@@ -56,7 +56,7 @@ fn common_factors(primes_listed: [Int], letters: Str) -> BrowserTab {
   open_outline(outline("always{lines.join("")}"))
 }
 
-test "so is the gap that six common factors leave, though five of two variables get a draft" {
+test "six common factors leave a gap with no draft, though five of two variables get one" {
   tab = common_factors([2, 3, 5, 7, 11, 13], "abc")
   expect verdict(tab).first() == "Not yet." and missed(tab).size == 3 and tab.is_visible(undrafted)
 

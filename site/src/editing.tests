@@ -54,7 +54,7 @@ test "a condition that the page wrote can be opened and saved again" {
   expect tab.texts(css(".refused")) == [] and conditions(tab) == written
 }
 
-test "so can a draft that has many alternatives" {
+test "a draft that has many alternatives can be opened and saved again" {
   ranges = List.filled_by(40, at => "\n  {10 * at} <= n < {10 * at + 9}").join("")
   tab = open_outline(outline("0 <= n < 400{ranges}"))
   tab.click("Add the remaining case to the proof")

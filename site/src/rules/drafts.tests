@@ -25,7 +25,7 @@ test "a draft is worded as a person would word it" {
   expect draft("always", ["n odd", "n even"]) == "none"
 }
 
-test "so is one that relates variables" {
+test "a draft that relates variables is worded as a person would word it" {
   for (assumption, branches, wanted) in [
     ("always", "a < b; a > b", "a = b"),
     ("always", "b > a; b + 1 <= a", "a = b"),

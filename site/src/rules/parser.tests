@@ -19,7 +19,7 @@ test "comparisons can be typed in the usual ways" {
   expect read_back("n is not zero") == "n ≠ 0"
 }
 
-test "so can remainders" {
+test "remainders can be typed in the usual ways" {
   for text in ["n mod 3 = 2", "n % 3 == 2", "n = 2 mod 3", "n ≡ -1 (mod 3)", "n mod 3 > 1"] {
     expect read_back(text) == "n ≡ 2 (mod 3)"
   }
@@ -226,7 +226,7 @@ test "every sign in a chain keeps its own meaning, or else the chain is refused"
   }
 }
 
-test "so does the sign before a list" {
+test "the sign before a list keeps its own meaning, or else the list is refused" {
   (sign, list) = (each("=", "≠", "≡", "≢"), each("1, -1", "1 or -1", "±1"))
   modulus: Int? = each(none, some(4))
   text = "a {sign} {list}{modulus.map(it => " (mod {it})") else ""}"

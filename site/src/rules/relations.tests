@@ -11,7 +11,7 @@ fn example(text: Str) -> Text {
   notation.point(point, conditions.variables_of(condition.facts()))
 }
 
-test "it finds small integers, however large the constants are" {
+test "related variables get small integers, however large the constants are" {
   expect example("0 < a < b < c") == "a = 1, b = 2, c = 3"
   expect example("a != b") == "a = 0, b = 1"
   expect example("a + b = 7 and a - b = 1 and c odd") == "a = 4, b = 3, c = 1"
@@ -19,7 +19,7 @@ test "it finds small integers, however large the constants are" {
   expect example("a >= b and a != b and a != b + 2 and a != b + 1") == "a = 0, b = −3"
 }
 
-test "it knows that there's nothing between neighboring integers" {
+test "no related variable fits between neighboring integers" {
   expect example("a < b < c < a + 2") == "none"
   expect example("a + b = 1 and a = b") == "none"
   expect example("a + b = 1 and b + c = 1 and a + c = 1") == "none"
@@ -55,13 +55,13 @@ fn pigeons(letters: Str, holes: Int) -> Text {
   example((ranges + pairs).join(" and "))
 }
 
-test "it goes on to the end with five variables, and gives up on a long search with more" {
+test "a long search goes on to the end with five variables, and is given up with more" {
   expect pigeons("abcde", 4) == "none" and pigeons("abcde", 5) != "none"
   expect pigeons("abcdef", 5) == "none" and pigeons("abcdefgh", 8) != "none"
   expect pigeons("abcdefgh", 7) fails TooHard {}
 }
 
-test "it doesn't search among more than twelve variables that are tied together" {
+test "there's no search among more than twelve variables that are tied together" {
   chain = "abcdefghijkl".chars.list().map(letter => "{letter}").join(" < ")
   expect example(chain).ends_with("k = 10, l = 11")
   expect example("{chain} < m") fails TooHard {}
@@ -109,7 +109,7 @@ fn expect_to_agree(letters: [Char], reach: Int, center: Int, wanted: [(Term, Rul
   }
 }
 
-test "with five variables, it agrees with trying every point of a box" (
+test "a search among five variables agrees with trying every point of a box" (
   picks: List<(Pick, Comparison, Small)>,
   is_far: Bool,
 ) {
@@ -128,7 +128,7 @@ table Modulus | divisor: conditions.Divisor {
 
 type Saying = bound(Comparison, Small) | remainder(Modulus, u8, Bool)
 
-test "with three variables and remainders, it agrees with trying every point of a box" (
+test "a search among three variables with remainders agrees with trying every point of a box" (
   picks: List<(Pick, Saying)>,
   is_far: Bool,
 ) {

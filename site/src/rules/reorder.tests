@@ -59,7 +59,7 @@ test "a variable that's already first isn't offered" {
   expect choices(outline("b > 0\n  a > 0\n    a odd")) == []
 }
 
-test "nor is a variable that has no facts of its own" {
+test "a variable that has no facts of its own isn't offered" {
   expect choices(outline("a > 0\n  a < b\n  a >= b")) == []
   expect choices(outline("a > 0\n  a < b\n    b odd\n  a >= b")) == ['b']
 }
@@ -136,7 +136,7 @@ test "what was written in an impossible case isn't lost" {
     """
 }
 
-test "nor is it lost when it happens to be part of another case's reasoning" {
+test "an impossible case's words aren't lost for being part of another case's reasoning" {
   expect reordered("b > 0: Top.\n  a odd\n    b odd: See Lemma 12\n    b < 0: See Lemma 1", 'b')
     == """
       b > 0: Top. / From the case “b < 0”: See Lemma 1

@@ -81,7 +81,10 @@ fn plain_statuses(case: Case, inherited: [Point]) -> List<Status> {
   [status] + below.flat_map(it => it)
 }
 
-test "it agrees with trying every point" (assumption: Sketch?, entries: List<Entry>) {
+test "each case's status agrees with trying every point" (
+  assumption: Sketch?,
+  entries: List<Entry>,
+) {
   root = samples.generated(assumption, entries)
   expect statuses(review(root)) == plain_statuses(root, samples.points())
 }

@@ -5,7 +5,7 @@ fn solution(rules: [Rule]) -> Int? {
   solve(rules, edit budget)
 }
 
-test "it finds the solution that's nearest to zero" {
+test "the search finds the solution that's nearest to zero" {
   expect solution([]) == 0
   expect solution([:compare(:unequal, 0)]) == 1
   expect solution([:compare(:less, -7), leaves(5, [1])]) == -9
@@ -14,13 +14,13 @@ test "it finds the solution that's nearest to zero" {
   expect solution([:compare(:less, -1_000_000_000)]) == -1_000_000_001
 }
 
-test "it knows that there's nothing between neighboring integers" {
+test "the search knows that there's nothing between neighboring integers" {
   expect solution([:compare(:greater, 0), :compare(:less, 1)]) is none
   expect solution([leaves(4, [2]), leaves(6, [3])]) is none
   expect solution([:compare(:at_least, 1), :compare(:at_most, 4), leaves(5, [0])]) is none
 }
 
-test "it gives up, and doesn't guess, when the remainders take too long to repeat" {
+test "the search gives up, and doesn't guess, when the remainders take too long to repeat" {
   expect solution([leaves(250, [249]), leaves(199, [198])]) == -1
   expect solution([leaves(997, [1]), leaves(991, [2])]) fails TooHard {}
 }
@@ -28,7 +28,7 @@ test "it gives up, and doesn't guess, when the remainders take too long to repea
 type Small = Int where -20 <= it <= 20
 type SmallDivisor = Int where 2 <= it <= 6
 
-test "it agrees with trying every small integer" (
+test "the search agrees with trying every small integer" (
   bounds: List<(Comparison, Small)>,
   remainders: List<(SmallDivisor, u8, Bool)>,
 ) {

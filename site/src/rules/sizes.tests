@@ -91,7 +91,7 @@ test "every ordering of five variables is judged and drafted in time" {
   expect drafts.remaining_case([], strict.cases.map(case => case.condition))?.clauses.size == 10
 }
 
-test "so is a long list of differences, or of three variables' remainders" {
+test "a long list of differences, or of three variables' remainders, is judged in time" {
   set_time_limit(120s)
   differences = List.filled_by(200, at => "\n  a - b = {at}").join("")
   listing = samples.outline("1000000000 <= b <= a{differences}")
