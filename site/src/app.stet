@@ -11,7 +11,7 @@ import ./views/history { History }
 import ./views/library { LibraryMenu, NewButton, UnreadableWarning }
 import ./views/share { ShareMenu }
 import ./views/sheet { Sheet }
-import ./views/verdict { Verdict }
+import ./views/verdict { VerdictPanel }
 
 const config = site.Config { base: "./" }
 
@@ -42,7 +42,7 @@ view Page() {
     <main>
       <UnreadableWarning/>
       <Sheet key={desk.open_id}/>
-      <aside><Verdict/><Explorer/></aside>
+      <aside><VerdictPanel/><Explorer/></aside>
     </main>
     <dialog.ConfirmDialog/>
     <toasts.ToastList/>

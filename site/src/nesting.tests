@@ -5,7 +5,7 @@ import ./rules/cases { Case }
 import ./rules/conditions { Condition, Point }
 import ./rules/parser
 import ./rules/proofs { Proof }
-import ./rules/samples { Entry, Sketch, outline }
+import ./rules/samples { CaseSketch, Sketch, outline }
 
 with test_tabs
 
@@ -80,10 +80,10 @@ fn is_missed(assumptions: [Condition], parent: Case, point: Point) -> Bool {
 
 test "the gaps, drafts and verdict that are drawn agree with trying every point" (
   assumption: Sketch?,
-  entries: List<Entry>,
+  sketches: List<CaseSketch>,
 ) {
   set_time_limit(120s)
-  root = Proof("", samples.generated(assumption, entries)).root
+  root = Proof("", samples.generated(assumption, sketches)).root
   tab = open_outline(root)
   expect_true_findings(tab, root, [])
 

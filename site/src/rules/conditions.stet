@@ -193,8 +193,8 @@ pub fn Fact.opposite(self) -> Fact {
   Fact { term: @term, rule: @rule.opposite() }
 }
 
-// The comparison that says the same with its two sides swapped.
-pub table mirrored(comparison: Comparison) -> Comparison {
+// The comparison that says the same with its two sides the other way round, as > is to <.
+pub table flipped(comparison: Comparison) -> Comparison {
   :less     => :greater
   :at_most  => :at_least
   :equal    => :equal
@@ -206,7 +206,7 @@ pub table mirrored(comparison: Comparison) -> Comparison {
 // The rule that −n passes when n passes this one.
 pub fn Rule.negated(self) -> Rule {
   match self {
-    :compare(comparison, constant) => :compare(mirrored(comparison), -constant)
+    :compare(comparison, constant) => :compare(flipped(comparison), -constant)
     :leaves(listed) => :leaves(listed.negated())
     :avoids(listed) => :avoids(listed.negated())
   }
@@ -218,7 +218,7 @@ fn Remainders.negated(self) -> Remainders {
 }
 
 // The same fact with its variables the other way round, as b > a is to a < b.
-pub fn Fact.swapped(self) -> Fact {
+pub fn Fact.flipped(self) -> Fact {
   claim every point: Point { result.holds(point) == @holds(point) }
 
   match @term {

@@ -10,9 +10,9 @@ import ./tokens
 // the top, the reasoning is the same. Some marks may have gone.
 pub spec fn is_mirror(original: Case, image: Case, swap: Swap) -> Bool {
   (every point: Point {
-    every turned: Point {
-      if are_exchanged(point, turned, swap) {
-        image.condition.holds(point) == original.condition.holds(turned)
+    every exchanged: Point {
+      if are_exchanged(point, exchanged, swap) {
+        image.condition.holds(point) == original.condition.holds(exchanged)
       }
     }
   })

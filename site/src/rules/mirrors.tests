@@ -1,6 +1,6 @@
 import ./changes { Change, Refusal }
 import ./proofs { Proof }
-import ./samples { Entry, Sketch, fate, outline, undecidable }
+import ./samples { CaseSketch, Sketch, fate, outline, undecidable }
 
 const a_and_b = Swap { one: 'a', other: 'b' }
 
@@ -75,8 +75,8 @@ test "an intricate case loses its own mark in the copy, and costs no other case 
 // reached no mark before.
 fn expect_mirror(original: Case, image: Case, unproved: [Point]) {
   for point in samples.points() {
-    turned = Point {}.moved('a', point.at('b')).moved('b', point.at('a'))
-    expect image.condition.holds(point) == original.condition.holds(turned)
+    exchanged = Point {}.moved('a', point.at('b')).moved('b', point.at('a'))
+    expect image.condition.holds(point) == original.condition.holds(exchanged)
   }
 
   gained = unproved.filter(point => image.condition.holds(point))
@@ -98,10 +98,10 @@ fn expect_mirrors_below(before: Proof, parent: Case, unproved: [Point]) {
 
 test "any case's copy has the exchanged integers, and loses just the marks that it must" (
   assumption: Sketch?,
-  entries: List<Entry>,
+  sketches: List<CaseSketch>,
 ) {
   set_time_limit(120s)
-  before = Proof("", samples.generated(assumption, entries))
+  before = Proof("", samples.generated(assumption, sketches))
   unproved = samples.points().filter(point => not fate(before.root, point).is_marked)
   expect_mirrors_below(before, before.root, unproved)
 }
@@ -119,11 +119,11 @@ type Edit = mirror(u8) | reword(u8) | reorder(is_b: Bool)
 
 test "however cases are mirrored and reordered, no words are lost, and no swap moves up" (
   assumption: Sketch,
-  entries: List<Entry>,
+  sketches: List<CaseSketch>,
   edits: List<Edit>,
 ) {
   set_time_limit(120s)
-  var proof = Proof("", samples.generated(assumption, entries))
+  var proof = Proof("", samples.generated(assumption, sketches))
   for at, edit_made in [Edit.mirror(0)] + edits[..min(edits.size, 4)] + [Edit.reorder(true)] {
     below = proof.root.flattened()[1..].list()
     if below.is_empty() { return }

@@ -51,7 +51,7 @@ fn with_equalities(clause: Clause) -> Clause {
   var facts = List<Fact>()
   for next in clause {
     if reversed(next) is some(other)
-        and edit facts.first_where(it => it == other or it == other.swapped()) is some(earlier)
+        and edit facts.first_where(it => it == other or it == other.flipped()) is some(earlier)
         and earlier.rule is :compare(_, constant) {
       earlier.rule = :compare(:equal, constant)
     } else {
@@ -66,7 +66,7 @@ fn with_equalities(clause: Clause) -> Clause {
 fn reversed(it: Fact) -> Fact? {
   :compare(comparison, constant) = it.rule else return none
   if not it.term.is_relation() or comparison is not :at_most | :at_least { return none }
-  Fact { ..it, rule: :compare(conditions.mirrored(comparison), constant) }
+  Fact { ..it, rule: :compare(conditions.flipped(comparison), constant) }
 }
 
 // A comparison with its two sides written out.
@@ -82,7 +82,7 @@ fn link(it: Term, comparison: Comparison, constant: Int) -> Link {
   Link { left, comparison, right, is_relation: it.is_relation() }
 }
 
-// The fact as a step up a chain, with its sides swapped if need be.
+// The fact as a step up a chain, flipped if need be.
 fn rising(it: Fact) -> Link? {
   :compare(comparison, constant) = it.rule else return none
   step = link(it.term, comparison, constant)
@@ -90,7 +90,7 @@ fn rising(it: Fact) -> Link? {
     :less | :at_most | :equal => step
     :greater | :at_least => Link {
       left: step.right,
-      comparison: conditions.mirrored(comparison),
+      comparison: conditions.flipped(comparison),
       right: step.left,
       is_relation: step.is_relation,
     }

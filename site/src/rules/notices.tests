@@ -1,6 +1,6 @@
 import ./parser { parse }
 import ./proofs { Proof }
-import ./samples { Entry, Sketch, outline, undecidable }
+import ./samples { CaseSketch, Sketch, outline, undecidable }
 import ./swaps { Swap }
 
 fn notice(root: Case, change: Change) -> Notice? {
@@ -10,10 +10,10 @@ fn notice(root: Case, change: Change) -> Notice? {
 
 test "an ordinary change that takes marks is known to have brought integers" (
   assumption: Sketch?,
-  entries: List<Entry>,
+  sketches: List<CaseSketch>,
   sketch: Sketch,
 ) {
-  before = Proof("", samples.generated(assumption, entries))
+  before = Proof("", samples.generated(assumption, sketches))
   for id in before.root.ids() {
     change = Change.recondition(id, sketch.condition())
     lost = mark_count(before.root) - mark_count(before.after(change).root)
@@ -43,10 +43,10 @@ test "a gap that's closed deep in an outline, or only in part, is named with all
 
 test "an ordinary reordering is known to have closed a gap or not" (
   assumption: Sketch?,
-  entries: List<Entry>,
+  sketches: List<CaseSketch>,
 ) {
   set_time_limit(120s)
-  before = Proof("", samples.generated(assumption, entries))
+  before = Proof("", samples.generated(assumption, sketches))
   change = Change.split_first_on(0, 'b')
   after = before.after(change) catch _ { return }
   closed = samples.points().filter(point => {

@@ -1,5 +1,5 @@
 import ./parser { parse }
-import ./samples { Entry, Sketch, outline, undecidable }
+import ./samples { CaseSketch, Sketch, outline, undecidable }
 
 fn after(text: Str, changes: [Change]) -> Text {
   var it = Proof("", outline(text))
@@ -71,11 +71,11 @@ fn ends(case: Case, inherited: [Point]) -> List<(Bool, List<Point>)> {
 
 test "a new condition takes the marks from just the cases that gain integers" (
   assumption: Sketch?,
-  entries: List<Entry>,
+  sketches: List<CaseSketch>,
   sketch: Sketch,
 ) {
   set_time_limit(120s)
-  before = Proof("", samples.generated(assumption, entries))
+  before = Proof("", samples.generated(assumption, sketches))
   points = samples.points()
   was = ends(before.root, points)
   for id in before.root.ids() {

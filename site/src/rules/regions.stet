@@ -33,7 +33,7 @@ fn Block.narrowed(self, fact: Fact, edit budget: Budget) -> Block? {
 
   // A block has its relations one way round, so that it's plain when two are about the same term.
   if fact.is_backward() {
-    @narrowed_by(fact.swapped(), edit budget)
+    @narrowed_by(fact.flipped(), edit budget)
   } else {
     @narrowed_by(fact, edit budget)
   }

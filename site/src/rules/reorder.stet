@@ -1,5 +1,4 @@
 // Reorders a parent's splits so that another variable is considered first.
-import ./answers { Answer, is_true_of }
 import ./budgets
 import ./cases { Case, lands, slips }
 import ./conditions { Condition, Point }
@@ -9,6 +8,7 @@ import ./regrouping
 import ./reports { admits }
 import ./routes { Route, follows }
 import ./splits
+import ./verdicts { Verdict, is_true_of }
 
 // The variables that could be brought to the front. Each has a fact of its own to split on.
 pub fn choices(parent: Case) -> List<Char> {
@@ -43,7 +43,7 @@ pub spec fn keeps_reasoning(before: Case, after: Case, point: Point) -> Bool {
 // By `keeps`, the verdict changes in only one way, unless it's "Can't tell" before or after: "Not
 // yet" can give way to "Covered" or "Yes", where all the integers already reached a case that isn't
 // split.
-pub proof fn keeps_answer(before: Case, after: Case, was: Answer, now: Answer) {
+pub proof fn keeps_verdict(before: Case, after: Case, was: Verdict, now: Verdict) {
   require every point: Point { keeps(before, after, point) }
   require is_true_of(was, before), is_true_of(now, after), was != :undecided, now != :undecided
   claim now == was or (was == :missed and now is :covered | :complete)

@@ -1,5 +1,5 @@
 import ./review
-import ./samples { Entry, Fate, Sketch, fate, outline }
+import ./samples { CaseSketch, Fate, Sketch, fate, outline }
 
 fn reordered(text: Str, variable: Char) -> Text {
   samples.written(split_first_on(outline(text), [], variable) else return "refused")
@@ -145,20 +145,20 @@ test "an impossible case's words aren't lost for being part of another case's re
       """
 }
 
-fn answer(root: Case) -> Answer { answers.answer_for(review.review(root)) }
+fn verdict(root: Case) -> Verdict { verdicts.verdict_for(review.review(root)) }
 
-fn answers_around(text: Str) -> (Answer, Answer) {
+fn verdicts_around(text: Str) -> (Verdict, Verdict) {
   before = outline(text)
-  (answer(before), answer(split_first_on(before, [], 'b') else panic("it was refused")))
+  (verdict(before), verdict(split_first_on(before, [], 'b') else panic("it was refused")))
 }
 
 test "a gap closes only if another case has its integers" {
   first = "always\n  a >= 0\n    b >= 0 ✓\n    b < 0"
   rest = "\n  a < 0 ✓\n  a = 0\n    b > 0 ✓"
-  expect answers_around("{first} ✓{rest}") == (Answer.missed, Answer.complete)
-  expect answers_around("{first}{rest}") == (Answer.missed, Answer.covered)
-  expect answers_around("{first.replace("a >= 0", "a > 0")} ✓{rest}")
-    == (Answer.missed, Answer.missed)
+  expect verdicts_around("{first} ✓{rest}") == (Verdict.missed, Verdict.complete)
+  expect verdicts_around("{first}{rest}") == (Verdict.missed, Verdict.covered)
+  expect verdicts_around("{first.replace("a >= 0", "a > 0")} ✓{rest}")
+    == (Verdict.missed, Verdict.missed)
 }
 
 test "the check refuses an outline that does more than a reordering may" {
@@ -193,10 +193,10 @@ test "the check refuses an outline that parts integers from their reasoning" {
 
 test "any outline that covers something can be reordered, and loses nothing" (
   assumption: Sketch?,
-  entries: List<Entry>,
+  sketches: List<CaseSketch>,
 ) {
   set_time_limit(120s)
-  before = Case { ..samples.generated(assumption, entries), reasoning: "<top>" }
+  before = Case { ..samples.generated(assumption, sketches), reasoning: "<top>" }
   points = samples.points()
   if choices(before).is_empty() { return }
   if points.all(
@@ -212,8 +212,8 @@ test "any outline that covers something can be reordered, and loses nothing" (
     expect now == was or now == Fate { ..was, is_missed: false }
   }
 
-  expect answer(after) == answer(before)
-    or (answer(before) == :missed and answer(after) is :covered | :complete)
+  expect verdict(after) == verdict(before)
+    or (verdict(before) == :missed and verdict(after) is :covered | :complete)
   expect before.flattened().all(case => samples.written(after).contains(case.reasoning))
 }
 
@@ -231,10 +231,10 @@ fn passages(case: Case, point: Point) -> List<Text> {
 
 test "integers pass the same reasoning, in the same order, after a reordering" (
   assumption: Sketch?,
-  entries: List<Entry>,
+  sketches: List<CaseSketch>,
 ) {
   set_time_limit(120s)
-  before = Case { ..samples.generated(assumption, entries), reasoning: "<top>" }
+  before = Case { ..samples.generated(assumption, sketches), reasoning: "<top>" }
   points = samples.points()
   if before.cases.is_empty() or points.all(point => passages(before, point).is_empty()) { return }
 

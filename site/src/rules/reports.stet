@@ -93,7 +93,8 @@ pub spec fn describes(region: Region?, assumptions: [Condition]) -> Bool {
   }
 }
 
-data Verdict { status: Status, missed: List<Point> = [], overlaps: List<Overlap>? = [] }
+// What has been found out about one case.
+data Findings { status: Status, missed: List<Point> = [], overlaps: List<Overlap>? = [] }
 
 // Judges a case whose own cases have been judged. Missed integers vary over all the `variables`.
 pub fn judge(
@@ -109,11 +110,11 @@ pub fn judge(
   claim result.is_marked == case.is_marked
   claim result.assumptions == old assumptions and result.cases == old children
 
-  verdict = match allowed {
-    some(region) if region.is_empty() => Verdict { status: :impossible }
+  findings = match allowed {
+    some(region) if region.is_empty() => Findings { status: :impossible }
     _ if not children.is_empty() => judge_split(assumptions, allowed, children, variables)
-    some(_) => Verdict { status: if case.is_marked { :marked } else { :unproved } }
-    none => Verdict { status: :undecided }
+    some(_) => Findings { status: if case.is_marked { :marked } else { :unproved } }
+    none => Findings { status: :undecided }
   }
 
   Report {
@@ -121,10 +122,10 @@ pub fn judge(
     condition: case.condition,
     is_marked: case.is_marked,
     assumptions,
-    status: verdict.status,
-    missed: verdict.missed,
-    overlaps: verdict.overlaps else [],
-    may_hide_overlaps: verdict.overlaps is none,
+    status: findings.status,
+    missed: findings.missed,
+    overlaps: findings.overlaps else [],
+    may_hide_overlaps: findings.overlaps is none,
     cases: children,
   }
 }
@@ -134,7 +135,7 @@ fn judge_split(
   allowed: Region?,
   children: [Report],
   variables: [Char],
-) -> Verdict {
+) -> Findings {
   branches = children.map(child => child.condition)
   mentioned = conditions.variables_of(
     assumptions.flat_map(it => it.facts()) + branches.flat_map(it => it.facts())
@@ -148,13 +149,13 @@ fn judge_split(
 
   if not found.is_empty() {
     missed = spread(found, variables.filter(it => not mentioned.has(it)), assumptions, branches)
-    return Verdict { status: :has_gap, missed, overlaps: overlaps_in(allowed, branches) }
+    return Findings { status: :has_gap, missed, overlaps: overlaps_in(allowed, branches) }
   }
 
-  if gap is none { return Verdict { status: :undecided } }
-  overlaps = overlaps_in(allowed, branches) else return Verdict { status: :undecided }
+  if gap is none { return Findings { status: :undecided } }
+  overlaps = overlaps_in(allowed, branches) else return Findings { status: :undecided }
   is_settled = children.all(child => child.status.is_settled())
-  Verdict { status: if is_settled { :complete } else { :waiting }, overlaps }
+  Findings { status: if is_settled { :complete } else { :waiting }, overlaps }
 }
 
 // The split doesn't mention the `free` variables, so each example can give them another value.

@@ -6,28 +6,28 @@ import ./regions { Region }
 import ./reports { Report, admits, describes }
 
 // The report has the outline's own cases, conditions and marks, in the same order.
-pub spec fn mirrors(report: Report, case: Case) -> Bool {
+pub spec fn is_report_on(report: Report, case: Case) -> Bool {
   report.id == case.id
     and report.condition == case.condition
     and report.is_marked == case.is_marked
     and report.cases.size == case.cases.size
-    and every at in 0..case.cases.size { mirrors(report.cases[at], case.cases[at]) }
+    and every at in 0..case.cases.size { is_report_on(report.cases[at], case.cases[at]) }
 }
 
 // A report on an outline without its reasoning is a report on the outline itself.
-pub proof fn mirrors_alike(report: Report, skeleton: Case, case: Case) {
-  require mirrors(report, skeleton),
+pub proof fn reports_on_alike(report: Report, skeleton: Case, case: Case) {
+  require is_report_on(report, skeleton),
     cases.are_alike(skeleton, case),
     cases.share_ids(skeleton, case)
-  claim mirrors(report, case)
+  claim is_report_on(report, case)
 
-  prove every at in 0..case.cases.size { mirrors(report.cases[at], case.cases[at]) } by {
-    mirrors_alike(report.cases[at], skeleton.cases[at], case.cases[at])
+  prove every at in 0..case.cases.size { is_report_on(report.cases[at], case.cases[at]) } by {
+    reports_on_alike(report.cases[at], skeleton.cases[at], case.cases[at])
   }
 }
 
 pub fn review(root: Case) -> Report {
-  claim mirrors(result, root) and result.assumptions == [root.condition]
+  claim is_report_on(result, root) and result.assumptions == [root.condition]
 
   // The harm to rule out is that a student is told they're done while some integers have no proof.
   claim if result.status.is_settled() {
@@ -41,7 +41,7 @@ pub fn review(root: Case) -> Report {
 // `variables` are those of the whole proof.
 fn review_case(case: Case, above: [Condition], inherited: Region?, variables: [Char]) -> Report {
   proved require describes(inherited, above)
-  claim mirrors(result, case) and result.assumptions == above + [case.condition]
+  claim is_report_on(result, case) and result.assumptions == above + [case.condition]
   claim if result.status.is_settled() {
     every point: Point {
       not admits(result.assumptions, point) or lands(case, point, true)
@@ -54,7 +54,7 @@ fn review_case(case: Case, above: [Condition], inherited: Region?, variables: [C
   for at, child in case.cases {
     invariant children.size == at
     invariant every done in 0..at {
-      mirrors(children[done], case.cases[done])
+      is_report_on(children[done], case.cases[done])
         and children[done].assumptions == assumptions + [case.cases[done].condition]
         and if children[done].status.is_settled() {
           every point: Point {

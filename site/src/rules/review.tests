@@ -1,7 +1,7 @@
 import ./drafts
 import ./notation
 import ./reports { Status }
-import ./samples { Entry, Sketch, outline, statuses }
+import ./samples { CaseSketch, Sketch, outline, statuses }
 
 fn missed(report: Report, variables: [Char]) -> List<Text> {
   report.missed.map(point => notation.point(point, variables))
@@ -83,9 +83,9 @@ fn plain_statuses(case: Case, inherited: [Point]) -> List<Status> {
 
 test "each case's status agrees with trying every point" (
   assumption: Sketch?,
-  entries: List<Entry>,
+  sketches: List<CaseSketch>,
 ) {
-  root = samples.generated(assumption, entries)
+  root = samples.generated(assumption, sketches)
   expect statuses(review(root)) == plain_statuses(root, samples.points())
 }
 

@@ -83,20 +83,21 @@ fn attach(edit parent: Case, take case: Case, depth: Int) {
 
 pub type Depth = Int where 1 <= it <= 3
 
-// An entry with `has_opposite` also gets a sibling that covers the rest, or few would be complete.
-pub data Entry { depth: Depth, sketch: Sketch, is_marked: Bool, has_opposite: Bool }
+// One with `has_opposite` also gets a sibling that covers the rest, or few would be complete.
+pub data CaseSketch { depth: Depth, sketch: Sketch, is_marked: Bool, has_opposite: Bool }
 
-pub fn generated(assumption: Sketch?, entries: [Entry]) -> Case {
+pub fn generated(assumption: Sketch?, sketches: [CaseSketch]) -> Case {
   var root = Case { condition: assumption?.condition() else conditions.always() }
-  for at, entry in entries[..min(entries.size, 6)] {
-    condition = entry.sketch.condition()
-    if entry.has_opposite {
+  for at, planned in sketches[..min(sketches.size, 6)] {
+    condition = planned.sketch.condition()
+    if planned.has_opposite {
       opposite = Condition { clauses: condition.facts().map(fact => [fact.opposite()].list()) }
-      attach(edit root, Case { id: 2 * at + 1, condition: opposite, is_marked: true }, entry.depth)
+      sibling = Case { id: 2 * at + 1, condition: opposite, is_marked: true }
+      attach(edit root, sibling, planned.depth)
     }
 
-    case = Case { id: 2 * at + 2, condition, reasoning: "<{at}>", is_marked: entry.is_marked }
-    attach(edit root, case, entry.depth)
+    case = Case { id: 2 * at + 2, condition, reasoning: "<{at}>", is_marked: planned.is_marked }
+    attach(edit root, case, planned.depth)
   }
 
   root

@@ -1,5 +1,5 @@
 import ./review
-import ./samples { Entry, Sketch, outline, undecidable }
+import ./samples { CaseSketch, Sketch, outline, undecidable }
 
 test "the copied text numbers nested cases, and shows each one's status and gap" {
   proof = Proof("It holds.", outline("""
@@ -31,8 +31,12 @@ test "the copied text numbers nested cases, and shows each one's status and gap"
     """
 }
 
-test "a link holds the whole proof" (statement: Text, assumption: Sketch?, entries: List<Entry>) {
-  proof = Proof(statement, samples.generated(assumption, entries))
+test "a link holds the whole proof" (
+  statement: Text,
+  assumption: Sketch?,
+  sketches: List<CaseSketch>,
+) {
+  proof = Proof(statement, samples.generated(assumption, sketches))
   expect from_fragment(to_fragment(proof)) == proof
 }
 

@@ -1,9 +1,9 @@
 // How a condition is written makes no difference to what the page says.
-import ./answers { Answer, is_true_of }
 import ./cases { Case, lands, slips }
 import ./conditions { Point }
 import ./reports { Report, admits }
 import ./review
+import ./verdicts { Verdict, is_true_of }
 
 // The outlines have the same marks in the same places, and conditions that the same integers
 // satisfy, as a < b, b > a and a + 1 ≤ b are.
@@ -30,8 +30,8 @@ proof fn treat_alike(one: Case, other: Case, point: Point) {
   }
 }
 
-// By answers.answer_is_true, this holds of the verdicts that the page gives.
-pub proof fn have_one_answer(one: Case, other: Case, first: Answer, second: Answer) {
+// By verdicts.verdict_is_true, this holds of the verdicts that the page gives.
+pub proof fn have_one_verdict(one: Case, other: Case, first: Verdict, second: Verdict) {
   require mean_the_same(one, other), is_true_of(first, one), is_true_of(second, other)
   claim first == second or first == :undecided or second == :undecided
 
@@ -50,7 +50,9 @@ spec fn is_decided(report: Report) -> Bool {
 
 // A case has the same status in each outline, unless it or one below it is undecided.
 pub proof fn have_one_status(one: Case, other: Case, first: Report, second: Report) {
-  require mean_the_same(one, other), review.mirrors(first, one), review.mirrors(second, other)
+  require mean_the_same(one, other),
+    review.is_report_on(first, one),
+    review.is_report_on(second, other)
   require every point: Point {
     admits(first.assumptions, point) == admits(second.assumptions, point)
   }

@@ -1,14 +1,14 @@
 import ./conditions { Condition, Fact, Rule }
 import ./parser { parse }
-import ./samples { Entry, Sketch, statuses }
+import ./samples { CaseSketch, Sketch, statuses }
 import ./notation
 
-type Rewording = keep | swap | shift | both
+type Rewording = keep | flip | shift | both
 
 // Puts b > a, a ≤ b − 1 or b ≥ a + 1 for a < b.
 fn reworded(fact: Fact, rewording: Rewording) -> Fact {
   rule: Rule = match fact.rule {
-    _ if rewording is :keep | :swap => fact.rule
+    _ if rewording is :keep | :flip => fact.rule
     :compare(:less, constant) => :compare(:at_most, constant - 1)
     :compare(:at_most, constant) => :compare(:less, constant + 1)
     :compare(:at_least, constant) => :compare(:greater, constant - 1)
@@ -17,7 +17,7 @@ fn reworded(fact: Fact, rewording: Rewording) -> Fact {
   }
 
   shifted = Fact { term: fact.term, rule }
-  if rewording is :swap | :both { shifted.swapped() } else { shifted }
+  if rewording is :flip | :both { shifted.flipped() } else { shifted }
 }
 
 // Each case is reworded in its own way, written out and typed back in.
@@ -30,12 +30,12 @@ fn retyped(case: Case, seed: Int) -> Case {
 
 test "rewording an outline changes no status, even beside a case that's undecided" (
   assumption: Sketch?,
-  entries: List<Entry>,
+  sketches: List<CaseSketch>,
   seed: u16,
   has_hard_case: Bool,
 ) {
   set_time_limit(120s)
-  var root = samples.generated(assumption, entries)
+  var root = samples.generated(assumption, sketches)
   if has_hard_case {
     root.cases.push(Case { id: 99, condition: parse("a ≡ b (mod 100) and a + b odd") })
   }

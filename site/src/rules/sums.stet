@@ -29,7 +29,7 @@ pub fn Sum.minus(self, other: Sum) -> Sum {
 // b ≥ a + 1.
 pub fn compared(left: Sum, comparison: Comparison, right: Sum) -> Fact {
   if left.constant != 0 and right.constant == 0 and not right.is_number() {
-    return right.minus(left).passing(:compare(conditions.mirrored(comparison), 0))
+    return right.minus(left).passing(:compare(conditions.flipped(comparison), 0))
   }
 
   left.minus(right).passing(:compare(comparison, 0))

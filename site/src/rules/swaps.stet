@@ -18,18 +18,18 @@ pub fn choices(condition: Condition, variables: [Char]) -> List<Swap> {
 }
 
 // The two points have the same integers, but with the values of the two variables exchanged.
-pub spec fn are_exchanged(point: Point, turned: Point, swap: Swap) -> Bool {
-  turned.at(swap.one) == point.at(swap.other)
-    and turned.at(swap.other) == point.at(swap.one)
+pub spec fn are_exchanged(point: Point, exchanged: Point, swap: Swap) -> Bool {
+  exchanged.at(swap.one) == point.at(swap.other)
+    and exchanged.at(swap.other) == point.at(swap.one)
     and every variable: Char {
-      variable == swap.one or variable == swap.other or turned.at(variable) == point.at(variable)
+      variable == swap.one or variable == swap.other or exchanged.at(variable) == point.at(variable)
     }
 }
 
 pub fn Swap.of_condition(self, condition: Condition) -> Condition {
   claim every point: Point {
-    every turned: Point {
-      if are_exchanged(point, turned, self) { result.holds(point) == condition.holds(turned) }
+    every exchanged: Point {
+      if are_exchanged(point, exchanged, self) { result.holds(point) == condition.holds(exchanged) }
     }
   }
 
@@ -38,8 +38,8 @@ pub fn Swap.of_condition(self, condition: Condition) -> Condition {
 
 fn Swap.of_fact(self, fact: Fact) -> Fact {
   claim every point: Point {
-    every turned: Point {
-      if are_exchanged(point, turned, self) { result.holds(point) == fact.holds(turned) }
+    every exchanged: Point {
+      if are_exchanged(point, exchanged, self) { result.holds(point) == fact.holds(exchanged) }
     }
   }
 
@@ -51,7 +51,7 @@ fn Swap.of_fact(self, fact: Fact) -> Fact {
 
   // A reader expects b < a as the mirror of a < b, but not b + a for a + b.
   renamed = Fact { ..fact, term }
-  if term is :sum(_, _) and renamed.is_backward() { renamed.swapped() } else { renamed }
+  if term is :sum(_, _) and renamed.is_backward() { renamed.flipped() } else { renamed }
 }
 
 fn Swap.of_variable(self, variable: Char) -> Char {

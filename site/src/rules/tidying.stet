@@ -244,7 +244,7 @@ fn either_of(one: Comparison, other: Comparison) -> Comparison? {
 // relations follow one another where they make a chain.
 pub fn in_reading_order(clause: Clause) -> Clause {
   sorted = clause
-    .map(fact => if has_only_minus_signs(clause, fact.term) { fact.swapped() } else { fact })
+    .map(fact => if has_only_minus_signs(clause, fact.term) { fact.flipped() } else { fact })
     .sorted_by(
       fact => (place_of(fact.term), not is_lower_bound(fact.rule), not is_upper_bound(fact.rule))
     )
@@ -297,7 +297,7 @@ fn continues(facts: Clause, next: Fact) -> Bool {
 // In a chain, a = b can go either way round.
 fn ways_to_put(fact: Fact) -> List<Fact> {
   if fact.term is :difference(_, _) and fact.rule == :compare(:equal, 0) {
-    [fact, fact.swapped()]
+    [fact, fact.flipped()]
   } else {
     [fact]
   }

@@ -4,7 +4,6 @@ import storage
 import extra/undo
 import widgets/toasts
 import ../examples { Example }
-import ../rules/answers
 import ../rules/changes { Change }
 import ../rules/contents { Entry }
 import ../rules/notices
@@ -13,6 +12,7 @@ import ../rules/review
 import ../rules/salvage
 import ../rules/shelves { Shelf, Shelved }
 import ../rules/typing { Stroke }
+import ../rules/verdicts
 
 live shelf = storage.slot(
   "proofs",
@@ -54,13 +54,13 @@ pub live can_redo = @history.can_redo()
 // The review reads only this, so typing some reasoning doesn't set it off.
 pub live skeleton = @proof.root.without_reasoning()
 pub live report = review.review(@skeleton)
-pub live answer = answers.answer_for(@report)
+pub live verdict = verdicts.verdict_for(@report)
 pub live variables = @skeleton.variables()
 pub live entries = contents.of(@report)
 
 // The proofs stop at the rules, so the tests check after every event that the page has put them
-// together as answers.answer_is_true does.
-tested claim @report == review.review(@proof.root) and @answer == answers.answer_for(@report)
+// together as verdicts.verdict_is_true does.
+tested claim @report == review.review(@proof.root) and @verdict == verdicts.verdict_for(@report)
 
 live entries_by_id = Map.of(@entries, entry => (entry.id, entry))
 live reasonings = Map.of(@proof.root.flattened(), case => (case.id, case.reasoning))

@@ -1,17 +1,17 @@
-// The answer to the page's own question, and what's left to do.
+// The verdict, and what's left to do.
 import ../state/desk
 
-pub view Verdict() {
+pub view VerdictPanel() {
   live gaps = desk.entries.filter(entry => entry.status == :has_gap)
   live unproved = desk.entries.filter(entry => entry.status == :unproved)
   live marked = desk.entries.count(entry => entry.status == :marked)
 
-  <section class="verdict panel" data-answer={desk.answer} aria-label="Verdict">
+  <section class="verdict panel" data-verdict={desk.verdict} aria-label="Verdict">
     <div role="status">
-      <h2>"{desk.answer.headline}."</h2>
-      <p>{desk.answer.detail}</p>
+      <h2>"{desk.verdict.headline}."</h2>
+      <p>{desk.verdict.detail}</p>
     </div>
-    if desk.answer is :missed | :undecided | :covered {
+    if desk.verdict is :missed | :undecided | :covered {
       <div class="to-do">
         if @gaps.first() is some(first) {
           <button class="small gaps" on.click={Window.scroll_into_view("gap-{first.id}")}>

@@ -1,28 +1,28 @@
-// The answer to the page's own question, which is the verdict on a whole proof.
+// The verdict on a whole proof, which answers the page's own question.
 import ./cases { Case, lands, slips }
 import ./conditions { Condition, Point }
 import ./reports { Report, Status, admits }
-import ./review { mirrors }
+import ./review { is_report_on }
 
-pub table Answer | headline: Str               | detail: Str {
-  vacuous        | "Nothing to prove"          | "No integers satisfy the theorem’s assumption."
-  unsplit        | "No cases yet"              | "Split the proof, and the page will look for integers that you’ve missed."
-  missed         | "Not yet"                   | "Some integers slip between your cases."
-  undecided      | "Can’t tell"                | "Some conditions are too intricate for the page to check."
-  covered        | "Covered, but not finished" | "No integers are missed. Mark each case once you’ve proved it."
-  complete       | "Yes, all covered"          | "No integers are missed, and you’ve marked every possible case as proved."
+pub table Verdict | headline: Str               | detail: Str {
+  vacuous         | "Nothing to prove"          | "No integers satisfy the theorem’s assumption."
+  unsplit         | "No cases yet"              | "Split the proof, and the page will look for integers that you’ve missed."
+  missed          | "Not yet"                   | "Some integers slip between your cases."
+  undecided       | "Can’t tell"                | "Some conditions are too intricate for the page to check."
+  covered         | "Covered, but not finished" | "No integers are missed. Mark each case once you’ve proved it."
+  complete        | "Yes, all covered"          | "No integers are missed, and you’ve marked every possible case as proved."
 }
 
-// What each answer tells a student about their outline. Apart from "Can't tell", just one of them
+// What each verdict tells a student about their outline. Apart from "Can't tell", just one of them
 // is true of any outline.
-pub spec fn is_true_of(answer: Answer, root: Case) -> Bool {
+pub spec fn is_true_of(verdict: Verdict, root: Case) -> Bool {
   is_possible = any point: Point { root.condition.holds(point) }
   has_gap = any point: Point { slips(root, point) }
   has_unmarked = any point: Point { lands(root, point, false) }
   is_proved = every point: Point { not root.condition.holds(point) or lands(root, point, true) }
   is_split = not root.cases.is_empty()
 
-  match answer {
+  match verdict {
     :vacuous => not is_possible
     :unsplit => is_possible and not is_split
     :missed => is_possible and is_split and has_gap
@@ -32,9 +32,11 @@ pub spec fn is_true_of(answer: Answer, root: Case) -> Bool {
   }
 }
 
-pub fn answer_for(report: Report) -> Answer {
+pub fn verdict_for(report: Report) -> Verdict {
   claim every root: Case {
-    if mirrors(report, root) and report.assumptions == [root.condition] { is_true_of(result, root) }
+    if is_report_on(report, root) and report.assumptions == [root.condition] {
+      is_true_of(result, root)
+    }
   } by {
     explains(report, root, [])
   }
@@ -56,11 +58,11 @@ fn shows(report: Report, status: Status) -> Bool {
   report.status == status or report.cases.any(child => shows(child, status))
 }
 
-// This follows the page's own steps, from the proof as it's saved to the answer that's drawn.
-pub proof fn answer_is_true(root: Case) {
-  claim is_true_of(answer_for(review.review(root.without_reasoning())), root)
+// This follows the page's own steps, from the proof as it's saved to the verdict that's drawn.
+pub proof fn verdict_is_true(root: Case) {
+  claim is_true_of(verdict_for(review.review(root.without_reasoning())), root)
 
-  review.mirrors_alike(review.review(root.without_reasoning()), root.without_reasoning(), root)
+  review.reports_on_alike(review.review(root.without_reasoning()), root.without_reasoning(), root)
 }
 
 // What a report on one case says about the integers that it inherits.
@@ -79,7 +81,7 @@ spec fn is_explained(report: Report, case: Case, above: [Condition]) -> Bool {
 }
 
 proof fn explains(report: Report, case: Case, above: [Condition]) {
-  require mirrors(report, case), report.assumptions == above + [case.condition]
+  require is_report_on(report, case), report.assumptions == above + [case.condition]
   claim is_explained(report, case, above)
 
   prove every at in 0..case.cases.size {
