@@ -14,13 +14,20 @@ const no_multiplying =
   "Variables can’t be multiplied or divided. {what_can_be_typed} For n = 3k + 1, write n mod 3 = 1."
 
 const no_number = "A number is missing."
+const unclosed = "A parenthesis isn’t closed."
 const divisor_range = "Divide by a number from 2 to {conditions.max_divisor}."
 
 const no_modulus = "Give each ≡ or ≢ its own modulus, as in a ≡ 0 (mod 3) and b ≡ 1 (mod 3)."
 const mixed_chain = "A chain of congruences can have no sign but ≡. Write two facts joined by “and”, as in a = b and b ≡ 1 (mod 2)."
 
-// A comparison as it was typed. With a modulus = may stand for ≡, but ≡ never stands for =.
+// A comparison as it was typed, where ≡ and ≢ are kinds of = and ≠. `Reader.modulus_after` says
+// what each one means.
 data Sign { comparison: Comparison, is_congruence: Bool = false }
+
+// = and ≡ ask for these remainders, while ≠ and ≢ rule them out.
+fn Sign.applied_to(self, remainders: Rule) -> Rule {
+  if @comparison == :equal { remainders } else { remainders.opposite() }
+}
 
 type Reader { tokens: List<Token>, at: Size = 0 }
 
@@ -67,7 +74,7 @@ fn Reader.alternatives(edit self) -> List<Clause> {
       var part = List<Clause>()
       if not @has_sum_in_parentheses() and @eat("(") {
         part = @alternatives()
-        if not @eat(")") { refuse("A parenthesis isn’t closed.") }
+        if not @eat(")") { refuse(unclosed) }
       } else {
         part = @statement()
       }
@@ -117,7 +124,11 @@ fn Reader.statement(edit self) -> List<Clause> {
     return [[@sum(no_variable).passing(if is_multiple { rule } else { rule.opposite() })]]
   }
 
-  if @sign() is some(sign) { return @comparisons(left, sign) }
+  if @sign() is some(sign) {
+    is_list = (sign.comparison is :equal | :unequal) and not left.is_number() and @has_list()
+    return if is_list { @list(left, sign) } else { [@chain(left, sign)] }
+  }
+
   if left.is_number() {
     refuse("After a number comes <, = or |, as in 0 < n or 3 | n.")
   }
@@ -125,11 +136,8 @@ fn Reader.statement(edit self) -> List<Clause> {
   [[left.passing(if @eat("mod") { @remainder_comparison() } else { @description() })]]
 }
 
-// Reads the rest of "a < b + 1", "0 < a ≤ b", "a ≡ b (mod 3)" or "n = 1, 2".
-fn Reader.comparisons(edit self, left: Sum, first: Sign) -> List<Clause> {
-  may_list = (first.comparison is :equal | :unequal) and not left.is_number()
-  if may_list and @has_list() { return @listed(left, first) }
-
+// Reads the rest of "a < b + 1", "0 < a ≤ b" or "a ≡ b ≡ 1 (mod 3)".
+fn Reader.chain(edit self, left: Sum, first: Sign) -> Clause {
   var links: List<(Sum, Sign, Sum)> = [
     (left, first, @sum(if left.is_number() { no_variable } else { no_number })),
   ]
@@ -137,36 +145,68 @@ fn Reader.comparisons(edit self, left: Sum, first: Sign) -> List<Clause> {
     links.push((copy links[links.size - 1].2, next, @sum(no_number)))
   }
 
-  may_be_congruence = links.all(link => link.1 == first)
-    and (first.comparison == :equal or (first.comparison == :unequal and links.size == 1))
-  if may_be_congruence and @modulus() is some(divisor) {
-    rule = leaves(divisor, [0])
-    wanted = if first.comparison == :equal { rule } else { rule.opposite() }
-    return [links.map(((one, _, other)) => one.minus(other).passing(wanted))]
+  if @modulus_after(links.map(link => link.1)) is some(divisor) {
+    rule = first.applied_to(leaves(divisor, [0]))
+    return links.map(((one, _, other)) => one.minus(other).passing(rule))
   }
 
-  if links.any(link => link.1.is_congruence) {
-    has_equals = links.any(link => link.1 == Sign { comparison: :equal })
-    refuse(if has_equals or @modulus() is not none { mixed_chain } else { no_modulus })
-  }
-
-  [links.map(((one, sign, other)) => sums.compared(one, sign.comparison, other))]
+  links.map(((one, sign, other)) => sums.compared(one, sign.comparison, other))
 }
 
 // Reads the rest of "n = 1, 2" or "n ≡ ±1 (mod 6)".
-fn Reader.listed(edit self, left: Sum, sign: Sign) -> List<Clause> {
+fn Reader.list(edit self, left: Sum, sign: Sign) -> List<Clause> {
   values = @integers()
-  if @modulus() is some(divisor) {
-    rule = remainders_where(divisor, r => values.any(value => value.floor_mod(divisor) == r))
-    return [[left.passing(if sign.comparison == :equal { rule } else { rule.opposite() })]]
+  if @modulus_after([sign]) is some(divisor) {
+    listed = remainders_where(divisor, r => values.any(value => value.floor_mod(divisor) == r))
+    return [[left.passing(sign.applied_to(listed))]]
   }
 
-  if sign.is_congruence { refuse(no_modulus) }
   if sign.comparison == :unequal {
     refuse("Rule out one number at a time, as in n ≠ 0 and n ≠ 1.")
   }
 
   values.map(value => [left.passing(:compare(:equal, value))])
+}
+
+// The rule for =, ≡ and a modulus, after a chain or a list that has these signs. With a modulus,
+// = may stand for ≡, but ≡ never stands for =. This reads the modulus that makes them all
+// congruences, and is none if they're all comparisons.
+fn Reader.modulus_after(edit self, signs: [Sign]) -> Divisor? {
+  match mix_of(signs) {
+    :equations => @modulus()
+    :congruences => @modulus() else refuse(no_modulus)
+    :comparisons => none
+    :congruence_and_equation => refuse(mixed_chain)
+    :congruence_and_other => refuse(if @modulus() is none { no_modulus } else { mixed_chain })
+  }
+}
+
+type Mix =
+  | equations                // a = b = c, or a ≠ b
+  | congruences              // a ≡ b ≡ c, or a ≢ b
+  | comparisons              // a < b, a = b < c, or a ≠ b ≠ c
+  | congruence_and_equation  // a = b ≡ c
+  | congruence_and_other     // a < b ≡ c, or a ≢ b ≢ c
+
+fn mix_of(signs: [Sign]) -> Mix {
+  first = signs[0]
+  can_share_modulus = signs.all(sign => sign == first)
+    and (first.comparison == :equal or (first.comparison == :unequal and signs.size == 1))
+  if not signs.any(sign => sign.is_congruence) {
+    return if can_share_modulus { :equations } else { :comparisons }
+  }
+
+  if can_share_modulus { return :congruences }
+  has_equals = signs.has(Sign { comparison: :equal })
+  if has_equals { :congruence_and_equation } else { :congruence_and_other }
+}
+
+fn Reader.modulus(edit self) -> Divisor? {
+  if @eat("mod") { return as_divisor(@integer()) }
+  if not @eat("( mod") { return none }
+  divisor = as_divisor(@integer())
+  if not @eat(")") { refuse(unclosed) }
+  divisor
 }
 
 // Reads "n", "−3", "a − b + 2" or "−(a + b)". `if_missing` is the advice for when there's none.
@@ -179,7 +219,7 @@ fn Reader.sum(edit self, if_missing: Str) -> Sum {
     var part = Sum {}
     if @eat("(") {
       part = @sum(if_missing)
-      if not @eat(")") { refuse("A parenthesis isn’t closed.") }
+      if not @eat(")") { refuse(unclosed) }
     } else {
       part = @letter_or_number(if_missing)
     }
@@ -211,20 +251,18 @@ fn Reader.has_factor(self) -> Bool {
     and @peek(ahead: 1) is not some(:word("mod" | "multiple"))
 }
 
-// Reads the rest of "n mod 3 = 1" or "n mod 10 < 5".
+// Reads the rest of "n mod 3 = 1" or "n mod 10 < 5". The modulus comes first, so = and ≡ are alike.
 fn Reader.remainder_comparison(edit self) -> Rule {
   divisor = as_divisor(@integer())
-  comparison =
-    @sign()?.comparison else refuse("Say what the remainder is, as in n mod {divisor} = 1.")
-  if comparison is not :equal | :unequal {
-    bound = Rule.compare(comparison, @integer())
+  sign = @sign() else refuse("Say what the remainder is, as in n mod {divisor} = 1.")
+  if sign.comparison is not :equal | :unequal {
+    bound = Rule.compare(sign.comparison, @integer())
     return remainders_where(divisor, r => bound.holds(r))
   }
 
   values = @integers()
   if values.any(value => value < 0 or value >= divisor) { refuse(remainder_range(divisor)) }
-  rule = remainders_where(divisor, r => values.has(r))
-  if comparison == :equal { rule } else { rule.opposite() }
+  sign.applied_to(remainders_where(divisor, r => values.has(r)))
 }
 
 fn remainders_where(divisor: Divisor, is_wanted: fn(Int) -> Bool) -> Rule {
@@ -269,14 +307,6 @@ fn adjective(word: Str) -> Rule? {
   }
 }
 
-fn Reader.modulus(edit self) -> Divisor? {
-  if @eat("mod") { return as_divisor(@integer()) }
-  if not @eat("( mod") { return none }
-  divisor = as_divisor(@integer())
-  if not @eat(")") { refuse("A parenthesis isn’t closed.") }
-  divisor
-}
-
 fn as_divisor(number: Int) -> Divisor { Divisor.of(number) else refuse(divisor_range) }
 
 fn Reader.sign(edit self) -> Sign? {
@@ -314,28 +344,30 @@ fn Reader.integers(edit self) -> List<Constant> {
   }
 }
 
-fn Reader.has_list(self) -> Bool {
-  // This looks at a sign and a number, and then as far as eat_list_separator does.
-  var ahead = Reader { tokens: @tokens[@at..min(@at + 7, @tokens.size)].list() }
-  if ahead.eat("±") { return true }
-  _ = ahead.eat("-")
-  if ahead.peek() is not some(:number(_)) { return false }
-  ahead.at += 1
-  ahead.eat_list_separator()
+// Whether several integers come next, as in "±1" or "1, 2". This passes over nothing.
+fn Reader.has_list(edit self) -> Bool {
+  start = @at
+  is_list = @eat("±") or (@skip_integer() and @eat_list_separator())
+  @at = start
+  is_list
 }
 
 // In "n = 1 or 2" the list goes on, but in "n = 1 or 2 < m" another statement begins.
 fn Reader.eat_list_separator(edit self) -> Bool {
-  // This looks at most five tokens ahead: a comma, "or", a sign, a number and what follows.
-  var ahead = Reader { tokens: @tokens[@at..min(@at + 5, @tokens.size)].list() }
-  if not (ahead.eat(", or") or ahead.eat(",") or ahead.eat("or")) { return false }
-  after_separator = ahead.at
-  _ = ahead.eat("-") or ahead.eat("±")
-  if ahead.peek() is not some(:number(_)) { return false }
-  ahead.at += 1
-  if ahead.peek() is some(:word("+" | "-" | "|" | "∤" | "divides" | "does")) { return false }
-  if ahead.sign() is not none { return false }
+  start = @at
+  if not (@eat(", or") or @eat(",") or @eat("or")) { return false }
+  after_separator = @at
+  goes_on = @skip_integer()
+    and @peek() is not some(:word("+" | "-" | "|" | "∤" | "divides" | "does"))
+    and @sign() is none
+  @at = if goes_on { after_separator } else { start }
+  goes_on
+}
 
-  @at += after_separator
+// Looks ahead over "2", "−2" or "±2", however large it is. The caller puts the reader back.
+fn Reader.skip_integer(edit self) -> Bool {
+  _ = @eat("-") or @eat("±")
+  if @peek() is not some(:number(_)) { return false }
+  @at += 1
   true
 }
