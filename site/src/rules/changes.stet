@@ -1,13 +1,12 @@
 // The changes that an author can make, and what each does to the one case that it's made in.
+import ./budgets { TooHard }
 import ./cases { Case, are_alike, lands, share_reasoning }
-import ./conditions { Condition, Point }
+import ./conditions { Condition, Point, admits }
 import ./marks
 import ./mirrors
 import ./reorder
-import ./reports { admits }
 import ./routes { Route, follows }
 import ./swaps { Swap }
-import ./budgets { TooHard }
 
 pub type Change =
   | restate(Text)

@@ -159,6 +159,11 @@ pub fn Condition.holds(self, point: Point) -> Bool {
   @clauses.any(clause => all_hold(clause, point))
 }
 
+// The point satisfies all that a case inherits, or all of any other list of conditions.
+pub spec fn admits(assumptions: [Condition], point: Point) -> Bool {
+  assumptions.all(condition => condition.holds(point))
+}
+
 // The condition that assumes nothing.
 pub fn always() -> Condition {
   claim every point: Point { result.holds(point) }

@@ -1,8 +1,7 @@
 // The conditions that the page offers to write for its user.
 import ./budgets { Budget, TooHard }
-import ./conditions { Condition, Point }
+import ./conditions { Condition, Point, admits }
 import ./regions { Region }
-import ./reports { admits }
 import ./wording
 
 // A longer draft is no use to a reader, and freezes the page while it's worded.
@@ -13,17 +12,6 @@ const max_steps = 100_000_000
 
 // More pieces seldom come down to so few alternatives, so they aren't worth that wait.
 const max_pieces = 500
-
-pub fn admitted(assumptions: [Condition], edit budget: Budget) -> Region {
-  claim if succeeds {
-    every point: Point { result.has(point) == admits(assumptions, point) }
-  }
-
-  var region = regions.everything()
-  for condition in assumptions { region = region.within(condition, edit budget) }
-
-  region
-}
 
 // A case that covers all that the branches miss, and overlaps none of them. It's none if they miss
 // nothing.
@@ -40,7 +28,7 @@ pub fn remaining_case(assumptions: [Condition], branches: [Condition]) -> Condit
   claim never uses budgets.unlimited
 
   var budget = budgets.of(max_steps)
-  allowed = admitted(assumptions, edit budget)
+  allowed = regions.admitted(assumptions, edit budget)
   covered = Condition { clauses: branches.flat_map(branch => branch.clauses) }
   gap = allowed.outside(covered, edit budget)
   if gap.is_empty() { return none }
@@ -62,7 +50,7 @@ pub fn trimmed(assumptions: [Condition], case: Condition, other: Condition) -> C
   claim never uses budgets.unlimited
 
   var budget = budgets.of(max_steps)
-  allowed = admitted(assumptions, edit budget)
+  allowed = regions.admitted(assumptions, edit budget)
   rest = allowed.within(case, edit budget).outside(other, edit budget)
   if rest.is_empty() { return none }
   worded(rest, allowed, edit budget)
@@ -82,7 +70,7 @@ pub fn conflict(assumptions: [Condition]) -> List<Condition> {
   for at in reverse 0..assumptions.size {
     var fewer = copy blamed
     _ = fewer.remove(at)
-    is_still_impossible = admitted(fewer, edit budget).is_empty() catch TooHard {} { false }
+    is_still_impossible = regions.admitted(fewer, edit budget).is_empty() catch TooHard {} { false }
     if is_still_impossible { blamed = fewer }
   }
 

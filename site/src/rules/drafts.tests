@@ -125,7 +125,8 @@ test "a gap has a draft if 50 alternatives will do, even where a person would li
 test "a gap has a draft only if it's in 500 pieces or fewer" {
   (count, wanted) = each((500, some(parse("b <= 0"))), (501, none))
   var budget = budgets.unlimited()
-  allowed = admitted([parse("a = {List.filled_by(count, at => "{at}").join(", ")}")], edit budget)
+  allowed =
+    regions.admitted([parse("a = {List.filled_by(count, at => "{at}").join(", ")}")], edit budget)
   gap = allowed.outside(parse("b > 0"), edit budget)
   found = worded(gap, allowed, edit budget) catch TooHard {} { none }
   expect found == wanted
@@ -137,7 +138,8 @@ test "once the steps run out, a gap is drafted piece by piece, if it has few eno
   expect worded(gap, regions.everything(), edit enough) == parse("n < 9")
   expect worded(gap, regions.everything(), edit none_left) == parse("n <= 9 and n != 9")
 
-  pieces = admitted([parse("n = {List.filled_by(51, at => "{at}").join(", ")}")], edit enough)
+  pieces =
+    regions.admitted([parse("n = {List.filled_by(51, at => "{at}").join(", ")}")], edit enough)
   expect worded(pieces, regions.everything(), edit none_left) fails TooHard {}
 }
 

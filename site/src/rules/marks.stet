@@ -3,11 +3,8 @@
 // integers that weren't proved.
 import ./budgets { TooHard }
 import ./cases { Case, lands }
-import ./conditions { Condition, Point }
-import ./drafts
+import ./conditions { Condition, Point, admits }
 import ./regions { Region }
-import ./reports { admits }
-import ./review
 
 // Apart from the top condition, the outlines are the same, except that some marks may have gone.
 pub spec fn only_unmarks(before: Case, after: Case) -> Bool {
@@ -66,7 +63,7 @@ pub fn with_condition(case: Case, above: [Condition], condition: Condition) -> C
 // The inherited points that the condition turns away, or none if that's too hard to work out.
 fn kept_out(above: [Condition], condition: Condition) -> Region? {
   var budget = budgets.unlimited()
-  drafts.admitted(above, edit budget).outside(condition, edit budget) catch TooHard {} { none }
+  regions.admitted(above, edit budget).outside(condition, edit budget) catch TooHard {} { none }
 }
 
 // Takes the marks from a case that's about to join the outline `root`, wherever they would make
@@ -83,7 +80,7 @@ pub fn unmarked_where_new(case: Case, above: [Condition], root: Case) -> Case {
   }
 
   var budget = budgets.unlimited()
-  reaching = drafts.admitted(above + [case.condition], edit budget) catch TooHard {} {
+  reaching = regions.admitted(above + [case.condition], edit budget) catch TooHard {} {
     regions.everything()
   }
 
@@ -162,7 +159,8 @@ fn reaches_lost_marks(
 
   claim if result { were_outgrown(before, after, above, replaced) }
 
-  reaching = review.narrow(gained, after.condition)
+  var budget = budgets.unlimited()
+  reaching = regions.try_within(gained, after.condition, edit budget)
   if before.is_marked and not after.is_marked and reaching?.example() is none { return false }
   assumptions = above + [after.condition]
   for at in 0..min(before.cases.size, after.cases.size) {

@@ -1,8 +1,7 @@
 // Copies a case, with two variables swapped.
 import ./cases { Case, lands }
-import ./conditions { Condition, Point }
+import ./conditions { Condition, Point, admits }
 import ./marks
-import ./reports { admits }
 import ./swaps { Swap, are_exchanged }
 import ./tokens
 

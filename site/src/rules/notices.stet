@@ -2,14 +2,12 @@
 import ./budgets { TooHard }
 import ./cases { Case, lands, slips }
 import ./changes { Change }
-import ./conditions { Condition, Point }
-import ./drafts
+import ./conditions { Condition, Point, admits }
 import ./marks
 import ./notation
 import ./paths
 import ./regions { Region }
 import ./reorder
-import ./reports { admits }
 
 pub type Notice =
   | removed
@@ -80,7 +78,7 @@ fn closing_of(was: Case, above: [Condition], now: Case) -> Closing {
 
   var budget = budgets.unlimited()
   closed = {
-    inherited = drafts.admitted(above, edit budget)
+    inherited = regions.admitted(above, edit budget)
     gaps = reorder.slipping(was, inherited)
 
     // Only integers that another case has can leave a gap, and there are seldom many of those.

@@ -1,8 +1,7 @@
 // Reaches into an outline by a path, which has the position of a case at each level on the way
 // down.
 import ./cases { Case, lands, slips }
-import ./conditions { Condition, Point }
-import ./reports { admits }
+import ./conditions { Condition, Point, admits }
 
 pub spec fn leads(root: Case, path: [Size]) -> Bool {
   path.is_empty() or (path[0] < root.cases.size and leads(root.cases[path[0]], path[1..]))

@@ -6,7 +6,7 @@
 // Whatever has to search or compare pays from its caller's budget. It fails with TooHard if that
 // runs out, or if a region would have more than `max_blocks`.
 import ./budgets { Budget, TooHard }
-import ./conditions { Clause, Condition, Fact, Point, Term, all_hold }
+import ./conditions { Clause, Condition, Fact, Point, Term, admits, all_hold }
 import ./relations
 import ./search
 
@@ -212,6 +212,23 @@ pub fn Region.within(self, condition: Condition, edit budget: Budget) -> Region 
   }
 
   kept
+}
+
+// The points that satisfy all the assumptions.
+pub fn admitted(assumptions: [Condition], edit budget: Budget) -> Region {
+  claim if succeeds {
+    every point: Point { result.has(point) == admits(assumptions, point) }
+  }
+
+  var region = everything()
+  for condition in assumptions { region = region.within(condition, edit budget) }
+
+  region
+}
+
+// Like `within`, where none stands for a region that was too hard to work out.
+pub fn try_within(region: Region?, condition: Condition, edit budget: Budget) -> Region? {
+  (try region).within(condition, edit budget) catch TooHard {} { none }
 }
 
 pub fn Region.within_clause(self, clause: Clause, edit budget: Budget) -> Region {

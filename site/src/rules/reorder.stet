@@ -1,11 +1,9 @@
 // Reorders a parent's splits so that another variable is considered first.
 import ./budgets
 import ./cases { Case, lands, slips }
-import ./conditions { Condition, Point }
-import ./drafts
+import ./conditions { Condition, Point, admits }
 import ./regions { Region }
 import ./regrouping
-import ./reports { admits }
 import ./routes { Route, follows }
 import ./splits
 import ./verdicts { Verdict, is_true_of }
@@ -82,7 +80,7 @@ pub fn split_first_on(parent: Case, above: [Condition], variable: Char) -> Case?
   }
 
   var budget = budgets.unlimited()
-  inherited = drafts.admitted(above, edit budget)
+  inherited = regions.admitted(above, edit budget)
   reordered = regrouping.regroup(parent, inherited.within(parent.condition, edit budget), variable)
   if is_faithful(parent, reordered, inherited) { reordered } else { none }
 }

@@ -2,7 +2,7 @@
 // every depth.
 import ./budgets { TooHard }
 import ./cases { Case }
-import ./conditions { Condition, Point }
+import ./conditions { Condition, Point, admits }
 import ./regions { Region }
 import ./splits { Overlap }
 import ./trials
@@ -77,10 +77,6 @@ pub type Report {
       and @cases[it.earlier].condition.holds(it.example)
       and @cases[it.later].condition.holds(it.example)
   }
-
-pub spec fn admits(assumptions: [Condition], point: Point) -> Bool {
-  assumptions.all(condition => condition.holds(point))
-}
 
 spec fn is_missed(assumptions: [Condition], children: [Report], point: Point) -> Bool {
   admits(assumptions, point) and not children.any(child => child.condition.holds(point))

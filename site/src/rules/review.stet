@@ -1,9 +1,9 @@
 // Judges a whole outline, from the top down.
-import ./budgets { TooHard }
+import ./budgets
 import ./cases { Case, lands }
-import ./conditions { Condition, Point }
+import ./conditions { Condition, Point, admits }
 import ./regions { Region }
-import ./reports { Report, admits, describes }
+import ./reports { Report, describes }
 
 // The report has the outline's own cases, conditions and marks, in the same order.
 pub spec fn is_report_on(report: Report, case: Case) -> Bool {
@@ -49,7 +49,8 @@ fn review_case(case: Case, above: [Condition], inherited: Region?, variables: [C
   }
 
   assumptions = above + [case.condition]
-  allowed = narrow(inherited, case.condition)
+  var budget = budgets.unlimited()
+  allowed = regions.try_within(inherited, case.condition, edit budget)
   var children = List<Report>()
   for at, child in case.cases {
     invariant children.size == at
@@ -67,9 +68,4 @@ fn review_case(case: Case, above: [Condition], inherited: Region?, variables: [C
   }
 
   reports.judge(case, assumptions, allowed, children, variables)
-}
-
-pub fn narrow(inherited: Region?, condition: Condition) -> Region? {
-  var budget = budgets.unlimited()
-  (try inherited).within(condition, edit budget) catch TooHard {} { none }
 }

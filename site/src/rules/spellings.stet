@@ -1,7 +1,7 @@
 // How a condition is written makes no difference to what the page says.
 import ./cases { Case, lands, slips }
-import ./conditions { Point }
-import ./reports { Report, admits }
+import ./conditions { Point, admits }
+import ./reports { Report }
 import ./review
 import ./verdicts { Verdict, is_true_of }
 

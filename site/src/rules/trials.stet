@@ -1,7 +1,6 @@
 // Tries small integers one by one, for a split that's too intricate to work out. That can find a
 // gap, but can never show that there's none.
-import ./conditions { Condition, Point }
-import ./reports { admits }
+import ./conditions { Condition, Point, admits }
 
 // These keep a trial to about 2,400 points. Any further variables stay at 0.
 const most_varied = 7

@@ -1,7 +1,7 @@
 // The verdict on a whole proof, which answers the page's own question.
 import ./cases { Case, lands, slips }
-import ./conditions { Condition, Point }
-import ./reports { Report, Status, admits }
+import ./conditions { Condition, Point, admits }
+import ./reports { Report, Status }
 import ./review { is_report_on }
 
 pub table Verdict | headline: Str               | detail: Str {
@@ -69,6 +69,7 @@ pub proof fn verdict_is_true(root: Case) {
 spec fn is_explained(report: Report, case: Case, above: [Condition]) -> Bool {
   has_gap = any point: Point { admits(above, point) and slips(case, point) }
   has_unmarked = any point: Point { admits(above, point) and lands(case, point, false) }
+
   is_proved = every point: Point {
     not admits(report.assumptions, point) or lands(case, point, true)
   }

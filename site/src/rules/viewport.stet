@@ -1,8 +1,8 @@
 // Chooses which integers the map shows.
+import ./budgets { TooHard }
 import ./cases { Case }
 import ./conditions { Point }
 import ./search
-import ./budgets { TooHard }
 
 const plane_size = 13
 const line_rows = 8

@@ -1,5 +1,6 @@
 // What the page has found out about a case.
 import icons { Icon }
+import ../rules/budgets { TooHard }
 import ../rules/conditions { Condition }
 import ../rules/contents { Entry }
 import ../rules/drafts
@@ -10,7 +11,6 @@ import ../state/desk
 import ../state/probe
 import ./explorer { Example }
 import ./math { Formula, Formulas }
-import ../rules/budgets { TooHard }
 
 const overlaps_at_first = 3
 
