@@ -2,6 +2,8 @@
 // down to the `holds` functions here.
 import json { Json }
 
+part saved_conditions
+
 pub const max_constant = 1_000_000_000
 pub const max_divisor = 1000
 
@@ -65,39 +67,11 @@ pub fn Term.at(self, point: Point) -> i128 {
 // One thing that's said about one variable, or about the sum or difference of two.
 pub data Fact { term: Term, rule: Rule }
 
-// A fact is saved with just one of these optional fields. A relation has no `rule`, so that an
-// earlier version of the page finds a < b unreadable, and can't take it for a < 0.
-pub data SavedFact { variable: Char, rule: Rule?, plus: Relation?, minus: Relation? }
-pub data Relation { variable: Char, rule: Rule }
-
-pub Fact is StandIn {
-  fn stand_in(self) -> SavedFact {
-    blank = SavedFact { variable: @term.first(), rule: none, plus: none, minus: none }
-    match @term {
-      :alone(_) => SavedFact { ..blank, rule: @rule }
-      :sum(_, variable) => SavedFact { ..blank, plus: Relation { variable, rule: @rule } }
-      :difference(_, variable) => SavedFact { ..blank, minus: Relation { variable, rule: @rule } }
-    }
-  }
-
-  fn from_stand_in(take saved: SavedFact) -> Fact? {
-    if saved.rule is some(rule) { return Fact { term: :alone(saved.variable), rule } }
-    other = try (saved.plus else saved.minus)
-    if other.variable == saved.variable { return none }
-    (one, two) = (saved.variable, other.variable)
-    Fact {
-      term: if saved.plus is none { :difference(one, two) } else { :sum(one, two) },
-      rule: other.rule,
-    }
-  }
-}
-
 // Facts that are joined by "and".
 pub type Clause = List<Fact>
 
 // Clauses that are joined by "or".
 pub data Condition { clauses: List<Clause> }
-pub Condition is Json
 
 // An integer for every variable. One that hasn't been given a value is 0.
 pub data Point { values: Map<Char, Int> = Map() }
@@ -111,17 +85,6 @@ pub fn Point.moved(self, variable: Char, value: Int) -> Point {
   var values = copy @values
   values[variable] = value
   Point { values }
-}
-
-// Sorts points so that small numbers come first, and positive ones before negative.
-pub fn Point.bulk(self) -> (Int, Int) {
-  (@values.values().sum(value => value.abs()), @values.count((_, value) => value < 0))
-}
-
-// The variables that have the same value at all these points.
-pub fn unvaried(variables: [Char], points: [Point]) -> List<Char> {
-  first = points.first() else return variables.list()
-  variables.filter(variable => points.all(point => point.at(variable) == first.at(variable)))
 }
 
 // The facts that pin these variables to this point, or none if a value is too large to write.
@@ -235,35 +198,6 @@ pub fn Fact.flipped(self) -> Fact {
 
 // Whether the variables are out of alphabetical order.
 pub fn Fact.is_backward(self) -> Bool { @term.second() is some(second) and second < @term.first() }
-
-// Whether it's plain, without a search, that any integer that passes this rule passes the other.
-pub fn Rule.plainly_implies(self, other: Rule) -> Bool {
-  claim every value: i128 {
-    if result and @holds(value) { other.holds(value) }
-  }
-
-  match (self, other) {
-    (:compare(:equal, constant), _) => other.holds(constant)
-    (_, :compare(:unequal, constant)) => not @holds(constant)
-    (:compare(:less, bound), :compare(:less | :at_most, _)) => other.holds(bound - 1)
-    (:compare(:at_most, bound), :compare(:less | :at_most, _)) => other.holds(bound)
-    (:compare(:at_least, bound), :compare(:greater | :at_least, _)) => other.holds(bound)
-    (:compare(:greater, bound), :compare(:greater | :at_least, _)) => other.holds(bound + 1)
-    (:leaves(listed), _) if listed.divisor == other.divisor() =>
-      listed.values.all(value => other.holds(value))
-    (_, :avoids(listed)) if listed.divisor == @divisor() =>
-      listed.values.all(value => not @holds(value))
-    else => false
-  }
-}
-
-pub fn Fact.plainly_implies(self, other: Fact) -> Bool {
-  claim every point: Point {
-    if result and @holds(point) { other.holds(point) }
-  }
-
-  @term == other.term and @rule.plainly_implies(other.rule)
-}
 
 // A comparison has no divisor, so it counts as 1.
 pub fn Rule.divisor(self) -> Int {

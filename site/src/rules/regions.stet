@@ -7,6 +7,8 @@
 // runs out, or if a region would have more than `max_blocks`.
 import ./budgets { Budget, TooHard }
 import ./conditions { Clause, Condition, Fact, Point, Term, admits, all_hold }
+import ./implications { plainly_implies }
+import ./ranking
 import ./relations
 import ./search
 
@@ -22,7 +24,7 @@ fn Block.is_plainly_inside(self, other: Block) -> Bool {
     if result and @has(point) { other.has(point) }
   }
 
-  other.has(@example) and other.facts.all(fact => @facts.any(known => known.plainly_implies(fact)))
+  other.has(@example) and other.facts.all(fact => @facts.any(known => plainly_implies(known, fact)))
 }
 
 // The part of this block where the fact holds, or none if there's no such part.
@@ -46,12 +48,12 @@ fn Block.narrowed_by(self, fact: Fact, edit budget: Budget) -> Block? {
 
   // The known facts are compared with this one, and with its opposite.
   budget.spend_on_comparing(@facts, fact.rule, times: 2)
-  if @facts.any(known => known.plainly_implies(fact)) { return self }
+  if @facts.any(known => plainly_implies(known, fact)) { return self }
   opposite = fact.opposite()
-  if @facts.any(known => known.plainly_implies(opposite)) { return none }
+  if @facts.any(known => plainly_implies(known, opposite)) { return none }
 
   // Needless facts go, or a block would carry one for each case that came before it.
-  var facts = @facts.filter(known => not fact.plainly_implies(known))
+  var facts = @facts.filter(known => not plainly_implies(fact, known))
   facts.push(fact)
   prove every point: Point {
     all_hold(facts, point) == (@has(point) and fact.holds(point))
@@ -190,7 +192,7 @@ pub fn Region.example(self) -> Point? {
     every point: Point { not @has(point) }
   }
 
-  @blocks.min_by(block => block.example.bulk())?.example
+  @blocks.min_by(block => ranking.bulk(block.example))?.example
 }
 
 pub fn Region.is_empty(self) -> Bool {
@@ -259,7 +261,7 @@ pub fn Region.meets(self, clause: Clause, edit budget: Budget) -> Bool {
       budget.spend(budgets.lookup_factor * budgets.steps_for(fact.rule))
       if not fact.holds(block.example) { return false }
       budget.spend_on_comparing(block.facts, fact.rule)
-      block.facts.any(known => known.plainly_implies(fact))
+      block.facts.any(known => plainly_implies(known, fact))
     })
 
     if is_plainly_apart { continue }
@@ -350,7 +352,7 @@ pub fn Region.examples(self, variables: [Char], count: Int, edit budget: Budget)
     latest = found[found.size - 1].as_clause(variables) else break
     rest = rest.outside_clause(latest, edit budget) catch TooHard {} { break }
     if found.size == count - 1 {
-      rest = rest.away_from(first, conditions.unvaried(variables, found), edit budget)
+      rest = rest.away_from(first, ranking.unvaried(variables, found), edit budget)
     }
 
     found.push(rest.example() else break)
@@ -369,7 +371,7 @@ fn Region.away_from(self, start: Point, variables: [Char], edit budget: Budget) 
     moved = rest.within_clause([fact.opposite()], edit budget) catch TooHard {} { continue }
 
     // Going on with just one block keeps this quick.
-    if moved.blocks.min_by(block => block.example.bulk()) is some(best) {
+    if moved.blocks.min_by(block => ranking.bulk(block.example)) is some(best) {
       rest = Region { blocks: [best] }
     }
   }

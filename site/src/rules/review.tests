@@ -1,5 +1,6 @@
 import ./drafts
 import ./notation
+import ./ranking
 import ./reports { Status }
 import ./samples { CaseSketch, Sketch, outline, statuses }
 
@@ -18,9 +19,9 @@ test "missed integers vary over all the proof's variables, and not just those in
   expect missed(report, ['a', 'b']) == ["a = 0, b = 0", "a = 2, b = 1", "a = −2, b = −1"]
 
   wide = review(outline("always\n  a != 0\n    b > 0 and c > 0 and d > 0 and e > 0"))
-  expect conditions.unvaried("abcde".chars.list(), wide.missed) == ['a']
+  expect ranking.unvaried("abcde".chars.list(), wide.missed) == ['a']
   mentioned = review(outline("a > 0 and b > 0 and c > 0 and d > 0\n  e != 0"))
-  expect conditions.unvaried("abcde".chars.list(), mentioned.missed) == ['e']
+  expect ranking.unvaried("abcde".chars.list(), mentioned.missed) == ['e']
 }
 
 test "other variables vary too in a gap that's found by trial, and don't shorten its reach" {

@@ -2,6 +2,7 @@
 // checks whatever it proposes.
 import ./budgets { Budget }
 import ./conditions { Clause, Comparison, Constant, Divisor, Fact, Rule, Term, leaves }
+import ./implications { plainly_implies }
 import ./notation
 import ./regions
 import ./search
@@ -144,7 +145,7 @@ pub fn around_runs(clause: Clause, known: Clause, most: Int, edit budget: Budget
 }
 
 fn bounded(facts: Clause, bounds: Clause) -> Clause {
-  facts.filter(fact => not bounds.any(bound => bound.plainly_implies(fact))) + bounds
+  facts.filter(fact => not bounds.any(bound => plainly_implies(bound, fact))) + bounds
 }
 
 // The first and last of each run of holes. If n is known to be even, then 0, 2 and 4 are a run.

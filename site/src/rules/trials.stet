@@ -1,6 +1,7 @@
 // Tries small integers one by one, for a split that's too intricate to work out. That can find a
 // gap, but can never show that there's none.
 import ./conditions { Condition, Point, admits }
+import ./ranking
 
 // These keep a trial to about 2,400 points. Any further variables stay at 0.
 const most_varied = 7
@@ -40,11 +41,11 @@ fn smallest(take points: List<Point>, variables: [Char], count: Size) -> List<Po
     any given in old points { identical(given, point) }
   }
 
-  points.sort_by(point => point.bulk())
+  points.sort_by(ranking.bulk)
   if not 1 < count < points.size { return points[..min(count, points.size)].list() }
   (first, rest) = (points[..count - 1], points[count - 1..])
-  fixed = conditions.unvaried(variables, first)
-  first + rest.sorted_by(point => conditions.unvaried(fixed, first + [point]).size)[..1]
+  fixed = ranking.unvaried(variables, first)
+  first + rest.sorted_by(point => ranking.unvaried(fixed, first + [point]).size)[..1]
 }
 
 fn small_points(variables: [Char]) -> List<Point> {
