@@ -2,8 +2,8 @@
 import ./cases { Case, lands }
 import ./conditions { Condition, Point, admits }
 import ./marks
+import ./paragraphs
 import ./swaps { Swap, are_exchanged }
-import ./tokens
 
 // The image has the original's cases in the same order, and each has the exchanged integers. Below
 // the top, the reasoning is the same. Some marks may have gone.
@@ -35,7 +35,10 @@ pub fn mirror(original: Case, swap: Swap, above: [Condition], root: Case, first_
 
   var next_id = first_id
   var marked = swapped(original, swap, edit next_id)
-  if original.has_reasoning() { marked.reasoning = prefaced(original.reasoning, swap) }
+  if original.has_reasoning() {
+    marked.reasoning = paragraphs.prefaced(original.reasoning, swap)
+  }
+
   image = marks.unmarked_where_new(marked, above, root)
   proof stays_a_mirror(original, marked, image, swap)
   image
@@ -50,51 +53,6 @@ fn swapped(case: Case, swap: Swap, edit next_id: Int) -> Case {
   for child in case.cases { cases.push(swapped(child, swap, edit next_id)) }
 
   Case { ..case, id, condition: swap.of_condition(case.condition), cases }
-}
-
-// The page can't tell the variable a from the word "a", so the reader is asked to do the swapping.
-fn preface(swap: Swap) -> Text { "Swap {swap.one} and {swap.other} in what follows." }
-
-fn prefaced(reasoning: Str, swap: Swap) -> Text {
-  if reasoning.is_empty() { preface(swap) } else { "{preface(swap)}\n\n{reasoning}" }
-}
-
-// A preface needn't be at the start, since a reordering or the author may have put words before it.
-pub fn without_prefaces(reasoning: Str) -> Text {
-  var paragraphs = List<Text>()
-  for paragraph in reasoning.split_text("\n\n") {
-    rest = paragraph_without_prefaces(paragraph)
-    if rest == paragraph {
-      paragraphs.push(rest)
-    } else if not rest.is_blank() {
-      paragraphs.push(rest.trim())
-    }
-  }
-
-  paragraphs.join("\n\n")
-}
-
-fn paragraph_without_prefaces(paragraph: Str) -> Text {
-  var kept = "", rest = paragraph, is_new_word = true
-  while rest.chars.first() is some(next) {
-    if is_new_word and after_preface(rest) is some(after) {
-      rest = after.trim_start()
-    } else {
-      kept.push_char(next)
-      is_new_word = next.is_space()
-      rest = rest[next.utf8_size()..]
-    }
-  }
-
-  kept
-}
-
-fn after_preface(text: Str) -> Str? {
-  letters = try text.strip_prefix("Swap ")
-  one = try letters.chars.first()
-  other = try letters.strip_prefix("{one} and ")?.chars.first()
-  if not (tokens.is_letter(one) and tokens.is_letter(other)) { return none }
-  text.strip_prefix(preface(Swap { one, other }))
 }
 
 proof fn stays_a_mirror(original: Case, marked: Case, image: Case, swap: Swap) {

@@ -6,8 +6,8 @@
 import ./budgets { Budget, TooHard }
 import ./cases { Case }
 import ./conditions { Clause, Condition, Fact }
-import ./mirrors
 import ./notation
+import ./paragraphs
 import ./regions { Region }
 import ./wording
 
@@ -98,7 +98,11 @@ fn restricted(
 
   // A split into one case that covers everything is no split, so that case is folded in.
   if cases is [only] and allowed.outside(only.condition, edit budget).is_empty() {
-    return Case { ..only, condition, reasoning: joined([case.reasoning, only.reasoning]) }
+    return Case {
+      ..only,
+      condition,
+      reasoning: paragraphs.joined([case.reasoning, only.reasoning]),
+    }
   }
 
   Case { ..case, condition, is_marked: false, cases }
@@ -138,20 +142,13 @@ fn without_settled_ties(
 fn with_leftovers(parent: Case, new_cases: [Case]) -> Text {
   kept = new_cases
     .flat_map(case => case.flattened())
-    .map(case => mirrors.without_prefaces(case.reasoning))
-  var paragraphs: List<Text> = [parent.reasoning]
+    .map(case => paragraphs.without_prefaces(case.reasoning))
+  var parts: List<Text> = [parent.reasoning]
   for case in parent.cases.flat_map(child => child.flattened()) {
-    words = mirrors.without_prefaces(case.reasoning)
-    if words.is_blank() or kept.any(text => has_paragraphs(text, words)) { continue }
-    paragraphs.push("From the case “{notation.condition(case.condition)}”: {words}")
+    words = paragraphs.without_prefaces(case.reasoning)
+    if words.is_blank() or kept.any(text => paragraphs.has_whole(text, words)) { continue }
+    parts.push("From the case “{notation.condition(case.condition)}”: {words}")
   }
 
-  joined(paragraphs)
-}
-
-// Only whole paragraphs count, since "Lemma 12" is no copy of "Lemma 1".
-fn has_paragraphs(text: Str, part: Str) -> Bool { "\n\n{text}\n\n".contains("\n\n{part}\n\n") }
-
-fn joined(paragraphs: [Text]) -> Text {
-  paragraphs.filter(text => not text.is_blank()).join("\n\n")
+  paragraphs.joined(parts)
 }
