@@ -1,7 +1,7 @@
 import ./notation
 import ./parser { parse }
 import ./samples { Sketch }
-import ./tidying
+import ./wording/weighing { weight }
 
 fn draft(assumption: Str, branches: [Str]) -> Text {
   found = remaining_case([parse(assumption)], branches.map(text => parse(text)))
@@ -157,5 +157,5 @@ test "values in a row are drafted as briefly as their range, in whatever order t
     starts.flat_map(from => List.filled_by(length, at => "n = {from + (at + first) % length}"))
   ranges = starts.map(from => "{from} <= n < {from + length}")
   (listed, ranged) = (parse(draft("always", values)), parse(draft("always", ranges)))
-  expect tidying.weight(listed.clauses) <= tidying.weight(ranged.clauses)
+  expect weight(listed.clauses) <= weight(ranged.clauses)
 }

@@ -1,8 +1,12 @@
 // Finds a short condition that picks out part of a region.
 import ./budgets { Budget, TooHard }
-import ./conditions { Clause, Condition, Point, Term }
+import ./conditions { Clause, Condition, Point }
 import ./regions { Region }
-import ./tidying
+import ./wording/joining
+import ./wording/ordering
+import ./wording/runs
+import ./wording/simplifying { simplified }
+import ./wording/weighing { weight }
 
 // Within `context`, the result holds on `target` and nowhere else. A neat wording is used only if
 // it's found within the budget and passes that test, and otherwise the target's own description is.
@@ -45,7 +49,7 @@ fn propose(
     blocks_worded += 1
     for clause in shortest(block.facts, forbidden, may_spread, edit budget) {
       room = if may_spread { most - clauses.size } else { 1 }
-      clauses.append(match tidying.around_runs(clause, block.facts, room, edit budget) {
+      clauses.append(match runs.around_runs(clause, block.facts, room, edit budget) {
         [whole] => [whole].list()
         parts => parts.flat_map(part => shortest(part, forbidden, false, edit budget))
       })
@@ -58,17 +62,7 @@ fn propose(
     if not is_covered(clause, clauses, context, edit budget) { clauses.insert(at, clause) }
   }
 
-  var ordered =
-    tidying.joined(clauses).map(tidying.in_reading_order).map(it => (place(it, edit budget), it))
-  ordered.sort_by(it => it.0)
-  Condition { clauses: ordered.map(it => it.1) }
-}
-
-// Clauses are read in the order of their first terms, and then along the number line.
-fn place(clause: Clause, edit budget: Budget) -> ((Bool, Char, Char, Bool), i128) {
-  term = clause.first()?.term else Term.alone(' ')
-  example = regions.everything().within_clause(clause, edit budget).example() else Point {}
-  (tidying.place_of(term), term.at(example))
+  Condition { clauses: ordering.in_reading_order(joining.joined(clauses), edit budget) }
 }
 
 fn is_covered(clause: Clause, others: List<Clause>, context: Region, edit budget: Budget) -> Bool {
@@ -81,7 +75,7 @@ fn is_covered(clause: Clause, others: List<Clause>, context: Region, edit budget
     and region.outside(cover, edit budget).is_empty()
 }
 
-// Tidying first uses what's inherited, and turns "odd, and not 1 mod 4" into "3 mod 4". Pruning
+// Simplifying first uses what's inherited, and turns "odd, and not 1 mod 4" into "3 mod 4". Pruning
 // first keeps it out. Either may come out shorter.
 fn shortest(
   clause: Clause,
@@ -91,12 +85,12 @@ fn shortest(
 ) -> List<Clause> {
   bare = pruned(clause, forbidden, edit budget)
   var best =
-    tidying.tidy(clause, may_spread, edit budget).map(it => pruned(it, forbidden, edit budget))
+    simplified(clause, may_spread, edit budget).map(it => pruned(it, forbidden, edit budget))
   for other in [
-    tidying.tidy(bare, may_spread, edit budget).map(it => pruned(it, forbidden, edit budget)),
+    simplified(bare, may_spread, edit budget).map(it => pruned(it, forbidden, edit budget)),
     [bare].list(),
   ] {
-    if tidying.weight(other) < tidying.weight(best) { best = other }
+    if weight(other) < weight(best) { best = other }
   }
 
   best
