@@ -29,7 +29,7 @@ pub fn condition(it: Condition) -> Text {
 
 // Comparisons that lead from one to the next are written as one part, as in 0 < a ≤ b.
 fn clause_parts(clause: Clause) -> List<Text> {
-  facts = with_equalities(clause)
+  facts = with_plain_equations(clause)
   var parts = List<Text>(), at = 0
   while at < facts.size {
     (up, down) = (chain(facts[at..], rising), chain(facts[at..], falling))
@@ -46,8 +46,10 @@ fn clause_parts(clause: Clause) -> List<Text> {
   parts
 }
 
-// Turns a ≤ b and a ≥ b into a = b.
-fn with_equalities(clause: Clause) -> Clause {
+// Turns a ≤ b and a ≥ b into a = b. This is done whenever a condition is shown, even one that was
+// typed, so it only looks at pairs of facts. A draft has already had its equations searched for, by
+// with_forced_equations in wording/simplifying.stet.
+fn with_plain_equations(clause: Clause) -> Clause {
   var facts = List<Fact>()
   for next in clause {
     if reversed(next) is some(other)

@@ -10,11 +10,14 @@ const most_listed_values = 3
 // Listing the values of several variables multiplies the clauses.
 const most_clauses = 9
 
-// Returns clauses that together mean the same as this one. There's at most one unless `may_spread`.
-pub fn simplified(clause: Clause, may_spread: Bool, edit budget: Budget) -> List<Clause> {
-  most = if may_spread { most_clauses } else { 1 }
+// Whether one clause may be spread over several, as 0 < n < 3 is in n = 1 or n = 2.
+pub type Layout = spread | compact
+
+// Returns clauses that together mean the same as this one. If it's compact, there's at most one.
+pub fn simplified(clause: Clause, layout: Layout, edit budget: Budget) -> List<Clause> {
+  most = if layout == :spread { most_clauses } else { 1 }
   var clauses: List<Clause> = [[]]
-  facts = with_equations(clause, edit budget)
+  facts = with_forced_equations(clause, edit budget)
   for term in terms_of(facts) {
     rules = conditions.rules_about(facts, term)
     choices = simplified_rules(rules, min(most_listed_values, most / clauses.size), edit budget)
@@ -28,7 +31,10 @@ pub fn simplified(clause: Clause, may_spread: Bool, edit budget: Budget) -> List
 
 // A bound that other relations hold to its limit is an equation, so a ≤ b ≤ c ≤ a is a = b = c.
 // If that leaves both its variables with just one value, those are given in its place.
-fn with_equations(clause: Clause, edit budget: Budget) -> Clause {
+//
+// Finding that out takes a search, so it's only done for a condition that the page words.
+// notation.with_plain_equations sees far less, but is quick enough for every one that's shown.
+fn with_forced_equations(clause: Clause, edit budget: Budget) -> Clause {
   if not clause.any(fact => fact.term.is_relation()) { return clause }
   region = regions.everything().within_clause(clause, edit budget)
   example = region.example() else return clause
