@@ -1,6 +1,6 @@
 // The page as a whole. Each feature has a file of tests beside this one.
 import test_tabs { css, open_tab, role }
-import ./helpers { conditions, enter, missed, open_from_menu }
+import ./helpers { conditions, drafts, enter, missed, new_proof, open_from_menu, verdict }
 
 with test_tabs
 
@@ -14,6 +14,23 @@ test "the first visit shows a proof that has lost some cases" {
     "a = −1, b = 0", "a = −2, b = 0", "a = −3, b = 0", "a = 0, b = 0", "a = 0, b = 1",
     "a = 0, b = −1",
   ]
+}
+
+test "README.md's first proof runs just as it's shown" {
+  tab = new_proof(["n < 0", "n > 1"], theorem: "n² ≥ n for every integer n.")
+  expect verdict(tab).first() == "Not yet."
+  expect missed(tab) == ["n = 0", "n = 1"] and drafts(tab) == ["n = 0 or n = 1"]
+  tab.click(css("button", text: "Add it"))
+  expect conditions(tab) == ["n < 0", "n > 1", "n = 0 or n = 1"] and missed(tab) == []
+  expect verdict(tab).first() == "Covered, but not finished."
+
+  for at, words in ["Then n² > 0 > n.", "Then n² = n · n > n.", "Then n² = n."] {
+    tab.type("Reasoning for case {at + 1}", words)
+  }
+
+  expect tab.texts(css(".mark")) == ["Mark proved", "Mark proved", "Mark proved"]
+  for number in 1..=3 { tab.click("Mark case {number} proved") }
+  expect verdict(tab) == ["Yes, all covered."]
 }
 
 test "the page fits a phone, even with nested cases and a form open" {
