@@ -132,6 +132,9 @@ fn judge_split(
   children: [Report],
   variables: [Char],
 ) -> Findings {
+  proved require describes(allowed, assumptions)
+  claim every point in result.missed { is_missed(assumptions, children, point) }
+
   branches = children.map(child => child.condition)
   mentioned = conditions.variables_of(
     assumptions.flat_map(it => it.facts()) + branches.flat_map(it => it.facts())
